@@ -1,0 +1,3 @@
+# windbox
+
+Draws box plots of whole wind forecasts. SPEC.md says what it's for.

@@ -1,0 +1,96 @@
+// Reads the CSV files. Anything doubtful is refused, since a guess could hide a storm.
+import csv
+import time
+import ./wind { Ensemble, Forecast, Minute, Speed, Thousandths }
+
+// What's wrong with a file, in words for the person who made it.
+pub data BadInput { message: Text }
+
+fn on_line(line: Int, problem: Str) -> BadInput { BadInput { message: "line {line}: {problem}" } }
+
+data Row { line: Int, cells: List<Text> }
+
+// Returns the header and the rows below it, all of one length, with their cells trimmed.
+fn read_table(text: Str) -> (Row, List<Row>) {
+  var reader = csv.reader(text, ','), rows = List<Row>()
+  loop {
+    has_row = reader.next() catch e { fail on_line(e.line, "{e.kind.message()}") }
+    if not has_row { break }
+    cells = reader.row.map(cell => Text(cell.trim()))
+    if cells.all(cell => cell.is_empty()) { continue }
+    if rows.first() is some(header) and cells.size != header.cells.size {
+      fail on_line(reader.line, "expected {header.cells.size} cells, but found {cells.size}")
+    }
+
+    rows.push(Row { line: reader.line, cells })
+  }
+
+  if rows.is_empty() { fail BadInput { message: "it's empty" } }
+  header = rows.remove(0)
+  (header, rows)
+}
+
+// Reads a time such as 2027-07-17 14:30, with or without a T for the space, and seconds of 00.
+pub fn parse_minute(text: Str) -> Minute? {
+  if text.size < 11 or text[10] is not ' ' | 'T' { return none }
+  date = try time.Date.parse(text.bytes[..10])
+  clock = try time.TimeOfDay.parse(text.bytes[11..])
+  if clock.second != 0 or clock.ms != 0 { return none }
+  date.day_number() * 24 * 60 + clock.hour * 60 + clock.minute
+}
+
+// Extra decimal places round up, so that a reading just over the limit stays over it.
+fn parse_speed(text: Str) -> Speed? {
+  Speed.of(try Thousandths.from_float(try text.to_float(), :up))
+}
+
+fn Row.minute(self, column: Int) -> Minute {
+  cell = @cells[column]
+  parse_minute(cell) else fail on_line(@line, "'{cell}' isn't a local time like 2027-07-17 14:30")
+}
+
+fn forecast_names(header: Row) -> List<Text> {
+  if header.cells.size < 2 or header.cells[0].lower_ascii() != "time" {
+    fail on_line(header.line, "expected a column named time, and then one for each forecast")
+  }
+
+  var names = Set<Text>()
+  for name in header.cells[1..] {
+    if name.is_empty() { fail on_line(header.line, "a forecast has no name") }
+    if names.has(name) {
+      fail on_line(header.line, "two forecasts are named '{name}'")
+    }
+
+    names.add(name)
+  }
+
+  names.keys()
+}
+
+// Reads a table that has a row for each time, and a column for each forecast.
+pub fn parse_ensemble(text: Str) -> Ensemble {
+  (header, rows) = read_table(text)
+  var forecasts = forecast_names(header).map(name => Forecast { name, speeds: [] })
+  var times = List<Minute>()
+  for row in rows {
+    minute = row.minute(0)
+    if times.last() is some(previous) and minute <= previous {
+      fail on_line(row.line, "each time has to be later than the one before")
+    }
+
+    times.push(minute)
+    for column, edit forecast in forecasts {
+      cell = row.cells[column + 1]
+      speed = parse_speed(cell)
+        else fail on_line(row.line, "{forecast.name} has '{cell}', not a speed from 0 to 999.999")
+
+      forecast.speeds.push(speed)
+    }
+  }
+
+  if times.size < 2 {
+    fail BadInput { message: "a curve needs at least two times" }
+  }
+
+  Ensemble { times, forecasts }
+}

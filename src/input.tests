@@ -1,0 +1,53 @@
+fn ensemble_problem(text: Str) -> Text {
+  _ = parse_ensemble(text) catch e { return e.message }
+  "accepted"
+}
+
+test "a time is read to the minute" {
+  expect parse_minute(each("1970-01-02 01:30", "1970-01-02T01:30", "1970-01-02 01:30:00")) == 1530
+  expect parse_minute("0000-01-01 00:00") == -1_036_120_320
+  expect parse_minute("9999-12-31 23:59") == 4_223_371_679
+}
+
+test "a time with a zone, with seconds or with no date is refused" {
+  text = each("2027-07-17T14:30Z", "2027-07-17 14:30:01", "14:30", "2027-02-30 10:00", "")
+  expect parse_minute(text) is none
+}
+
+test "a speed is exact to three places, and rounds up beyond them" {
+  expect parse_speed("0.1") == 0.1
+  expect parse_speed("15.0000001") == 15.001
+  expect parse_speed("999.999") == 999.999
+}
+
+test "a missing reading isn't a speed" {
+  expect parse_speed(each("", "NaN", "inf", "-0.0001", "-999", "9999", "1e300", "calm")) is none
+}
+
+test "each column is a forecast" {
+  ensemble = parse_ensemble("Time, a,\"b, c\"\r\n1970-01-01 00:00,1, 2.5\n,,\n1970-01-01 03:00,3,4")
+  expect ensemble.times == [0, 180]
+  expect ensemble.forecasts
+    == [Forecast { name: "a", speeds: [1, 3] }, Forecast { name: "b, c", speeds: [2.5, 4] }]
+}
+
+test "a bad header is explained" {
+  expect ensemble_problem("") == "it's empty"
+  expect ensemble_problem(each("time", "2027-07-17 12:00,4"))
+    == "line 1: expected a column named time, and then one for each forecast"
+  expect ensemble_problem("time,a,") == "line 1: a forecast has no name"
+  expect ensemble_problem("time,a,a") == "line 1: two forecasts are named 'a'"
+}
+
+test "a bad row is explained" {
+  top = "time,a\n2027-07-17 12:00,4\n"
+  expect ensemble_problem(top) == "a curve needs at least two times"
+  expect ensemble_problem("{top}2027-07-17 13:00") == "line 3: expected 2 cells, but found 1"
+  expect ensemble_problem("{top}2027-07-17 13:00,")
+    == "line 3: a has '', not a speed from 0 to 999.999"
+  expect ensemble_problem("{top}2027-07-17 12:00,5")
+    == "line 3: each time has to be later than the one before"
+  expect ensemble_problem("{top}noon,5")
+    == "line 3: 'noon' isn't a local time like 2027-07-17 14:30"
+  expect ensemble_problem("{top}\"") == "line 3: a quote isn't closed"
+}

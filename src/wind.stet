@@ -1,0 +1,22 @@
+// What the other modules work on: speeds, times and a set of forecasts.
+
+pub type Thousandths = Decimal(3)
+
+// No wind reaches 1,000 in any usual unit, so a number that high is a code for a missing reading.
+pub type Speed = Thousandths where 0 <= it < 1000
+
+// A time on the festival's own clock, in minutes since 1970. The range is the years 0 to 9999.
+pub type Minute = Int where -1_036_120_320 <= it < 4_223_371_680
+
+pub data Forecast { name: Text, speeds: List<Speed> }
+
+// Alternative forecasts for one place, each of which has a speed for each of the times.
+pub data Ensemble { times: List<Minute>, forecasts: List<Forecast> }
+  where times.size >= 2
+    and forecasts.size >= 1
+    and every step in 1..times.size { times[step - 1] < times[step] }
+    and every forecast in forecasts { forecast.speeds.size == times.size }
+
+pub fn Ensemble.start(self) -> Minute { @times[0] }
+
+pub fn Ensemble.end(self) -> Minute { @times[@times.size - 1] }
