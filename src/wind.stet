@@ -20,3 +20,11 @@ pub data Ensemble { times: List<Minute>, forecasts: List<Forecast> }
 pub fn Ensemble.start(self) -> Minute { @times[0] }
 
 pub fn Ensemble.end(self) -> Minute { @times[@times.size - 1] }
+
+// Returns how much time a reading stands for, in half minutes. That's the time that is nearer to it
+// than to another, so that a stretch with frequent readings doesn't count for more than the rest.
+pub fn Ensemble.weight(self, step: Size) -> Int {
+  @times[min(step + 1, @times.size - 1)] - @times[max(step - 1, 0)]
+}
+
+pub fn Ensemble.total_weight(self) -> Int { 2 * (@end() - @start()) }
