@@ -1,0 +1,54 @@
+import random
+import ./fixtures { hourly, steady }
+import ./wind { Ensemble }
+
+fn groups_of(ensemble: Ensemble) -> List<Members> { split(Distances(ensemble)).sorted() }
+
+// A day of gusty forecasts, each with a storm that peaks at the given hour.
+fn storms(peaks: [F64], seed: Int) -> Ensemble {
+  var rng = random.new(seed)
+  hourly(peaks.map(peak => List.filled_by(25, hour => {
+    storm = 60.0 * (-((F64(hour) - peak) / 2.5).powi(2)).exp()
+    20 + storm.to_int_clamped(0, 60) + rng.below(7)
+  })))
+}
+
+test "two sets of five are split, wherever their columns are" {
+  expect groups_of(steady([1, 21, 2, 22, 3, 23, 4, 24, 5, 25]))
+    == [[0, 2, 4, 6, 8], [1, 3, 5, 7, 9]]
+}
+
+test "the gap has to be more than the spread of each group" {
+  // The spread of five speeds in a row is 2.
+  expect groups_of(steady([1, 2, 3, 4, 5, 7, 7, 7, 7, 7])).size == 1
+  expect groups_of(steady([7, 7, 7, 7, 7, 1, 2, 3, 4, 5])).size == 1
+  expect groups_of(steady([1, 2, 3, 4, 5, 8, 8, 8, 8, 8])).size == 2
+}
+
+test "equal forecasts aren't split" {
+  expect groups_of(steady(List.filled(each(1, 2, 20), 7))).size == 1
+}
+
+test "a group takes five forecasts, and a tenth of them all" {
+  expect groups_of(steady(List.filled(10, 3) + List.filled(4, 30))).size == 1
+  expect groups_of(steady(List.filled(45, 3) + List.filled(5, 30))).size == 2
+  expect groups_of(steady(List.filled(46, 3) + List.filled(5, 30))).size == 1
+}
+
+test "a forecast that's like no other joins the nearest group" {
+  expect groups_of(steady([1, 1, 1, 1, 1, 20, 20, 20, 20, 20, 45]))
+    == [[0, 1, 2, 3, 4], [5, 6, 7, 8, 9, 10]]
+}
+
+test "a storm whose timing varies smoothly is one story" {
+  peaks = List.filled_by(50, index => 7.0 + F64(index) / 5.0)
+  expect groups_of(storms(peaks, each(0..10))).size == 1
+}
+
+test "storms at a few distinct times are found" {
+  stories = each(2, 3, 4)
+  peaks = List.filled_by(50, index => 4.0 + 5.0 * F64(index % stories) + F64(index) / 50.0)
+  groups = groups_of(storms(peaks, each(0..10)))
+  expect groups.size == stories
+  for story, group in groups { expect group.all(index => index % stories == story) }
+}
