@@ -1,6 +1,7 @@
 // Reads the CSV files. Anything doubtful is refused, since a guess could hide a storm.
 import csv
 import time
+import ./limit { Performance }
 import ./wind { Ensemble, Forecast, Minute, Speed, Thousandths }
 
 // What's wrong with a file, in words for the person who made it.
@@ -93,4 +94,30 @@ pub fn parse_ensemble(text: Str) -> Ensemble {
   }
 
   Ensemble { times, forecasts }
+}
+
+fn Row.column(self, name: Str) -> Size {
+  @cells.find_where(cell => cell.lower_ascii() == name)
+    else fail on_line(@line, "expected a column named {name}")
+}
+
+// Reads a table that has a row for each performance, and returns them in order of their starts.
+pub fn parse_performances(text: Str) -> List<Performance> {
+  (header, rows) = read_table(text)
+  name_column = header.column("name")
+  start_column = header.column("start")
+  end_column = header.column("end")
+  var performances = List<Performance>()
+  for row in rows {
+    name = row.cells[name_column]
+    (start, end) = (row.minute(start_column), row.minute(end_column))
+    if name.is_empty() { fail on_line(row.line, "a performance has no name") }
+    if end <= start {
+      fail on_line(row.line, "a performance has to end after it starts")
+    }
+
+    performances.push(Performance { name, start, end })
+  }
+
+  performances.sorted_by(performance => performance.start)
 }

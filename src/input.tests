@@ -51,3 +51,30 @@ test "a bad row is explained" {
     == "line 3: 'noon' isn't a local time like 2027-07-17 14:30"
   expect ensemble_problem("{top}\"") == "line 3: a quote isn't closed"
 }
+
+test "performances are read by column name, and sorted" {
+  text = """
+    Start,End,Genre,Name
+    1970-01-01 23:00,1970-01-02 00:30,jazz,Late
+    1970-01-01 01:00,1970-01-01 02:00,folk,Early
+    """
+  expect parse_performances(text) == [
+    Performance { name: "Early", start: 60, end: 120 },
+    Performance { name: "Late", start: 1380, end: 1470 },
+  ]
+  expect parse_performances("name,start,end") == []
+}
+
+test "a bad performance is explained" {
+  expect parse_performances("name,start") fails BadInput {
+    message: "line 1: expected a column named end",
+  }
+
+  expect parse_performances("name,start,end\n,2027-07-17 23:00,2027-07-17 23:30") fails BadInput {
+    message: "line 2: a performance has no name",
+  }
+
+  expect parse_performances(
+    "name,start,end\nLate,2027-07-17 23:00,2027-07-17 00:30"
+  ) fails BadInput { message: "line 2: a performance has to end after it starts" }
+}

@@ -1,0 +1,82 @@
+// Which forecasts go over the stage's wind limit during a performance.
+import ./wind { Ensemble, Forecast, Minute, Speed }
+
+// It includes the moments at which it starts and ends.
+pub data Performance { name: Text, start: Minute, end: Minute } where start < end
+
+// How much of a performance the forecasts cover.
+pub type Coverage = whole | partial | missing
+
+pub fn coverage(ensemble: Ensemble, performance: Performance) -> Coverage {
+  claim (result == :whole)
+    == ((any time in ensemble.times { time <= performance.start })
+      and any time in ensemble.times { time >= performance.end })
+
+  if ensemble.start() <= performance.start and performance.end <= ensemble.end() { return :whole }
+  if performance.end < ensemble.start() or ensemble.end() < performance.start { return :missing }
+  :partial
+}
+
+// The straight line from one reading to the next.
+data Segment { start: Minute, end: Minute, first: Speed, last: Speed }
+
+fn segment_before(step: Int, times: [Minute], speeds: [Speed]) -> Segment {
+  Segment { start: times[step - 1], end: times[step], first: speeds[step - 1], last: speeds[step] }
+}
+
+// Both sides are multiplied by the segment's length, so that nothing is rounded.
+fn Segment.is_over_at(self, minute: Minute, limit: Speed) -> Bool {
+  @first.units * (@end - minute) + @last.units * (minute - @start) > limit.units * (@end - @start)
+}
+
+// The part of a straight line that's within the performance is highest at one of its ends.
+fn Segment.is_over_during(self, performance: Performance, limit: Speed) -> Bool {
+  from = max(@start, performance.start)
+  to = min(@end, performance.end)
+  from <= to and (@is_over_at(from, limit) or @is_over_at(to, limit))
+}
+
+// Whether the line that leads up to reading `step` passes through `minute` above the limit.
+spec fn is_drawn_above(
+  times: [Minute],
+  speeds: [Speed],
+  step: Int,
+  minute: Int,
+  limit: Speed,
+) -> Bool {
+  if not 1 <= step < min(times.size, speeds.size) { return false }
+  length = times[step] - times[step - 1]
+  elapsed = minute - times[step - 1]
+  rise = speeds[step].units - speeds[step - 1].units
+  0 <= elapsed <= length and rise * elapsed > (limit.units - speeds[step - 1].units) * length
+}
+
+pub fn exceeds(
+  times: [Minute],
+  forecast: Forecast,
+  performance: Performance,
+  limit: Speed,
+) -> Bool {
+  require forecast.speeds.size == times.size and times.size >= 2
+  require every step in 1..times.size { times[step - 1] < times[step] }
+
+  // It's true just when the curve is above the limit at some minute of the performance.
+  claim result == any step in 1..times.size {
+    any minute in performance.start..=performance.end {
+      is_drawn_above(times, forecast.speeds, step, minute, limit)
+    }
+  }
+
+  // A dangerous reading during the performance is never missed.
+  claim every step, minute in times {
+    if performance.start <= minute <= performance.end and forecast.speeds[step] > limit { result }
+  }
+
+  for step in 1..times.size {
+    if segment_before(step, times, forecast.speeds).is_over_during(performance, limit) {
+      return true
+    }
+  }
+
+  false
+}
