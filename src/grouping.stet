@@ -66,7 +66,7 @@ fn is_apart(group: Members, other: Members, distances: Distances) -> Bool {
   distances.gap(group, other) > distances.spread(group)
 }
 
-fn everyone(count: Size) -> Members { List.filled_by(count, index => Size(index)) }
+pub fn everyone(count: Size) -> Members { List.filled_by(count, index => Size(index)) }
 
 // Makes a group of each core, and adds each remaining forecast to the group of its nearest core.
 fn gather_around(cores: [Members], distances: Distances) -> List<Members> {

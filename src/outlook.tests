@@ -1,0 +1,37 @@
+import ./fixtures { SmallSpeed, hourly, steady }
+
+const show = Performance { name: "Show", start: 0, end: 60 }
+
+test "a stray counts toward the number over the limit" {
+  outlook = Outlook(steady([3, 4, 5, 6, 30]), [show], 15)
+  expect outlook.panels[0].plot.strays.size == 1 and outlook.panels[0].separation is none
+  expect outlook.risks
+    == [Risk { performance: show, coverage: :whole, over: 1, over_by_panel: [1] }]
+}
+
+test "the largest group comes first, and each is ranked by itself" {
+  outlook = Outlook(steady([1, 2, 3, 4, 5, 21, 22, 23, 24, 25, 26, 27]), [show], 22)
+  expect outlook.panels.map(panel => panel.plot.central().name) == ["f8", "f2"]
+  expect outlook.panels[1].separation == Separation { spread: 2, gap: 16 }
+  expect outlook.risks[0].over_by_panel == [5, 0]
+}
+
+// Several equal forecasts, so that generated ensembles often have groups.
+type Copies = Int where 1 <= it <= 6
+data Bunch { speeds: [SmallSpeed; 3], copies: Copies }
+type Bunches = List<Bunch> where 1 <= it.size <= 12
+
+test "the panels share out the forecasts, and the counts" (
+  bunches: Bunches,
+  wind_limit: SmallSpeed,
+) {
+  curves =
+    bunches.flat_map(bunch => List.filled(bunch.copies, bunch.speeds.map(speed => Int(speed))))
+  ensemble = hourly(curves)
+  outlook = Outlook(ensemble, [show], Speed(wind_limit))
+  ranked = outlook.panels.flat_map(panel => panel.plot.ranking.map(entry => entry.forecast.name))
+  expect ranked.sorted() == ensemble.forecasts.map(forecast => forecast.name).sorted()
+
+  expected = curves.count(curve => curve[0] > wind_limit or curve[1] > wind_limit)
+  expect outlook.risks[0].over == expected and outlook.risks[0].over_by_panel.sum() == expected
+}
