@@ -10,6 +10,11 @@ pub type Minute = Int where -1_036_120_320 <= it < 4_223_371_680
 
 pub data Forecast { name: Text, speeds: List<Speed> }
 
+// Returns the position of the first of its highest readings.
+pub fn Forecast.peak_step(self) -> Size {
+  @speeds.find_max_by(speed => speed) else panic("a forecast has readings")
+}
+
 // Alternative forecasts for one place, each of which has a speed for each of the times.
 pub data Ensemble { times: List<Minute>, forecasts: List<Forecast> }
   where times.size >= 2

@@ -1,0 +1,11 @@
+test "a name is escaped, and a long one keeps its whole text in a tooltip" {
+  expect name("a", 1.04, 2.0, "<&>", 5).text()
+    == "<text class='a' x='1' y='2'>&lt;&amp;&gt;</text>\n"
+  expect name("a", 1.0, 2.0, "Headliner", 5).text()
+    == "<g><title>Headliner</title><text class='a' x='1' y='2'>Head…</text>\n</g>\n"
+}
+
+test "points are written to a tenth of a pixel" {
+  expect horizontal("grid", 0.26, 9.0, 3.5).text()
+    == "<polyline class='grid' points='0.3,3.5 9,3.5'/>\n"
+}
