@@ -1,12 +1,15 @@
 // The box plot of one group of forecasts: its central curve, its band and its strays.
 import ./depth
-import ./wind { Ensemble, Forecast, Speed }
+import ./wind { Ensemble, Forecast, Speed, Thousandths }
 
 // With fewer forecasts than this, the central half is too thin to judge the others by.
 pub const fewest_for_strays = 5
 
 pub data Scored { forecast: Forecast, score: Int }
 pub data Span { low: Speed, high: Speed }
+
+// It's zero or less for a speed that's within the span.
+pub fn Span.distance_outside(self, speed: Speed) -> Thousandths { max(@low - speed, speed - @high) }
 
 pub data BoxPlot {
   ranking: List<Scored>,  // The most central forecast comes first.
@@ -100,8 +103,7 @@ fn span_at(forecasts: [Forecast], step: Size) -> Span {
 fn is_stray(forecast: Forecast, band: [Span]) -> Bool {
   average_width = band.sum(span => span.high - span.low).div(band.size, :down)
   for step, span in band {
-    speed = forecast.speeds[step]
-    outside = max(span.low - speed, speed - span.high)
+    outside = span.distance_outside(forecast.speeds[step])
     if 2 * outside > 3 * max(span.high - span.low, average_width) { return true }
   }
 

@@ -2,17 +2,25 @@
 import cli
 import io
 import system
+import ./chart
 import ./input
+import ./outlook { Outlook }
+import ./wind { Speed }
 
 // Draws box plots of whole wind forecasts, as an SVG picture.
 data Options {
-  forecasts: cli.File,  // a CSV file with a time column, and then a column for each forecast
+  forecasts: cli.File,     // a CSV file with a time column, and then a column for each forecast
+  performances: cli.File,  // a CSV file with the columns name, start and end
+  limit: Speed,            // the stage's wind limit, in the forecasts' unit
+  unit: Text = "m/s",      // what the chart calls that unit
 }
 
-Options is cli.Cli { forecasts as "FORECASTS" }
+Options is cli.Cli {
+  forecasts as "FORECASTS", performances as "PERFORMANCES", limit as "-l --limit SPEED"
+}
 
 // The ways that a run can fail. Each one holds the message for the user.
-type Failure = bad_input(Text) | read_failed(Text)
+type Failure = bad_input(Text) | read_failed(Text) | write_failed(Text)
 
 fn load<T: Owned>(file: cli.File, parse: fn(Str) -> T fails input.BadInput) -> T {
   text = io.read_text(file.path()) catch e { fail Failure.read_failed("{e.unquoted()}") }
@@ -21,7 +29,9 @@ fn load<T: Owned>(file: cli.File, parse: fn(Str) -> T fails input.BadInput) -> T
 
 fn run(options: Options) {
   ensemble = load(options.forecasts, input.parse_ensemble)
-  for forecast in ensemble.forecasts { Console.print(forecast.name) }
+  performances = load(options.performances, input.parse_performances)
+  picture = chart.draw(Outlook(ensemble, performances, options.limit), options.unit)
+  io.with_stdout(add => add(picture)) catch e { fail Failure.write_failed("{e.unquoted()}") }
 }
 
 // Prints the message on standard error, with any control characters escaped, and returns the code.
@@ -35,6 +45,7 @@ fn main() -> u8 {
     return match failure {
       :bad_input(message) => report_error(1, message)
       :read_failed(message) => report_error(2, message)
+      :write_failed(message) => report_error(3, message)
     }
   }
 

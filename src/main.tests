@@ -8,26 +8,32 @@ const forecasts_csv = """
   2027-07-17 14:00,1,2,3
   """
 
+const performances_csv = "name,start,end\nChoir,2027-07-17 12:30,2027-07-17 13:30\n"
+
 fn with_tool(scene: fn()) {
   scenarios.run(
     main,
     autostart: false,
-    files: [("wind.csv", forecasts_csv), ("empty.csv", "")],
+    files: [("wind.csv", forecasts_csv), ("shows.csv", performances_csv), ("empty.csv", "")],
     scene,
   )
 }
 
-test "the forecasts are listed" with scenarios {
+test "the chart is printed" with scenarios {
   with_tool(() => {
-    expect run_command("wind.csv").stdout == "low\nmiddle\nhigh\n"
+    result = run_command("wind.csv shows.csv --limit 15 --unit knots")
+    expect result.exit_code == 0 and result.stderr == ""
+    expect result.stdout.starts_with("<svg ") and result.stdout.ends_with("</svg>\n")
+    expect result.stdout.contains(">Most central: middle<")
+    expect result.stdout.contains(">peaks at 12 knots<")
   })
 }
 
 test "a bad or missing file is named" with scenarios {
   with_tool(() => {
-    expect run_command("empty.csv")
+    expect run_command("wind.csv empty.csv -l 15")
       == CommandResult { exit_code: 1, stderr: "windbox: empty.csv: it's empty\n" }
-    expect run_command("x")
+    expect run_command("x shows.csv -l 15")
       == CommandResult { exit_code: 2, stderr: "windbox: x: no such file or folder\n" }
   })
 }

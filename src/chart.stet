@@ -1,0 +1,85 @@
+// Draws an outlook as one SVG picture.
+import markup
+import ./axes { Axes, format_time }
+import ./layout { Block, margin, page_width }
+import ./outlook { Outlook }
+import ./panel_view
+import ./svg { Area }
+
+const style: Html = embed "style.html"
+
+pub fn draw(outlook: Outlook, unit: Str) -> Text {
+  axes = Axes(outlook.ensemble, outlook.wind_limit)
+  var blocks: List<Block> = [header(outlook)]
+  for index in 0..outlook.panels.size { blocks.push(panel_view.draw(outlook, index, axes, unit)) }
+  blocks.push(legend())
+  page(headline(outlook), blocks).xml()
+}
+
+fn page(title: Str, blocks: [Block]) -> Html {
+  var shapes = List<Html>(), height = 0.0
+  for index, block in blocks {
+    if index > 0 {
+      shapes.push(svg.horizontal("divider", margin, page_width - margin, height))
+    }
+
+    shapes.push("<g transform='translate(0 {height})'>{block.shapes}</g>\n")
+    height += block.height
+  }
+
+  paper = svg.rect("paper", Area { left: 0.0, top: 0.0, width: page_width, height })
+  """
+    <svg xmlns='http://www.w3.org/2000/svg' width='{page_width}' height='{height}'
+      viewBox='0 0 {page_width} {height}'>
+    <title>{title}</title>
+    {style}{paper}{shapes}</svg>
+
+    """
+}
+
+fn headline(outlook: Outlook) -> Text {
+  forecasts = outlook.ensemble.forecasts.size.with_noun("wind forecast", "wind forecasts")
+  if outlook.panels.size == 1 { return "{forecasts}, with no distinct groups" }
+  "{forecasts} tell {outlook.panels.size} different stories"
+}
+
+fn header(outlook: Outlook) -> Block {
+  from = format_time("%A %-d %B %Y at %R", outlook.ensemble.start())
+  to = format_time("%A %-d %B %Y at %R", outlook.ensemble.end())
+  shapes = [
+    svg.text("title", margin, 46.0, headline(outlook)),
+    svg.text("muted", margin, 70.0, "From {from} to {to}"),
+  ]
+
+  Block { height: 88.0, shapes: svg.group("header", shapes) }
+}
+
+// A mark's name is its class.
+table Mark    | is_area: Bool | meaning: Str {
+  central     | false         | "most central forecast"
+  band        | true          | "central half"
+  whiskers    | true          | "all but the strays"
+  stray       | false         | "stray forecast"
+  average     | false         | "average of all forecasts"
+  performance | true          | "performance"
+  limit       | false         | "wind limit"
+}
+
+fn legend() -> Block {
+  spacing = (page_width - 2.0 * margin) / F64(Mark.all.size)
+  var shapes = List<Html>()
+  for index, mark in Mark.all {
+    left = margin + F64(index) * spacing
+    shapes.push(
+      if mark.is_area {
+        svg.rect(mark.name, Area { left, top: 17.0, width: 30.0, height: 14.0 })
+      } else {
+        svg.horizontal(mark.name, left, left + 30.0, 24.0)
+      }
+    )
+
+    shapes.push(svg.text("muted", left + 38.0, 28.0, mark.meaning))
+  }
+
+  Block { height: 52.0, shapes: svg.group("legend {layout.group_class(0)}", shapes) }
+}

@@ -1,0 +1,25 @@
+import ./fixtures { hourly, steady }
+import ./limit { Performance }
+import ./wind { Ensemble }
+
+fn chart_of(ensemble: Ensemble, performances: [Performance] = []) -> Text {
+  draw(Outlook(ensemble, performances, 15), "m/s")
+}
+
+// The plot is from 280 to 1050 across. Its 0 is at 434, and each unit of speed is 20 higher.
+test "each line and band is drawn where its speeds are" {
+  picture = chart_of(hourly([[1, 2], [3, 4], [5, 6], [7, 8], [9, 19]]))
+  expect picture.contains("class='central' points='280,334 1050,314'")
+  expect picture.contains("class='band' points='280,294 1050,274 1050,354 280,374'")
+  expect picture.contains("class='whiskers' points='280,294 1050,274 1050,394 280,414'")
+  expect picture.contains("class='stray' points='280,254 1050,54'")
+  expect picture.contains("class='average' points='280,334 1050,278'")
+  expect picture.contains("class='limit' points='280,134 1050,134'")
+}
+
+test "each group has a panel, up to the most that there can be" {
+  groups = each(1, 2, 10)
+  picture = chart_of(steady(List.filled_by(50, index => index % groups)))
+  expect picture.count("class='panel ") == groups
+  expect picture.contains(".group{groups - 1} ")
+}
