@@ -4,13 +4,14 @@ import ./axes { Axes, format_time }
 import ./layout { Block, margin, page_width }
 import ./outlook { Outlook }
 import ./panel_view
+import ./risk_view
 import ./svg { Area }
 
 const style: Html = embed "style.html"
 
 pub fn draw(outlook: Outlook, unit: Str) -> Text {
   axes = Axes(outlook.ensemble, outlook.wind_limit)
-  var blocks: List<Block> = [header(outlook)]
+  var blocks: List<Block> = [header(outlook), risk_view.draw(outlook, axes, unit)]
   for index in 0..outlook.panels.size { blocks.push(panel_view.draw(outlook, index, axes, unit)) }
   blocks.push(legend())
   page(headline(outlook), blocks).xml()

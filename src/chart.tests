@@ -23,3 +23,25 @@ test "each group has a panel, up to the most that there can be" {
   expect picture.count("class='panel ") == groups
   expect picture.contains(".group{groups - 1} ")
 }
+
+fn show(start: Int, end: Int) -> Performance { Performance { name: "Show", start, end } }
+
+test "a performance's count takes in every group, and the strays" {
+  picture = chart_of(steady([12, 13, 14, 15, 16, 60, 61, 62, 63, 64, 80]), [show(0, 60)])
+  expect picture.contains("with 1 stray<") and picture.contains(">7 of 11<")
+  expect picture.contains(">Group A: 6 of 6<") and picture.contains(">Group B: 1 of 5<")
+}
+
+test "only a performance that's wholly covered is shown as clear" {
+  calm = steady([1, 2, 3])
+  expect chart_of(calm, [show(0, 60)]).contains(">0 of 3<")
+
+  picture = chart_of(calm, [show(30, 61), show(61, 90)])
+  expect not picture.contains("0 of 3")
+  expect picture.contains(">unknown: only partly forecast<")
+  expect picture.contains(">unknown: outside the forecast<")
+}
+
+test "a partly covered performance shows the danger that's known" {
+  expect chart_of(steady([1, 2, 30]), [show(30, 90)]).contains(">at least 1 of 3: only partly")
+}

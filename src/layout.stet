@@ -29,4 +29,6 @@ pub fn performance_area(axes: Axes, performance: Performance, top: F64, height: 
 
 pub fn group_class(index: Int) -> Text { "group{index}" }
 
-pub fn group_letter(index: Int) -> Char { Char('A' + u8(index)) }
+pub fn panel_name(index: Int, panel_count: Size) -> Text {
+  if panel_count == 1 { "All forecasts" } else { "Group {Char('A' + u8(index))}" }
+}

@@ -51,12 +51,7 @@ fn caption(outlook: Outlook, index: Size, unit: Str) -> Html {
   panel = outlook.panels[index]
   central = panel.plot.central()
   peak = central.peak_step()
-  heading = if outlook.panels.size == 1 {
-    "All forecasts"
-  } else {
-    "Group {layout.group_letter(index)}"
-  }
-
+  heading = layout.panel_name(index, outlook.panels.size)
   share = "{panel.group.forecasts.size} of {outlook.ensemble.forecasts.size}"
   strays = panel.plot.strays.size.with_noun("stray", "strays")
   var shapes: List<Html> = [

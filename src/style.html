@@ -35,4 +35,8 @@
   .stray { stroke: #1f2933; stroke-width: 1.2px; stroke-dasharray: 6 3 }
   .average { stroke: #5f6b78; stroke-width: 2px; stroke-dasharray: 0.1 5; stroke-linecap: round }
   .limit { stroke: #c81e2b; stroke-width: 1.5px }
+
+  .slot { fill: #f1f0ea; stroke: #b8b5a6 }
+  .at-risk { fill: #f9dcde; stroke: #c81e2b }
+  .track { fill: #e9ecef }
 </style>

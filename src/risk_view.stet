@@ -1,0 +1,77 @@
+// Draws a row for each performance, with the number of forecasts that exceed the limit during it.
+import markup
+import ./axes { Axes, format_time, speed_label }
+import ./layout { Block, figures_left, figures_width, margin, plot_left, plot_right }
+import ./outlook { Outlook, Risk }
+import ./svg { Area }
+
+const first_row_top = 44.0
+const row_height = 38.0
+
+pub fn draw(outlook: Outlook, axes: Axes, unit: Str) -> Block {
+  limit = "{speed_label(outlook.wind_limit)} {unit}"
+  heading = if outlook.risks.is_empty() { "No performances" } else { "Performances" }
+  var shapes: List<Html> = [
+    svg.text("heading", margin, 30.0, heading),
+    svg.text("strong", figures_left, 30.0, "Forecasts over the limit of {limit}"),
+  ]
+
+  var top = first_row_top
+  for risk in outlook.risks {
+    shapes.push(slot(risk, axes, top))
+    shapes.push(tally(risk, outlook, top))
+    top += row_height
+  }
+
+  Block { height: top + 8.0, shapes: svg.group("risks", shapes) }
+}
+
+// The performance's name and times, and its place on the time axis.
+fn slot(risk: Risk, axes: Axes, top: F64) -> Html {
+  performance = risk.performance
+  (start, end) =
+    (format_time("%a %-d %b, %R", performance.start), format_time("%R", performance.end))
+  class = if risk.over > 0 { "slot at-risk" } else { "slot" }
+  shapes = [
+    svg.name("strong", margin, top + 13.0, performance.name, 28),
+    svg.text("small muted", margin, top + 27.0, "{start} to {end}"),
+    svg.horizontal("grid", plot_left, plot_right, top + 16.0),
+    svg.rect(class, layout.performance_area(axes, performance, top + 6.0, 20.0)),
+  ]
+
+  svg.group("when", shapes)
+}
+
+// The count, above a bar that shows which groups it comes from.
+fn tally(risk: Risk, outlook: Outlook, top: F64) -> Html {
+  total = outlook.ensemble.forecasts.size
+  class = if risk.over > 0 {
+    "strong danger"
+  } else if risk.coverage is :whole {
+    "muted"
+  } else {
+    "strong"
+  }
+
+  var shapes: List<Html> = [svg.text(class, figures_left, top + 13.0, verdict(risk, total))]
+  var bar = Area { left: figures_left, top: top + 19.0, width: figures_width, height: 8.0 }
+  if risk.coverage is :whole { shapes.push(svg.rect("track", bar)) }
+  for index, over in risk.over_by_panel {
+    if over == 0 { continue }
+    bar.width = figures_width * F64(over) / F64(total)
+    tooltip = "{layout.panel_name(index, outlook.panels.size)}: {over} of {outlook.panels[index].group.forecasts.size}"
+    shapes.push(svg.with_tooltip(tooltip, svg.rect("tinted {layout.group_class(index)}", bar)))
+    bar.left = bar.right()
+  }
+
+  svg.group("tally", shapes)
+}
+
+fn verdict(risk: Risk, total: Size) -> Text {
+  match risk.coverage {
+    :whole => "{risk.over} of {total}"
+    :partial if risk.over > 0 => "at least {risk.over} of {total}: only partly forecast"
+    :partial => "unknown: only partly forecast"
+    :missing => "unknown: outside the forecast"
+  }
+}
