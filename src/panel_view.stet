@@ -4,6 +4,7 @@ import ./axes { Axes, format_time, speed_label, tick_label }
 import ./box_plot { Span }
 import ./layout { Block, margin, plot_left, plot_right, time_x }
 import ./outlook { Outlook }
+import ./ranking_view
 import ./svg { Point }
 import ./wind { Ensemble, Forecast, Minute, Speed, Thousandths }
 
@@ -29,6 +30,7 @@ pub fn draw(outlook: Outlook, index: Size, axes: Axes, unit: Str) -> Block {
   plot = outlook.panels[index].plot
   height = if outlook.panels.size == 1 { 400.0 } else { 240.0 }
   frame = Frame { axes, times: outlook.ensemble.times, height }
+  ranking = ranking_view.draw(plot)
   limit_y = frame.y(outlook.wind_limit)
   shapes = [
     caption(outlook, index, unit),
@@ -39,10 +41,11 @@ pub fn draw(outlook: Outlook, index: Size, axes: Axes, unit: Str) -> Block {
     svg.horizontal("limit", plot_left, plot_right, limit_y),
     svg.polyline("central", frame.points(plot.central().speeds)),
     stray_curves(plot.strays, plot.band, frame),
+    ranking.shapes,
   ]
 
   Block {
-    height: frame.bottom() + 38.0,
+    height: max(frame.bottom() + 38.0, ranking.height),
     shapes: svg.group("panel {layout.group_class(index)}", shapes),
   }
 }

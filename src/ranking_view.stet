@@ -1,0 +1,64 @@
+// Draws a group's ranking beside its panel, in two columns.
+import markup
+import ./box_plot { BoxPlot, central_half }
+import ./layout { Block, figures_left, figures_width }
+import ./svg { Area }
+
+const first_row_top = 50.0
+const row_height = 15.0
+const gutter = 12.0
+const column_width = (figures_width - gutter) / 2.0
+const number_width = 20.0
+
+pub fn draw(plot: BoxPlot) -> Block {
+  var shapes: List<Html> = [
+    svg.text("strong", figures_left, 26.0, "Most central first"),
+    svg.text("small muted", figures_left, 41.0, "How often each lies between a pair of the others"),
+  ]
+
+  // This many rows puts the central half in the first column.
+  rows = central_half(plot.ranking.size)
+  for place in 0..plot.ranking.size {
+    left = figures_left + F64(place / rows) * (column_width + gutter)
+    shapes.push(entry(plot, place, left, first_row_top + F64(place % rows) * row_height))
+  }
+
+  Block { height: first_row_top + F64(rows + 1) * row_height, shapes: svg.group("ranking", shapes) }
+}
+
+fn entry(plot: BoxPlot, place: Size, left: F64, top: F64) -> Html {
+  scored = plot.ranking[place]
+  is_stray = plot.strays.has(scored.forecast)
+  name_class = if place == 0 or is_stray { "small strong" } else { "small" }
+  (right, baseline) = (left + column_width, top + 10.5)
+  var shapes: List<Html> = [
+    svg.text("small muted end", left + number_width - 5.0, baseline, "{place + 1}"),
+  ]
+
+  // With one or two forecasts there are no pairs of others, and so no scores.
+  if plot.perfect_score > 0 {
+    share = F64(scored.score) / F64(plot.perfect_score)
+    bar = Area {
+      left: left + number_width,
+      top,
+      width: share * (column_width - number_width),
+      height: row_height - 2.0,
+    }
+
+    percent = "{(share * 100.0).round()}%"
+    shapes.push(
+      svg.rect(if place < central_half(plot.ranking.size) { "band" } else { "whiskers" }, bar)
+    )
+    shapes.push(svg.text("small muted end", right, baseline, percent))
+  }
+
+  if is_stray {
+    shapes.push(svg.text("small end", right - 26.0, baseline, "stray"))
+  }
+
+  max_columns = if is_stray { 9 } else { 13 }
+  shapes.push(
+    svg.name(name_class, left + number_width + 3.0, baseline, scored.forecast.name, max_columns)
+  )
+  svg.group("entry", shapes)
+}
