@@ -1,5 +1,6 @@
 // Draws one group's panel.
 import markup
+import unicode
 import ./axes { Axes, format_time, speed_label, tick_label }
 import ./box_plot { Span }
 import ./layout { Block, margin, plot_left, plot_right, time_x }
@@ -60,7 +61,12 @@ fn caption(outlook: Outlook, index: Size, unit: Str) -> Html {
   var shapes: List<Html> = [
     svg.text("heading tinted", margin, caption_y(0), heading),
     svg.text("muted", margin, caption_y(1), "{share}, with {strays}"),
-    svg.name("strong", margin, caption_y(3), "Most central: {central.name}", 28),
+    svg.text(
+      "strong",
+      margin,
+      caption_y(3),
+      "Most central: {unicode.truncate_start(central.name, 14)}",
+    ),
     svg.text("muted", margin, caption_y(4), "peaks at {speed_label(central.speeds[peak])} {unit}"),
     svg.text(
       "muted",
@@ -136,7 +142,7 @@ fn stray_curves(strays: [Forecast], band: [Span], frame: Frame) -> Html {
       continue
     }
 
-    shapes.push(svg.name("small middle halo", spot.x, spot.y, stray.name, 10))
+    shapes.push(svg.numbered_name("small middle halo", spot.x, spot.y, stray.name, 10))
     taken.push(spot)
   }
 

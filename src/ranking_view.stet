@@ -58,7 +58,13 @@ fn entry(plot: BoxPlot, place: Size, left: F64, top: F64) -> Html {
 
   max_columns = if is_stray { 9 } else { 13 }
   shapes.push(
-    svg.name(name_class, left + number_width + 3.0, baseline, scored.forecast.name, max_columns)
+    svg.numbered_name(
+      name_class,
+      left + number_width + 3.0,
+      baseline,
+      scored.forecast.name,
+      max_columns,
+    )
   )
   svg.group("entry", shapes)
 }
