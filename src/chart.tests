@@ -37,7 +37,7 @@ test "only a performance that's wholly covered is shown as clear" {
   expect chart_of(calm, [show(0, 60)]).contains(">0 of 3<")
 
   picture = chart_of(calm, [show(30, 61), show(61, 90)])
-  expect not picture.contains("0 of 3")
+  expect not picture.contains("0 of 3") and not picture.contains("class='clear'")
   expect picture.contains(">unknown: only partly forecast<")
   expect picture.contains(">unknown: outside the forecast<")
 }

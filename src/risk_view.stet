@@ -8,6 +8,16 @@ import ./svg { Area }
 const first_row_top = 44.0
 const row_height = 38.0
 
+table Status | slot_class: Str | text_class: Str {
+  clear      | "clear"         | "muted"
+  at_risk    | "at-risk"       | "strong danger"
+  unknown    | "unknown"       | "strong"
+}
+
+fn status_of(risk: Risk) -> Status {
+  if risk.over > 0 { :at_risk } else if risk.coverage is :whole { :clear } else { :unknown }
+}
+
 pub fn draw(outlook: Outlook, axes: Axes, unit: Str) -> Block {
   limit = "{speed_label(outlook.wind_limit)} {unit}"
   heading = if outlook.risks.is_empty() { "No performances" } else { "Performances" }
@@ -18,7 +28,7 @@ pub fn draw(outlook: Outlook, axes: Axes, unit: Str) -> Block {
 
   var top = first_row_top
   for risk in outlook.risks {
-    shapes.push(slot(risk, axes, top))
+    shapes.push(slot(risk, outlook.ensemble.forecasts.size, axes, top))
     shapes.push(tally(risk, outlook, top))
     top += row_height
   }
@@ -26,17 +36,19 @@ pub fn draw(outlook: Outlook, axes: Axes, unit: Str) -> Block {
   Block { height: top + 8.0, shapes: svg.group("risks", shapes) }
 }
 
-// The performance's name and times, and its place on the time axis.
-fn slot(risk: Risk, axes: Axes, top: F64) -> Html {
+// The performance's name and times, and its place on the time axis, which fills with its count.
+fn slot(risk: Risk, total: Size, axes: Axes, top: F64) -> Html {
   performance = risk.performance
   (start, end) =
     (format_time("%a %-d %b, %R", performance.start), format_time("%R", performance.end))
-  class = if risk.over > 0 { "slot at-risk" } else { "slot" }
+  area = layout.performance_area(axes, performance, top + 2.0, 28.0)
+  level = area.height * F64(risk.over) / F64(total)
   shapes = [
     svg.name("strong", margin, top + 13.0, performance.name, 28),
     svg.text("small muted", margin, top + 27.0, "{start} to {end}"),
     svg.horizontal("grid", plot_left, plot_right, top + 16.0),
-    svg.rect(class, layout.performance_area(axes, performance, top + 6.0, 20.0)),
+    svg.rect(status_of(risk).slot_class, area),
+    svg.rect("danger", Area { ..area, top: area.bottom() - level, height: level }),
   ]
 
   svg.group("when", shapes)
@@ -45,15 +57,9 @@ fn slot(risk: Risk, axes: Axes, top: F64) -> Html {
 // The count, above a bar that shows which groups it comes from.
 fn tally(risk: Risk, outlook: Outlook, top: F64) -> Html {
   total = outlook.ensemble.forecasts.size
-  class = if risk.over > 0 {
-    "strong danger"
-  } else if risk.coverage is :whole {
-    "muted"
-  } else {
-    "strong"
-  }
-
-  var shapes: List<Html> = [svg.text(class, figures_left, top + 13.0, verdict(risk, total))]
+  var shapes: List<Html> = [
+    svg.text(status_of(risk).text_class, figures_left, top + 13.0, verdict(risk, total)),
+  ]
   var bar = Area { left: figures_left, top: top + 19.0, width: figures_width, height: 8.0 }
   if risk.coverage is :whole { shapes.push(svg.rect("track", bar)) }
   for index, over in risk.over_by_panel {

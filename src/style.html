@@ -28,7 +28,7 @@
 
   .divider { stroke: #c5ccd3 }
   .grid { stroke: #1f2933; stroke-opacity: 0.08 }
-  .performance { fill: #f1f0ea }
+  .performance { fill: #f4f4f2 }
   .whiskers { fill: currentColor; fill-opacity: 0.13 }
   .band { fill: currentColor; fill-opacity: 0.34 }
   .central { stroke: currentColor; stroke-width: 3px }
@@ -36,7 +36,8 @@
   .average { stroke: #5f6b78; stroke-width: 2px; stroke-dasharray: 0.1 5; stroke-linecap: round }
   .limit { stroke: #c81e2b; stroke-width: 1.5px }
 
-  .slot { fill: #f1f0ea; stroke: #b8b5a6 }
-  .at-risk { fill: #f9dcde; stroke: #c81e2b }
+  .unknown { fill: none; stroke: #1f2933; stroke-dasharray: 3 3 }
+  .clear { fill: #f4f4f2; stroke: #b4b9bf }
+  .at-risk { fill: #fdeeef; stroke: #c81e2b }
   .track { fill: #e9ecef }
 </style>
