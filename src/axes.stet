@@ -12,9 +12,7 @@ pub data Axes { start: Minute, end: Minute, top_speed: Thousandths, speed_step: 
 // The speed axis runs from zero to above the limit and every forecast, strays included.
 pub fn Axes.new(ensemble: Ensemble, wind_limit: Speed) -> Axes {
   var highest = wind_limit
-  for forecast in ensemble.forecasts {
-    highest = max(highest, forecast.speeds[forecast.peak_step()])
-  }
+  for forecast in ensemble.forecasts { highest = max(highest, forecast.peak()) }
 
   step = round_step(highest.units / most_speed_intervals + 1)
   Axes {

@@ -45,3 +45,9 @@ test "only a performance that's wholly covered is shown as clear" {
 test "a partly covered performance shows the danger that's known" {
   expect chart_of(steady([1, 2, 30]), [show(30, 90)]).contains(">at least 1 of 3: only partly")
 }
+
+test "a panel gives the range of its peaks, and names a stray at its crest" {
+  picture = chart_of(hourly([[1, 10], [2, 11], [3, 12], [4, 13], [18, 19]]))
+  expect picture.contains(">peaks at 12 m/s<") and picture.contains(">from 10 to 19 m/s<")
+  expect picture.contains("x='1020' y='48'>f4<")
+}

@@ -4,7 +4,7 @@ import unicode
 import ./axes { Axes, format_time, speed_label, tick_label }
 import ./box_plot { Span }
 import ./layout { Block, margin, plot_left, plot_right, time_x }
-import ./outlook { Outlook }
+import ./outlook { Outlook, Panel }
 import ./ranking_view
 import ./svg { Point }
 import ./wind { Ensemble, Forecast, Minute, Speed, Thousandths }
@@ -53,42 +53,52 @@ pub fn draw(outlook: Outlook, index: Size, axes: Axes, unit: Str) -> Block {
 
 fn caption(outlook: Outlook, index: Size, unit: Str) -> Html {
   panel = outlook.panels[index]
-  central = panel.plot.central()
-  peak = central.peak_step()
-  heading = layout.panel_name(index, outlook.panels.size)
   share = "{panel.group.forecasts.size} of {outlook.ensemble.forecasts.size}"
   strays = panel.plot.strays.size.with_noun("stray", "strays")
   var shapes: List<Html> = [
-    svg.text("heading tinted", margin, caption_y(0), heading),
-    svg.text("muted", margin, caption_y(1), "{share}, with {strays}"),
-    svg.text(
-      "strong",
-      margin,
-      caption_y(3),
-      "Most central: {unicode.truncate_start(central.name, 14)}",
-    ),
-    svg.text("muted", margin, caption_y(4), "peaks at {speed_label(central.speeds[peak])} {unit}"),
-    svg.text(
-      "muted",
-      margin,
-      caption_y(5),
-      format_time("on %a %-d %b at %R", panel.group.times[peak]),
-    ),
+    svg.text("heading tinted", margin, plot_top, layout.panel_name(index, outlook.panels.size)),
+    svg.text("muted", margin, plot_top + line_height, "{share}, with {strays}"),
   ]
 
-  if panel.separation is some(separation) {
-    (spread, gap) = (F64(separation.spread).to_fixed(2), F64(separation.gap).to_fixed(2))
-    shapes.extend([
-      svg.text("strong", margin, caption_y(7), "Its curves differ"),
-      svg.text("muted", margin, caption_y(8), "from each other by {spread} {unit},"),
-      svg.text("muted", margin, caption_y(9), "from the rest by {gap} or more"),
-    ])
+  var y = plot_top + line_height
+  for fact in facts(panel, unit) {
+    y += 1.7 * line_height
+    shapes.push(svg.text("strong", margin, y, fact.lead))
+    for line in fact.lines {
+      y += line_height
+      shapes.push(svg.text("muted", margin, y, line))
+    }
   }
 
   svg.group("caption", shapes)
 }
 
-fn caption_y(line: Int) -> F64 { plot_top + F64(line) * line_height }
+data Fact { lead: Text, lines: List<Text> }
+
+// The most central forecast may have one of the weaker storms, so the range of peaks follows it.
+fn facts(panel: Panel, unit: Str) -> List<Fact> {
+  central = panel.plot.central()
+  peak_time = format_time("%a %-d %b at %R", panel.group.times[central.peak_step()])
+  peaks = panel.group.forecasts.map(forecast => forecast.peak()).sorted()
+  (lowest, highest) = (speed_label(peaks[0]), speed_label(peaks[peaks.size - 1]))
+  var found: List<Fact> = [
+    Fact {
+      lead: "Most central: {unicode.truncate_start(central.name, 14)}",
+      lines: ["peaks at {speed_label(central.peak())} {unit}", "on {peak_time}"],
+    },
+    Fact { lead: "The peaks range", lines: ["from {lowest} to {highest} {unit}"] },
+  ]
+
+  if panel.separation is some(separation) {
+    (spread, gap) = (F64(separation.spread).to_fixed(2), F64(separation.gap).to_fixed(2))
+    found.push(Fact {
+      lead: "The curves differ",
+      lines: ["from each other by about {spread},", "from the rest by {gap} {unit} or more"],
+    })
+  }
+
+  found
+}
 
 // The performances, the grid and the labels of both axes.
 fn backdrop(outlook: Outlook, frame: Frame, unit: Str) -> Html {
@@ -123,28 +133,33 @@ fn average(ensemble: Ensemble) -> List<Speed> {
   })
 }
 
-// Each stray is named where it's furthest from the band, unless another name is in the way.
+// A stray's name is left off if another is in the way. The ranking still has it.
 fn stray_curves(strays: [Forecast], band: [Span], frame: Frame) -> Html {
   var shapes = List<Html>(), taken = List<Point>()
   for stray in strays {
-    points = frame.points(stray.speeds)
-    shapes.push(svg.with_tooltip(stray.name, svg.polyline("stray", points)))
-
-    distances = List.filled_by(band.size, step => band[step].distance_outside(stray.speeds[step]))
-    furthest = distances.find_max_by(distance => distance) else panic("a forecast has readings")
-    offset = if stray.speeds[furthest] > band[furthest].high { -6.0 } else { 14.0 }
-    spot = Point {
-      x: points[furthest].x.clamp(plot_left + 30.0, plot_right - 30.0),
-      y: min(points[furthest].y + offset, frame.bottom() - 4.0),
+    shapes.push(svg.with_tooltip(stray.name, svg.polyline("stray", frame.points(stray.speeds))))
+    spot = name_spot(stray.speeds, band, frame)
+    if taken.all(other => (other.x - spot.x).abs() > 60.0 or (other.y - spot.y).abs() > 12.0) {
+      shapes.push(svg.numbered_name("small middle halo", spot.x, spot.y, stray.name, 10))
+      taken.push(spot)
     }
-
-    if taken.any(other => (other.x - spot.x).abs() < 60.0 and (other.y - spot.y).abs() < 12.0) {
-      continue
-    }
-
-    shapes.push(svg.numbered_name("small middle halo", spot.x, spot.y, stray.name, 10))
-    taken.push(spot)
   }
 
   svg.group("strays", shapes)
+}
+
+// A name goes where its curve is furthest from the band. Above the band it moves up to the nearest
+// crest, so that it doesn't lie across the curve.
+fn name_spot(speeds: [Speed], band: [Span], frame: Frame) -> Point {
+  distances = List.filled_by(band.size, step => band[step].distance_outside(speeds[step]))
+  var at: Int = distances.find_max_by(distance => distance) else panic("a forecast has readings")
+  is_above = speeds[at] > band[at].high
+  while is_above and at > 0 and speeds[at - 1] > speeds[at] { at -= 1 }
+  while is_above and at + 1 < speeds.size and speeds[at + 1] > speeds[at] { at += 1 }
+
+  point = frame.points(speeds)[at]
+  Point {
+    x: point.x.clamp(plot_left + 30.0, plot_right - 30.0),
+    y: if is_above { point.y - 6.0 } else { min(point.y + 14.0, frame.bottom() - 4.0) },
+  }
 }

@@ -15,6 +15,8 @@ pub fn Forecast.peak_step(self) -> Size {
   @speeds.find_max_by(speed => speed) else panic("a forecast has readings")
 }
 
+pub fn Forecast.peak(self) -> Speed { @speeds[@peak_step()] }
+
 // Alternative forecasts for one place, each of which has a speed for each of the times.
 pub data Ensemble { times: List<Minute>, forecasts: List<Forecast> }
   where times.size >= 2
