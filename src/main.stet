@@ -13,14 +13,18 @@ data Options {
   performances: cli.File,  // a CSV file with the columns name, start and end
   limit: Speed,            // the stage's wind limit, in the forecasts' unit
   unit: Text = "m/s",      // what the chart calls that unit
+  out: cli.File?,          // save the picture here, in place of printing it
 }
 
 Options is cli.Cli {
-  forecasts as "FORECASTS", performances as "PERFORMANCES", limit as "-l --limit SPEED"
+  forecasts as "FORECASTS",
+  performances as "PERFORMANCES",
+  limit as "-l --limit SPEED",
+  out as "-o --out FILE"
 }
 
 // The ways that a run can fail. Each one holds the message for the user.
-type Failure = bad_input(Text) | read_failed(Text) | write_failed(Text)
+type Failure = bad_input(Text) | read_failed(Text) | bad_option(Text) | write_failed(Text)
 
 fn load<T: Owned>(file: cli.File, parse: fn(Str) -> T fails input.BadInput) -> T {
   text = io.read_text(file.path()) catch e { fail Failure.read_failed("{e.unquoted()}") }
@@ -31,7 +35,17 @@ fn run(options: Options) {
   ensemble = load(options.forecasts, input.parse_ensemble)
   performances = load(options.performances, input.parse_performances)
   picture = chart.draw(Outlook(ensemble, performances, options.limit), options.unit)
-  io.with_stdout(add => add(picture)) catch e { fail Failure.write_failed("{e.unquoted()}") }
+  write(picture, options) catch io.Error(e) { fail Failure.write_failed("{e.unquoted()}") }
+}
+
+fn write(picture: Str, options: Options) {
+  if options.out is some(out) {
+    is_input = io.is_same_file(out.path(), options.forecasts.path())
+      or io.is_same_file(out.path(), options.performances.path())
+    if is_input { fail Failure.bad_option("--out is one of the inputs") }
+  }
+
+  io.save_or_print(options.out?.path(), add => add(picture))
 }
 
 // Prints the message on standard error, with any control characters escaped, and returns the code.
@@ -44,7 +58,7 @@ fn main() -> u8 {
   run(options) catch failure {
     return match failure {
       :bad_input(message) => report_error(1, message)
-      :read_failed(message) => report_error(2, message)
+      :read_failed(message) | :bad_option(message) => report_error(2, message)
       :write_failed(message) => report_error(3, message)
     }
   }

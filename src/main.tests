@@ -1,5 +1,5 @@
 // These tests run the real main on a simulated machine.
-import server/scenarios { CommandResult, run_command }
+import server/scenarios { CommandResult, check_all_or_nothing, read_file, run_command }
 
 const forecasts_csv = """
   time,low,middle,high
@@ -36,4 +36,33 @@ test "a bad or missing file is named" with scenarios {
     expect run_command("x shows.csv -l 15")
       == CommandResult { exit_code: 2, stderr: "windbox: x: no such file or folder\n" }
   })
+}
+
+test "the limit has to be given, and to be a speed" with scenarios {
+  option = each("", "-l -3", "-l 1000", "-l 15.0001")
+  with_tool(() => {
+    result = run_command("wind.csv shows.csv {option}")
+    expect result.exit_code == 2 and result.stdout == "" and result.stderr.contains("--limit")
+  })
+}
+
+test "--out saves what would have been printed" with scenarios {
+  with_tool(() => {
+    expect run_command("wind.csv shows.csv -l 15 -o chart.svg") == CommandResult {}
+    expect read_file("chart.svg") == run_command("wind.csv shows.csv -l 15").stdout
+    expect run_command("wind.csv shows.csv -l 15 -o nowhere/chart.svg").exit_code == 3
+  })
+}
+
+test "--out never replaces an input" with scenarios {
+  out = each("wind.csv", "./shows.csv")
+  with_tool(() => {
+    expect run_command("wind.csv shows.csv -l 15 -o {out}")
+      == CommandResult { exit_code: 2, stderr: "windbox: --out is one of the inputs\n" }
+    expect read_file("wind.csv") == forecasts_csv and read_file("shows.csv") == performances_csv
+  })
+}
+
+test "whatever fails, a saved chart is whole" with scenarios {
+  with_tool(() => check_all_or_nothing("wind.csv shows.csv -l 15 -o chart.svg"))
 }
