@@ -1,5 +1,44 @@
 #!/bin/sh
 # Runs the built program, $PROGRAM, in an empty folder.
 set -eu
+examples=$(dirname "$0")/../examples
 
-"$PROGRAM" --help | grep -q FORECASTS
+expect_count() {
+  found=$(grep -cF -- "$2" "$1" || true)
+  [ "$found" = "$3" ] || { echo "expected $3 of \"$2\" in $1, but found $found"; exit 1; }
+}
+
+expect_xml() {
+  python3 -c 'import sys, xml.dom.minidom as dom; dom.parse(sys.argv[1])' "$1"
+}
+
+# The example in README.md. A stray is the only forecast over the limit in two performances.
+"$PROGRAM" "$examples/forecasts.csv" "$examples/performances.csv" --limit 15 --out chart.svg
+expect_xml chart.svg
+expect_count chart.svg "class='panel " 2
+expect_count chart.svg ">26 of 50<" 1
+expect_count chart.svg ">20 of 50<" 1
+expect_count chart.svg ">1 of 50<" 2
+expect_count chart.svg ">0 of 50<" 2
+
+# Names can't break the picture, or put markup in it.
+printf 'time,<script>,a&\001b\n2027-07-17 10:00,1,2\n2027-07-17 11:00,3,4\n' > odd.csv
+"$PROGRAM" odd.csv "$examples/performances.csv" --limit 15 --unit '</svg>' > odd.svg
+expect_xml odd.svg
+expect_count odd.svg "<script" 0
+
+# Ten times the usual number of forecasts, hourly for two weeks, with a storm at one of three times.
+awk 'BEGIN {
+  printf "time"
+  for (member = 0; member < 500; member++) printf ",m%d", member
+  for (hour = 0; hour < 336; hour++) {
+    printf "\n2027-07-%02d %02d:00", 10 + int(hour / 24), hour % 24
+    for (member = 0; member < 500; member++) {
+      away = (hour - 100 - 60 * (member % 3)) / 10
+      printf ",%.2f", 4 + rand() + 15 / (1 + away * away)
+    }
+  }
+}' > large.csv
+"$PROGRAM" large.csv "$examples/performances.csv" --limit 15 > large.svg
+expect_count large.svg "class='panel " 3
+expect_count large.svg "class='entry'" 500
