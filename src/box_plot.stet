@@ -28,7 +28,8 @@ pub fn BoxPlot.new(group: Ensemble) -> BoxPlot {
   claim group.forecasts.has(result.central())
   claim every other in result.ranking { other.score <= result.ranking[0].score }
 
-  // Each forecast is ranked once, even if it's a stray.
+  // Each forecast is ranked once, by its score, even if it's a stray.
+  claim result.ranking == rank(group)
   claim is_permutation(result.ranking.map(entry => entry.forecast), group.forecasts)
 
   // The band holds the better half of the ranking at every time.

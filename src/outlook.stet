@@ -34,6 +34,9 @@ pub fn Outlook.new(ensemble: Ensemble, performances: [Performance], wind_limit: 
     )
   }
 
+  // A count says whether it's for the whole performance.
+  claim every risk in result.risks { risk.coverage == limit.coverage(ensemble, risk.performance) }
+
   distances = Distances(ensemble)
   groups = grouping.split(distances).sorted_by(members => -members.size)
   panels = groups.map(members => panel_of(ensemble, members, distances))
