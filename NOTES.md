@@ -2,6 +2,7 @@
 
 ## Open questions about the spec
 - **How different do groups have to be?** Almost any set of curves can be cut into halves that differ more from each other than within themselves on average, even one storm whose timing varies smoothly. So the program asks for more: the *closest* two forecasts from different groups have to differ more than two from either group do on average.
+- **Should stormy hours count for more in a score?** The spec says "how often", so a calm hour counts as much as a stormy one. The central forecast can therefore have one of its group's weaker storms, as in the example's group A. Each panel also gives its range of peaks, and the counts don't depend on the ranking.
 - **What is the wind between two readings?** It's taken to be the straight line that the chart draws. So a short performance between two readings can still be over the limit.
 
 ## Rules that must always hold
@@ -11,3 +12,17 @@
 4. Groups are drawn separately only when they differ more from each other than within themselves.
 5. Every forecast that goes over the limit during a performance is counted, stray or not, and no other is.
 6. A performance that the forecasts don't cover is never shown as clear.
+
+## Other rules
+- A forecast is scored within its own group. Touching one of a pair counts as lying between them. Of equal scores, the earlier column ranks first.
+- Times may be unevenly spaced. In scores and differences, a reading counts for the time that's nearer to it than to another.
+- The central half rounds up. A paler band holds all but the strays.
+- A stray is at some time more than 1.5 widths outside the band, where the band counts as at least its average width. One of the central half is never a stray, and fewer than five forecasts have none.
+- Two forecasts differ by the root mean square of the difference in their speeds.
+- A group takes at least five forecasts, and a tenth of them all. Fewer join the nearest group. Of the splits that are found and are distinct, the one with the most groups is drawn, largest group first, on shared axes.
+- A speed equal to the limit doesn't exceed it. A performance includes the moments at which it starts and ends.
+- A performance that the forecasts only partly cover shows "at least" its count, or "unknown" if that's 0. One that they don't cover shows "unknown".
+- A speed is from 0 to 999.999, so that codes such as -999 and 9999 are refused, as a blank is. A reading with more than three decimal places is rounded up, and such a limit is refused.
+- Times are whole minutes, and may have a T in place of the space. One with a zone is refused. Clock changes aren't known, so across one, write both files in UTC.
+- Forecasts need different names, and at least two times. Performances may overlap, are listed by their starts, and may have other columns, which are ignored.
+- `--out` is refused if it's one of the inputs, and is written whole or not at all.
