@@ -31,7 +31,8 @@ proof fn pairs_by_side(speed: Speed, others: [Speed]) {
   last = others.last() else return
   rest = others[..others.size - 1]
   pairs_by_side(speed, rest)
-  prove others == rest + [last]
+
+  // The last one makes such a pair with each of the rest, except those on its own side.
   prove rest.count(other => other <= speed <= last or last <= speed <= other)
     == rest.size
       - (if last < speed {
