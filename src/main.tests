@@ -1,5 +1,5 @@
 // These tests run the real main on a simulated machine.
-import server/scenarios { CommandResult, check_all_or_nothing, read_file, run_command }
+import server/scenarios { CommandResult, check_all_or_nothing, read_file, run_command, write_file }
 
 const forecasts_csv = """
   time,low,middle,high
@@ -65,4 +65,79 @@ test "--out never replaces an input" with scenarios {
 
 test "whatever fails, a saved chart is whole" with scenarios {
   with_tool(() => check_all_or_nothing("wind.csv shows.csv -l 15 -o chart.svg"))
+}
+
+const storms = embed "../test/storms/"
+
+// Charts one of the files in test/storms, and returns its count and then each panel's size, central
+// forecast and difference from the rest.
+fn storm_summary(file: Str) -> List<Text> {
+  (_, wind) = storms.first_where(((name, _)) => name == file) else panic("the file is there")
+  shows = "name,start,end\nHeadliner,2027-07-17 15:00,2027-07-17 16:00\n"
+  var summary = List<Text>()
+  scenarios.run(main, autostart: false, files: [("shows.csv", shows)], () => {
+    write_file("wind.csv", wind)
+    expect run_command("wind.csv shows.csv --limit 15 --out chart.svg") == CommandResult {}
+    picture = read_file("chart.svg") else panic("the chart was saved")
+    for piece in picture.split('>') {
+      words = piece.cut('<').0.cut(',').0
+      is_count = words.cut_text(" of ").1?.to_int() is not none and words[0].is_digit()
+      if is_count or words.starts_with("Most central: ") or words.starts_with("from the rest") {
+        summary.push(words)
+      }
+    }
+  })
+
+  summary
+}
+
+test "a storm that may miss has its own panel" with scenarios {
+  expect storm_summary("may_miss.csv") == [
+    "3 of 10",
+    "5 of 10",
+    "Most central: calm3",
+    "from the rest by about 6.78 m/s",
+    "5 of 10",
+    "Most central: storm3",
+    "from the rest by about 6.78 m/s",
+  ]
+  expect storm_summary("may_miss_fifty.csv") == [
+    "13 of 50",
+    "30 of 50",
+    "Most central: calm29",
+    "from the rest by about 4.57 m/s",
+    "20 of 50",
+    "Most central: storm12",
+    "from the rest by about 4.57 m/s",
+  ]
+}
+
+test "the step up to the storms has to be more than their peaks differ" with scenarios {
+  expect storm_summary("step_equals_spread.csv") == ["2 of 10", "10 of 10", "Most central: calm1"]
+  expect storm_summary("step_just_wider.csv") == [
+    "2 of 10",
+    "5 of 10",
+    "Most central: calm1",
+    "from the rest by about 5.56 m/s",
+    "5 of 10",
+    "Most central: storm3",
+    "from the rest by about 5.56 m/s",
+  ]
+}
+
+test "storms that are too scattered or too few share the calm panel" with scenarios {
+  expect storm_summary(each("scattered_hours.csv", "four_storms.csv"))
+    == ["2 of 10", "10 of 10", "Most central: calm3"]
+}
+
+test "groups that are found by their curves give their closest pair" with scenarios {
+  expect storm_summary("early_and_late.csv") == [
+    "0 of 10",
+    "5 of 10",
+    "Most central: early3",
+    "from the rest by 8.51 m/s or more",
+    "5 of 10",
+    "Most central: late3",
+    "from the rest by 8.51 m/s or more",
+  ]
 }
