@@ -52,3 +52,57 @@ test "storms at a few distinct times are found" {
   expect groups.size == stories
   for story, group in groups { expect group.all(index => index % stories == story) }
 }
+
+// Some forecasts are calm and some have a storm, whose hour and strength vary. With so few speeds,
+// steps often tie with each other, and with the average difference within a side.
+fn doubtful_storm(edit rng: random.Rng) -> Ensemble {
+  count = if rng.below(10) == 0 { 48 + rng.below(20) } else { 9 + rng.below(8) }
+  (hours, weakest, range) = (1 + rng.below(6), 2 + rng.below(8), 1 + rng.below(10))
+  stormy = 1 + rng.below(9)
+  hourly(List.filled_by(count, _ => {
+    var speeds = List.filled_by(6, _ => rng.below(3))
+    if rng.below(10) < stormy { speeds[rng.below(hours)] += weakest + rng.below(range) }
+    speeds
+  }))
+}
+
+// Averages a measure over each two different forecasts. Floats tell fractions this small apart.
+fn average(these: Members, those: Members, measure: fn(Size, Size) -> Int) -> F64 {
+  values = these.flat_map(a => those.filter(b => b != a).map(b => measure(a, b)))
+  F64(values.sum()) / F64(values.size)
+}
+
+// A slow model of the split by peaks.
+fn model_sides(ensemble: Ensemble) -> List<Members> {
+  peaks = ensemble.forecasts.map(forecast => forecast.speeds.sorted().reversed()[0].units)
+  all = Members.filled_by(peaks.size, index => Size(index))
+  var widest = 0, sides = List<Members>()
+  for peak in peaks.sorted() {
+    (low, high) = (all.filter(a => peaks[a] <= peak), all.filter(a => peaks[a] > peak))
+    if [low, high].any(side => side.size < 5 or side.size * 10 < all.size) { continue }
+    step = high.map(a => peaks[a]).sorted()[0] - peak
+    if step > widest { (widest, sides) = (step, [low, high]) }
+  }
+
+  if sides.is_empty() { return [all] }
+  rows = Distances(ensemble).rows
+  across = average(sides[0], sides[1], (a, b) => rows[a][b])
+  stand_apart = sides.all(side => {
+    F64(widest) > average(side, side, (a, b) => (peaks[a] - peaks[b]).abs())
+      and across > average(side, side, (a, b) => rows[a][b])
+  })
+
+  if stand_apart { sides } else { [all] }
+}
+
+test "forecasts that their curves don't split are split by their peaks, as a model does" (
+  seed: u8,
+) {
+  var rng = random.new(seed)
+  for _ in 0..20 {
+    ensemble = doubtful_storm(edit rng)
+    by_curves = split(Distances(ensemble))
+    expected = if by_curves.size > 1 { by_curves } else { model_sides(ensemble) }
+    expect groups_of(ensemble) == expected.sorted()
+  }
+}
