@@ -1,25 +1,29 @@
 # Notes
 
 ## Open questions about the spec
-- **How different do groups have to be?** Almost any set of curves can be cut into halves that differ more from each other than within themselves on average, even one storm whose timing varies smoothly. So the program asks for more: the *closest* two forecasts from different groups have to differ more than two from either group do on average.
-- **Should stormy hours count for more in a score?** The spec says "how often", so a calm hour counts as much as a stormy one. The central forecast can therefore have one of its group's weaker storms, as in the example's group A. Each panel also gives its range of peaks, and the counts don't depend on the ranking.
-- **What is the wind between two readings?** It's taken to be the straight line that the chart draws. So a short performance between two readings can still be over the limit.
+None.
 
 ## Rules that must always hold
 1. The central line is one of the forecasts that I gave, and none in its group lies between pairs of the others more often.
 2. The band holds the central half of its group, all the way along.
 3. Every forecast belongs to exactly one group.
-4. Groups are drawn separately only when they differ more from each other than within themselves.
+4. Groups are drawn separately only when they differ more from each other than within themselves, however they were found.
 5. Every forecast that goes over the limit during a performance is counted, stray or not, and no other is.
 6. A performance that the forecasts don't cover is never shown as clear.
 
 ## Other rules
 - A forecast is scored within its own group. Touching one of a pair counts as lying between them. Of equal scores, the earlier column ranks first.
+- A calm hour counts as much as a stormy one in a score, so the central forecast can have one of its group's weaker storms.
+- The wind between two readings is the straight line that the chart draws, so a short performance between two readings can still be over the limit.
 - Times may be unevenly spaced. In scores and differences, a reading counts for the time that's nearer to it than to another.
 - The central half rounds up. A paler band holds all but the strays.
 - A stray is at some time more than 1.5 widths outside the band, where the band counts as at least its average width. One of the central half is never a stray, and fewer than five forecasts have none.
-- Two forecasts differ by the root mean square of the difference in their speeds.
-- A group takes at least five forecasts, and a tenth of them all. Fewer join the nearest group. Of the splits that are found and are distinct, the one with the most groups is drawn, largest group first, on shared axes.
+- Two forecasts differ by the root mean square of the difference in their speeds, rounded down to a thousandth.
+- A group takes at least five forecasts, and a tenth of them all. Groups are drawn largest first, on shared axes. Of the two sides of a split by peaks, the one with the first column comes first if they're the same size.
+- Groups are first sought by their curves. The *closest* two forecasts from different groups have to differ more than two from either group do on average, and the captions give that least difference. Forecasts too few for a group join the nearest. Of the splits that are found and pass, the one with the most groups is drawn.
+- Only if that finds no groups, the forecasts are ordered by their peaks (highest readings), and cut at the widest step between neighbours that leaves enough for a group on both sides. Of equal steps it's the lowest, and no other cut is tried. The sides are groups just when both of these hold for each side, where equal isn't more:
+  - The step is more than the average difference between two of the side's peaks.
+  - Two forecasts from different sides differ more on average than two within the side do. The captions give that average across the sides, as "from the rest by about 6.78 m/s".
 - A speed equal to the limit doesn't exceed it. A performance includes the moments at which it starts and ends.
 - A performance that the forecasts only partly cover shows "at least" its count, or "unknown" if that's 0. One that they don't cover shows "unknown".
 - A speed is from 0 to 999.999, so that codes such as -999 and 9999 are refused, as a blank is. A reading with more than three decimal places is rounded up, and such a limit is refused.

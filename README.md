@@ -4,6 +4,8 @@ Draws box plots of whole wind forecasts, as one SVG picture.
 
 Averaging fifty forecasts flattens a storm whose timing varies. So windbox ranks each whole curve by how often it lies between pairs of the others, and draws the most central one, a band that holds the central half, and any strays. If the forecasts form distinct groups, each gets its own panel and ranking. Above the panels, it counts the forecasts that exceed the stage's wind limit during each performance.
 
+Groups are first sought by their whole curves. If that finds none, windbox looks for a wide step between the forecasts' peaks, so that a storm which may not come at all is drawn apart from the calm forecasts. That has a limit: a storm whose hour varies very widely may still share a panel with the calm forecasts. The counts don't depend on the panels.
+
 ## Running it
 
     stet build
@@ -31,7 +33,7 @@ These hold of the figures that the picture is drawn from, in any run that finish
 - Each central line is one of the given forecasts, and none in its group has a higher score. The count of pairs around a speed at one time is exact. Adding those counts up into a score is only tested, against a slow model.
 - The band holds the higher-scoring half of its group at every reading. That it's no wider is only tested.
 - The split puts every forecast in exactly one group. Making a panel of each group is only tested.
-- If there are several groups, any two forecasts from different ones differ more than two from either do on average. Measuring those differences, and finding the groups that are there, is only tested.
+- If there are several groups, however they were found, two forecasts from different ones differ more on average than two from either do. For groups that were found by their curves, even the closest two do. Measuring those differences, and finding the groups that are there, is only tested. So is the choice of a step between peaks, and whether it's wide enough, against a slow model.
 - A performance's count is exactly the number of forecasts, strays included, that are over the limit at some minute of it. It's marked as complete just when the forecasts cover the whole performance.
 
 Reading the files, picking the strays, each group's share of a count, drawing and saving are only tested. Overflow and indexes are checked at run time.

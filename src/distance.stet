@@ -46,12 +46,19 @@ pub fn Distances.spread(self, members: [Size]) -> Distance {
   @total(members, members) / (members.size * (members.size - 1))
 }
 
+// Returns the average distance between two, one from each side, rounded down.
+pub fn Distances.average(self, these: [Size], those: [Size]) -> Distance {
+  @total(these, those) / (these.size * those.size)
+}
+
 // Returns the distance between the closest two, one from each side.
 pub fn Distances.gap(self, these: [Size], those: [Size]) -> Distance {
   proved require @covers(these) and @covers(those)
   claim every a in these {
     every b in those { result <= @rows[a][b] }
   }
+
+  claim result * those.size * these.size <= these.sum(a => those.sum(b => Int(@rows[a][b])))
 
   var least = @rows[these[0]][those[0]]
   for a in these {

@@ -5,6 +5,7 @@ test "steady forecasts are as far apart as their speeds" {
   expect distances.rows[1] == [1000, 0, 2000, 7000]
   expect distances.spread([0, 1, 2]) == 2000
   expect distances.gap([0, 1], [3, 2]) == 2000
+  expect distances.average([0, 1], [3, 2]) == 5000
 }
 
 test "a reading counts for the time that it stands for" {

@@ -1,17 +1,39 @@
 // Splits forecasts that tell different stories. Clustering proposes a few ways to split them, and
-// `are_distinct` decides whether any is good enough.
+// `are_distinct` decides whether any is good enough. If none is, their peaks may still split them.
 import ./distance { Distances }
+import ./wind { Speed }
 
 // Forecasts, by their positions in the ensemble.
 pub type Members = List<Size>
 
+// What the groups were found by.
+pub type Basis = curves | peaks
+
+// There's just one group if the forecasts have no distinct groups.
+pub data Split { groups: List<Members>, basis: Basis }
+
 // A story takes five forecasts, and a tenth of them all. Fewer than that join the nearest group.
 fn fewest_members(count: Size) -> Size { max(5, count.ceil_div(10)) }
 
-// Returns the groups. There's just one if the forecasts have no distinct groups.
-pub fn split(distances: Distances) -> List<Members> {
+// `peaks` has each forecast's highest reading.
+pub fn split(distances: Distances, peaks: [Speed]) -> Split {
+  require peaks.size == distances.rows.size
+  claim is_partition(result.groups, distances.rows.size)
+  claim differ_more_on_average(result.groups, distances)
+  claim if result.basis is :curves { differ_more_than_within(result.groups, distances) }
+
+  groups = split_by_curves(distances)
+  if groups.size == 1 and split_by_peaks(distances, peaks) is some(sides) {
+    return Split { groups: sides, basis: :peaks }
+  }
+
+  Split { groups, basis: :curves }
+}
+
+fn split_by_curves(distances: Distances) -> List<Members> {
   claim is_partition(result, distances.rows.size)
   claim differ_more_than_within(result, distances)
+  claim differ_more_on_average(result, distances)
 
   var best: List<Members> = [everyone(distances.rows.size)]
   for cores in propose_cores(distances) {
@@ -20,6 +42,42 @@ pub fn split(distances: Distances) -> List<Members> {
   }
 
   best
+}
+
+// Storms at varying hours can be as far from each other as the nearest is from a calm forecast, so
+// this asks only that the two sides differ more on average.
+fn split_by_peaks(distances: Distances, peaks: [Speed]) -> List<Members>? {
+  require peaks.size == distances.rows.size
+  claim if result is some(sides) {
+    is_partition(sides, distances.rows.size) and differ_more_on_average(sides, distances)
+  }
+
+  order = everyone(peaks.size).sorted_by(index => peaks[index])
+  rising = order.map(index => peaks[index].units)
+  cut = try widest_step(rising)
+  step = rising[cut] - rising[cut - 1]
+  if step <= spread_of(rising[..cut]) or step <= spread_of(rising[cut..]) { return none }
+
+  // The side with the first column comes first, as it does among clusters.
+  sides = gather_around([order[..cut].sorted(), order[cut..].sorted()].sorted(), distances)
+  if not is_apart_on_average(sides[0], sides[1], distances) { return none }
+  if not is_apart_on_average(sides[1], sides[0], distances) { return none }
+  sides
+}
+
+// Returns how many peaks are below the widest step that leaves enough for a group on each side. Of
+// equal steps, it takes the lowest.
+fn widest_step(rising: [Int]) -> Int? {
+  fewest = fewest_members(rising.size)
+  var cuts = List<Int>()
+  for cut in fewest..=rising.size - fewest { cuts.push(cut) }
+  cuts.max_by(cut => rising[cut] - rising[cut - 1])
+}
+
+// Returns the average difference between two of the peaks, rounded down. A whole number is more
+// than that just when it's more than the exact average.
+fn spread_of(peaks: [Int]) -> Int {
+  peaks.sum(a => peaks.sum(b => (a - b).abs())) / (peaks.size * (peaks.size - 1))
 }
 
 // Each forecast is in exactly one group, once, and the groups hold nothing else.
@@ -46,9 +104,26 @@ spec fn stands_apart(group: Members, other: Members, distances: Distances) -> Bo
   }
 }
 
+// Two forecasts from different groups differ more on average than two from either group do.
+pub spec fn differ_more_on_average(groups: [Members], distances: Distances) -> Bool {
+  every i, group in groups {
+    every j, other in groups { i == j or stands_apart_on_average(group, other, distances) }
+  }
+}
+
+spec fn stands_apart_on_average(group: Members, other: Members, distances: Distances) -> Bool {
+  if not distances.covers(group) or not distances.covers(other) { return false }
+  within = group.sum(a => group.sum(b => Int(distances.rows[a][b])))
+  across = group.sum(a => other.sum(b => Int(distances.rows[a][b])))
+
+  // Both averages are multiplied by group.size * (group.size - 1) * other.size.
+  across * (group.size - 1) > within * other.size
+}
+
 fn are_distinct(groups: [Members], distances: Distances) -> Bool {
   proved require every group in groups { distances.covers(group) }
   claim if result { differ_more_than_within(groups, distances) }
+  claim if result { differ_more_on_average(groups, distances) }
 
   for i, group in groups {
     for j, other in groups {
@@ -62,8 +137,33 @@ fn are_distinct(groups: [Members], distances: Distances) -> Bool {
 fn is_apart(group: Members, other: Members, distances: Distances) -> Bool {
   proved require distances.covers(group) and distances.covers(other)
   claim if result { stands_apart(group, other, distances) }
+  claim if result { stands_apart_on_average(group, other, distances) }
 
-  distances.gap(group, other) > distances.spread(group)
+  (gap, spread) = (distances.gap(group, other), distances.spread(group))
+  spec within = group.sum(a => group.sum(b => Int(distances.rows[a][b])))
+  spec across = group.sum(a => other.sum(b => Int(distances.rows[a][b])))
+  if gap > spread {
+    proof average_beats(gap, across, within, group.size, other.size)
+  }
+
+  gap > spread
+}
+
+// If the closest pair across two groups, of n and m, beats the average within the first, then so
+// does the average across them.
+proof fn average_beats(gap: Int, across: Int, within: Int, n: Int, m: Int) {
+  require n >= 2 and m >= 1
+  require gap * m * n <= across and gap * (n * (n - 1)) > within
+  claim across * (n - 1) > within * m
+}
+
+// It compares totals, since two averages that differ could round to the same number.
+fn is_apart_on_average(group: Members, other: Members, distances: Distances) -> Bool {
+  proved require distances.covers(group) and distances.covers(other)
+  claim if result { stands_apart_on_average(group, other, distances) }
+
+  (across, within) = (distances.total(group, other), distances.total(group, group))
+  i128(across) * (group.size - 1) > i128(within) * other.size
 }
 
 pub fn everyone(count: Size) -> Members { List.filled_by(count, index => Size(index)) }

@@ -1,8 +1,11 @@
 import random
+import ./distance { Distance }
 import ./fixtures { hourly, steady }
 import ./wind { Ensemble }
 
-fn groups_of(ensemble: Ensemble) -> List<Members> { split(Distances(ensemble)).sorted() }
+fn groups_of(ensemble: Ensemble) -> List<Members> {
+  split(Distances(ensemble), ensemble.forecasts.map(forecast => forecast.peak())).groups.sorted()
+}
 
 // A day of gusty forecasts, each with a storm that peaks at the given hour.
 fn storms(peaks: [F64], seed: Int) -> Ensemble {
@@ -53,6 +56,40 @@ test "storms at a few distinct times are found" {
   for story, group in groups { expect group.all(index => index % stories == story) }
 }
 
+// `apart` gives the distance between two forecasts, and gets the earlier one first.
+fn split_of(peaks: List<Int>, apart: fn(Int, Int) -> Distance) -> Split {
+  rows = List.filled_by(peaks.size, a => {
+    List.filled_by(peaks.size, b => if a == b { Distance(0) } else { apart(min(a, b), max(a, b)) })
+  })
+
+  split(Distances { rows }, peaks.map(peak => Speed(peak)))
+}
+
+test "the curves have to differ more across the sides than within each, by however little" {
+  peaks = List.filled(5, 3) + List.filled(6, 20)
+  is_low_side_tight = each(true, false)
+  extra = each(0, 1)
+  found = split_of(peaks, (a, b) => {
+    is_in_tight_side = if is_low_side_tight { b < 5 } else { a >= 5 }
+    if is_in_tight_side { 10 } else if (a, b) == (0, 5) { 1000 + extra } else { 1000 }
+  })
+
+  expect found.groups.size == 1 + extra
+}
+
+test "of equal steps between peaks, the lowest is cut" {
+  // Either cut would pass the other tests.
+  peaks = List.filled(5, 21) + List.filled(5, 11) + List.filled(5, 1)
+  expect split_of(peaks, (a, b) => if a < 5 and b >= 10 { 1001 } else { 1000 })
+    == Split { groups: [[0, 1, 2, 3, 4, 5, 6, 7, 8, 9], [10, 11, 12, 13, 14]], basis: :peaks }
+}
+
+test "a wider step that leaves too few on one side is passed over" {
+  peaks: List<Int> = [1, 1, 1, 1, 1, 11, 11, 11, 11, 11, 30]
+  expect split_of(peaks, (a, b) => if a == 0 and b >= 5 { 1001 } else { 1000 }).groups
+    == [[0, 1, 2, 3, 4], [5, 6, 7, 8, 9, 10]]
+}
+
 // Some forecasts are calm and some have a storm, whose hour and strength vary. With so few speeds,
 // steps often tie with each other, and with the average difference within a side.
 fn doubtful_storm(edit rng: random.Rng) -> Ensemble {
@@ -101,7 +138,7 @@ test "forecasts that their curves don't split are split by their peaks, as a mod
   var rng = random.new(seed)
   for _ in 0..20 {
     ensemble = doubtful_storm(edit rng)
-    by_curves = split(Distances(ensemble))
+    by_curves = split_by_curves(Distances(ensemble))
     expected = if by_curves.size > 1 { by_curves } else { model_sides(ensemble) }
     expect groups_of(ensemble) == expected.sorted()
   }

@@ -1,13 +1,15 @@
 // Everything that the chart says, worked out before anything is drawn.
 import ./box_plot { BoxPlot }
 import ./distance { Distances }
-import ./grouping { Members }
+import ./grouping { Basis, Members }
 import ./limit { Coverage, Performance, exceeds }
 import ./wind { Ensemble, Speed, Thousandths }
 
-// How much a group's forecasts differ from each other on average, and the least that any of them
-// differs from one outside it.
-pub data Separation { spread: Speed, gap: Speed }
+// How much a group's forecasts differ from those outside it, by the standard that split them.
+pub type Gap = at_least(Speed) | on_average(Speed)
+
+// How much a group's forecasts differ from each other on average, and from the rest.
+pub data Separation { spread: Speed, gap: Gap }
 
 // One group. It has no separation if it's the only one.
 pub data Panel { group: Ensemble, plot: BoxPlot, separation: Separation? }
@@ -38,8 +40,9 @@ pub fn Outlook.new(ensemble: Ensemble, performances: [Performance], wind_limit: 
   claim every risk in result.risks { risk.coverage == limit.coverage(ensemble, risk.performance) }
 
   distances = Distances(ensemble)
-  groups = grouping.split(distances).sorted_by(members => -members.size)
-  panels = groups.map(members => panel_of(ensemble, members, distances))
+  split = grouping.split(distances, ensemble.forecasts.map(forecast => forecast.peak()))
+  groups = split.groups.sorted_by(members => -members.size)
+  panels = groups.map(members => panel_of(ensemble, members, split.basis, distances))
   risks = performances.map(performance => Risk {
     performance,
     coverage: limit.coverage(ensemble, performance),
@@ -50,7 +53,7 @@ pub fn Outlook.new(ensemble: Ensemble, performances: [Performance], wind_limit: 
   Outlook { ensemble, wind_limit, panels, risks }
 }
 
-fn panel_of(ensemble: Ensemble, members: Members, distances: Distances) -> Panel {
+fn panel_of(ensemble: Ensemble, members: Members, basis: Basis, distances: Distances) -> Panel {
   proved require distances.covers(members)
   claim ensemble.forecasts.has(result.plot.central())
 
@@ -59,17 +62,20 @@ fn panel_of(ensemble: Ensemble, members: Members, distances: Distances) -> Panel
     forecasts: members.map(index => ensemble.forecasts[index]),
   }
 
-  Panel { plot: BoxPlot(group), group, separation: separation_of(members, distances) }
+  Panel { plot: BoxPlot(group), group, separation: separation_of(members, basis, distances) }
 }
 
-fn separation_of(members: Members, distances: Distances) -> Separation? {
+fn separation_of(members: Members, basis: Basis, distances: Distances) -> Separation? {
   proved require distances.covers(members)
 
   outsiders = grouping.everyone(distances.rows.size).filter(index => not members.has(index))
   if outsiders.is_empty() { return none }
   Separation {
     spread: Thousandths.units(distances.spread(members)),
-    gap: Thousandths.units(distances.gap(members, outsiders)),
+    gap: match basis {
+      :curves => :at_least(Thousandths.units(distances.gap(members, outsiders)))
+      :peaks => :on_average(Thousandths.units(distances.average(members, outsiders)))
+    },
   }
 }
 

@@ -12,8 +12,17 @@ test "a stray counts toward the number over the limit" {
 test "the largest group comes first, and each is ranked by itself" {
   outlook = Outlook(steady([1, 2, 3, 4, 5, 21, 22, 23, 24, 25, 26, 27]), [show], 22)
   expect outlook.panels.map(panel => panel.plot.central().name) == ["f8", "f2"]
-  expect outlook.panels[1].separation == Separation { spread: 2, gap: 16 }
+  expect outlook.panels[1].separation == Separation { spread: 2, gap: :at_least(16) }
   expect outlook.risks[0].over_by_panel == [5, 0]
+}
+
+test "groups that are split by their peaks keep the order of their columns in a tie" {
+  calm: List<List<Int>> = List.filled(5, [0, 0, 0, 0])
+  storms: List<List<Int>> = [[0, 9, 0, 0], [0, 8, 0, 0], [0, 0, 9, 0], [0, 0, 8, 0], [0, 4, 4, 0]]
+  curves = each(calm + storms, storms + calm)
+  outlook = Outlook(hourly(curves), [show], 15)
+  expect outlook.panels.all(panel => panel.separation?.gap is some(:on_average(_)))
+  expect outlook.panels.flat_map(panel => panel.group.forecasts) == outlook.ensemble.forecasts
 }
 
 // Several equal forecasts, so that generated ensembles often have groups.

@@ -4,13 +4,15 @@ import unicode
 import ./axes { Axes, format_time, speed_label, tick_label }
 import ./box_plot { Span }
 import ./layout { Block, margin, plot_left, plot_right, time_x }
-import ./outlook { Outlook, Panel }
+import ./outlook { Gap, Outlook, Panel }
 import ./ranking_view
 import ./svg { Point }
 import ./wind { Ensemble, Forecast, Minute, Speed, Thousandths }
 
 const plot_top = 34.0
 const line_height = 19.0
+
+type Hundredths = Decimal(2)
 
 // Places curves on a panel.
 data Frame { axes: Axes, times: List<Minute>, height: F64 }
@@ -90,14 +92,25 @@ fn facts(panel: Panel, unit: Str) -> List<Fact> {
   ]
 
   if panel.separation is some(separation) {
-    (spread, gap) = (F64(separation.spread).to_fixed(2), F64(separation.gap).to_fixed(2))
+    (spread, gap) = (F64(separation.spread).to_fixed(2), gap_label(separation.gap, unit))
     found.push(Fact {
       lead: "The curves differ",
-      lines: ["from each other by about {spread},", "from the rest by {gap} {unit} or more"],
+      lines: ["from each other by about {spread},", "from the rest by {gap}"],
     })
   }
 
   found
+}
+
+fn gap_label(gap: Gap, unit: Str) -> Text {
+  match gap {
+    :at_least(speed) => "{F64(speed).to_fixed(2)} {unit} or more"
+    :on_average(speed) => {
+      // As a float, 1.005 would round down.
+      rounded = Hundredths.from_decimal(speed, :half_up) else panic("a speed is small")
+      "about {rounded} {unit}"
+    }
+  }
 }
 
 // The performances, the grid and the labels of both axes.
