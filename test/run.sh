@@ -42,3 +42,21 @@ awk 'BEGIN {
 "$PROGRAM" large.csv "$examples/performances.csv" --limit 15 > large.svg
 expect_count large.svg "class='panel " 3
 expect_count large.svg "class='entry'" 500
+
+# As many again, where two in five have a storm. Its hour varies too much for the curves to split.
+awk 'BEGIN {
+  printf "time"
+  for (member = 0; member < 500; member++) printf ",m%d", member
+  for (hour = 0; hour < 336; hour++) {
+    printf "\n2027-07-%02d %02d:00", 10 + int(hour / 24), hour % 24
+    for (member = 0; member < 500; member++) {
+      away = (hour - 100 - member / 16) / 10
+      strength = member % 5 < 2 ? 11 + member % 7 : member % 4
+      printf ",%.2f", 4 + 8 * rand() + strength / (1 + away * away)
+    }
+  }
+}' > doubtful.csv
+"$PROGRAM" doubtful.csv "$examples/performances.csv" --limit 15 > doubtful.svg
+expect_count doubtful.svg ">from the rest by about " 2
+expect_count doubtful.svg ">300 of 500, " 1
+expect_count doubtful.svg ">200 of 500, " 1
