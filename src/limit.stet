@@ -12,6 +12,11 @@ pub fn coverage(ensemble: Ensemble, performance: Performance) -> Coverage {
     == ((any time in ensemble.times { time <= performance.start })
       and any time in ensemble.times { time >= performance.end })
 
+  // It's missing just when it's over before the first reading, or begins after the last.
+  claim (result == :missing)
+    == ((every time in ensemble.times { time > performance.end })
+      or every time in ensemble.times { time < performance.start })
+
   if ensemble.start() <= performance.start and performance.end <= ensemble.end() { return :whole }
   if performance.end < ensemble.start() or ensemble.end() < performance.start { return :missing }
   :partial

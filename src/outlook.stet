@@ -39,6 +39,11 @@ pub fn Outlook.new(ensemble: Ensemble, performances: [Performance], wind_limit: 
   // A count says whether it's for the whole performance.
   claim every risk in result.risks { risk.coverage == limit.coverage(ensemble, risk.performance) }
 
+  // No count is shown for a performance outside the forecasts, so it mustn't have one to hide.
+  claim every risk in result.risks {
+    if risk.coverage is :missing { risk.over == 0 }
+  }
+
   distances = Distances(ensemble)
   split = grouping.split(distances, ensemble.forecasts.map(forecast => forecast.peak()))
   groups = split.groups.sorted_by(members => -members.size)

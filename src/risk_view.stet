@@ -14,6 +14,9 @@ table Status | slot_class: Str | text_class: Str {
   unknown    | "unknown"       | "strong"
 }
 
+// The forecasts cover all of the performance, and none of them is over the limit.
+spec fn is_clear(risk: Risk) -> Bool { risk.coverage is :whole and risk.over == 0 }
+
 fn status_of(risk: Risk) -> Status {
   if risk.over > 0 { :at_risk } else if risk.coverage is :whole { :clear } else { :unknown }
 }
@@ -38,6 +41,10 @@ pub fn draw(outlook: Outlook, axes: Axes, unit: Str) -> Block {
 
 // The performance's name and times, and its place on the time axis, which fills with its count.
 fn slot(risk: Risk, total: Size, axes: Axes, top: F64) -> Html {
+  // Its slot is drawn as clear just when it is, and as at risk just when a forecast is over.
+  claim (any svg.rect(class, _) returned _ { class == "clear" }) == is_clear(risk)
+  claim (any svg.rect(class, _) returned _ { class == "at-risk" }) == (risk.over > 0)
+
   performance = risk.performance
   (start, end) =
     (format_time("%a %-d %b, %R", performance.start), format_time("%R", performance.end))
@@ -56,6 +63,15 @@ fn slot(risk: Risk, total: Size, axes: Axes, top: F64) -> Html {
 
 // The count, above a bar that shows which groups it comes from.
 fn tally(risk: Risk, outlook: Outlook, top: F64) -> Html {
+  claim any svg.text(_, _, _, words) returned _ {
+    words == verdict(risk, outlook.ensemble.forecasts.size)
+  }
+
+  // An empty track would look like a count of 0.
+  claim before svg.rect(class, _) {
+    if class == "track" { risk.coverage is :whole }
+  }
+
   total = outlook.ensemble.forecasts.size
   var shapes: List<Html> = [
     svg.text(status_of(risk).text_class, figures_left, top + 13.0, verdict(risk, total)),
@@ -74,6 +90,15 @@ fn tally(risk: Risk, outlook: Outlook, top: F64) -> Html {
 }
 
 fn verdict(risk: Risk, total: Size) -> Text {
+  // A bare count is only given for a performance that's wholly covered.
+  claim if risk.coverage is :whole {
+    result == "{risk.over} of {total}"
+  } else if risk.coverage is :partial and risk.over > 0 {
+    result.starts_with("at least {risk.over} of {total}")
+  } else {
+    result.starts_with("unknown")
+  }
+
   match risk.coverage {
     :whole => "{risk.over} of {total}"
     :partial if risk.over > 0 => "at least {risk.over} of {total}: only partly forecast"
