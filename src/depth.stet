@@ -1,6 +1,6 @@
 // Scores a forecast by how often it lies between pairs of the others. Statisticians call this its
 // modified band depth.
-import ./wind { Ensemble, Speed }
+import ./wind { Ensemble, Speed, time_nearest }
 
 // Counts the pairs of `others` that have `speed` between them, by looking at each pair.
 spec fn every_pair_around(speed: Speed, others: [Speed]) -> Int {
@@ -44,12 +44,33 @@ proof fn pairs_by_side(speed: Speed, others: [Speed]) {
       })
 }
 
+// How long a forecast lies between each pair of the others, added up, in half minutes.
+pub spec fn time_between_pairs(ensemble: Ensemble, index: Int) -> Int {
+  range_list(0, ensemble.times.size).sum(step => time_between_pairs_at(ensemble, index, step))
+}
+
+spec fn time_between_pairs_at(ensemble: Ensemble, index: Int, step: Int) -> Int {
+  if not 0 <= index < ensemble.forecasts.size or not 0 <= step < ensemble.times.size { return 0 }
+  speeds = ensemble.forecasts.map(forecast => forecast.speeds[step])
+  time_nearest(ensemble.times, step) * every_pair_around(speeds[index], speeds.without(index))
+}
+
 // Returns the pairs of other forecasts that this one lies between, summed over time.
 pub fn score(ensemble: Ensemble, index: Size) -> Int {
+  claim result == time_between_pairs(ensemble, index)
+
   var total = 0
   for step, speed in ensemble.forecasts[index].speeds {
+    invariant total == range_list(0, step).sum(at => time_between_pairs_at(ensemble, index, at))
+
     var others = ensemble.forecasts.map(forecast => forecast.speeds[step])
+    spec in_order = others.without(index)
     _ = others.swap_remove(index)
+    proof pairs_by_side(speed, others)
+    proof pairs_by_side(speed, in_order)
+    prove others.count(other => other < speed) == in_order.count(other => other < speed)
+    prove others.count(other => other > speed) == in_order.count(other => other > speed)
+    prove every_pair_around(speed, others) == every_pair_around(speed, in_order)
     total += ensemble.weight(step) * pairs_around(speed, others)
   }
 
