@@ -1,3 +1,4 @@
+import random
 import ./fixtures { SmallCurves, hourly, steady, uneven }
 
 fn stray_names(group: Ensemble) -> List<Text> { BoxPlot(group).strays.map(stray => stray.name) }
@@ -46,5 +47,34 @@ test "the band is no wider than the central half, and the whiskers than the rest
       .filter(forecast => not plot.strays.has(forecast))
       .map(forecast => forecast.speeds[step])
     expect outer.min() == plot.whiskers[step].low and outer.max() == plot.whiskers[step].high
+  }
+}
+
+test "of equal scores, the earlier column ranks first" (curves: SmallCurves) {
+  group = uneven(curves)
+  keys = BoxPlot(group).ranking
+    .map(entry => (-entry.score, group.forecasts.find(entry.forecast) else -1))
+  expect keys.is_sorted()
+}
+
+test "the strays are just those that pass a fence on either side of the band" (seed: u8) {
+  var rng = random.new(seed)
+  for _ in 0..10 {
+    // Most speeds are close together, so that the others are often near a fence.
+    group = hourly(List.filled_by(3 + rng.below(9), _ => {
+      List.filled_by(4, _ => if rng.below(6) == 0 { rng.below(20) } else { 8 + rng.below(4) })
+    }))
+
+    plot = BoxPlot(group)
+    widths = plot.band.map(span => F64(span.high) - F64(span.low))
+    expected = group.forecasts.filter(forecast => [0, 1, 2, 3].any(step => {
+      (span, speed) = (plot.band[step], F64(forecast.speeds[step]))
+      reach = 1.5 * max(widths[step], widths.sum() / 4.0)
+      group.forecasts.size >= 5
+        and (speed < F64(span.low) - reach or speed > F64(span.high) + reach)
+    }))
+
+    expect plot.strays.map(stray => stray.name).sorted()
+      == expected.map(stray => stray.name).sorted()
   }
 }
