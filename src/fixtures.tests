@@ -1,4 +1,5 @@
 // Forecasts for the other tests.
+import random
 import ./wind { Ensemble, Forecast, Minute, Speed }
 
 // The forecasts are named f0, f1 and so on.
@@ -23,4 +24,22 @@ pub type SmallCurves = List<[SmallSpeed; 4]> where 1 <= it.size <= 16
 
 pub fn uneven(curves: SmallCurves) -> Ensemble {
   at_times([0, 10, 20, 50], curves.map(curve => curve.map(speed => Int(speed))))
+}
+
+// A few stories, in shuffled columns. Some are too small to be groups, some overlap, and a few
+// forecasts belong to none. With so few speeds, distances often tie.
+pub fn loose_stories(edit rng: random.Rng) -> Ensemble {
+  (range, gusts) = (4 + rng.below(20), 1 + rng.below(4))
+  var curves = List<List<Int>>()
+  for _ in 0..1 + rng.below(4) {
+    story = List.filled_by(3, _ => rng.below(range))
+    for _ in 0..4 + rng.below(5) { curves.push(story.map(speed => speed + rng.below(gusts))) }
+  }
+
+  for _ in 0..rng.below(4) {
+    curves.push(List.filled_by(3, _ => rng.below(range + gusts)))
+  }
+
+  rng.shuffle(edit curves)
+  hourly(curves)
 }

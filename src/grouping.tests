@@ -1,11 +1,13 @@
 import random
 import ./distance { Distance }
-import ./fixtures { hourly, steady }
+import ./fixtures { hourly, loose_stories, steady }
 import ./wind { Ensemble }
 
-fn groups_of(ensemble: Ensemble) -> List<Members> {
-  split(Distances(ensemble), ensemble.forecasts.map(forecast => forecast.peak())).groups.sorted()
+fn real_split(ensemble: Ensemble) -> Split {
+  split(Distances(ensemble), ensemble.forecasts.map(forecast => forecast.peak()))
 }
+
+fn groups_of(ensemble: Ensemble) -> List<Members> { real_split(ensemble).groups.sorted() }
 
 // A day of gusty forecasts, each with a storm that peaks at the given hour.
 fn storms(peaks: [F64], seed: Int) -> Ensemble {
@@ -109,27 +111,91 @@ fn average(these: Members, those: Members, measure: fn(Size, Size) -> Int) -> F6
   F64(values.sum()) / F64(values.size)
 }
 
+// The distances of hourly forecasts, where the first and last readings stand for half as long.
+fn model_distances(ensemble: Ensemble) -> List<List<Int>> {
+  last = ensemble.times.size - 1
+  ensemble.forecasts.map(a => ensemble.forecasts.map(b => {
+    squares = List.filled_by(last + 1, hour => (a.speeds[hour] - b.speeds[hour]).units.pow(2))
+    ((2 * squares.sum() - squares[0] - squares[last]) / (2 * last)).isqrt()
+  }))
+}
+
+fn is_enough(members: Members, all: Members) -> Bool {
+  members.size >= 5 and members.size * 10 >= all.size
+}
+
+// Merges the two clusters that are closest on average. It keeps no totals from one time to the
+// next.
+fn model_merge(clusters: [Members], rows: [List<Int>]) -> List<Members> {
+  var pairs = List<(Int, Int)>()
+  for later in 0..clusters.size {
+    for earlier in 0..later { pairs.push((earlier, later)) }
+  }
+
+  (i, j) = pairs.min_by(((i, j)) => average(clusters[i], clusters[j], (a, b) => rows[a][b]))
+    else panic("there are two clusters")
+  var merged = clusters.filter(cluster => cluster != clusters[i] and cluster != clusters[j])
+  merged.push((clusters[i] + clusters[j]).sorted())
+  merged.sorted()
+}
+
+// A slow model of the search by curves. A cluster that's large enough is a core, and the cores are
+// tried whenever the next merge would leave one fewer of them.
+fn model_stories(all: Members, rows: [List<Int>]) -> List<Members> {
+  var best: List<Members> = [all], clusters = all.map(a => Members.filled(1, a))
+  while clusters.size > 1 {
+    cores = clusters.filter(cluster => is_enough(cluster, all))
+    clusters = model_merge(clusters, rows)
+    if clusters.count(cluster => is_enough(cluster, all)) >= cores.size { continue }
+
+    var groups = copy cores
+    for loner in all.filter(a => not cores.any(core => core.has(a))) {
+      nearest = cores.find_min_by(core => average([loner], core, (a, b) => rows[a][b]).floor())
+      groups[nearest else panic("there are cores")].push(loner)
+    }
+
+    stand_apart = groups.all(group => {
+      spread = average(group, group, (a, b) => rows[a][b])
+      group.all(a => all.all(b => group.has(b) or F64(rows[a][b]) > spread))
+    })
+
+    if stand_apart and groups.size > best.size { best = groups.map(group => group.sorted()) }
+  }
+
+  best
+}
+
 // A slow model of the split by peaks.
-fn model_sides(ensemble: Ensemble) -> List<Members> {
-  peaks = ensemble.forecasts.map(forecast => forecast.speeds.sorted().reversed()[0].units)
-  all = Members.filled_by(peaks.size, index => Size(index))
+fn model_sides(all: Members, peaks: [Int], rows: [List<Int>]) -> List<Members>? {
   var widest = 0, sides = List<Members>()
   for peak in peaks.sorted() {
     (low, high) = (all.filter(a => peaks[a] <= peak), all.filter(a => peaks[a] > peak))
-    if [low, high].any(side => side.size < 5 or side.size * 10 < all.size) { continue }
+    if not is_enough(low, all) or not is_enough(high, all) { continue }
     step = high.map(a => peaks[a]).sorted()[0] - peak
     if step > widest { (widest, sides) = (step, [low, high]) }
   }
 
-  if sides.is_empty() { return [all] }
-  rows = Distances(ensemble).rows
+  if sides.is_empty() { return none }
   across = average(sides[0], sides[1], (a, b) => rows[a][b])
   stand_apart = sides.all(side => {
     F64(widest) > average(side, side, (a, b) => (peaks[a] - peaks[b]).abs())
       and across > average(side, side, (a, b) => rows[a][b])
   })
 
-  if stand_apart { sides } else { [all] }
+  if stand_apart { sides.sorted() } else { none }
+}
+
+// It calls none of the program's code.
+fn model_split(ensemble: Ensemble) -> Split {
+  all = Members.filled_by(ensemble.forecasts.size, index => Size(index))
+  peaks = ensemble.forecasts.map(forecast => forecast.speeds.sorted().reversed()[0].units)
+  rows = model_distances(ensemble)
+  stories = model_stories(all, rows)
+  if stories.size == 1 and model_sides(all, peaks, rows) is some(sides) {
+    return Split { groups: sides, basis: :peaks }
+  }
+
+  Split { groups: stories, basis: :curves }
 }
 
 test "forecasts that their curves don't split are split by their peaks, as a model does" (
@@ -138,8 +204,37 @@ test "forecasts that their curves don't split are split by their peaks, as a mod
   var rng = random.new(seed)
   for _ in 0..20 {
     ensemble = doubtful_storm(edit rng)
-    by_curves = split_by_curves(Distances(ensemble))
-    expected = if by_curves.size > 1 { by_curves } else { model_sides(ensemble) }
-    expect groups_of(ensemble) == expected.sorted()
+    expect real_split(ensemble) == model_split(ensemble)
   }
+}
+
+test "forecasts are split by their curves as a model does" (seed: u8) {
+  var rng = random.new(seed)
+  for _ in 0..4 {
+    ensemble = loose_stories(edit rng)
+    expect real_split(ensemble) == model_split(ensemble)
+  }
+}
+
+test "the sets that the model is given have every kind of answer" {
+  var rng = random.new(1)
+  splits = List.filled_by(60, _ => real_split(loose_stories(edit rng)))
+  for count in 1..=3 {
+    expect splits.count(found => found.basis is :curves and found.groups.size == count) >= 5
+  }
+}
+
+// This says what a user expects of any search, without following this one's steps.
+test "stories that are plainly apart never share a panel" (seed: u8) {
+  var rng = random.new(seed)
+  stories = 2 + rng.below(4)
+  var plan = List.filled_by(stories, story => List.filled(5 + rng.below(6), story)).join([])
+  rng.shuffle(edit plan)
+
+  // Each story has a storm at its own hour, far stronger than the gusts.
+  ensemble = hourly(plan.map(story => List.filled_by(7, hour => {
+    rng.below(4) + if hour == story + 1 { 20 } else { 0 }
+  })))
+
+  for group in groups_of(ensemble) { expect group.all(index => plan[index] == plan[group[0]]) }
 }
