@@ -19,6 +19,7 @@ fn fewest_members(count: Size) -> Size { max(5, count.ceil_div(10)) }
 pub fn split(distances: Distances, peaks: [Speed]) -> Split {
   require peaks.size == distances.rows.size
   claim is_partition(result.groups, distances.rows.size)
+  claim are_large_enough(result.groups, distances.rows.size)
   claim differ_more_on_average(result.groups, distances)
   claim if result.basis is :curves { differ_more_than_within(result.groups, distances) }
 
@@ -32,6 +33,7 @@ pub fn split(distances: Distances, peaks: [Speed]) -> Split {
 
 fn split_by_curves(distances: Distances) -> List<Members> {
   claim is_partition(result, distances.rows.size)
+  claim are_large_enough(result, distances.rows.size)
   claim differ_more_than_within(result, distances)
   claim differ_more_on_average(result, distances)
 
@@ -52,22 +54,44 @@ fn split_by_peaks(distances: Distances, peaks: [Speed]) -> List<Members>? {
     is_partition(sides, distances.rows.size) and differ_more_on_average(sides, distances)
   }
 
+  claim if result is some(sides) { are_large_enough(sides, distances.rows.size) }
+
   order = everyone(peaks.size).sorted_by(index => peaks[index])
   rising = order.map(index => peaks[index].units)
   cut = try widest_step(rising)
   step = rising[cut] - rising[cut - 1]
   if step <= spread_of(rising[..cut]) or step <= spread_of(rising[cut..]) { return none }
 
-  // The side with the first column comes first, as it does among clusters.
-  sides = gather_around([order[..cut].sorted(), order[cut..].sorted()].sorted(), distances)
+  sides = gather_around(cut_in_two(order, cut), distances)
   if not is_apart_on_average(sides[0], sides[1], distances) { return none }
   if not is_apart_on_average(sides[1], sides[0], distances) { return none }
   sides
 }
 
+// The side with the first column comes first, as it does among clusters.
+fn cut_in_two(order: Members, cut: Int) -> List<Members> {
+  proved require every index in 0..order.size { order.count_of(index) == 1 }
+  proved require every index in order { index < order.size }
+  proved require is_enough(cut, order.size) and is_enough(order.size - cut, order.size)
+  claim result.size == 2 and are_cores(result, order.size)
+
+  sides: List<Members> = [order[..cut].sorted(), order[cut..].sorted()]
+  prove order == order[..cut] + order[cut..]
+  prove every index in 0..order.size {
+    order[..cut].count_of(index) + order[cut..].count_of(index) == 1
+  }
+
+  prove are_cores(sides, order.size)
+  sides.sorted()
+}
+
 // Returns how many peaks are below the widest step that leaves enough for a group on each side. Of
 // equal steps, it takes the lowest.
 fn widest_step(rising: [Int]) -> Int? {
+  claim if result is some(cut) {
+    is_enough(cut, rising.size) and is_enough(rising.size - cut, rising.size)
+  }
+
   fewest = fewest_members(rising.size)
   var cuts = List<Int>()
   for cut in fewest..=rising.size - fewest { cuts.push(cut) }
@@ -85,6 +109,22 @@ pub spec fn is_partition(groups: [Members], count: Int) -> Bool {
   (every index in 0..count { groups.sum(group => group.count_of(index)) == 1 })
     and every group in groups {
       every index in group { index < count }
+    }
+}
+
+// Whether this many forecasts are at least five, and a tenth of them all.
+pub spec fn is_enough(members: Int, count: Int) -> Bool { members >= 5 and 10 * members >= count }
+
+// Forecasts that aren't split can be any number.
+spec fn are_large_enough(groups: [Members], count: Int) -> Bool {
+  groups.size == 1 or every group in groups { is_enough(group.size, count) }
+}
+
+// Each is large enough for a group, and no forecast is in two of them, or in one twice.
+spec fn are_cores(cores: [Members], count: Int) -> Bool {
+  (every index in 0..count { cores.sum(core => core.count_of(index)) <= 1 })
+    and every core in cores {
+      is_enough(core.size, count) and every index in core { index < count }
     }
 }
 
@@ -112,6 +152,7 @@ pub spec fn differ_more_on_average(groups: [Members], distances: Distances) -> B
 }
 
 spec fn stands_apart_on_average(group: Members, other: Members, distances: Distances) -> Bool {
+  opaque
   if not distances.covers(group) or not distances.covers(other) { return false }
   within = group.sum(a => group.sum(b => Int(distances.rows[a][b])))
   across = group.sum(a => other.sum(b => Int(distances.rows[a][b])))
@@ -166,19 +207,49 @@ fn is_apart_on_average(group: Members, other: Members, distances: Distances) -> 
   i128(across) * (group.size - 1) > i128(within) * other.size
 }
 
-pub fn everyone(count: Size) -> Members { List.filled_by(count, index => Size(index)) }
+pub fn everyone(count: Size) -> Members {
+  claim result.size == count and every place, index in result { index == place }
+  claim every index in 0..count { result.count_of(index) == 1 }
+
+  List.filled_by(count, index => Size(index))
+}
 
 // Makes a group of each core, and adds each remaining forecast to the group of its nearest core.
 fn gather_around(cores: [Members], distances: Distances) -> List<Members> {
+  proved require are_cores(cores, distances.rows.size)
   claim is_partition(result, distances.rows.size)
+  claim result.size == cores.size
+  claim every group in result { is_enough(group.size, distances.rows.size) }
 
   var groups = List.filled(cores.size, Members())
-  for index in 0..distances.rows.size { groups[home_of(index, cores, distances)].push(index) }
+  for index in 0..distances.rows.size {
+    invariant groups.size == cores.size
+    invariant every at, core in cores { groups[at].size >= core.count(member => member < index) }
+
+    proof in_one_core(cores, index)
+    prove every core in cores {
+      core.count(member => member < index + 1)
+        == core.count(member => member < index) + core.count_of(index)
+    }
+
+    groups[home_of(index, cores, distances)].push(index)
+  }
 
   groups
 }
 
+proof fn in_one_core(cores: [Members], index: Size) {
+  require cores.sum(core => core.count_of(index)) <= 1
+  claim every core in cores { core.count_of(index) <= 1 }
+  claim every i, core in cores {
+    every j, other in cores { i == j or not core.has(index) or not other.has(index) }
+  }
+}
+
 fn home_of(index: Size, cores: [Members], distances: Distances) -> Size {
+  claim result < cores.size
+  claim if any core in cores { core.has(index) } { cores[result].has(index) }
+
   cores.find_where(core => core.has(index))
     else cores.find_min_by(core => distances.total([index], core) / core.size)
     else panic("a proposal has cores")
@@ -187,9 +258,14 @@ fn home_of(index: Size, cores: [Members], distances: Distances) -> Size {
 // Merges the two clusters that are closest on average, until one is left. A *core* is a cluster
 // that's large enough to be a group. Whenever two are about to merge, the cores are a proposal.
 fn propose_cores(distances: Distances) -> List<List<Members>> {
+  claim every cores in result { are_cores(cores, distances.rows.size) }
+
   fewest = fewest_members(distances.rows.size)
   var clusters = Clusters(distances), proposals = List<List<Members>>()
   while clusters.members.size > 1 {
+    invariant is_partition(clusters.members, distances.rows.size)
+    invariant every cores in proposals { are_cores(cores, distances.rows.size) }
+
     (first, second) = clusters.closest_pair()
     if min(clusters.members[first].size, clusters.members[second].size) >= fewest {
       proposals.push(clusters.members.filter(members => members.size >= fewest))
@@ -205,6 +281,8 @@ fn propose_cores(distances: Distances) -> List<List<Members>> {
 type Clusters { members: List<Members>, totals: List<List<Int>> }
 
 fn Clusters.new(distances: Distances) -> Clusters {
+  claim is_partition(result.members, distances.rows.size)
+
   Clusters {
     members: everyone(distances.rows.size).map(index => List.filled(1, index)),
     totals: distances.rows.map(row => row.map(distance => Int(distance))),
@@ -226,6 +304,9 @@ fn Clusters.closest_pair(self) -> (Int, Int) {
 
 fn Clusters.merge(edit self, kept: Int, dropped: Int) {
   require kept < dropped
+  claim every count: Size {
+    if is_partition(old @members, count) { is_partition(@members, count) }
+  }
 
   moved = @members.remove(dropped)
   @members[kept].append(moved)
