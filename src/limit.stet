@@ -56,6 +56,20 @@ spec fn is_drawn_above(
   0 <= elapsed <= length and rise * elapsed > (limit.units - speeds[step - 1].units) * length
 }
 
+// Whether the curve is above the limit at some minute of the performance.
+pub spec fn goes_over(
+  times: [Minute],
+  forecast: Forecast,
+  performance: Performance,
+  limit: Speed,
+) -> Bool {
+  any step in 1..times.size {
+    any minute in performance.start..=performance.end {
+      is_drawn_above(times, forecast.speeds, step, minute, limit)
+    }
+  }
+}
+
 pub fn exceeds(
   times: [Minute],
   forecast: Forecast,
@@ -65,12 +79,7 @@ pub fn exceeds(
   require forecast.speeds.size == times.size and times.size >= 2
   require every step in 1..times.size { times[step - 1] < times[step] }
 
-  // It's true just when the curve is above the limit at some minute of the performance.
-  claim result == any step in 1..times.size {
-    any minute in performance.start..=performance.end {
-      is_drawn_above(times, forecast.speeds, step, minute, limit)
-    }
-  }
+  claim result == goes_over(times, forecast, performance, limit)
 
   // A dangerous reading during the performance is never missed.
   claim every step, minute in times {

@@ -1,9 +1,11 @@
 // Everything that the chart says, worked out before anything is drawn.
-import ./box_plot { BoxPlot }
+part proofs/outlook
+
+import ./box_plot { BoxPlot, is_ranking_of }
 import ./distance { Distances }
 import ./grouping { Basis, Members }
-import ./limit { Coverage, Performance, exceeds }
-import ./wind { Ensemble, Speed, Thousandths }
+import ./limit { Coverage, Performance, exceeds, goes_over }
+import ./wind { Ensemble, Forecast, Speed, Thousandths }
 
 // How much a group's forecasts differ from those outside it, by the standard that split them.
 pub type Gap = at_least(Speed) | on_average(Speed)
@@ -25,16 +27,25 @@ pub data Risk {
 pub data Outlook { ensemble: Ensemble, wind_limit: Speed, panels: List<Panel>, risks: List<Risk> }
 
 pub fn Outlook.new(ensemble: Ensemble, performances: [Performance], wind_limit: Speed) -> Outlook {
+  claim result.ensemble == ensemble and result.wind_limit == wind_limit
+
+  // Every forecast is in exactly one panel, and the panels hold nothing else.
+  claim share_out(result.panels, ensemble)
+
   // Each central line is one of the forecasts that were given.
   claim every panel in result.panels { ensemble.forecasts.has(panel.plot.central()) }
+
+  // Each panel's central line, ranking, band and strays are those of its own group.
+  claim every panel in result.panels { panel.plots_its_group() }
 
   // Each performance has a count, which is of all the forecasts, however they're drawn.
   claim result.risks.map(risk => risk.performance) == performances
   claim every risk in result.risks {
-    risk.over == ensemble.forecasts.count(
-      forecast => exceeds(ensemble.times, forecast, risk.performance, wind_limit)
-    )
+    risk.over == number_over(ensemble, risk.performance, wind_limit)
   }
+
+  // Each panel's share of a count is its own, and the shares add up to the count.
+  claim every risk in result.risks { risk.is_shared_among(result.panels, wind_limit) }
 
   // A count says whether it's for the whole performance.
   claim every risk in result.risks { risk.coverage == limit.coverage(ensemble, risk.performance) }
@@ -44,23 +55,54 @@ pub fn Outlook.new(ensemble: Ensemble, performances: [Performance], wind_limit: 
     if risk.coverage is :missing { risk.over == 0 }
   }
 
+  panels = panels_of(ensemble)
+  risks = performances.map(performance => risk_of(ensemble, panels, performance, wind_limit))
+  Outlook { ensemble, wind_limit, panels, risks }
+}
+
+spec fn share_out(panels: [Panel], ensemble: Ensemble) -> Bool {
+  is_permutation(panels.flat_map(panel => panel.group.forecasts), ensemble.forecasts)
+    and every panel in panels { panel.group.times == ensemble.times }
+}
+
+spec fn Panel.plots_its_group(self) -> Bool {
+  @plot.is_centered_in(@group)
+    and is_ranking_of(@plot.ranking, @group)
+    and @plot.has_band_around_half()
+    and @plot.shows_all_of(@group)
+}
+
+spec fn number_over(ensemble: Ensemble, performance: Performance, wind_limit: Speed) -> Int {
+  ensemble.forecasts.count(forecast => goes_over(ensemble.times, forecast, performance, wind_limit))
+}
+
+spec fn Risk.is_shared_among(self, panels: [Panel], wind_limit: Speed) -> Bool {
+  @over_by_panel.size == panels.size
+    and @over_by_panel.sum() == @over
+    and every place, panel in panels {
+      @over_by_panel[place] == number_over(panel.group, @performance, wind_limit)
+    }
+}
+
+fn panels_of(ensemble: Ensemble) -> List<Panel> {
+  claim share_out(result, ensemble)
+  claim every panel in result { ensemble.forecasts.has(panel.plot.central()) }
+  claim every panel in result { panel.plots_its_group() }
+
   distances = Distances(ensemble)
   split = grouping.split(distances, ensemble.forecasts.map(forecast => forecast.peak()))
   groups = split.groups.sorted_by(members => -members.size)
   panels = groups.map(members => panel_of(ensemble, members, split.basis, distances))
-  risks = performances.map(performance => Risk {
-    performance,
-    coverage: limit.coverage(ensemble, performance),
-    over: count_over(ensemble, performance, wind_limit),
-    over_by_panel: panels.map(panel => count_over(panel.group, performance, wind_limit)),
-  })
-
-  Outlook { ensemble, wind_limit, panels, risks }
+  proof panels_share_out(panels, groups, ensemble)
+  panels
 }
 
 fn panel_of(ensemble: Ensemble, members: Members, basis: Basis, distances: Distances) -> Panel {
   proved require distances.covers(members)
   claim ensemble.forecasts.has(result.plot.central())
+  claim result.group.times == ensemble.times
+  claim result.group.forecasts == forecasts_at(ensemble, members)
+  claim result.plots_its_group()
 
   group = Ensemble {
     times: ensemble.times,
@@ -84,6 +126,30 @@ fn separation_of(members: Members, basis: Basis, distances: Distances) -> Separa
   }
 }
 
+fn risk_of(
+  ensemble: Ensemble,
+  panels: [Panel],
+  performance: Performance,
+  wind_limit: Speed,
+) -> Risk {
+  proved require share_out(panels, ensemble)
+  claim result.performance == performance
+  claim result.over == number_over(ensemble, performance, wind_limit)
+  claim result.is_shared_among(panels, wind_limit)
+  claim result.coverage == limit.coverage(ensemble, performance)
+  claim if result.coverage is :missing { result.over == 0 }
+
+  proof shares_add_up(panels, ensemble, performance, wind_limit)
+  Risk {
+    performance,
+    coverage: limit.coverage(ensemble, performance),
+    over: count_over(ensemble, performance, wind_limit),
+    over_by_panel: panels.map(panel => count_over(panel.group, performance, wind_limit)),
+  }
+}
+
 fn count_over(ensemble: Ensemble, performance: Performance, wind_limit: Speed) -> Size {
+  claim result == number_over(ensemble, performance, wind_limit)
+
   ensemble.forecasts.count(forecast => exceeds(ensemble.times, forecast, performance, wind_limit))
 }

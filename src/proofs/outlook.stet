@@ -1,0 +1,87 @@
+// Lemmas that carry what's known of the groups' positions over to the forecasts in the panels.
+part of outlook
+
+spec fn forecast_at(ensemble: Ensemble, index: Size) -> Forecast {
+  ensemble.forecasts[min(index, ensemble.forecasts.size - 1)]
+}
+
+spec fn forecasts_at(ensemble: Ensemble, members: [Size]) -> [Forecast] {
+  members.map(index => forecast_at(ensemble, index))
+}
+
+// Each panel has the forecasts of the group in the same place.
+spec fn are_panels_of(panels: [Panel], groups: [Members], ensemble: Ensemble) -> Bool {
+  panels.size == groups.size and every place, panel in panels {
+    panel.group.forecasts == forecasts_at(ensemble, groups[place])
+  }
+}
+
+proof fn panels_share_out(panels: [Panel], groups: [Members], ensemble: Ensemble) {
+  require are_panels_of(panels, groups, ensemble)
+  require grouping.is_partition(groups, ensemble.forecasts.size)
+  claim is_permutation(panels.flat_map(panel => panel.group.forecasts), ensemble.forecasts)
+
+  listed = groups.flat_map(members => members)
+  all = positions(ensemble.forecasts.size)
+  prove every index: Size {
+    listed.count_of(index) == groups.sum(members => members.count_of(index))
+  } by {
+    count_in_pieces(groups, index)
+  }
+
+  prove every index in listed { index < ensemble.forecasts.size }
+  prove is_permutation(listed, all)
+  permutation_map(listed, all, index => forecast_at(ensemble, index))
+  prove forecasts_at(ensemble, all) == ensemble.forecasts
+  forecasts_in_pieces(groups, ensemble)
+  flat_map_same(
+    panels,
+    panel => panel.group.forecasts,
+    groups,
+    members => forecasts_at(ensemble, members),
+  )
+}
+
+spec fn positions(count: Size) -> [Size] {
+  decreases count
+  claim result.size == count and every place, index in result { index == place }
+  claim every index: Size {
+    result.count_of(index) == if index < count { 1 } else { 0 }
+  }
+
+  if count == 0 { [] } else { positions(count - 1) + [Size(count - 1)] }
+}
+
+proof fn count_in_pieces(groups: [Members], index: Size) {
+  claim groups.flat_map(members => members).count_of(index)
+    == groups.sum(members => members.count_of(index))
+
+  if groups.size > 0 { count_in_pieces(groups[..groups.size - 1], index) }
+}
+
+proof fn forecasts_in_pieces(groups: [Members], ensemble: Ensemble) {
+  claim groups.flat_map(members => forecasts_at(ensemble, members))
+    == forecasts_at(ensemble, groups.flat_map(members => members))
+
+  if groups.size > 0 { forecasts_in_pieces(groups[..groups.size - 1], ensemble) }
+}
+
+proof fn shares_add_up(
+  panels: [Panel],
+  ensemble: Ensemble,
+  performance: Performance,
+  wind_limit: Speed,
+) {
+  require share_out(panels, ensemble)
+  claim panels.sum(panel => number_over(panel.group, performance, wind_limit))
+    == number_over(ensemble, performance, wind_limit)
+
+  count_by_panels(panels, forecast => goes_over(ensemble.times, forecast, performance, wind_limit))
+}
+
+proof fn count_by_panels(panels: [Panel], is_over: fn(Forecast) -> Bool) {
+  claim panels.flat_map(panel => panel.group.forecasts).count(is_over)
+    == panels.sum(panel => panel.group.forecasts.count(is_over))
+
+  if panels.size > 0 { count_by_panels(panels[..panels.size - 1], is_over) }
+}
