@@ -7,6 +7,7 @@ pub type Distance = Int where 0 <= it < 1_000_000
 
 // What a distance has to be. Each reading counts for the time nearest to it, and it's rounded down.
 pub spec fn root_mean_square(times: [Minute], a: Forecast, b: Forecast) -> Int {
+  opaque
   squares = range_list(0, times.size).sum(step => weighted_square(times, a, b, step))
   square_root(squares / max(time_in_all(times), 1))
 }

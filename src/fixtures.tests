@@ -43,3 +43,16 @@ pub fn loose_stories(edit rng: random.Rng) -> Ensemble {
   rng.shuffle(edit curves)
   hourly(curves)
 }
+
+// Some forecasts are calm and some have a storm, whose hour and strength vary. With so few speeds,
+// steps often tie with each other, and with the average difference within a side.
+pub fn doubtful_storm(edit rng: random.Rng) -> Ensemble {
+  count = if rng.below(10) == 0 { 48 + rng.below(20) } else { 9 + rng.below(8) }
+  (hours, weakest, range) = (1 + rng.below(6), 2 + rng.below(8), 1 + rng.below(10))
+  stormy = 1 + rng.below(9)
+  hourly(List.filled_by(count, _ => {
+    var speeds = List.filled_by(6, _ => rng.below(3))
+    if rng.below(10) < stormy { speeds[rng.below(hours)] += weakest + rng.below(range) }
+    speeds
+  }))
+}

@@ -151,7 +151,7 @@ pub spec fn differ_more_on_average(groups: [Members], distances: Distances) -> B
   }
 }
 
-spec fn stands_apart_on_average(group: Members, other: Members, distances: Distances) -> Bool {
+pub spec fn stands_apart_on_average(group: Members, other: Members, distances: Distances) -> Bool {
   opaque
   if not distances.covers(group) or not distances.covers(other) { return false }
   within = group.sum(a => group.sum(b => Int(distances.rows[a][b])))

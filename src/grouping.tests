@@ -1,6 +1,6 @@
 import random
 import ./distance { Distance }
-import ./fixtures { hourly, loose_stories, steady }
+import ./fixtures { doubtful_storm, hourly, loose_stories, steady }
 import ./wind { Ensemble }
 
 fn real_split(ensemble: Ensemble) -> Split {
@@ -90,19 +90,6 @@ test "a wider step that leaves too few on one side is passed over" {
   peaks: List<Int> = [1, 1, 1, 1, 1, 11, 11, 11, 11, 11, 30]
   expect split_of(peaks, (a, b) => if a == 0 and b >= 5 { 1001 } else { 1000 }).groups
     == [[0, 1, 2, 3, 4], [5, 6, 7, 8, 9, 10]]
-}
-
-// Some forecasts are calm and some have a storm, whose hour and strength vary. With so few speeds,
-// steps often tie with each other, and with the average difference within a side.
-fn doubtful_storm(edit rng: random.Rng) -> Ensemble {
-  count = if rng.below(10) == 0 { 48 + rng.below(20) } else { 9 + rng.below(8) }
-  (hours, weakest, range) = (1 + rng.below(6), 2 + rng.below(8), 1 + rng.below(10))
-  stormy = 1 + rng.below(9)
-  hourly(List.filled_by(count, _ => {
-    var speeds = List.filled_by(6, _ => rng.below(3))
-    if rng.below(10) < stormy { speeds[rng.below(hours)] += weakest + rng.below(range) }
-    speeds
-  }))
 }
 
 // Averages a measure over each two different forecasts. Floats tell fractions this small apart.

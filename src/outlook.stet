@@ -2,10 +2,10 @@
 part proofs/outlook
 
 import ./box_plot { BoxPlot, is_ranking_of }
-import ./distance { Distances }
+import ./distance { Distances, root_mean_square }
 import ./grouping { Basis, Members }
 import ./limit { Coverage, Performance, exceeds, goes_over }
-import ./wind { Ensemble, Forecast, Speed, Thousandths }
+import ./wind { Ensemble, Forecast, Minute, Speed, Thousandths }
 
 // How much a group's forecasts differ from those outside it, by the standard that split them.
 pub type Gap = at_least(Speed) | on_average(Speed)
@@ -31,6 +31,10 @@ pub fn Outlook.new(ensemble: Ensemble, performances: [Performance], wind_limit: 
 
   // Every forecast is in exactly one panel, and the panels hold nothing else.
   claim share_out(result.panels, ensemble)
+
+  // Groups are drawn separately only if they're large enough, and differ more from each other than
+  // within themselves.
+  claim are_different_stories(result.panels, ensemble)
 
   // Each central line is one of the forecasts that were given.
   claim every panel in result.panels { ensemble.forecasts.has(panel.plot.central()) }
@@ -65,6 +69,27 @@ spec fn share_out(panels: [Panel], ensemble: Ensemble) -> Bool {
     and every panel in panels { panel.group.times == ensemble.times }
 }
 
+spec fn are_different_stories(panels: [Panel], ensemble: Ensemble) -> Bool {
+  panels.size == 1 or every i, panel in panels {
+    grouping.is_enough(panel.group.forecasts.size, ensemble.forecasts.size)
+      and every j, other in panels {
+        i == j or differs_more_from(ensemble.times, panel.group.forecasts, other.group.forecasts)
+      }
+  }
+}
+
+// Whether one of the group differs more on average from one of the others than from another of its
+// own. Both averages are multiplied by group.size * (group.size - 1) * others.size.
+spec fn differs_more_from(times: [Minute], group: [Forecast], others: [Forecast]) -> Bool {
+  opaque
+  total_difference(times, group, others) * (group.size - 1)
+    > total_difference(times, group, group) * others.size
+}
+
+spec fn total_difference(times: [Minute], these: [Forecast], those: [Forecast]) -> Int {
+  these.sum(a => those.sum(b => root_mean_square(times, a, b)))
+}
+
 spec fn Panel.plots_its_group(self) -> Bool {
   @plot.is_centered_in(@group)
     and is_ranking_of(@plot.ranking, @group)
@@ -86,6 +111,7 @@ spec fn Risk.is_shared_among(self, panels: [Panel], wind_limit: Speed) -> Bool {
 
 fn panels_of(ensemble: Ensemble) -> List<Panel> {
   claim share_out(result, ensemble)
+  claim are_different_stories(result, ensemble)
   claim every panel in result { ensemble.forecasts.has(panel.plot.central()) }
   claim every panel in result { panel.plots_its_group() }
 
@@ -93,7 +119,11 @@ fn panels_of(ensemble: Ensemble) -> List<Panel> {
   split = grouping.split(distances, ensemble.forecasts.map(forecast => forecast.peak()))
   groups = split.groups.sorted_by(members => -members.size)
   panels = groups.map(members => panel_of(ensemble, members, split.basis, distances))
+  prove grouping.differ_more_on_average(groups, distances)
+  prove groups.size == 1
+    or every members in groups { grouping.is_enough(members.size, ensemble.forecasts.size) }
   proof panels_share_out(panels, groups, ensemble)
+  proof panels_stand_apart(panels, groups, ensemble, distances)
   panels
 }
 

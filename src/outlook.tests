@@ -1,4 +1,5 @@
-import ./fixtures { SmallSpeed, hourly, steady }
+import random
+import ./fixtures { SmallSpeed, doubtful_storm, hourly, loose_stories, steady }
 
 const show = Performance { name: "Show", start: 0, end: 60 }
 
@@ -43,4 +44,35 @@ test "the panels share out the forecasts, and the counts" (
 
   expected = curves.count(curve => curve[0] > wind_limit or curve[1] > wind_limit)
   expect outlook.risks[0].over == expected and outlook.risks[0].over_by_panel.sum() == expected
+}
+
+test "the largest panel comes first, and each says how its own forecasts differ" (seed: u8) {
+  var rng = random.new(seed)
+  for ensemble in [loose_stories(edit rng), doubtful_storm(edit rng)] {
+    panels = Outlook(ensemble, [], 15).panels
+    expect panels.map(panel => -panel.group.forecasts.size).is_sorted()
+
+    distances = Distances(ensemble)
+    basis = grouping.split(distances, ensemble.forecasts.map(forecast => forecast.peak())).basis
+    for panel in panels {
+      is_member = ensemble.forecasts.map(forecast => panel.group.forecasts.has(forecast))
+      var within = List<Int>(), across = List<Int>()
+      for a, row in distances.rows {
+        for b, distance in row {
+          if not is_member[a] or a == b { continue }
+          if is_member[b] { within.push(distance) } else { across.push(distance) }
+        }
+      }
+
+      expect (panel.separation is none) == (panels.size == 1)
+      separation = panel.separation else continue
+      expect separation.spread.units == within.sum() / within.size
+      match separation.gap {
+        :at_least(gap) => { expect basis is :curves and gap.units == across.min() }
+        :on_average(gap) => {
+          expect basis is :peaks and gap.units == across.sum() / across.size
+        }
+      }
+    }
+  }
 }

@@ -85,3 +85,63 @@ proof fn count_by_panels(panels: [Panel], is_over: fn(Forecast) -> Bool) {
 
   if panels.size > 0 { count_by_panels(panels[..panels.size - 1], is_over) }
 }
+
+proof fn panels_stand_apart(
+  panels: [Panel],
+  groups: [Members],
+  ensemble: Ensemble,
+  distances: Distances,
+) {
+  require are_panels_of(panels, groups, ensemble) and distances.measure(ensemble)
+  require grouping.differ_more_on_average(groups, distances)
+  claim every i, panel in panels {
+    every j, other in panels {
+      i == j or differs_more_from(ensemble.times, panel.group.forecasts, other.group.forecasts)
+    }
+  }
+
+  prove every i, group in groups {
+    every j, other in groups {
+      if i != j {
+        differs_more_from(
+          ensemble.times,
+          forecasts_at(ensemble, group),
+          forecasts_at(ensemble, other),
+        )
+      }
+    }
+  } by {
+    pair_stands_apart(group, other, ensemble, distances)
+  }
+}
+
+proof fn pair_stands_apart(
+  group: Members,
+  other: Members,
+  ensemble: Ensemble,
+  distances: Distances,
+) {
+  require distances.measure(ensemble)
+  claim if grouping.stands_apart_on_average(group, other, distances) {
+    differs_more_from(ensemble.times, forecasts_at(ensemble, group), forecasts_at(ensemble, other))
+  }
+
+  if distances.covers(group) and distances.covers(other) {
+    totals_agree(group, other, ensemble, distances)
+    totals_agree(group, group, ensemble, distances)
+  }
+}
+
+proof fn totals_agree(these: [Size], those: [Size], ensemble: Ensemble, distances: Distances) {
+  require distances.measure(ensemble) and distances.covers(these) and distances.covers(those)
+  claim these.sum(a => those.sum(b => Int(distances.rows[a][b]))) == total_difference(
+    ensemble.times,
+    forecasts_at(ensemble, these),
+    forecasts_at(ensemble, those),
+  )
+
+  prove every a in these {
+    those.sum(b => Int(distances.rows[a][b])) == forecasts_at(ensemble, those)
+      .sum(b => root_mean_square(ensemble.times, forecast_at(ensemble, a), b))
+  }
+}
