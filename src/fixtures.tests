@@ -1,6 +1,7 @@
 // Forecasts for the other tests.
 import random
-import ./wind { Ensemble, Forecast, Minute, Speed }
+import ./limit { Performance }
+import ./wind { Ensemble, Forecast, Minute, Speed, Thousandths }
 
 // The forecasts are named f0, f1 and so on.
 pub fn at_times(times: List<Minute>, curves: List<List<Int>>) -> Ensemble {
@@ -55,4 +56,32 @@ pub fn doubtful_storm(edit rng: random.Rng) -> Ensemble {
     if rng.below(10) < stormy { speeds[rng.below(hours)] += weakest + rng.below(range) }
     speeds
   }))
+}
+
+pub data Festival { ensemble: Ensemble, performances: List<Performance>, wind_limit: Speed }
+
+// Forecasts at uneven times on the first day of 1970, with performances that may run past either
+// end of them, in order of their starts.
+pub fn any_festival(seed: Int) -> Festival {
+  var rng = random.new(seed)
+  stories = if rng.below(4) == 0 { doubtful_storm(edit rng) } else { loose_stories(edit rng) }
+  var times: List<Minute> = [Minute(rng.below(200))]
+  for _ in stories.times[1..] { times.push(times[times.size - 1] + 30 + rng.below(150)) }
+
+  count = if rng.below(6) == 0 { 1 + rng.below(4) } else { stories.forecasts.size }
+  forecasts = stories.forecasts.first_items(count).map(forecast => Forecast {
+    name: forecast.name,
+    speeds: forecast.speeds.map(speed => Speed(speed + Thousandths.units(rng.below(300)))),
+  })
+
+  performances = List.filled_by(rng.below(6), index => {
+    start = times[0] - 150 + rng.below(times[times.size - 1] - times[0] + 200)
+    Performance { name: "Show {index}", start, end: start + 1 + rng.below(150) }
+  })
+
+  Festival {
+    ensemble: Ensemble { times, forecasts },
+    performances: performances.sorted_by(performance => performance.start),
+    wind_limit: Thousandths.units(rng.below(25_000)),
+  }
 }

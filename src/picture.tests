@@ -1,0 +1,121 @@
+// Reads a chart back from its SVG, for the other tests. It calls none of the code that draws one.
+
+pub data Shape {
+  tag: Text,
+  class: Text,
+  group: Text,  // The class of the nearest group around it that has one.
+  attributes: Map<Text, Text>,
+  words: Text,
+  tooltip: Text,
+}
+
+// One of the blocks that are stacked down the page. Its shapes are placed from its own top.
+pub data Section { class: Text, top: F64, bottom: F64, shapes: List<Shape> }
+
+fn number(text: Str) -> F64 { text.to_float() else panic("'{text}' isn't a number") }
+
+fn attributes_of(tag: Str) -> Map<Text, Text> {
+  pieces = tag.split('\'').list()
+  var attributes = Map<Text, Text>()
+  for at in 1..pieces.size by 2 {
+    name = pieces[at - 1].words().last() else panic("an attribute has a name")
+    attributes[name.trim_suffix("=")] = pieces[at]
+  }
+
+  attributes
+}
+
+data OpenGroup { class: Text = "", tooltip: Text = "" }
+
+pub fn read_sections(svg: Str) -> List<Section> {
+  var sections = List<Section>(), open: List<OpenGroup> = [OpenGroup {}], page_height = 0.0
+  for piece in svg.split('<') {
+    (tag, some(words)) = piece.cut('>') else continue
+    (name, attributes) = (tag.cut(' ').0, attributes_of(tag))
+    class = attributes.get("class") else ""
+    around = copy open[open.size - 1]
+    match name {
+      "svg" => page_height = number(attributes["height"])
+      "g" if open.size == 1 => {
+        top = number(attributes["transform"].trim_prefix("translate(0 ").trim_suffix(")"))
+        if sections.size > 0 { sections[sections.size - 1].bottom = top }
+        sections.push(Section { class: "", top, bottom: page_height, shapes: [] })
+        open.push(OpenGroup {})
+      }
+      "g" => {
+        if open.size == 2 { sections[sections.size - 1].class = class }
+        open.push(OpenGroup { class: if class == "" { around.class } else { class } })
+      }
+      "/g" => _ = open.pop()
+      "title" => open[open.size - 1].tooltip = words
+      "text" | "rect" | "polyline" | "polygon" if open.size > 1 => {
+        sections[sections.size - 1].shapes.push(Shape {
+          tag: name,
+          class,
+          group: around.class,
+          attributes,
+          words,
+          tooltip: around.tooltip,
+        })
+      }
+      else => {}
+    }
+  }
+
+  sections
+}
+
+pub fn Section.shapes_of(self, tag: Str, class: Str) -> List<Shape> {
+  @shapes.filter(shape => shape.tag == tag and shape.class == class)
+}
+
+pub fn Section.words_in(self, group: Str) -> List<Text> {
+  @shapes.filter(shape => shape.tag == "text" and shape.group == group).map(shape => shape.words)
+}
+
+pub fn Shape.number(self, attribute: Str) -> F64 { number(@attributes[attribute]) }
+
+// A rectangle gives its top left and bottom right corners, and a text the place where it starts.
+pub fn Shape.points(self) -> List<(F64, F64)> {
+  if @attributes.get("points") is some(points) {
+    return points.words().map(point => (number(point.cut(',').0), number(point.cut(',').1 else "")))
+  }
+
+  (x, y) = (@number("x"), @number("y"))
+  if @tag == "text" { [(x, y)] } else { [(x, y), (x + @number("width"), y + @number("height"))] }
+}
+
+// An axis as a reader sees it: a value for each grid line, and where that line is.
+pub data Scale { ticks: List<(F64, F64)> }
+
+pub fn Scale.place(self, value: F64) -> F64 {
+  ((first, from), (last, to)) = (@ticks[0], @ticks[@ticks.size - 1])
+  from + (value - first) / (last - first) * (to - from)
+}
+
+// A label is a time on the first day of 1970, or the name of that day.
+fn minute_of(label: Str) -> F64 {
+  if label == "1 Jan" { 0.0 } else { 60.0 * number(label[..2]) + number(label[3..]) }
+}
+
+// Returns a panel's axes of minutes and of speeds, going by the label after each grid line.
+pub fn Section.scales(self) -> (Scale, Scale) {
+  var minutes = Scale { ticks: [] }, speeds = Scale { ticks: [] }
+  for at, line in @shapes {
+    if line.class != "grid" { continue }
+    (label, ends) = (@shapes[at + 1], line.points())
+    if ends[0].0 == ends[1].0 {
+      expect label.number("x") == ends[0].0
+      minutes.ticks.push((minute_of(label.words), ends[0].0))
+    } else {
+      expect (label.number("y") - ends[0].1).abs() < 5.0
+      speeds.ticks.push((number(label.words), ends[0].1))
+    }
+  }
+
+  (minutes, speeds)
+}
+
+// Coordinates are rounded to tenths. So are the grid lines that they're measured by, and a corner
+// of a rectangle adds two of them.
+pub fn is_near(a: F64, b: F64) -> Bool { (a - b).abs() <= 0.2 }
