@@ -1,8 +1,9 @@
 import ./box_plot { Span }
 import ./fixtures { any_festival, hourly, steady }
-import ./limit { Performance }
+import ./limit { Coverage, Performance }
+import ./outlook { Panel, Separation }
 import ./picture { Section, Shape, is_near, read_sections }
-import ./wind { Ensemble, Minute, Speed }
+import ./wind { Ensemble, Minute, Speed, Thousandths }
 
 fn chart_of(ensemble: Ensemble, performances: [Performance] = []) -> Text {
   draw(Outlook(ensemble, performances, 15), "m/s")
@@ -130,5 +131,176 @@ test "nothing is drawn off the page, or reaches into another block" (seed: u8) {
     for (x, y) in section.shapes.flat_map(shape => shape.points()) {
       expect 0.0 <= x <= page_width and 0.0 <= y <= section.bottom - section.top
     }
+  }
+}
+
+// Returns a speed as a caption should give it, with no zeros after its last digit.
+fn plainly(speed: Speed) -> Text { "{F64(speed)}" }
+
+test "each caption is about its own panel" (seed: u8) {
+  outlook = any_outlook(seed)
+  for index, drawn in drawn_panels(outlook) {
+    Panel { group, plot, separation } = copy outlook.panels[index]
+    central = plot.ranking[0].forecast
+    peak = central.speeds.max() else panic("a forecast has readings")
+    minute = group.times[central.speeds.find(peak) else panic("the peak is a reading")]
+    peaks = group.forecasts.filter_map(forecast => forecast.speeds.max()).sorted()
+    strays = plot.strays.size.with_noun("stray", "strays")
+    words = drawn.words_in("caption")
+    expect drawn.class == "panel group{index}"
+    expect words[..7] == [
+      if outlook.panels.size == 1 {
+        "All forecasts"
+      } else {
+        "Group {"ABCDEFGHIJ"[index..index + 1]}"
+      },
+      "{group.forecasts.size} of {outlook.ensemble.forecasts.size}, with {strays}",
+      "Most central: {central.name}",
+      "peaks at {plainly(peak)} m/s",
+      "on Thu 1 Jan at {(minute / 60).zero_pad(2)}:{(minute % 60).zero_pad(2)}",
+      "The peaks range",
+      "from {plainly(peaks[0])} to {plainly(peaks[peaks.size - 1])} m/s",
+    ]
+
+    expect words.size == if separation is none { 7 } else { 10 }
+    Separation { spread, gap } = separation else continue
+    expect_hundredths(words[8], "from each other by about ", spread, ",")
+    match gap {
+      :at_least(speed) => expect_hundredths(words[9], "from the rest by ", speed, " m/s or more")
+      :on_average(speed) => expect_hundredths(words[9], "from the rest by about ", speed, " m/s")
+    }
+  }
+}
+
+// Between its first and last words, the line has the speed to the nearest hundredth.
+fn expect_hundredths(line: Str, first: Str, speed: Speed, last: Str) {
+  digits = line.strip_prefix(first)?.strip_suffix(last) else ""
+  expect Thousandths.read(digits) is some(shown) and (shown - speed).abs() <= 0.005
+}
+
+test "each ranking lists its own group in order, and marks its central half and strays" (seed: u8) {
+  outlook = any_outlook(seed)
+  for index, drawn in drawn_panels(outlook) {
+    plot = outlook.panels[index].plot
+    (times, count) = (outlook.ensemble.times, plot.ranking.size)
+
+    // Every pair of the others, for all the half minutes.
+    perfect = (count - 1) * (count - 2) * (times[times.size - 1] - times[0])
+    var words = List<Text>(), bars = List<Text>()
+    for place, entry in plot.ranking {
+      words.push("{place + 1}")
+      if count > 2 {
+        words.push("{(F64(entry.score) / F64(perfect) * 100.0).round()}%")
+        bars.push(if 2 * place < count { "band" } else { "whiskers" })
+      }
+
+      if plot.strays.has(entry.forecast) { words.push("stray") }
+      words.push(entry.forecast.name)
+    }
+
+    expect drawn.words_in("entry") == words
+    expect drawn.shapes
+        .filter(shape => shape.group == "entry" and shape.tag == "rect")
+        .map(bar => bar.class)
+      == bars
+  }
+}
+
+// Returns the shapes in each performance's row, which starts with its name.
+fn drawn_rows(outlook: Outlook) -> List<List<Shape>> {
+  var rows = List<List<Shape>>()
+  for shape in read_sections(draw(outlook, "m/s")).flat_map(section => section.shapes) {
+    if shape.words.starts_with("Show ") { rows.push([]) }
+    if shape.group is "when" | "tally" { rows[rows.size - 1].push(shape) }
+  }
+
+  expect rows.map(row => row[0].words) == outlook.risks.map(risk => risk.performance.name)
+  rows
+}
+
+test "each performance has its count, and only looks clear if it's covered and calm" (seed: u8) {
+  outlook = any_outlook(seed)
+  (times, total) = (outlook.ensemble.times, outlook.ensemble.forecasts.size)
+  (first, last) = (times[0], times[times.size - 1])
+  for index, row in drawn_rows(outlook) {
+    (performance, over) = (outlook.risks[index].performance, outlook.risks[index].over)
+    minutes = performance.end - performance.start + 1
+    covered = List
+      .filled_by(minutes, offset => performance.start + offset)
+      .count(minute => first <= minute <= last)
+    (look, count) = if covered == minutes {
+      (if over > 0 { "at-risk" } else { "clear" }, "{over} of {total}")
+    } else if over > 0 {
+      ("at-risk", "at least {over} of {total}: only partly forecast")
+    } else {
+      (
+        "unknown",
+        if covered > 0 { "unknown: only partly forecast" } else { "unknown: outside the forecast" },
+      )
+    }
+
+    [slot, level] = row.filter(shape => shape.group == "when" and shape.tag == "rect")
+      else panic("a row has a slot and a level")
+    expect slot.class == look and level.class == "danger"
+    expect is_near(level.number("height"), slot.number("height") * F64(over) / F64(total))
+    expect row
+        .filter(shape => shape.group == "tally" and shape.tag == "text")
+        .map(text => text.words)
+      == [count]
+    expect row.any(shape => shape.class == "track") == (covered == minutes)
+  }
+}
+
+test "a count's bar has each panel's share, end to end, in that panel's color" (seed: u8) {
+  outlook = any_outlook(seed)
+  headings = drawn_panels(outlook).map(panel => panel.words_in("caption")[0])
+  for index, row in drawn_rows(outlook) {
+    var bars = row.filter(shape => shape.class.starts_with("tinted")), left = layout.figures_left
+    for panel, over in outlook.risks[index].over_by_panel {
+      if over == 0 { continue }
+      bar = bars.remove(0)
+      width = layout.figures_width * F64(over) / F64(outlook.ensemble.forecasts.size)
+      expect bar.class == "tinted group{panel}"
+      expect bar.tooltip
+        == "{headings[panel]}: {over} of {outlook.panels[panel].group.forecasts.size}"
+      expect is_near(bar.number("x"), left) and is_near(bar.number("width"), width)
+      left += width
+    }
+
+    expect bars.is_empty()
+  }
+}
+
+test "a performance is marked at its times, in its row and in every panel" (seed: u8) {
+  outlook = any_outlook(seed)
+  (first, last) = (outlook.ensemble.start(), outlook.ensemble.end())
+  slots = drawn_rows(outlook).filter_map(row => row.filter(shape => shape.tag == "rect").first())
+  for panel in drawn_panels(outlook) {
+    (minutes, _) = panel.scales()
+    marks = panel.shapes_of("rect", "performance")
+    expect marks.size == outlook.risks.size
+    for index, risk in outlook.risks {
+      for corners in [slots[index].points(), marks[index].points()] {
+        expect is_near(corners[0].0, minutes.place(F64(risk.performance.start.clamp(first, last))))
+        expect is_near(corners[1].0, minutes.place(F64(risk.performance.end.clamp(first, last))))
+      }
+    }
+  }
+}
+
+test "the charts that are read back have every kind of panel and count" {
+  outlooks = List.filled_by(256, seed => any_outlook(seed))
+  later_panels = outlooks.flat_map(outlook => copy outlook.panels[1..])
+  expect outlooks.any(outlook => outlook.ensemble.forecasts.size == 1)
+  expect outlooks.count(outlook => outlook.panels.size >= 3) >= 10
+  expect later_panels.count(panel => panel.plot.strays.size > 0) >= 10
+  expect later_panels.count(panel => panel.separation?.gap is some(:on_average(_))) >= 5
+
+  risks = outlooks.flat_map(outlook => outlook.risks)
+  expect risks.count(risk => risk.over_by_panel.count(over => over > 0) >= 2) >= 10
+  expect risks.count(risk => risk.coverage is :missing) >= 10
+  for coverage in [Coverage.whole, :partial] {
+    expect risks.count(risk => risk.coverage == coverage and risk.over == 0) >= 10
+    expect risks.count(risk => risk.coverage == coverage and risk.over > 0) >= 10
   }
 }
