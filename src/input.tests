@@ -20,6 +20,11 @@ test "a speed is exact to three places, and rounds up beyond them" {
   expect parse_speed("999.999") == 999.999
 }
 
+test "any speed is read exactly, and anything more rounds up" (speed: Speed) {
+  expect parse_speed("{speed}") == speed
+  expect parse_speed("{speed}{each("9", "5", "1", "000000001")}") == Speed.of(speed + 0.001)
+}
+
 test "a missing reading isn't a speed" {
   expect parse_speed(each("", "NaN", "inf", "-0.0001", "-999", "9999", "1e300", "calm")) is none
 }

@@ -1,5 +1,7 @@
 // These tests run the real main on a simulated machine.
 import server/scenarios { CommandResult, check_all_or_nothing, read_file, run_command, write_file }
+import ./fixtures { any_festival }
+import ./wind { Minute }
 
 const forecasts_csv = """
   time,low,middle,high
@@ -140,4 +142,33 @@ test "groups that are found by their curves give their closest pair" with scenar
     "Most central: late3",
     "from the rest by 8.51 m/s or more",
   ]
+}
+
+// Writes a time on the last day of 1969 or the first of 1970.
+fn written(minute: Minute) -> Text {
+  (day, clock) = (if minute < 0 { "1969-12-31" } else { "1970-01-01" }, minute.floor_mod(24 * 60))
+  "{day} {(clock / 60).zero_pad(2)}:{(clock % 60).zero_pad(2)}"
+}
+
+test "the chart is of just what the files and options say" (seed: u8) with scenarios {
+  festival = any_festival(seed)
+  forecasts = festival.ensemble.forecasts
+  var wind = "time,{forecasts.map(forecast => forecast.name).join(",")}\n"
+  for step, minute in festival.ensemble.times {
+    wind.add("{written(minute)},{forecasts.map(forecast => "{forecast.speeds[step]}").join(",")}\n")
+  }
+
+  // The latest comes first in the file.
+  var shows = "end,name,start\n"
+  for show in festival.performances.sorted_by(show => -show.start) {
+    shows.add("{written(show.end)},{show.name},{written(show.start)}\n")
+  }
+
+  outlook = Outlook(festival.ensemble, festival.performances, festival.wind_limit)
+  with_tool(() => {
+    write_file("wind.csv", wind)
+    write_file("shows.csv", shows)
+    expect run_command("wind.csv shows.csv --limit {festival.wind_limit} --unit mph")
+      == CommandResult { stdout: chart.draw(outlook, "mph") }
+  })
 }
