@@ -75,14 +75,7 @@ fn cut_in_two(order: Members, cut: Int) -> List<Members> {
   proved require is_enough(cut, order.size) and is_enough(order.size - cut, order.size)
   claim result.size == 2 and are_cores(result, order.size)
 
-  sides: List<Members> = [order[..cut].sorted(), order[cut..].sorted()]
-  prove order == order[..cut] + order[cut..]
-  prove every index in 0..order.size {
-    order[..cut].count_of(index) + order[cut..].count_of(index) == 1
-  }
-
-  prove are_cores(sides, order.size)
-  sides.sorted()
+  [order[..cut].sorted(), order[cut..].sorted()].sorted()
 }
 
 // Returns how many peaks are below the widest step that leaves enough for a group on each side. Of
@@ -223,7 +216,7 @@ fn gather_around(cores: [Members], distances: Distances) -> List<Members> {
 
   var groups = List.filled(cores.size, Members())
   for index in 0..distances.rows.size {
-    invariant groups.size == cores.size
+    // Each group has gained at least the members of its core that have been placed so far.
     invariant every at, core in cores { groups[at].size >= core.count(member => member < index) }
 
     proof in_one_core(cores, index)

@@ -119,7 +119,6 @@ fn panels_of(ensemble: Ensemble) -> List<Panel> {
   split = grouping.split(distances, ensemble.forecasts.map(forecast => forecast.peak()))
   groups = split.groups.sorted_by(members => -members.size)
   panels = groups.map(members => panel_of(ensemble, members, split.basis, distances))
-  prove grouping.differ_more_on_average(groups, distances)
   prove groups.size == 1
     or every members in groups { grouping.is_enough(members.size, ensemble.forecasts.size) }
   proof panels_share_out(panels, groups, ensemble)

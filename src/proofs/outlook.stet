@@ -1,6 +1,7 @@
 // Lemmas that carry what's known of the groups' positions over to the forecasts in the panels.
 part of outlook
 
+// The `min` only gives it a value for every index. No group has one that's out of range.
 spec fn forecast_at(ensemble: Ensemble, index: Size) -> Forecast {
   ensemble.forecasts[min(index, ensemble.forecasts.size - 1)]
 }
@@ -31,6 +32,8 @@ proof fn panels_share_out(panels: [Panel], groups: [Members], ensemble: Ensemble
 
   prove every index in listed { index < ensemble.forecasts.size }
   prove is_permutation(listed, all)
+
+  // The groups list each position once, so looking those up gives each forecast once.
   permutation_map(listed, all, index => forecast_at(ensemble, index))
   prove forecasts_at(ensemble, all) == ensemble.forecasts
   forecasts_in_pieces(groups, ensemble)
@@ -128,6 +131,8 @@ proof fn pair_stands_apart(
 
   if distances.covers(group) and distances.covers(other) {
     totals_agree(group, other, ensemble, distances)
+
+    // The same goes for the total within the group.
     totals_agree(group, group, ensemble, distances)
   }
 }
