@@ -1,5 +1,5 @@
 import ./box_plot { Span }
-import ./fixtures { any_festival, hourly, steady }
+import ./fixtures { any_festival, clock_time, hourly, steady }
 import ./limit { Coverage, Performance }
 import ./outlook { Panel, Separation }
 import ./picture { Section, Shape, is_near, read_sections }
@@ -157,7 +157,7 @@ test "each caption is about its own panel" (seed: u8) {
       "{group.forecasts.size} of {outlook.ensemble.forecasts.size}, with {strays}",
       "Most central: {central.name}",
       "peaks at {plainly(peak)} m/s",
-      "on Thu 1 Jan at {(minute / 60).zero_pad(2)}:{(minute % 60).zero_pad(2)}",
+      "on Thu 1 Jan at {clock_time(minute)}",
       "The peaks range",
       "from {plainly(peaks[0])} to {plainly(peaks[peaks.size - 1])} m/s",
     ]
@@ -204,6 +204,41 @@ test "each ranking lists its own group in order, and marks its central half and 
         .map(bar => bar.class)
       == bars
   }
+}
+
+test "a ranking's bars are as long as its scores, with the central half in one column" (seed: u8) {
+  outlook = any_outlook(seed)
+  for index, drawn in drawn_panels(outlook) {
+    ranking = outlook.panels[index].plot.ranking
+    bars = drawn.shapes.filter(shape => shape.group == "entry" and shape.tag == "rect")
+    for place, bar in bars {
+      share = F64(ranking[place].score) / F64(ranking[0].score)
+      expect is_near(bar.number("width"), share * bars[0].number("width"))
+      expect (bar.number("x") == bars[0].number("x")) == (bar.class == "band")
+      if place > 0 { expect bars[place - 1].points()[0] < bar.points()[0] }
+    }
+  }
+}
+
+test "the headings give the forecasts, the stories, their times and the limit" (seed: u8) {
+  outlook = any_outlook(seed)
+  sections = read_sections(draw(outlook, "m/s"))
+  (ensemble, stories) = (outlook.ensemble, outlook.panels.size)
+  forecasts = ensemble.forecasts.size.with_noun("wind forecast", "wind forecasts")
+  day = "Thursday 1 January 1970"
+  expect sections[0].words_in("header") == [
+    if stories == 1 {
+      "{forecasts}, with no distinct groups"
+    } else {
+      "{forecasts} tell {stories} different stories"
+    },
+    "From {day} at {clock_time(ensemble.start())} to {day} at {clock_time(ensemble.end())}",
+  ]
+
+  expect sections[1].words_in("risks") == [
+    if outlook.risks.is_empty() { "No performances" } else { "Performances" },
+    "Forecasts over the limit of {plainly(outlook.wind_limit)} m/s",
+  ]
 }
 
 // Returns the shapes in each performance's row, which starts with its name.
@@ -274,7 +309,14 @@ test "a count's bar has each panel's share, end to end, in that panel's color" (
 test "a performance is marked at its times, in its row and in every panel" (seed: u8) {
   outlook = any_outlook(seed)
   (first, last) = (outlook.ensemble.start(), outlook.ensemble.end())
-  slots = drawn_rows(outlook).filter_map(row => row.filter(shape => shape.tag == "rect").first())
+  rows = drawn_rows(outlook)
+  for index, risk in outlook.risks {
+    (start, end) = (risk.performance.start, risk.performance.end)
+    day = if start < 0 { "Wed 31 Dec" } else { "Thu 1 Jan" }
+    expect rows[index][1].words == "{day}, {clock_time(start)} to {clock_time(end)}"
+  }
+
+  slots = rows.filter_map(row => row.filter(shape => shape.tag == "rect").first())
   for panel in drawn_panels(outlook) {
     (minutes, _) = panel.scales()
     marks = panel.shapes_of("rect", "performance")

@@ -85,3 +85,8 @@ pub fn any_festival(seed: Int) -> Festival {
     wind_limit: Thousandths.units(rng.below(25_000)),
   }
 }
+
+pub fn clock_time(minute: Minute) -> Text {
+  since_midnight = minute.floor_mod(24 * 60)
+  "{(since_midnight / 60).zero_pad(2)}:{(since_midnight % 60).zero_pad(2)}"
+}

@@ -1,6 +1,6 @@
 // These tests run the real main on a simulated machine.
 import server/scenarios { CommandResult, check_all_or_nothing, read_file, run_command, write_file }
-import ./fixtures { any_festival }
+import ./fixtures { any_festival, clock_time }
 import ./wind { Minute }
 
 const forecasts_csv = """
@@ -146,8 +146,7 @@ test "groups that are found by their curves give their closest pair" with scenar
 
 // Writes a time on the last day of 1969 or the first of 1970.
 fn written(minute: Minute) -> Text {
-  (day, clock) = (if minute < 0 { "1969-12-31" } else { "1970-01-01" }, minute.floor_mod(24 * 60))
-  "{day} {(clock / 60).zero_pad(2)}:{(clock % 60).zero_pad(2)}"
+  "{if minute < 0 { "1969-12-31" } else { "1970-01-01" }} {clock_time(minute)}"
 }
 
 test "the chart is of just what the files and options say" (seed: u8) with scenarios {
