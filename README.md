@@ -28,14 +28,27 @@ The performances have a row each. Both files use the same clock, with no time zo
 
 ## What's proved
 
-These hold of the figures that the picture is drawn from, in any run that finishes.
+These hold of the figures that the picture is drawn from, in any run that finishes. They start from the forecasts and performances as they were read, and are claimed on `Outlook.new`.
 
-- Each central line is one of the given forecasts, and none in its group has a higher score. The count of pairs around a speed at one time is exact. Adding those counts up into a score is only tested, against a slow model.
-- The band holds the higher-scoring half of its group at every reading. That it's no wider is only tested.
-- The split puts every forecast in exactly one group. Making a panel of each group is only tested.
-- If there are several groups, however they were found, two forecasts from different ones differ more on average than two from either do. For groups that were found by their curves, even the closest two do. Measuring those differences, and finding the groups that are there, is only tested. So is the choice of a step between peaks, and whether it's wide enough, against a slow model.
-- A performance's count is exactly the number of forecasts, strays included, that are over the limit at some minute of it. It's marked as complete just when the forecasts cover the whole performance.
+- Every forecast is in exactly one panel, and the panels hold nothing else.
+- If there are several panels, each has at least five forecasts and a tenth of them all. Two forecasts from different panels differ more on average than two from either do, by the root mean square of the difference in their speeds.
+- Each central line is one of the given forecasts, and none in its group lies between pairs of the others for longer. Each ranking has its group's forecasts once each, with their exact scores, highest first.
+- Each band holds the higher-scoring half of its group at every reading, and is no wider. Each of the group's forecasts is within the paler band, or is listed as a stray.
+- A performance's count is exactly the number of forecasts, strays included, that are over the limit at some minute of it. So is each panel's share, of its own forecasts, and the shares add up to the count.
+- A performance is marked as wholly covered, partly covered or outside the forecasts just when it is.
 
-Reading the files, picking the strays, each group's share of a count, drawing and saving are only tested. Overflow and indexes are checked at run time.
+Two proofs stop at smaller parts, and what uses those parts is only tested:
+
+- Where the search finds groups by their curves, even the closest two forecasts from different groups differ more than two from either do on average. That's claimed on `grouping.split`.
+- A performance's slot gets the clear look just when it's wholly covered and no forecast is over the limit. If it isn't wholly covered, its words begin with "at least" or "unknown". That's claimed of the shapes that src/risk_view.stet makes for a row, and not of the finished page.
+
+## What's only tested
+
+- **Finding the groups that are there.** A program that never split anything would pass the proofs. So both searches, by curves and by peaks, are compared with a slow model that shares no code with them, and stories that are plainly apart have to get different panels.
+- **The smaller choices,** on generated sets: which forecasts are strays, that the paler band is no wider than it should be, the order of equal scores and of panels, and the differences that a caption gives.
+- **The drawing.** Generated charts are read back from their SVG. Each line and band is measured by its own panel's axes, and the captions, rankings, counts and shares are compared with the figures above. No test checks the legend or the colors in src/style.html, and where a stray's name goes has one example.
+- **Reading and saving.** The command is run on generated files and on bad ones, and with a failing disk. A script runs the built program on 500 forecasts.
+
+Overflow, indexes and the order of the times are checked at run time.
 
 NOTES.md has the choices made where SPEC.md is silent. To read the code, start at src/outlook.stet, which works out the figures, and src/chart.stet, which draws them.
