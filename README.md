@@ -33,7 +33,7 @@ These hold of the figures that the picture is drawn from, in any run that finish
 - Every forecast is in exactly one panel, and the panels hold nothing else.
 - If there are several panels, each has at least five forecasts and a tenth of them all. Two forecasts from different panels differ more on average than two from either do, by the root mean square of the difference in their speeds.
 - Each central line is one of the given forecasts, and none in its group lies between pairs of the others for longer. Each ranking has its group's forecasts once each, with their exact scores, highest first.
-- Each band holds the higher-scoring half of its group at every reading, and is no wider. Each of the group's forecasts is within the paler band, or is listed as a stray.
+- Each band holds the higher-scoring half of its group at every reading, and is no wider. Each of the group's forecasts is within the paler band, or is listed as a stray, and a stray is always one of the group that leaves the band.
 - A performance's count is exactly the number of forecasts, strays included, that are over the limit at some minute of it. So is each panel's share, of its own forecasts, and the shares add up to the count.
 - A performance is marked as wholly covered, partly covered or outside the forecasts just when it is.
 

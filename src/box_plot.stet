@@ -54,6 +54,11 @@ pub spec fn BoxPlot.shows_all_of(self, group: Ensemble) -> Bool {
   every forecast in group.forecasts { holds(@whiskers, forecast) or @strays.has(forecast) }
 }
 
+// A stray is one of the group that leaves the band, so it's never one of the central half.
+pub spec fn BoxPlot.has_strays_from(self, group: Ensemble) -> Bool {
+  every stray in @strays { group.forecasts.has(stray) and not holds(@band, stray) }
+}
+
 pub fn BoxPlot.new(group: Ensemble) -> BoxPlot {
   // The central line is an actual forecast, and none has a higher score.
   claim group.forecasts.has(result.central())
@@ -63,12 +68,7 @@ pub fn BoxPlot.new(group: Ensemble) -> BoxPlot {
   claim is_ranking_of(result.ranking, group)
   claim result.has_band_around_half()
   claim result.shows_all_of(group)
-
-  // A stray is one of the group that leaves the band, so it's never one of the central half.
-  claim every stray in result.strays {
-    group.forecasts.has(stray) and not holds(result.band, stray)
-  }
-
+  claim result.has_strays_from(group)
   claim if group.forecasts.size < 5 { result.strays.is_empty() }
 
   ranking = rank(group)

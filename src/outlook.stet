@@ -95,6 +95,7 @@ spec fn Panel.plots_its_group(self) -> Bool {
     and is_ranking_of(@plot.ranking, @group)
     and @plot.has_band_around_half()
     and @plot.shows_all_of(@group)
+    and @plot.has_strays_from(@group)
 }
 
 spec fn number_over(ensemble: Ensemble, performance: Performance, wind_limit: Speed) -> Int {
