@@ -83,3 +83,11 @@ test "a bad performance is explained" {
     "name,start,end\nLate,2027-07-17 23:00,2027-07-17 00:30"
   ) fails BadInput { message: "line 2: a performance has to end after it starts" }
 }
+
+test "a schedule with two starts and two ends is refused" {
+  text = """
+    name,start,end,start,end
+    Marisol,2027-07-17 10:30,2027-07-17 11:00,2027-07-17 15:00,2027-07-17 16:30
+    """
+  expect parse_performances(text) fails BadInput { message: "line 1: two columns are named start" }
+}
