@@ -1,3 +1,6 @@
+import random
+import ./fixtures { clock_time }
+
 fn ensemble_problem(text: Str) -> Text {
   _ = parse_ensemble(text) catch e { return e.message }
   "accepted"
@@ -90,4 +93,35 @@ test "a schedule with two starts and two ends is refused" {
     Marisol,2027-07-17 10:30,2027-07-17 11:00,2027-07-17 15:00,2027-07-17 16:30
     """
   expect parse_performances(text) fails BadInput { message: "line 1: two columns are named start" }
+}
+
+type Heading = name | start | end | stage
+data Column { heading: Heading, is_capitals: Bool, minute: u8 }
+type Columns = List<Column> where it.size <= 3
+
+// Every cell is a time, which suits any heading, and each end is after each start.
+fn Column.cell(self) -> Text {
+  "1970-01-0{if @heading is :end { 2 } else { 1 }} {clock_time(@minute)}"
+}
+
+fn Column.title(self) -> Text {
+  if @is_capitals { @heading.name.upper_ascii() } else { @heading.name }
+}
+
+test "a schedule is read just when one column, wherever it is, gives each part of a performance" (
+  extra: Columns,
+  seed: Int,
+) {
+  var columns = Heading.all.map(heading => Column { heading, is_capitals: false, minute: 0 })
+  columns.extend(extra)
+  var rng = random.new(seed)
+  rng.shuffle(edit columns)
+  header = columns.map(column => column.title()).join(",")
+  text = "{header}\n{columns.map(column => column.cell()).join(",")}"
+  if extra.all(column => column.heading is :stage) {
+    expect parse_performances(text)
+      == [Performance { name: "1970-01-01 00:00", start: 0, end: 1440 }]
+  } else {
+    expect parse_performances(text) fails BadInput { .. }
+  }
 }
