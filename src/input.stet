@@ -96,7 +96,12 @@ pub fn parse_ensemble(text: Str) -> Ensemble {
   Ensemble { times, forecasts }
 }
 
+// Returns the position of the one column that has this name, in any case.
 fn Row.column(self, name: Str) -> Size {
+  if @cells.count(cell => cell.lower_ascii() == name) > 1 {
+    fail on_line(@line, "two columns are named {name}")
+  }
+
   @cells.find_where(cell => cell.lower_ascii() == name)
     else fail on_line(@line, "expected a column named {name}")
 }
