@@ -49,6 +49,11 @@ test "a partly covered performance shows the danger that's known" {
   expect chart_of(steady([1, 2, 30]), [show(30, 90)]).contains(">at least 1 of 3: only partly")
 }
 
+test "a performance that lasts for days gives the day that it ends" {
+  picture = chart_of(steady([1]), [show(10 * 60, (48 + 18) * 60)])
+  expect picture.contains(">Thu 1 Jan, 10:00 to Sat 3 Jan, 18:00<")
+}
+
 test "a panel gives the range of its peaks, and names a stray at its crest" {
   picture = chart_of(hourly([[1, 10], [2, 11], [3, 12], [4, 13], [18, 19]]))
   expect picture.contains(">peaks at 12 m/s<") and picture.contains(">from 10 to 19 m/s<")
