@@ -1,3 +1,4 @@
+import time
 import ./box_plot { Span }
 import ./fixtures { any_festival, clock_time, hourly, steady }
 import ./limit { Coverage, Performance }
@@ -332,6 +333,37 @@ test "a performance is marked at its times, in its row and in every panel" (seed
         expect is_near(corners[1].0, minutes.place(F64(risk.performance.end.clamp(first, last))))
       }
     }
+  }
+}
+
+// Reads a time in January 1970, such as "Sat 3 Jan, 18:00". With no day, a reader takes it for the
+// first time that the clock shows it after `previous`.
+fn read_time(words: Str, previous: Int) -> Int {
+  (day, some(clock)) = words.cut_text(", ")
+    else return previous + 1 + (minute_of_day(words) - previous - 1).floor_mod(24 * 60)
+
+  [weekday, digits, "Jan"] = day.words().list() else panic("'{day}' isn't a day in January")
+  date = digits.to_int() else panic("'{digits}' isn't a number")
+  expect weekday == ["Wed", "Thu", "Fri", "Sat", "Sun", "Mon", "Tue"][date % 7]
+  (date - 1) * 24 * 60 + minute_of_day(clock)
+}
+
+fn minute_of_day(clock: Str) -> Int {
+  shown = time.TimeOfDay.parse(clock) else panic("'{clock}' isn't a time of day")
+  shown.hour * 60 + shown.minute
+}
+
+type WithinTwoWeeks = Int where 1 <= it <= 14 * 24 * 60
+
+test "a row's words give just when its performance starts and ends, however long it is" (
+  start: WithinTwoWeeks,
+  any_length: WithinTwoWeeks,
+) {
+  for length in [Int(any_length), 1, 24 * 60 - 1, 24 * 60, 24 * 60 + 1] {
+    performance = Performance { name: "Show 0", start, end: start + length }
+    label = drawn_rows(Outlook(steady([1]), [performance], 15))[0][1].words
+    (from, some(to)) = label.cut_text(" to ") else panic("'{label}' has no end")
+    expect read_time(from, 0) == start and read_time(to, start) == performance.end
   }
 }
 
