@@ -27,6 +27,7 @@
   - Two forecasts from different sides differ more on average than two within the side do. The captions give that average across the sides, as "from the rest by about 6.78 m/s".
 - A speed equal to the limit doesn't exceed it. A performance includes the moments at which it starts and ends.
 - A performance that the forecasts only partly cover shows "at least" its count, or "unknown" if that's 0. One that they don't cover shows "unknown".
+- A performance's row gives the day that it ends only if it lasts 24 hours or more.
 - A speed is from 0 to 999.999, so that codes such as -999 and 9999 are refused, as a blank is. A reading with more than three decimal places is rounded up, and such a limit is refused.
 - Times are whole minutes, and may have a T in place of the space. One with a zone is refused. Clock changes aren't known, so across one, write both files in UTC.
 - Forecasts need different names, and at least two times. Performances may overlap, are listed by their starts, and may have other columns, which are ignored. A second column named name, start or end is refused.

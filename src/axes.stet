@@ -60,6 +60,13 @@ pub fn tick_label(minute: Minute) -> Text {
   if minute.floor_mod(day) == 0 { format_time("%-d %b", minute) } else { format_time("%R", minute) }
 }
 
+// The end's day goes without saying if it's less than a day after the start, as in 23:30 to 00:45.
+pub fn period_label(start: Minute, end: Minute) -> Text {
+  with_day = "%a %-d %b, %R"
+  end_pattern = if end - start < day { "%R" } else { with_day }
+  "{format_time(with_day, start)} to {format_time(end_pattern, end)}"
+}
+
 // `pattern` is as in strftime.
 pub fn format_time(pattern: Str, minute: Minute) -> Text {
   zone.format(pattern, Moment.from_seconds(minute * 60))

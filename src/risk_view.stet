@@ -1,6 +1,6 @@
 // Draws a row for each performance, with the number of forecasts that exceed the limit during it.
 import markup
-import ./axes { Axes, format_time, speed_label }
+import ./axes { Axes, period_label, speed_label }
 import ./layout { Block, figures_left, figures_width, margin, plot_left, plot_right }
 import ./outlook { Outlook, Risk }
 import ./svg { Area }
@@ -46,13 +46,11 @@ fn slot(risk: Risk, total: Size, axes: Axes, top: F64) -> Html {
   claim (any svg.rect(class, _) returned _ { class == "at-risk" }) == (risk.over > 0)
 
   performance = risk.performance
-  (start, end) =
-    (format_time("%a %-d %b, %R", performance.start), format_time("%R", performance.end))
   area = layout.performance_area(axes, performance, top + 2.0, 28.0)
   level = area.height * F64(risk.over) / F64(total)
   shapes = [
     svg.name("strong", margin, top + 13.0, performance.name, 28),
-    svg.text("small muted", margin, top + 27.0, "{start} to {end}"),
+    svg.text("small muted", margin, top + 27.0, period_label(performance.start, performance.end)),
     svg.horizontal("grid", plot_left, plot_right, top + 16.0),
     svg.rect(status_of(risk).slot_class, area),
     svg.rect("danger", Area { ..area, top: area.bottom() - level, height: level }),
