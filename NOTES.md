@@ -1,6 +1,12 @@
 # Notes
 
 ## Open questions about the spec
+- Should a long hole between two readings count as covered? Today it does, however long. Without the example's rows from 13:30 to 18:00, the 15:00 performance goes from "26 of 50" to a clear "0 of 50". Calling it unknown needs a longest allowed step, and real forecasts do go from hourly to six-hourly.
+- Should the search by peaks also run inside each group that the curves give? Today a third story can hide a storm. test/storms/may_miss.csv has a calm panel and a stormy one, but add five steady forecasts of 25 to 27 m/s, and those two share a panel with a calm central line.
+- Should a step between peaks have a least size? With readings in whole numbers, a step of 1 can pass. Fifty forecasts of one storm were drawn as "2 different stories" in 13 of 100 generated sets, such as one with peaks of 19 against 20 to 21. With tenths, none were.
+- Should a forecast with a lone squall always be a stray? Today it can rank in the central half by its calm hours, and then the band shows a squall that only it has. Among 49 calm forecasts, that happened in 8 of 100 generated sets.
+- Should 999 and 99.9 be refused as codes for a missing reading? Today they're speeds. One 999 in the example adds to a count, and merges its two panels.
+- Should a long name keep the part that tells it from the others? Today it keeps its end, so ecmwf_ensemble_member_01 and icon_ensemble_member_01 look the same, except in tooltips.
 - Should every digit of a very long reading count when it's rounded up? Today only about the first 16 do, so 15.0000000000000001 is read as 15, and isn't over a limit of 15. Counting them all would turn 5.200000000000000178, which is how some programs write 5.2, into 5.201.
 - Should the figure in "by 8.51 m/s or more" round down? Today it's the nearest hundredth, so it can overstate the least difference by up to 0.005. Rounded down, it could look smaller than the difference within the group, on the line above it.
 

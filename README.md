@@ -4,7 +4,7 @@ Draws box plots of whole wind forecasts, as one SVG picture.
 
 Averaging fifty forecasts flattens a storm whose timing varies. So windbox ranks each whole curve by how often it lies between pairs of the others, and draws the most central one, a band that holds the central half, and any strays. If the forecasts form distinct groups, each gets its own panel and ranking. Above the panels, it counts the forecasts that exceed the stage's wind limit during each performance.
 
-Groups are first sought by their whole curves. If that finds none, windbox looks for a wide step between the forecasts' peaks, so that a storm which may not come at all is drawn apart from the calm forecasts. That has a limit: a storm whose hour varies very widely may still share a panel with the calm forecasts. The counts don't depend on the panels.
+Groups are first sought by their whole curves. If that finds none, windbox looks for a wide step between the forecasts' peaks, so that a storm which may not come at all is drawn apart from the calm forecasts. That has limits. A storm whose hour varies very widely may still share a panel with the calm forecasts. So may one whose hour varies less, if the curves give some other group, since the peaks then aren't tried. The counts don't depend on the panels.
 
 ## Running it
 
@@ -28,14 +28,14 @@ The performances have a row each. Both files use the same clock, with no time zo
 
 ## What's proved
 
-These hold of the figures that the picture is drawn from, in any run that finishes. They start from the forecasts and performances as they were read, and are claimed on `Outlook.new`.
+These hold of the figures that the picture is drawn from, in any run that finishes. They start from the forecasts and performances as they were read, with speeds rounded up to a thousandth, and are claimed on `Outlook.new`.
 
 - Every forecast is in exactly one panel, and the panels hold nothing else.
 - If there are several panels, each has at least five forecasts and a tenth of them all. Two forecasts from different panels differ more on average than two from either do, by the root mean square of the difference in their speeds.
 - Each central line is one of the given forecasts, and none in its group lies between pairs of the others for longer. Each ranking has its group's forecasts once each, with their exact scores, highest first.
 - Each band holds the higher-scoring half of its group at every reading, and is no wider. Each of the group's forecasts is within the paler band, or is listed as a stray, and a stray is always one of the group that leaves the band.
-- A performance's count is exactly the number of forecasts, strays included, that are over the limit at some minute of it. So is each panel's share, of its own forecasts, and the shares add up to the count.
-- A performance is marked as wholly covered, partly covered or outside the forecasts just when it is.
+- A performance's count is exactly the number of forecasts, strays included, that are over the limit at some minute of it, taking the wind between two readings as a straight line. So is each panel's share, of its own forecasts, and the shares add up to the count.
+- A performance is marked as wholly covered, partly covered or outside the forecasts just when it is. All the time from the first reading to the last counts as covered, even where hours of rows are missing.
 
 Two proofs stop at smaller parts, and what uses those parts is only tested:
 
