@@ -1,6 +1,7 @@
 // These tests run the real main on a simulated machine.
 import server/scenarios { CommandResult, check_all_or_nothing, read_file, run_command, write_file }
 import ./fixtures { any_festival, clock_time }
+import ./picture { Section, read_sections }
 import ./wind { Minute }
 
 const forecasts_csv = """
@@ -170,4 +171,58 @@ test "the chart is of just what the files and options say" (seed: u8) with scena
     expect run_command("wind.csv shows.csv --limit {festival.wind_limit} --unit mph")
       == CommandResult { stdout: chart.draw(outlook, "mph") }
   })
+}
+
+// Runs the command on these files, and reads back the chart that it saves.
+fn saved_chart(wind: Str, shows: Str, options: Str = "") -> List<Section> {
+  var picture = ""
+  with_tool(() => {
+    write_file("wind.csv", wind)
+    write_file("shows.csv", shows)
+    expect run_command("wind.csv shows.csv --limit 15 --out chart.svg {options}")
+      == CommandResult {}
+    picture = read_file("chart.svg") else panic("the chart was saved")
+  })
+
+  read_sections(picture)
+}
+
+// Its first step is just 180 minutes, and its third is 181.
+const wind_with_hole = """
+  time,m1,m2,m3
+  2027-07-17 09:00,5,6,4
+  2027-07-17 12:00,5,6,5
+  2027-07-17 13:00,6,7,5
+  2027-07-17 16:01,6,17,8
+  2027-07-17 17:00,5,12,7
+  """
+
+const shows_around_hole = """
+  name,start,end
+  Choir,2027-07-17 10:00,2027-07-17 11:00
+  Brass,2027-07-17 12:00,2027-07-17 13:00
+  Tides,2027-07-17 14:00,2027-07-17 15:00
+  Orchard,2027-07-17 15:30,2027-07-17 16:30
+  Parade,2027-07-17 15:50,2027-07-17 18:00
+  Ferry,2027-07-17 16:01,2027-07-17 17:00
+  """
+
+// Returns the look of each performance's slot, with its count.
+fn verdicts(chart: [Section]) -> List<(Text, Text)> {
+  slots = chart[1].shapes.filter(
+    shape => shape.group == "when" and shape.tag == "rect" and shape.class != "danger"
+  )
+  counts = chart[1].words_in("tally")
+  List.filled_by(slots.size, index => (slots[index].class, counts[index]))
+}
+
+test "a performance in a hole between the readings isn't clear" with scenarios {
+  expect verdicts(saved_chart(wind_with_hole, shows_around_hole)) == [
+    ("clear", "0 of 3"),
+    ("clear", "0 of 3"),
+    ("unknown", "unknown: hole in the readings"),
+    ("at-risk", "at least 1 of 3: hole in the readings"),
+    ("at-risk", "at least 1 of 3: only partly forecast"),
+    ("at-risk", "1 of 3"),
+  ]
 }
