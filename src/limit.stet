@@ -4,6 +4,16 @@ import ./wind { Ensemble, Forecast, Minute, Speed }
 // It includes the moments at which it starts and ends.
 pub data Performance { name: Text, start: Minute, end: Minute } where start < end
 
+// The most minutes between two readings that still tell us what the wind does between them.
+pub const max_step = 180
+
+// Whether the minute has a reading, or is between two that are close enough together.
+pub spec fn is_forecast(times: [Minute], minute: Int) -> Bool {
+  any before in times {
+    any after in times { before <= minute <= after and after - before <= max_step }
+  }
+}
+
 // How much of a performance the forecasts cover.
 pub type Coverage = whole | partial | missing
 

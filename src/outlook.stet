@@ -54,6 +54,13 @@ pub fn Outlook.new(ensemble: Ensemble, performances: [Performance], wind_limit: 
   // A count says whether it's for the whole performance.
   claim every risk in result.risks { risk.coverage == limit.coverage(ensemble, risk.performance) }
 
+  // A performance never counts as wholly covered if the readings leave out any minute of it.
+  claim every risk in result.risks {
+    every minute in risk.performance.start..=risk.performance.end {
+      if risk.coverage is :whole { limit.is_forecast(ensemble.times, minute) }
+    }
+  }
+
   // No count is shown for a performance outside the forecasts, so it mustn't have one to hide.
   claim every risk in result.risks {
     if risk.coverage is :missing { risk.over == 0 }
