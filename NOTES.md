@@ -1,7 +1,6 @@
 # Notes
 
 ## Open questions about the spec
-- Should a long hole between two readings count as covered? Today it does, however long. Without the example's rows from 13:30 to 18:00, the 15:00 performance goes from "26 of 50" to a clear "0 of 50". Calling it unknown needs a longest allowed step, and real forecasts do go from hourly to six-hourly.
 - Should the search by peaks also run inside each group that the curves give? Today a third story can hide a storm. test/storms/may_miss.csv has a calm panel and a stormy one, but add five steady forecasts of 25 to 27 m/s, and those two share a panel with a calm central line.
 - Should a step between peaks have a least size? With readings in whole numbers, a step of 1 can pass. Fifty forecasts of one storm were drawn as "2 different stories" in 13 of 100 generated sets, such as one with peaks of 19 against 20 to 21. With tenths, none were.
 - Should a forecast with a lone squall always be a stray? Today it can rank in the central half by its calm hours, and then the band shows a squall that only it has. Among 49 calm forecasts, that happened in 8 of 100 generated sets.
@@ -16,7 +15,7 @@
 3. Every forecast belongs to exactly one group.
 4. Groups are drawn separately only when they differ more from each other than within themselves, however they were found.
 5. Every forecast that goes over the limit during a performance is counted, stray or not, and no other is.
-6. A performance that the forecasts don't cover is never shown as clear.
+6. A performance that the forecasts don't cover, or that has any moment in a hole, is never shown as clear.
 
 ## Other rules
 - A forecast is scored within its own group. Touching one of a pair counts as lying between them. Of equal scores, the earlier column ranks first.
@@ -33,6 +32,7 @@
   - Two forecasts from different sides differ more on average than two within the side do. The captions give that average across the sides, as "from the rest by about 6.78 m/s".
 - A speed equal to the limit doesn't exceed it. A performance includes the moments at which it starts and ends.
 - A performance that the forecasts only partly cover shows "at least" its count, or "unknown" if that's 0. One that they don't cover shows "unknown".
+- Neighbouring readings more than 180 minutes apart leave a hole, strictly between them. A performance with any moment in one shows "at least 1 of 3: hole in the readings", or "unknown: hole in the readings" if its count is 0. One that also runs outside the forecasts shows "only partly forecast".
 - A performance's row gives the day that it ends only if it lasts 24 hours or more.
 - A speed is from 0 to 999.999, so that codes such as -999 and 9999 are refused, as a blank is. A reading with more than three decimal places is rounded up, and such a limit is refused.
 - Times are whole minutes, and may have a T in place of the space. One with a zone is refused. Clock changes aren't known, so across one, write both files in UTC.

@@ -35,7 +35,7 @@ These hold of the figures that the picture is drawn from, in any run that finish
 - Each central line is one of the given forecasts, and none in its group lies between pairs of the others for longer. Each ranking has its group's forecasts once each, with their exact scores, highest first.
 - Each band holds the higher-scoring half of its group at every reading, and is no wider. Each of the group's forecasts is within the paler band, or is listed as a stray, and a stray is always one of the group that leaves the band.
 - A performance's count is exactly the number of forecasts, strays included, that are over the limit at some minute of it, taking the wind between two readings as a straight line. So is each panel's share, of its own forecasts, and the shares add up to the count.
-- A performance is marked as wholly covered, partly covered or outside the forecasts just when it is. All the time from the first reading to the last counts as covered, even where hours of rows are missing.
+- A performance is marked as wholly covered, meeting a hole, partly outside the forecasts or wholly outside them just when it is. Every minute of one that's wholly covered has a reading, or is between two that are at most 180 minutes apart.
 
 Two proofs stop at smaller parts, and what uses those parts is only tested:
 

@@ -91,7 +91,7 @@ fn verdict(risk: Risk, total: Size) -> Text {
   // A bare count is only given for a performance that's wholly covered.
   claim if risk.coverage is :whole {
     result == "{risk.over} of {total}"
-  } else if risk.coverage is :partial and risk.over > 0 {
+  } else if risk.coverage is :holed | :partial and risk.over > 0 {
     result.starts_with("at least {risk.over} of {total}")
   } else {
     result.starts_with("unknown")
@@ -99,6 +99,8 @@ fn verdict(risk: Risk, total: Size) -> Text {
 
   match risk.coverage {
     :whole => "{risk.over} of {total}"
+    :holed if risk.over > 0 => "at least {risk.over} of {total}: hole in the readings"
+    :holed => "unknown: hole in the readings"
     :partial if risk.over > 0 => "at least {risk.over} of {total}: only partly forecast"
     :partial => "unknown: only partly forecast"
     :missing => "unknown: outside the forecast"

@@ -21,6 +21,12 @@ expect_count chart.svg ">20 of 50<" 1
 expect_count chart.svg ">1 of 50<" 2
 expect_count chart.svg ">0 of 50<" 2
 
+# Without its rows from 13:30 to 18:00, the afternoon storm isn't in the readings at all.
+awk '$2 < "13:30" || $2 >= "18:01"' "$examples/forecasts.csv" > holed.csv
+"$PROGRAM" holed.csv "$examples/performances.csv" --limit 15 > holed.svg
+expect_count holed.svg ": hole in the readings<" 3
+expect_count holed.svg "class='clear'" 1
+
 # Names can't break the picture, or put markup in it.
 printf 'time,<script>,a&\001b\n2027-07-17 10:00,1,2\n2027-07-17 11:00,3,4\n' > odd.csv
 "$PROGRAM" odd.csv "$examples/performances.csv" --limit 15 --unit '</svg>' > odd.svg
