@@ -16,6 +16,7 @@
 4. Groups are drawn separately only when they differ more from each other than within themselves, however they were found.
 5. Every forecast that goes over the limit during a performance is counted, stray or not, and no other is.
 6. A performance that the forecasts don't cover, or that has any moment in a hole, is never shown as clear.
+7. Holes and `--max-step` change no count, group or ranking.
 
 ## Other rules
 - A forecast is scored within its own group. Touching one of a pair counts as lying between them. Of equal scores, the earlier column ranks first.
@@ -32,7 +33,7 @@
   - Two forecasts from different sides differ more on average than two within the side do. The captions give that average across the sides, as "from the rest by about 6.78 m/s".
 - A speed equal to the limit doesn't exceed it. A performance includes the moments at which it starts and ends.
 - A performance that the forecasts only partly cover shows "at least" its count, or "unknown" if that's 0. One that they don't cover shows "unknown".
-- Neighbouring readings more than 180 minutes apart leave a hole, strictly between them. A performance with any moment in one shows "at least 1 of 3: hole in the readings", or "unknown: hole in the readings" if its count is 0. One that also runs outside the forecasts shows "only partly forecast".
+- Neighbouring readings more than `--max-step` minutes apart, 180 by default, leave a hole, strictly between them. A performance with any moment in one shows "at least 1 of 3: hole in the readings", or "unknown: hole in the readings" if its count is 0. One that also runs outside the forecasts shows "only partly forecast".
 - A performance's row gives the day that it ends only if it lasts 24 hours or more.
 - A speed is from 0 to 999.999, so that codes such as -999 and 9999 are refused, as a blank is. A reading with more than three decimal places is rounded up, and such a limit is refused.
 - Times are whole minutes, and may have a T in place of the space. One with a zone is refused. Clock changes aren't known, so across one, write both files in UTC.

@@ -21,6 +21,8 @@ The forecasts have a row for each time, in order, and a column for each forecast
     2027-07-17 10:00,5.2,6.1,4.8
     2027-07-17 12:00,5.9,16.4,7.3
 
+Neighbouring readings more than 180 minutes apart leave a hole. A performance with any moment in one is never shown as clear: it reads "unknown", or "at least" its count. For six-hourly forecasts, pass `--max-step 360`. Counts, groups and rankings still follow the straight line across a hole.
+
 The performances have a row each. Both files use the same clock, with no time zone.
 
     name,start,end
@@ -35,7 +37,7 @@ These hold of the figures that the picture is drawn from, in any run that finish
 - Each central line is one of the given forecasts, and none in its group lies between pairs of the others for longer. Each ranking has its group's forecasts once each, with their exact scores, highest first.
 - Each band holds the higher-scoring half of its group at every reading, and is no wider. Each of the group's forecasts is within the paler band, or is listed as a stray, and a stray is always one of the group that leaves the band.
 - A performance's count is exactly the number of forecasts, strays included, that are over the limit at some minute of it, taking the wind between two readings as a straight line. So is each panel's share, of its own forecasts, and the shares add up to the count.
-- A performance is marked as wholly covered, meeting a hole, partly outside the forecasts or wholly outside them just when it is. Every minute of one that's wholly covered has a reading, or is between two that are at most 180 minutes apart.
+- A performance is marked as wholly covered, meeting a hole, partly outside the forecasts or wholly outside them just when it is. Every minute of one that's wholly covered has a reading, or is between two that are at most `--max-step` minutes apart. That option changes no count, group or ranking.
 
 Two proofs stop at smaller parts, and what uses those parts is only tested:
 

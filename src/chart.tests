@@ -64,7 +64,16 @@ test "a panel gives the range of its peaks, and names a stray at its crest" {
 // The tests below read generated charts back, and compare them with the outlook's proved figures.
 fn any_outlook(seed: Int) -> Outlook {
   festival = any_festival(seed)
-  Outlook(festival.ensemble, festival.performances, festival.wind_limit)
+  Outlook(festival.ensemble, festival.performances, festival.wind_limit, festival.max_step)
+}
+
+// Returns the readings on each side of each hole in that outlook.
+fn expected_holes(seed: Int) -> List<(Minute, Minute)> {
+  festival = any_festival(seed)
+  times = festival.ensemble.times
+  List
+    .filled_by(times.size - 1, step => (times[step], times[step + 1]))
+    .filter(((before, after)) => after - before > festival.max_step)
 }
 
 fn drawn_panels(outlook: Outlook) -> List<Section> {
@@ -262,22 +271,20 @@ fn drawn_rows(outlook: Outlook) -> List<List<Shape>> {
 test "each performance has its count, and only looks clear if it's covered and calm" (seed: u8) {
   outlook = any_outlook(seed)
   (times, total) = (outlook.ensemble.times, outlook.ensemble.forecasts.size)
-  (first, last) = (times[0], times[times.size - 1])
+  (first, last, holes) = (times[0], times[times.size - 1], expected_holes(seed))
   for index, row in drawn_rows(outlook) {
     (performance, over) = (outlook.risks[index].performance, outlook.risks[index].over)
-    minutes = performance.end - performance.start + 1
-    covered = List
-      .filled_by(minutes, offset => performance.start + offset)
-      .count(minute => first <= minute <= last)
-    (look, count) = if covered == minutes {
+    minutes = List.filled_by(performance.end - performance.start + 1, at => performance.start + at)
+    within = minutes.count(minute => first <= minute <= last)
+    is_holed = minutes.any(minute => holes.any(((before, after)) => before < minute < after))
+    is_covered = within == minutes.size and not is_holed
+    reason = if within == minutes.size { "hole in the readings" } else { "only partly forecast" }
+    (look, count) = if is_covered {
       (if over > 0 { "at-risk" } else { "clear" }, "{over} of {total}")
     } else if over > 0 {
-      ("at-risk", "at least {over} of {total}: only partly forecast")
+      ("at-risk", "at least {over} of {total}: {reason}")
     } else {
-      (
-        "unknown",
-        if covered > 0 { "unknown: only partly forecast" } else { "unknown: outside the forecast" },
-      )
+      ("unknown", if within > 0 { "unknown: {reason}" } else { "unknown: outside the forecast" })
     }
 
     [slot, level] = row.filter(shape => shape.group == "when" and shape.tag == "rect")
@@ -288,7 +295,7 @@ test "each performance has its count, and only looks clear if it's covered and c
         .filter(shape => shape.group == "tally" and shape.tag == "text")
         .map(text => text.words)
       == [count]
-    expect row.any(shape => shape.class == "track") == (covered == minutes)
+    expect row.any(shape => shape.class == "track") == is_covered
   }
 }
 
@@ -378,7 +385,7 @@ test "the charts that are read back have every kind of panel and count" {
   risks = outlooks.flat_map(outlook => outlook.risks)
   expect risks.count(risk => risk.over_by_panel.count(over => over > 0) >= 2) >= 10
   expect risks.count(risk => risk.coverage is :missing) >= 10
-  for coverage in [Coverage.whole, :partial] {
+  for coverage in [Coverage.whole, :holed, :partial] {
     expect risks.count(risk => risk.coverage == coverage and risk.over == 0) >= 10
     expect risks.count(risk => risk.coverage == coverage and risk.over > 0) >= 10
   }

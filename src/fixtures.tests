@@ -1,6 +1,6 @@
 // Forecasts for the other tests.
 import random
-import ./limit { Performance }
+import ./limit { MaxStep, Performance }
 import ./wind { Ensemble, Forecast, Minute, Speed, Thousandths }
 
 // The forecasts are named f0, f1 and so on.
@@ -58,10 +58,15 @@ pub fn doubtful_storm(edit rng: random.Rng) -> Ensemble {
   }))
 }
 
-pub data Festival { ensemble: Ensemble, performances: List<Performance>, wind_limit: Speed }
+pub data Festival {
+  ensemble: Ensemble,
+  performances: List<Performance>,
+  wind_limit: Speed,
+  max_step: MaxStep,
+}
 
 // Forecasts at uneven times on the first day of 1970, with performances that may run past either
-// end of them, in order of their starts.
+// end of them, in order of their starts. About half have holes.
 pub fn any_festival(seed: Int) -> Festival {
   var rng = random.new(seed)
   stories = if rng.below(4) == 0 { doubtful_storm(edit rng) } else { loose_stories(edit rng) }
@@ -83,6 +88,7 @@ pub fn any_festival(seed: Int) -> Festival {
     ensemble: Ensemble { times, forecasts },
     performances: performances.sorted_by(performance => performance.start),
     wind_limit: Thousandths.units(rng.below(25_000)),
+    max_step: 60 + rng.below(180),
   }
 }
 

@@ -1,4 +1,4 @@
-import ./fixtures { hourly }
+import ./fixtures { at_times, hourly }
 
 fn show(start: Minute, end: Minute) -> Performance { Performance { name: "Show", start, end } }
 
@@ -34,5 +34,21 @@ test "a performance is wholly covered only if every minute of it is" {
     :whole
   }
 
-  expect coverage(hourly([[1, 1]]), show(start, start + length)) == expected
+  expect coverage(hourly([[1, 1]]), show(start, start + length), default_max_step) == expected
+}
+
+test "a hole is strictly between two readings that are more than the longest step apart" {
+  (start, length, max_step) = (each(-1..=11), each(1..=12), each(1..=5))
+  times: List<Minute> = [0, 1, 3, 7, 10]
+  ensemble = at_times(times, [[1, 1, 1, 1, 1]])
+
+  // The length of the step that each minute is strictly inside, or 0 if it has a reading.
+  steps = [0, 0, 2, 0, 4, 4, 4, 0, 3, 3, 0]
+  found = coverage(ensemble, show(start, start + length), max_step)
+  if start < 0 or start + length > 10 {
+    expect found == if start > 10 { :missing } else { :partial }
+  } else {
+    is_holed = steps[start..start + length + 1].any(step => step > max_step)
+    expect found == if is_holed { :holed } else { :whole }
+  }
 }

@@ -4,22 +4,25 @@ import io
 import system
 import ./chart
 import ./input
+import ./limit { MaxStep, default_max_step }
 import ./outlook { Outlook }
 import ./wind { Speed }
 
 // Draws box plots of whole wind forecasts, as an SVG picture.
 data Options {
-  forecasts: cli.File,     // a CSV file with a time column, and then a column for each forecast
+  forecasts: cli.File,  // a CSV file with a time column, and then a column for each forecast
   performances: cli.File,  // a CSV file with the columns name, start and end
-  limit: Speed,            // the stage's wind limit, in the forecasts' unit
-  unit: Text = "m/s",      // what the chart calls that unit
-  out: cli.File?,          // save the picture here, in place of printing it
+  limit: Speed,  // the stage's wind limit, in the forecasts' unit
+  unit: Text = "m/s",  // what the chart calls that unit
+  max_step: MaxStep = default_max_step,  // readings further apart than this leave a hole
+  out: cli.File?,  // save the picture here, in place of printing it
 }
 
 Options is cli.Cli {
   forecasts as "FORECASTS",
   performances as "PERFORMANCES",
   limit as "-l --limit SPEED",
+  max_step as "--max-step MINUTES",
   out as "-o --out FILE"
 }
 
@@ -34,7 +37,8 @@ fn load<T: Owned>(file: cli.File, parse: fn(Str) -> T fails input.BadInput) -> T
 fn run(options: Options) {
   ensemble = load(options.forecasts, input.parse_ensemble)
   performances = load(options.performances, input.parse_performances)
-  picture = chart.draw(Outlook(ensemble, performances, options.limit), options.unit)
+  outlook = Outlook(ensemble, performances, options.limit, options.max_step)
+  picture = chart.draw(outlook, options.unit)
   write(picture, options) catch io.Error(e) { fail Failure.write_failed("{e.unquoted()}") }
 }
 

@@ -49,6 +49,16 @@ test "the limit has to be given, and to be a speed" with scenarios {
   })
 }
 
+test "--max-step has to be a whole number from 1" with scenarios {
+  minutes = each("0", "-1", "1.5", "3h", "")
+  with_tool(() => {
+    result = run_command("wind.csv shows.csv -l 15 -o chart.svg --max-step {minutes}")
+    expect result.exit_code == 2 and result.stdout == "" and result.stderr.contains("--max-step")
+    expect read_file("chart.svg") is none
+    expect run_command("wind.csv shows.csv -l 15 --max-step 1").exit_code == 0
+  })
+}
+
 test "--out saves what would have been printed" with scenarios {
   with_tool(() => {
     expect run_command("wind.csv shows.csv -l 15 -o chart.svg") == CommandResult {}
@@ -164,11 +174,13 @@ test "the chart is of just what the files and options say" (seed: u8) with scena
     shows.add("{written(show.end)},{show.name},{written(show.start)}\n")
   }
 
-  outlook = Outlook(festival.ensemble, festival.performances, festival.wind_limit)
+  outlook =
+    Outlook(festival.ensemble, festival.performances, festival.wind_limit, festival.max_step)
   with_tool(() => {
     write_file("wind.csv", wind)
     write_file("shows.csv", shows)
-    expect run_command("wind.csv shows.csv --limit {festival.wind_limit} --unit mph")
+    options = "--limit {festival.wind_limit} --unit mph --max-step {festival.max_step}"
+    expect run_command("wind.csv shows.csv {options}")
       == CommandResult { stdout: chart.draw(outlook, "mph") }
   })
 }
@@ -222,6 +234,17 @@ test "a performance in a hole between the readings isn't clear" with scenarios {
     ("clear", "0 of 3"),
     ("unknown", "unknown: hole in the readings"),
     ("at-risk", "at least 1 of 3: hole in the readings"),
+    ("at-risk", "at least 1 of 3: only partly forecast"),
+    ("at-risk", "1 of 3"),
+  ]
+}
+
+test "a step that --max-step allows isn't a hole" with scenarios {
+  expect verdicts(saved_chart(wind_with_hole, shows_around_hole, "--max-step 181")) == [
+    ("clear", "0 of 3"),
+    ("clear", "0 of 3"),
+    ("clear", "0 of 3"),
+    ("at-risk", "1 of 3"),
     ("at-risk", "at least 1 of 3: only partly forecast"),
     ("at-risk", "1 of 3"),
   ]

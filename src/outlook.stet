@@ -4,7 +4,7 @@ part proofs/outlook
 import ./box_plot { BoxPlot, is_ranking_of }
 import ./distance { Distances, root_mean_square }
 import ./grouping { Basis, Members }
-import ./limit { Coverage, Performance, exceeds, goes_over }
+import ./limit { Coverage, MaxStep, Performance, exceeds, goes_over }
 import ./wind { Ensemble, Forecast, Minute, Speed, Thousandths }
 
 // How much a group's forecasts differ from those outside it, by the standard that split them.
@@ -26,7 +26,12 @@ pub data Risk {
 
 pub data Outlook { ensemble: Ensemble, wind_limit: Speed, panels: List<Panel>, risks: List<Risk> }
 
-pub fn Outlook.new(ensemble: Ensemble, performances: [Performance], wind_limit: Speed) -> Outlook {
+pub fn Outlook.new(
+  ensemble: Ensemble,
+  performances: [Performance],
+  wind_limit: Speed,
+  max_step: MaxStep = limit.default_max_step,
+) -> Outlook {
   claim result.ensemble == ensemble and result.wind_limit == wind_limit
 
   // Every forecast is in exactly one panel, and the panels hold nothing else.
@@ -42,6 +47,9 @@ pub fn Outlook.new(ensemble: Ensemble, performances: [Performance], wind_limit: 
   // Each panel's central line, ranking, band and strays are those of its own group.
   claim every panel in result.panels { panel.plots_its_group() }
 
+  // The groups and rankings depend on the forecasts alone, so `max_step` can't change them.
+  claim result.panels == panels_of(ensemble)
+
   // Each performance has a count, which is of all the forecasts, however they're drawn.
   claim result.risks.map(risk => risk.performance) == performances
   claim every risk in result.risks {
@@ -52,12 +60,14 @@ pub fn Outlook.new(ensemble: Ensemble, performances: [Performance], wind_limit: 
   claim every risk in result.risks { risk.is_shared_among(result.panels, wind_limit) }
 
   // A count says whether it's for the whole performance.
-  claim every risk in result.risks { risk.coverage == limit.coverage(ensemble, risk.performance) }
+  claim every risk in result.risks {
+    risk.coverage == limit.coverage(ensemble, risk.performance, max_step)
+  }
 
   // A performance never counts as wholly covered if the readings leave out any minute of it.
   claim every risk in result.risks {
     every minute in risk.performance.start..=risk.performance.end {
-      if risk.coverage is :whole { limit.is_forecast(ensemble.times, minute) }
+      if risk.coverage is :whole { limit.is_forecast(ensemble.times, minute, max_step) }
     }
   }
 
@@ -67,7 +77,8 @@ pub fn Outlook.new(ensemble: Ensemble, performances: [Performance], wind_limit: 
   }
 
   panels = panels_of(ensemble)
-  risks = performances.map(performance => risk_of(ensemble, panels, performance, wind_limit))
+  risks =
+    performances.map(performance => risk_of(ensemble, panels, performance, wind_limit, max_step))
   Outlook { ensemble, wind_limit, panels, risks }
 }
 
@@ -168,18 +179,19 @@ fn risk_of(
   panels: [Panel],
   performance: Performance,
   wind_limit: Speed,
+  max_step: MaxStep,
 ) -> Risk {
   proved require share_out(panels, ensemble)
   claim result.performance == performance
   claim result.over == number_over(ensemble, performance, wind_limit)
   claim result.is_shared_among(panels, wind_limit)
-  claim result.coverage == limit.coverage(ensemble, performance)
+  claim result.coverage == limit.coverage(ensemble, performance, max_step)
   claim if result.coverage is :missing { result.over == 0 }
 
   proof shares_add_up(panels, ensemble, performance, wind_limit)
   Risk {
     performance,
-    coverage: limit.coverage(ensemble, performance),
+    coverage: limit.coverage(ensemble, performance, max_step),
     over: count_over(ensemble, performance, wind_limit),
     over_by_panel: panels.map(panel => count_over(panel.group, performance, wind_limit)),
   }

@@ -1,5 +1,5 @@
 import random
-import ./fixtures { SmallSpeed, doubtful_storm, hourly, loose_stories, steady }
+import ./fixtures { SmallSpeed, any_festival, doubtful_storm, hourly, loose_stories, steady }
 
 const show = Performance { name: "Show", start: 0, end: 60 }
 
@@ -75,4 +75,15 @@ test "the largest panel comes first, and each says how its own forecasts differ"
       }
     }
   }
+}
+
+test "holes change no count, group or ranking" (seed: u8) {
+  festival = any_festival(seed)
+  [all_holes, no_holes] = [1, 24 * 60].map(max_step => {
+    Outlook(festival.ensemble, festival.performances, festival.wind_limit, max_step)
+  }) else panic("there are two")
+
+  expect all_holes.panels == no_holes.panels
+  expect all_holes.risks.map(risk => (risk.over, risk.over_by_panel))
+    == no_holes.risks.map(risk => (risk.over, risk.over_by_panel))
 }
