@@ -21,7 +21,7 @@ The forecasts have a row for each time, in order, and a column for each forecast
     2027-07-17 10:00,5.2,6.1,4.8
     2027-07-17 12:00,5.9,16.4,7.3
 
-Neighbouring readings more than 180 minutes apart leave a hole. A performance with any moment in one is never shown as clear: it reads "unknown", or "at least" its count. For six-hourly forecasts, pass `--max-step 360`. Counts, groups and rankings still follow the straight line across a hole.
+Neighbouring readings more than 180 minutes apart leave a hole, which is marked in every panel. A performance with any moment in one is never shown as clear: it reads "unknown", or "at least" its count. For six-hourly forecasts, pass `--max-step 360`. Counts, groups and rankings still follow the straight line across a hole.
 
 The performances have a row each. Both files use the same clock, with no time zone.
 

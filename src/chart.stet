@@ -13,7 +13,7 @@ pub fn draw(outlook: Outlook, unit: Str) -> Text {
   axes = Axes(outlook.ensemble, outlook.wind_limit)
   var blocks: List<Block> = [header(outlook), risk_view.draw(outlook, axes, unit)]
   for index in 0..outlook.panels.size { blocks.push(panel_view.draw(outlook, index, axes, unit)) }
-  blocks.push(legend())
+  blocks.push(legend(outlook))
   page(headline(outlook), blocks).xml()
 }
 
@@ -64,23 +64,33 @@ table Mark    | is_area: Bool | meaning: Str {
   average     | false         | "average of all forecasts"
   performance | true          | "performance"
   limit       | false         | "wind limit"
+  hole        | true          | "hole in the readings"
 }
 
-fn legend() -> Block {
-  spacing = (page_width - 2.0 * margin) / F64(Mark.all.size)
+// The marks that every chart has fill the first row, so a hole's goes below them.
+const marks_per_row = 7
+const legend_row_height = 24.0
+
+fn legend(outlook: Outlook) -> Block {
+  marks = Mark.all.filter(mark => mark is not :hole or not outlook.holes.is_empty())
+  spacing = (page_width - 2.0 * margin) / F64(marks_per_row)
   var shapes = List<Html>()
-  for index, mark in Mark.all {
-    left = margin + F64(index) * spacing
+  for index, mark in marks {
+    left = margin + F64(index % marks_per_row) * spacing
+    middle = F64(index / marks_per_row + 1) * legend_row_height
     shapes.push(
       if mark.is_area {
-        svg.rect(mark.name, Area { left, top: 17.0, width: 30.0, height: 14.0 })
+        svg.rect(mark.name, Area { left, top: middle - 7.0, width: 30.0, height: 14.0 })
       } else {
-        svg.horizontal(mark.name, left, left + 30.0, 24.0)
+        svg.horizontal(mark.name, left, left + 30.0, middle)
       }
     )
 
-    shapes.push(svg.text("muted", left + 38.0, 28.0, mark.meaning))
+    shapes.push(svg.text("muted", left + 38.0, middle + 4.0, mark.meaning))
   }
 
-  Block { height: 52.0, shapes: svg.group("legend {layout.group_class(0)}", shapes) }
+  Block {
+    height: F64(marks.size.ceil_div(marks_per_row)) * legend_row_height + 28.0,
+    shapes: svg.group("legend {layout.group_class(0)}", shapes),
+  }
 }

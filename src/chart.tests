@@ -343,6 +343,23 @@ test "a performance is marked at its times, in its row and in every panel" (seed
   }
 }
 
+test "each hole is marked in every panel, and in the legend if there is one" (seed: u8) {
+  (outlook, holes) = (any_outlook(seed), expected_holes(seed))
+  for panel in drawn_panels(outlook) {
+    ticks = panel.scales().1.ticks
+    top = ticks[ticks.size - 1].0
+    outlines: List<Curve> = holes.map(((before, after)) => {
+      [(F64(before), top), (F64(after), top), (F64(after), 0.0), (F64(before), 0.0)]
+    })
+
+    expect_curves(panel, "polygon", "hole", outlines)
+  }
+
+  sections = read_sections(draw(outlook, "m/s"))
+  expect sections[sections.size - 1].shapes.count(shape => shape.class == "hole")
+    == min(holes.size, 1)
+}
+
 // Reads a time in January 1970, such as "Sat 3 Jan, 18:00". With no day, a reader takes it for the
 // first time that the clock shows it after `previous`.
 fn read_time(words: Str, previous: Int) -> Int {
@@ -379,6 +396,8 @@ test "the charts that are read back have every kind of panel and count" {
   later_panels = outlooks.flat_map(outlook => copy outlook.panels[1..])
   expect outlooks.any(outlook => outlook.ensemble.forecasts.size == 1)
   expect outlooks.count(outlook => outlook.panels.size >= 3) >= 10
+  expect outlooks.count(outlook => outlook.holes.is_empty()) >= 10
+  expect outlooks.count(outlook => outlook.holes.size >= 2 and outlook.panels.size >= 2) >= 10
   expect later_panels.count(panel => panel.plot.strays.size > 0) >= 10
   expect later_panels.count(panel => panel.separation?.gap is some(:on_average(_))) >= 5
 

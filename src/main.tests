@@ -249,3 +249,15 @@ test "a step that --max-step allows isn't a hole" with scenarios {
     ("at-risk", "1 of 3"),
   ]
 }
+
+// The time axis is 770 wide from 280, for the eight hours from 09:00.
+test "a hole is marked in the panel and the legend, unless --max-step allows it" with scenarios {
+  [_, _, panel, legend] = saved_chart(wind_with_hole, shows_around_hole) else panic("one panel")
+  expect panel.shapes_of("polygon", "hole").map(hole => hole.attributes["points"])
+    == ["665,34 955.4,34 955.4,434 665,434"]
+  expect legend.shapes.any(shape => shape.words == "hole in the readings")
+
+  for section in saved_chart(wind_with_hole, shows_around_hole, "--max-step 181") {
+    expect section.shapes.all(shape => shape.class != "hole" and not shape.words.contains("hole"))
+  }
+}

@@ -4,7 +4,7 @@ part proofs/outlook
 import ./box_plot { BoxPlot, is_ranking_of }
 import ./distance { Distances, root_mean_square }
 import ./grouping { Basis, Members }
-import ./limit { Coverage, MaxStep, Performance, exceeds, goes_over }
+import ./limit { Coverage, Hole, MaxStep, Performance, exceeds, goes_over }
 import ./wind { Ensemble, Forecast, Minute, Speed, Thousandths }
 
 // How much a group's forecasts differ from those outside it, by the standard that split them.
@@ -24,7 +24,13 @@ pub data Risk {
   over_by_panel: List<Size>,
 }
 
-pub data Outlook { ensemble: Ensemble, wind_limit: Speed, panels: List<Panel>, risks: List<Risk> }
+pub data Outlook {
+  ensemble: Ensemble,
+  wind_limit: Speed,
+  holes: List<Hole>,
+  panels: List<Panel>,
+  risks: List<Risk>,
+}
 
 pub fn Outlook.new(
   ensemble: Ensemble,
@@ -79,7 +85,7 @@ pub fn Outlook.new(
   panels = panels_of(ensemble)
   risks =
     performances.map(performance => risk_of(ensemble, panels, performance, wind_limit, max_step))
-  Outlook { ensemble, wind_limit, panels, risks }
+  Outlook { ensemble, wind_limit, holes: limit.holes(ensemble.times, max_step), panels, risks }
 }
 
 spec fn share_out(panels: [Panel], ensemble: Ensemble) -> Bool {

@@ -4,6 +4,7 @@ import unicode
 import ./axes { Axes, format_time, speed_label, tick_label }
 import ./box_plot { Span }
 import ./layout { Block, margin, plot_left, plot_right, time_x }
+import ./limit { Hole }
 import ./outlook { Gap, Outlook, Panel }
 import ./ranking_view
 import ./svg { Point }
@@ -113,7 +114,7 @@ fn gap_label(gap: Gap, unit: Str) -> Text {
   }
 }
 
-// The performances, the grid and the labels of both axes.
+// The performances, the holes, the grid and the labels of both axes.
 fn backdrop(outlook: Outlook, frame: Frame, unit: Str) -> Html {
   var shapes = outlook.risks.map(risk => {
     svg.rect(
@@ -121,6 +122,8 @@ fn backdrop(outlook: Outlook, frame: Frame, unit: Str) -> Html {
       layout.performance_area(frame.axes, risk.performance, plot_top, frame.height),
     )
   })
+
+  for hole in outlook.holes { shapes.push(hole_mark(hole, frame)) }
 
   shapes.push(svg.text("small muted end", plot_left - 8.0, plot_top - 13.0, unit))
   for speed in frame.axes.speed_ticks() {
@@ -136,6 +139,13 @@ fn backdrop(outlook: Outlook, frame: Frame, unit: Str) -> Html {
   }
 
   svg.group("backdrop", shapes)
+}
+
+// Unlike a rectangle, a polygon still shows its outline if it's too narrow to have any width.
+fn hole_mark(hole: Hole, frame: Frame) -> Html {
+  (left, right) = (time_x(frame.axes, hole.start), time_x(frame.axes, hole.end))
+  corners = [(left, plot_top), (right, plot_top), (right, frame.bottom()), (left, frame.bottom())]
+  svg.polygon("hole", corners.map(((x, y)) => Point { x, y }))
 }
 
 // It's drawn only to show what averaging would have hidden.

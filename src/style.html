@@ -29,6 +29,7 @@
   .divider { stroke: #c5ccd3 }
   .grid { stroke: #1f2933; stroke-opacity: 0.08 }
   .performance { fill: #f4f4f2 }
+  .hole { fill: #ffd21f; fill-opacity: 0.22; stroke: #c9a200 }
   .whiskers { fill: currentColor; fill-opacity: 0.13 }
   .band { fill: currentColor; fill-opacity: 0.34 }
   .central { stroke: currentColor; stroke-width: 3px }

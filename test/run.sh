@@ -26,6 +26,7 @@ awk '$2 < "13:30" || $2 >= "18:01"' "$examples/forecasts.csv" > holed.csv
 "$PROGRAM" holed.csv "$examples/performances.csv" --limit 15 > holed.svg
 expect_count holed.svg ": hole in the readings<" 3
 expect_count holed.svg "class='clear'" 1
+expect_count holed.svg "<polygon class='hole'" 2
 
 # Names can't break the picture, or put markup in it.
 printf 'time,<script>,a&\001b\n2027-07-17 10:00,1,2\n2027-07-17 11:00,3,4\n' > odd.csv
