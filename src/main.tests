@@ -138,6 +138,22 @@ test "the step up to the storms has to be more than their peaks differ" with sce
   ]
 }
 
+test "the step between peaks has to be more than 1" with scenarios {
+  expect storm_summary("step_just_over_one.csv") == [
+    "0 of 10",
+    "5 of 10",
+    "Most central: calm1",
+    "from the rest by about 0.53 m/s",
+    "5 of 10",
+    "Most central: breeze1",
+    "from the rest by about 0.53 m/s",
+  ]
+
+  // Its peaks are 6, 7 and 8.
+  summary = storm_summary("calm_whole_numbers.csv")
+  expect summary[..2] == ["0 of 50", "50 of 50"] and summary.size == 3
+}
+
 test "storms that are too scattered or too few share the calm panel" with scenarios {
   expect storm_summary(each("scattered_hours.csv", "four_storms.csv"))
     == ["2 of 10", "10 of 10", "Most central: calm3"]
