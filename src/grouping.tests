@@ -225,3 +225,21 @@ test "stories that are plainly apart never share a panel" (seed: u8) {
 
   for group in groups_of(ensemble) { expect group.all(index => plan[index] == plan[group[0]]) }
 }
+
+// Rounding turns peaks that run smoothly from one to the next into a few heaps of equal ones.
+test "peaks that leave out no whole number never split the forecasts" (seed: u8) {
+  var rng = random.new(seed)
+  for _ in 0..10 {
+    (count, lowest, heaps) = (10 + rng.below(30), 2 + rng.below(30), 2 + rng.below(2))
+
+    // Each forecast has its peak at some hour, and is a little lower at the others.
+    ensemble = hourly(List.filled_by(count, index => {
+      peak = lowest + if index < heaps { index } else { rng.below(heaps) }
+      var speeds = List.filled_by(6, _ => peak - rng.below(3))
+      speeds[rng.below(6)] = peak
+      speeds
+    }))
+
+    expect real_split(ensemble).basis is :curves
+  }
+}
