@@ -2,7 +2,6 @@
 
 ## Open questions about the spec
 - Should the search by peaks also run inside each group that the curves give? Today a third story can hide a storm. test/storms/may_miss.csv has a calm panel and a stormy one, but add five steady forecasts of 25 to 27 m/s, and those two share a panel with a calm central line.
-- Should a step between peaks have a least size? With readings in whole numbers, a step of 1 can pass. Fifty forecasts of one storm were drawn as "2 different stories" in 13 of 100 generated sets, such as one with peaks of 19 against 20 to 21. With tenths, none were.
 - Should a forecast with a lone squall always be a stray? Today it can rank in the central half by its calm hours, and then the band shows a squall that only it has. Among 49 calm forecasts, that happened in 8 of 100 generated sets.
 - Should 999 and 99.9 be refused as codes for a missing reading? Today they're speeds. One 999 in the example adds to a count, and merges its two panels.
 - Should a long name keep the part that tells it from the others? Today it keeps its end, so ecmwf_ensemble_member_01 and icon_ensemble_member_01 look the same, except in tooltips.
@@ -29,7 +28,7 @@
 - A group takes at least five forecasts, and a tenth of them all. Groups are drawn largest first, on shared axes. Of the two sides of a split by peaks, the one with the first column comes first if they're the same size.
 - Groups are first sought by their curves. The *closest* two forecasts from different groups have to differ more than two from either group do on average, and the captions give that least difference. Forecasts too few for a group join the one that's nearest on average. Splits are found by merging the two clusters that are closest on average, again and again. Of those that pass, the first with the most groups is drawn.
 - Only if that finds no groups, the forecasts are ordered by their peaks (highest readings), and cut at the widest step between neighbours that leaves enough for a group on both sides. Of equal steps it's the lowest, and no other cut is tried. The sides are groups just when both of these hold for each side, where equal isn't more:
-  - The step is more than the average difference between two of the side's peaks.
+  - The step is more than 1, in the file's unit, and more than the average difference between two of the side's peaks.
   - Two forecasts from different sides differ more on average than two within the side do. The captions give that average across the sides, as "from the rest by about 6.78 m/s".
 - A speed equal to the limit doesn't exceed it. A performance includes the moments at which it starts and ends.
 - A performance that the forecasts only partly cover shows "at least" its count, or "unknown" if that's 0. One that they don't cover shows "unknown".

@@ -4,7 +4,7 @@ Draws box plots of whole wind forecasts, as one SVG picture.
 
 Averaging fifty forecasts flattens a storm whose timing varies. So windbox ranks each whole curve by how often it lies between pairs of the others, and draws the most central one, a band that holds the central half, and any strays. If the forecasts form distinct groups, each gets its own panel and ranking. Above the panels, it counts the forecasts that exceed the stage's wind limit during each performance.
 
-Groups are first sought by their whole curves. If that finds none, windbox looks for a wide step between the forecasts' peaks, so that a storm which may not come at all is drawn apart from the calm forecasts. That has limits. A storm whose hour varies very widely may still share a panel with the calm forecasts. So may one whose hour varies less, if the curves give some other group, since the peaks then aren't tried. The counts don't depend on the panels.
+Groups are first sought by their whole curves. If that finds none, windbox looks for a wide step between the forecasts' peaks, so that a storm which may not come at all is drawn apart from the calm forecasts. That has limits. A storm whose hour varies very widely may still share a panel with the calm forecasts. So may one whose hour varies less, if the curves give some other group, since the peaks then aren't tried. The step has to be more than 1, in the file's unit, so that rounding to whole numbers doesn't make one. Coarser readings, such as whole m/s converted to knots, may still split a calm day. The counts don't depend on the panels.
 
 ## Running it
 

@@ -46,6 +46,9 @@ fn split_by_curves(distances: Distances) -> List<Members> {
   best
 }
 
+// In thousandths. Readings in whole numbers leave a step this wide by their rounding alone.
+const rounding_step = 1000
+
 // Storms at varying hours can be as far from each other as the nearest is from a calm forecast, so
 // this asks only that the two sides differ more on average.
 fn split_by_peaks(distances: Distances, peaks: [Speed]) -> List<Members>? {
@@ -60,6 +63,7 @@ fn split_by_peaks(distances: Distances, peaks: [Speed]) -> List<Members>? {
   rising = order.map(index => peaks[index].units)
   cut = try widest_step(rising)
   step = rising[cut] - rising[cut - 1]
+  if step <= rounding_step { return none }
   if step <= spread_of(rising[..cut]) or step <= spread_of(rising[cut..]) { return none }
 
   sides = gather_around(cut_in_two(order, cut), distances)

@@ -162,7 +162,7 @@ fn model_sides(all: Members, peaks: [Int], rows: [List<Int>]) -> List<Members>? 
     if step > widest { (widest, sides) = (step, [low, high]) }
   }
 
-  if sides.is_empty() { return none }
+  if sides.is_empty() or F64(widest) / 1000.0 <= 1.0 { return none }
   across = average(sides[0], sides[1], (a, b) => rows[a][b])
   stand_apart = sides.all(side => {
     F64(widest) > average(side, side, (a, b) => (peaks[a] - peaks[b]).abs())
