@@ -41,6 +41,30 @@ test "a bad or missing file is named" with scenarios {
   })
 }
 
+test "999 isn't read as a wind, though 99.9 is" with scenarios {
+  wind = """
+    time,m1,m2,m3
+    2027-07-17 12:00,5,5,5
+    2027-07-17 13:00,99.9,5,5
+    2027-07-17 14:00,5,999,5
+    """
+  with_tool(() => {
+    write_file("wind.csv", wind)
+    expect run_command("wind.csv shows.csv --limit 15 --out chart.svg") == CommandResult {
+      exit_code: 1,
+      stderr: "windbox: wind.csv: line 4: m2 has '999', not a speed from 0 to 998.999\n",
+    }
+
+    expect read_file("chart.svg") is none
+  })
+}
+
+test "a limit can be higher than any reading" with scenarios {
+  with_tool(() => {
+    expect run_command("wind.csv shows.csv -l 999.999").exit_code == 0
+  })
+}
+
 test "the limit has to be given, and to be a speed" with scenarios {
   option = each("", "-l -3", "-l 1000", "-l 15.0001")
   with_tool(() => {
