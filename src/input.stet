@@ -70,6 +70,13 @@ fn forecast_names(header: Row) -> List<Text> {
 
 // Reads a table that has a row for each time, and a column for each forecast.
 pub fn parse_ensemble(text: Str) -> Ensemble {
+  // No code for a missing reading, from 999 up, is ever taken for a wind.
+  claim if succeeds {
+    every forecast in result.forecasts {
+      every speed in forecast.speeds { speed < 999 }
+    }
+  }
+
   (header, rows) = read_table(text)
   var forecasts = forecast_names(header).map(name => Forecast { name, speeds: [] })
   var times = List<Minute>()

@@ -125,3 +125,32 @@ test "a schedule is read just when one column, wherever it is, gives each part o
     expect parse_performances(text) fails BadInput { .. }
   }
 }
+
+type Place = Int where 0 <= it < 3
+
+test "a reading is refused just when it rounds up to 999 or more, wherever it is" (
+  row: Place,
+  column: Place,
+  speed: Speed,
+) {
+  cases: List<(Text, Bool)> = [
+    ("{speed}", speed >= 999),
+    ("99.9", false),
+    ("998.999", false),
+    ("998.9990001", true),
+    ("999.0", true),
+    ("9.99e2", true),
+    ("999.9", true),
+  ]
+
+  for (cell, is_refused) in cases {
+    var text = "time,m0,m1,m2"
+    for hour in 0..3 {
+      cells = List.filled_by(3, at => if (hour, at) == (row, column) { cell } else { "5" })
+      text.add("\n2027-07-17 1{hour}:00,{cells.join(",")}")
+    }
+
+    expected = if is_refused { "line {row + 2}: m{column} has '{cell}'" } else { "accepted" }
+    expect ensemble_problem(text).cut(',').0 == expected
+  }
+}
