@@ -3,7 +3,6 @@
 ## Open questions about the spec
 - Should the search by peaks also run inside each group that the curves give? Today a third story can hide a storm. test/storms/may_miss.csv has a calm panel and a stormy one, but add five steady forecasts of 25 to 27 m/s, and those two share a panel with a calm central line.
 - Should a forecast with a lone squall always be a stray? Today it can rank in the central half by its calm hours, and then the band shows a squall that only it has. Among 49 calm forecasts, that happened in 8 of 100 generated sets.
-- Should 999 and 99.9 be refused as codes for a missing reading? Today they're speeds. One 999 in the example adds to a count, and merges its two panels.
 - Should a long name keep the part that tells it from the others? Today it keeps its end, so ecmwf_ensemble_member_01 and icon_ensemble_member_01 look the same, except in tooltips.
 - Should every digit of a very long reading count when it's rounded up? Today only about the first 16 do, so 15.0000000000000001 is read as 15, and isn't over a limit of 15. Counting them all would turn 5.200000000000000178, which is how some programs write 5.2, into 5.201.
 - Should the figure in "by 8.51 m/s or more" round down? Today it's the nearest hundredth, so it can overstate the least difference by up to 0.005. Rounded down, it could look smaller than the difference within the group, on the line above it.
@@ -35,7 +34,7 @@
 - Neighbouring readings more than `--max-step` minutes apart, 180 by default, leave a hole, strictly between them. A performance with any moment in one shows "at least 1 of 3: hole in the readings", or "unknown: hole in the readings" if its count is 0. One that also runs outside the forecasts shows "only partly forecast".
 - The legend explains a hole's mark only if there is one, in a second row.
 - A performance's row gives the day that it ends only if it lasts 24 hours or more.
-- A speed is from 0 to 999.999, so that codes such as -999 and 9999 are refused, as a blank is. A reading with more than three decimal places is rounded up, and such a limit is refused.
+- A reading is from 0 to 998.999, after any more decimal places are rounded up, so that codes such as -999 and 999 are refused, as a blank is. The message names the line and the forecast. The limit is from 0 to 999.999, and is refused if it has more than three decimal places.
 - Times are whole minutes, and may have a T in place of the space. One with a zone is refused. Clock changes aren't known, so across one, write both files in UTC.
 - Forecasts need different names, and at least two times. Performances may overlap, are listed by their starts, and may have other columns, which are ignored. A second column named name, start or end is refused.
 - `--out` is refused if it's one of the inputs, and is written whole or not at all.

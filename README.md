@@ -21,6 +21,8 @@ The forecasts have a row for each time, in order, and a column for each forecast
     2027-07-17 10:00,5.2,6.1,4.8
     2027-07-17 12:00,5.9,16.4,7.3
 
+A reading that's blank, negative, or 999 or more is refused, since it stands for a missing one. 99.9 is a possible wind and is read as one, so check a file that may use it as a code.
+
 Neighbouring readings more than 180 minutes apart leave a hole, which is marked in every panel. A performance with any moment in one is never shown as clear: it reads "unknown", or "at least" its count. For six-hourly forecasts, pass `--max-step 360`. Counts, groups and rankings still follow the straight line across a hole.
 
 The performances have a row each. Both files use the same clock, with no time zone.
@@ -39,8 +41,9 @@ These hold of the figures that the picture is drawn from, in any run that finish
 - A performance's count is exactly the number of forecasts, strays included, that are over the limit at some minute of it, taking the wind between two readings as a straight line. So is each panel's share, of its own forecasts, and the shares add up to the count.
 - A performance is marked as wholly covered, meeting a hole, partly outside the forecasts or wholly outside them just when it is. Every minute of one that's wholly covered has a reading, or is between two that are at most `--max-step` minutes apart. That option changes no count, group or ranking.
 
-Two proofs stop at smaller parts, and what uses those parts is only tested:
+Three proofs stop at smaller parts, and what uses those parts is only tested:
 
+- No forecast that's read from a file has a reading of 999 or more. That's claimed on `input.parse_ensemble`. That lower readings are accepted is only tested.
 - Where the search finds groups by their curves, even the closest two forecasts from different groups differ more than two from either do on average. That's claimed on `grouping.split`.
 - A performance's slot gets the clear look just when it's wholly covered and no forecast is over the limit. If it isn't wholly covered, its words begin with "at least" or "unknown". That's claimed of the shapes that src/risk_view.stet makes for a row, and not of the finished page.
 

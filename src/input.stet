@@ -40,9 +40,13 @@ pub fn parse_minute(text: Str) -> Minute? {
   date.day_number() * 24 * 60 + clock.hour * 60 + clock.minute
 }
 
+// A number this high is a code for a missing reading.
+const lowest_code = 999
+
 // Extra decimal places round up, so that a reading just over the limit stays over it.
 fn parse_speed(text: Str) -> Speed? {
-  Speed.of(try Thousandths.from_float(try text.to_float(), :up))
+  speed = try Thousandths.from_float(try text.to_float(), :up)
+  if speed >= lowest_code { none } else { Speed.of(speed) }
 }
 
 fn Row.minute(self, column: Int) -> Minute {
@@ -68,19 +72,23 @@ fn forecast_names(header: Row) -> List<Text> {
   names.keys()
 }
 
+spec fn has_no_codes(forecasts: [Forecast]) -> Bool {
+  every forecast in forecasts {
+    every speed in forecast.speeds { speed < 999 }
+  }
+}
+
 // Reads a table that has a row for each time, and a column for each forecast.
 pub fn parse_ensemble(text: Str) -> Ensemble {
   // No code for a missing reading, from 999 up, is ever taken for a wind.
-  claim if succeeds {
-    every forecast in result.forecasts {
-      every speed in forecast.speeds { speed < 999 }
-    }
-  }
+  claim if succeeds { has_no_codes(result.forecasts) }
 
   (header, rows) = read_table(text)
   var forecasts = forecast_names(header).map(name => Forecast { name, speeds: [] })
   var times = List<Minute>()
   for row in rows {
+    invariant has_no_codes(forecasts)
+
     minute = row.minute(0)
     if times.last() is some(previous) and minute <= previous {
       fail on_line(row.line, "each time has to be later than the one before")
@@ -88,9 +96,11 @@ pub fn parse_ensemble(text: Str) -> Ensemble {
 
     times.push(minute)
     for column, edit forecast in forecasts {
+      invariant has_no_codes(forecasts)
+
       cell = row.cells[column + 1]
       speed = parse_speed(cell)
-        else fail on_line(row.line, "{forecast.name} has '{cell}', not a speed from 0 to 999.999")
+        else fail on_line(row.line, "{forecast.name} has '{cell}', not a speed from 0 to 998.999")
 
       forecast.speeds.push(speed)
     }

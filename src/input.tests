@@ -20,12 +20,13 @@ test "a time with a zone, with seconds or with no date is refused" {
 test "a speed is exact to three places, and rounds up beyond them" {
   expect parse_speed("0.1") == 0.1
   expect parse_speed("15.0000001") == 15.001
-  expect parse_speed("999.999") == 999.999
+  expect parse_speed("998.999") == 998.999
 }
 
-test "any speed is read exactly, and anything more rounds up" (speed: Speed) {
-  expect parse_speed("{speed}") == speed
-  expect parse_speed("{speed}{each("9", "5", "1", "000000001")}") == Speed.of(speed + 0.001)
+test "any speed below 999 is read exactly, and anything more rounds up" (speed: Speed) {
+  expect parse_speed("{speed}") == if speed < 999 { speed } else { none }
+  expect parse_speed("{speed}{each("9", "5", "1", "000000001")}")
+    == if speed < 998.999 { Speed.of(speed + 0.001) } else { none }
 }
 
 test "a missing reading isn't a speed" {
@@ -52,7 +53,7 @@ test "a bad row is explained" {
   expect ensemble_problem(top) == "a curve needs at least two times"
   expect ensemble_problem("{top}2027-07-17 13:00") == "line 3: expected 2 cells, but found 1"
   expect ensemble_problem("{top}2027-07-17 13:00,")
-    == "line 3: a has '', not a speed from 0 to 999.999"
+    == "line 3: a has '', not a speed from 0 to 998.999"
   expect ensemble_problem("{top}2027-07-17 12:00,5")
     == "line 3: each time has to be later than the one before"
   expect ensemble_problem("{top}noon,5")

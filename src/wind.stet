@@ -2,7 +2,7 @@
 
 pub type Thousandths = Decimal(3)
 
-// No wind reaches 1,000 in any usual unit, so a number that high is a code for a missing reading.
+// No wind reaches 1,000 in any usual unit.
 pub type Speed = Thousandths where 0 <= it < 1000
 
 // A time on the festival's own clock, in minutes since 1970. The range is the years 0 to 9999.
