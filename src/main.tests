@@ -301,3 +301,16 @@ test "a hole is marked in the panel and the legend, unless --max-step allows it"
     expect section.shapes.all(shape => shape.class != "hole" and not shape.words.contains("hole"))
   }
 }
+
+test "forecasts whose names end alike get different labels" with scenarios {
+  ecmwf = "ecmwf_ensemble_member_01,ecmwf_ensemble_member_02,ecmwf_ensemble_member_03"
+  wind = """
+    time,{ecmwf},icon_ensemble_member_01,icon_ensemble_member_02
+    2027-07-17 12:00,4,5,6,7,8
+    2027-07-17 13:00,4,5,6,7,8
+    """
+  panel = saved_chart(wind, performances_csv)[2]
+  expect panel.words_in("entry").filter(words => words.contains("member"))
+    == ["…le_member_03", "#2 …member_02", "#4 …member_01", "#1 …member_01", "#5 …member_02"]
+  expect panel.words_in("caption").has("Most central: …ble_member_03")
+}
