@@ -1,10 +1,11 @@
+import random
 import time
 import ./box_plot { Span }
-import ./fixtures { any_festival, clock_time, hourly, steady }
+import ./fixtures { any_festival, clock_time, hourly, similar_names, steady }
 import ./limit { Coverage, Performance }
 import ./outlook { Panel, Separation }
 import ./picture { Section, Shape, is_near, read_sections }
-import ./wind { Ensemble, Minute, Speed, Thousandths }
+import ./wind { Ensemble, Forecast, Minute, Speed, Thousandths }
 
 fn chart_of(ensemble: Ensemble, performances: [Performance] = []) -> Text {
   draw(Outlook(ensemble, performances, 15), "m/s")
@@ -231,6 +232,48 @@ test "a ranking's bars are as long as its scores, with the central half in one c
       expect is_near(bar.number("width"), share * bars[0].number("width"))
       expect (bar.number("x") == bars[0].number("x")) == (bar.class == "band")
       if place > 0 { expect bars[place - 1].points()[0] < bar.points()[0] }
+    }
+  }
+}
+
+// Returns the names that a reader with the file could take a label for.
+fn readings_of(label: Str, names: [Text]) -> List<Text> {
+  if names.has(label) { return [label] }
+  (number, some(ending)) = label.cut_text("…") else return []
+  names.filter(name => {
+    place = names.find(name) else panic("it's one of them")
+    name.ends_with(ending) and (number == "" or number == "#{place + 1} ")
+  })
+}
+
+test "each forecast's label, wherever it's drawn, can only be read as its own" (seed: u8) {
+  var rng = random.new(seed)
+  ensemble = any_festival(seed).ensemble
+  names = similar_names(ensemble.forecasts.size, edit rng)
+  forecasts = List.filled_by(names.size, index => {
+    Forecast { name: names[index], speeds: ensemble.forecasts[index].speeds }
+  })
+
+  outlook = Outlook(Ensemble { times: ensemble.times, forecasts }, [], 15)
+  for index, panel in drawn_panels(outlook) {
+    ranked = outlook.panels[index].plot.ranking.map(entry => entry.forecast.name)
+    central = panel.words_in("caption")[2].trim_prefix("Most central: ")
+    expect readings_of(central, names) == [ranked[0]]
+
+    labels = panel.shapes.filter(shape => {
+      shape.group == "entry" and shape.tag == "text" and not shape.class.ends_with("end")
+    })
+
+    expect labels.map(label => readings_of(label.words, names))
+      == ranked.map(name => List.filled(1, name))
+    for place, label in labels {
+      expect ranked[place] == label.words or ranked[place] == label.tooltip
+    }
+
+    // A stray's label follows its curve.
+    for at, label in panel.shapes {
+      if label.group != "strays" or label.tag != "text" { continue }
+      expect readings_of(label.words, names) == [panel.shapes[at - 1].tooltip]
     }
   }
 }

@@ -92,6 +92,19 @@ pub fn any_festival(seed: Int) -> Festival {
   }
 }
 
+// Different names, of lengths on both sides of a label's. Many end alike, some are the whole end of
+// another, and some have wide characters.
+pub fn similar_names(count: Size, edit rng: random.Rng) -> List<Text> {
+  var names = Set<Text>()
+  while names.size < count {
+    model = ["", "…", "icon_", "ecmwf_", "気象庁"][rng.below(5)]
+    kind = ["", "run_", "member_", "ensemble_member_", "アンサンブル"][rng.below(5)]
+    names.add("{model}{kind}{rng.below(count)}")
+  }
+
+  names.keys()
+}
+
 pub fn clock_time(minute: Minute) -> Text {
   since_midnight = minute.floor_mod(24 * 60)
   "{(since_midnight / 60).zero_pad(2)}:{(since_midnight % 60).zero_pad(2)}"
