@@ -3,7 +3,6 @@
 ## Open questions about the spec
 - Should the search by peaks also run inside each group that the curves give? Today a third story can hide a storm. test/storms/may_miss.csv has a calm panel and a stormy one, but add five steady forecasts of 25 to 27 m/s, and those two share a panel with a calm central line.
 - Should a forecast with a lone squall always be a stray? Today it can rank in the central half by its calm hours, and then the band shows a squall that only it has. Among 49 calm forecasts, that happened in 8 of 100 generated sets.
-- Should a long name keep the part that tells it from the others? Today it keeps its end, so ecmwf_ensemble_member_01 and icon_ensemble_member_01 look the same, except in tooltips.
 - Should every digit of a very long reading count when it's rounded up? Today only about the first 16 do, so 15.0000000000000001 is read as 15, and isn't over a limit of 15. Counting them all would turn 5.200000000000000178, which is how some programs write 5.2, into 5.201.
 - Should the figure in "by 8.51 m/s or more" round down? Today it's the nearest hundredth, so it can overstate the least difference by up to 0.005. Rounded down, it could look smaller than the difference within the group, on the line above it.
 
@@ -15,6 +14,7 @@
 5. Every forecast that goes over the limit during a performance is counted, stray or not, and no other is.
 6. A performance that the forecasts don't cover, or that has any moment in a hole, is never shown as clear.
 7. Holes and `--max-step` change no count, group or ranking.
+8. Shortening never gives two forecasts the same label.
 
 ## Other rules
 - A forecast is scored within its own group. Touching one of a pair counts as lying between them. Of equal scores, the earlier column ranks first.
@@ -33,6 +33,7 @@
 - A performance that the forecasts only partly cover shows "at least" its count, or "unknown" if that's 0. One that they don't cover shows "unknown".
 - Neighbouring readings more than `--max-step` minutes apart, 180 by default, leave a hole, strictly between them. A performance with any moment in one shows "at least 1 of 3: hole in the readings", or "unknown: hole in the readings" if its count is 0. One that also runs outside the forecasts shows "only partly forecast".
 - The legend explains a hole's mark only if there is one, in a second row.
+- A forecast's long name is shortened to its end. If another name in the file has that ending, the label begins with "#" and its place among the forecasts, from 1, as in "#4 …member_01", in no more room. If that's the very name of another forecast, it's cut shorter still.
 - A performance's row gives the day that it ends only if it lasts 24 hours or more.
 - A reading is from 0 to 998.999, after any more decimal places are rounded up, so that codes such as -999 and 999 are refused, as a blank is. The message names the line and the forecast. The limit is from 0 to 999.999, and is refused if it has more than three decimal places.
 - Times are whole minutes, and may have a T in place of the space. One with a zone is refused. Clock changes aren't known, so across one, write both files in UTC.

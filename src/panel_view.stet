@@ -1,8 +1,8 @@
 // Draws one group's panel.
 import markup
-import unicode
 import ./axes { Axes, format_time, speed_label, tick_label }
 import ./box_plot { Span }
+import ./label { forecast_label }
 import ./layout { Block, margin, plot_left, plot_right, time_x }
 import ./limit { Hole }
 import ./outlook { Gap, Outlook, Panel }
@@ -34,7 +34,7 @@ pub fn draw(outlook: Outlook, index: Size, axes: Axes, unit: Str) -> Block {
   plot = outlook.panels[index].plot
   height = if outlook.panels.size == 1 { 400.0 } else { 240.0 }
   frame = Frame { axes, times: outlook.ensemble.times, height }
-  ranking = ranking_view.draw(plot)
+  ranking = ranking_view.draw(plot, outlook.ensemble.forecasts)
   limit_y = frame.y(outlook.wind_limit)
   shapes = [
     caption(outlook, index, unit),
@@ -44,7 +44,7 @@ pub fn draw(outlook: Outlook, index: Size, axes: Axes, unit: Str) -> Block {
     svg.polyline("average", frame.points(average(outlook.ensemble))),
     svg.horizontal("limit", plot_left, plot_right, limit_y),
     svg.polyline("central", frame.points(plot.central().speeds)),
-    stray_curves(plot.strays, plot.band, frame),
+    stray_curves(plot.strays, outlook.ensemble.forecasts, plot.band, frame),
     ranking.shapes,
   ]
 
@@ -64,7 +64,7 @@ fn caption(outlook: Outlook, index: Size, unit: Str) -> Html {
   ]
 
   var y = plot_top + line_height
-  for fact in facts(panel, unit) {
+  for fact in facts(panel, outlook.ensemble.forecasts, unit) {
     y += 1.7 * line_height
     shapes.push(svg.text("strong", margin, y, fact.lead))
     for line in fact.lines {
@@ -79,14 +79,14 @@ fn caption(outlook: Outlook, index: Size, unit: Str) -> Html {
 data Fact { lead: Text, lines: List<Text> }
 
 // The most central forecast may have one of the weaker storms, so the range of peaks follows it.
-fn facts(panel: Panel, unit: Str) -> List<Fact> {
+fn facts(panel: Panel, everyone: [Forecast], unit: Str) -> List<Fact> {
   central = panel.plot.central()
   peak_time = format_time("%a %-d %b at %R", panel.group.times[central.peak_step()])
   peaks = panel.group.forecasts.map(forecast => forecast.peak()).sorted()
   (lowest, highest) = (speed_label(peaks[0]), speed_label(peaks[peaks.size - 1]))
   var found: List<Fact> = [
     Fact {
-      lead: "Most central: {unicode.truncate_start(central.name, 14)}",
+      lead: "Most central: {forecast_label(central.name, everyone, 14)}",
       lines: ["peaks at {speed_label(central.peak())} {unit}", "on {peak_time}"],
     },
     Fact { lead: "The peaks range", lines: ["from {lowest} to {highest} {unit}"] },
@@ -157,13 +157,14 @@ fn average(ensemble: Ensemble) -> List<Speed> {
 }
 
 // A stray's name is left off if another is in the way. The ranking still has it.
-fn stray_curves(strays: [Forecast], band: [Span], frame: Frame) -> Html {
+fn stray_curves(strays: [Forecast], everyone: [Forecast], band: [Span], frame: Frame) -> Html {
   var shapes = List<Html>(), taken = List<Point>()
   for stray in strays {
     shapes.push(svg.with_tooltip(stray.name, svg.polyline("stray", frame.points(stray.speeds))))
     spot = name_spot(stray.speeds, band, frame)
     if taken.all(other => (other.x - spot.x).abs() > 60.0 or (other.y - spot.y).abs() > 12.0) {
-      shapes.push(svg.numbered_name("small middle halo", spot.x, spot.y, stray.name, 10))
+      label = forecast_label(stray.name, everyone, 10)
+      shapes.push(svg.shortened("small middle halo", spot.x, spot.y, stray.name, label))
       taken.push(spot)
     }
   }

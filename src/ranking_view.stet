@@ -1,8 +1,10 @@
 // Draws a group's ranking beside its panel, in two columns.
 import markup
 import ./box_plot { BoxPlot, central_half }
+import ./label { forecast_label }
 import ./layout { Block, figures_left, figures_width }
 import ./svg { Area }
+import ./wind { Forecast }
 
 const first_row_top = 50.0
 const row_height = 15.0
@@ -10,7 +12,8 @@ const gutter = 12.0
 const column_width = (figures_width - gutter) / 2.0
 const number_width = 20.0
 
-pub fn draw(plot: BoxPlot) -> Block {
+// `everyone` has all of the file's forecasts, which the labels have to tell apart.
+pub fn draw(plot: BoxPlot, everyone: [Forecast]) -> Block {
   var shapes: List<Html> = [
     svg.text("strong", figures_left, 26.0, "Most central first"),
     svg.text("small muted", figures_left, 41.0, "How often each lies between a pair of the others"),
@@ -20,13 +23,13 @@ pub fn draw(plot: BoxPlot) -> Block {
   rows = central_half(plot.ranking.size)
   for place in 0..plot.ranking.size {
     left = figures_left + F64(place / rows) * (column_width + gutter)
-    shapes.push(entry(plot, place, left, first_row_top + F64(place % rows) * row_height))
+    shapes.push(entry(plot, everyone, place, left, first_row_top + F64(place % rows) * row_height))
   }
 
   Block { height: first_row_top + F64(rows + 1) * row_height, shapes: svg.group("ranking", shapes) }
 }
 
-fn entry(plot: BoxPlot, place: Size, left: F64, top: F64) -> Html {
+fn entry(plot: BoxPlot, everyone: [Forecast], place: Size, left: F64, top: F64) -> Html {
   scored = plot.ranking[place]
   is_stray = plot.strays.has(scored.forecast)
   name_class = if place == 0 or is_stray { "small strong" } else { "small" }
@@ -56,15 +59,8 @@ fn entry(plot: BoxPlot, place: Size, left: F64, top: F64) -> Html {
     shapes.push(svg.text("small end", right - 26.0, baseline, "stray"))
   }
 
-  max_columns = if is_stray { 9 } else { 13 }
-  shapes.push(
-    svg.numbered_name(
-      name_class,
-      left + number_width + 3.0,
-      baseline,
-      scored.forecast.name,
-      max_columns,
-    )
-  )
+  name = scored.forecast.name
+  label = forecast_label(name, everyone, if is_stray { 9 } else { 13 })
+  shapes.push(svg.shortened(name_class, left + number_width + 3.0, baseline, name, label))
   svg.group("entry", shapes)
 }

@@ -2,7 +2,8 @@ import ./fixtures { steady }
 
 // Returns the text of the entries, without the markup or the two lines of heading.
 fn entries_of(speeds: List<Int>) -> Text {
-  block = draw(BoxPlot(steady(speeds)))
+  ensemble = steady(speeds)
+  block = draw(BoxPlot(ensemble), ensemble.forecasts)
   texts = block.shapes.text().split('>').map(piece => Text(piece.cut('<').0.trim()))
   texts.filter(text => not text.is_empty())[2..].join(" ")
 }

@@ -24,12 +24,8 @@ pub fn name(class: Str, x: F64, y: F64, words: Str, max_columns: Int) -> Html {
   shortened(class, x, y, words, unicode.truncate(words, max_columns))
 }
 
-// Like `name`, but keeps the end, which is where names such as wind_speed_member07 differ.
-pub fn numbered_name(class: Str, x: F64, y: F64, words: Str, max_columns: Int) -> Html {
-  shortened(class, x, y, words, unicode.truncate_start(words, max_columns))
-}
-
-fn shortened(class: Str, x: F64, y: F64, words: Str, shown: Str) -> Html {
+// Draws `shown` in place of `words`, which become its tooltip if the two differ.
+pub fn shortened(class: Str, x: F64, y: F64, words: Str, shown: Str) -> Html {
   label = text(class, x, y, shown)
   if shown == words { label } else { with_tooltip(words, label) }
 }

@@ -9,7 +9,3 @@ test "points are written to a tenth of a pixel" {
   expect horizontal("grid", 0.26, 9.0, 3.5).text()
     == "<polyline class='grid' points='0.3,3.5 9,3.5'/>\n"
 }
-
-test "a numbered name keeps its number" {
-  expect numbered_name("a", 1.0, 2.0, "wind_speed_member07", 9).text().contains(">…member07<")
-}
