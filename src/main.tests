@@ -314,3 +314,24 @@ test "forecasts whose names end alike get different labels" with scenarios {
     == ["…le_member_03", "#2 …member_02", "#4 …member_01", "#1 …member_01", "#5 …member_02"]
   expect panel.words_in("caption").has("Most central: …ble_member_03")
 }
+
+const wind_in_two_groups = """
+  time,low1,low2,low3,low4,low5,high1,high2,high3,high4,high5
+  2027-07-17 12:00,1,1,1,1,1,3.996,3.996,3.996,3.996,3.996
+  2027-07-17 13:00,1,1,1,1,1,3.996,3.996,3.996,3.996,3.996
+  """
+
+const shows_past_the_end = """
+  name,start,end
+  Brass,2027-07-17 12:00,2027-07-17 12:30
+  Tides,2027-07-17 12:45,2027-07-17 14:00
+  """
+
+test "groups that differ by 2.996 aren't said to differ by 3.00 or more" with scenarios {
+  [_, _, first, second, _] =
+    saved_chart(wind_in_two_groups, shows_past_the_end) else panic("two panels")
+  for panel in [first, second] {
+    expect panel.words_in("caption")[8..]
+      == ["from each other by about 0.00,", "from the rest by 2.99 m/s or more"]
+  }
+}
