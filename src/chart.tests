@@ -188,10 +188,39 @@ test "each caption is about its own panel" (seed: u8) {
   }
 }
 
+// Returns the number between a line's first and last words.
+fn figure_in(line: Str, first: Str, last: Str) -> Thousandths {
+  digits = line.strip_prefix(first)?.strip_suffix(last) else ""
+  Thousandths.read(digits) else panic("'{line}' has no figure")
+}
+
 // Between its first and last words, the line has the speed to the nearest hundredth.
 fn expect_hundredths(line: Str, first: Str, speed: Speed, last: Str) {
-  digits = line.strip_prefix(first)?.strip_suffix(last) else ""
-  expect Thousandths.read(digits) is some(shown) and (shown - speed).abs() <= 0.005
+  expect (figure_in(line, first, last) - speed).abs() <= 0.005
+}
+
+type Apart = Int where 1 <= it <= 20_000
+
+// Each group has five steady forecasts, a `stride` apart. So two of a group differ by two strides
+// on average, and the closest two across the groups by `extra` more than that.
+test "a caption's 'or more' is true, and never looks less than the difference within" (
+  stride: Apart,
+  any_extra: Apart,
+) {
+  for extra in [1, Int(any_extra)] {
+    gap = 2 * stride + extra
+    forecasts = List.filled_by(10, index => {
+      units = index * stride + if index < 5 { 0 } else { gap - stride }
+      Forecast { name: "f{index}", speeds: List.filled(2, Speed(Thousandths.units(units))) }
+    })
+
+    for panel in drawn_panels(Outlook(Ensemble { times: [0, 60], forecasts }, [], 15)) {
+      [within, across] = panel.words_in("caption")[8..] else panic("the groups are split")
+      least = figure_in(across, "from the rest by ", " m/s or more")
+      expect figure_in(within, "from each other by about ", ",") <= least
+      expect least.units <= gap < least.units + 10
+    }
+  }
 }
 
 test "each ranking lists its own group in order, and marks its central half and strays" (seed: u8) {
