@@ -4,7 +4,6 @@
 - Should the search by peaks also run inside each group that the curves give? Today a third story can hide a storm. test/storms/may_miss.csv has a calm panel and a stormy one, but add five steady forecasts of 25 to 27 m/s, and those two share a panel with a calm central line.
 - Should a forecast with a lone squall always be a stray? Today it can rank in the central half by its calm hours, and then the band shows a squall that only it has. Among 49 calm forecasts, that happened in 8 of 100 generated sets.
 - Should every digit of a very long reading count when it's rounded up? Today only about the first 16 do, so 15.0000000000000001 is read as 15, and isn't over a limit of 15. Counting them all would turn 5.200000000000000178, which is how some programs write 5.2, into 5.201.
-- Should the figure in "by 8.51 m/s or more" round down? Today it's the nearest hundredth, so it can overstate the least difference by up to 0.005. Rounded down, it could look smaller than the difference within the group, on the line above it.
 
 ## Rules that must always hold
 1. The central line is one of the forecasts that I gave, and none in its group lies between pairs of the others more often.
@@ -25,7 +24,7 @@
 - A stray is at some time more than 1.5 widths outside the band, where the band counts as at least its average width over the readings, rounded down to a thousandth. One of the central half is never a stray, and fewer than five forecasts have none.
 - Two forecasts differ by the root mean square of the difference in their speeds, rounded down to a thousandth.
 - A group takes at least five forecasts, and a tenth of them all. Groups are drawn largest first, on shared axes. Of the two sides of a split by peaks, the one with the first column comes first if they're the same size.
-- Groups are first sought by their curves. The *closest* two forecasts from different groups have to differ more than two from either group do on average, and the captions give that least difference. Forecasts too few for a group join the one that's nearest on average. Splits are found by merging the two clusters that are closest on average, again and again. Of those that pass, the first with the most groups is drawn.
+- Groups are first sought by their curves. The *closest* two forecasts from different groups have to differ more than two from either group do on average, and the captions give that least difference. They round it down to a hundredth, and the difference within the group too. Forecasts too few for a group join the one that's nearest on average. Splits are found by merging the two clusters that are closest on average, again and again. Of those that pass, the first with the most groups is drawn.
 - Only if that finds no groups, the forecasts are ordered by their peaks (highest readings), and cut at the widest step between neighbours that leaves enough for a group on both sides. Of equal steps it's the lowest, and no other cut is tried. The sides are groups just when both of these hold for each side, where equal isn't more:
   - The step is more than 1, in the file's unit, and more than the average difference between two of the side's peaks.
   - Two forecasts from different sides differ more on average than two within the side do. The captions give that average across the sides, as "from the rest by about 6.78 m/s".

@@ -180,10 +180,17 @@ test "each caption is about its own panel" (seed: u8) {
 
     expect words.size == if separation is none { 7 } else { 10 }
     Separation { spread, gap } = separation else continue
-    expect_hundredths(words[8], "from each other by about ", spread, ",")
+    within = figure_in(words[8], "from each other by about ", ",")
     match gap {
-      :at_least(speed) => expect_hundredths(words[9], "from the rest by ", speed, " m/s or more")
-      :on_average(speed) => expect_hundredths(words[9], "from the rest by about ", speed, " m/s")
+      :at_least(speed) => {
+        expect within.units == spread.units / 10 * 10
+        expect figure_in(words[9], "from the rest by ", " m/s or more").units
+          == speed.units / 10 * 10
+      }
+      :on_average(speed) => {
+        expect (within - spread).abs() <= 0.005
+        expect (figure_in(words[9], "from the rest by about ", " m/s") - speed).abs() <= 0.005
+      }
     }
   }
 }
@@ -192,11 +199,6 @@ test "each caption is about its own panel" (seed: u8) {
 fn figure_in(line: Str, first: Str, last: Str) -> Thousandths {
   digits = line.strip_prefix(first)?.strip_suffix(last) else ""
   Thousandths.read(digits) else panic("'{line}' has no figure")
-}
-
-// Between its first and last words, the line has the speed to the nearest hundredth.
-fn expect_hundredths(line: Str, first: Str, speed: Speed, last: Str) {
-  expect (figure_in(line, first, last) - speed).abs() <= 0.005
 }
 
 type Apart = Int where 1 <= it <= 20_000

@@ -5,7 +5,7 @@ import ./box_plot { Span }
 import ./label { forecast_label }
 import ./layout { Block, margin, plot_left, plot_right, time_x }
 import ./limit { Hole }
-import ./outlook { Gap, Outlook, Panel }
+import ./outlook { Gap, Outlook, Panel, Separation }
 import ./ranking_view
 import ./svg { Point }
 import ./wind { Ensemble, Forecast, Minute, Speed, Thousandths }
@@ -93,7 +93,7 @@ fn facts(panel: Panel, everyone: [Forecast], unit: Str) -> List<Fact> {
   ]
 
   if panel.separation is some(separation) {
-    (spread, gap) = (F64(separation.spread).to_fixed(2), gap_label(separation.gap, unit))
+    (spread, gap) = (spread_label(separation), gap_label(separation.gap, unit))
     found.push(Fact {
       lead: "The curves differ",
       lines: ["from each other by about {spread},", "from the rest by {gap}"],
@@ -103,14 +103,22 @@ fn facts(panel: Panel, everyone: [Forecast], unit: Str) -> List<Fact> {
   found
 }
 
+fn hundredths(speed: Speed, rounding: Round) -> Hundredths {
+  Hundredths.from_decimal(speed, rounding) else panic("a speed is small")
+}
+
+// Above a gap that's rounded down, it's rounded down too, so that it never looks the larger.
+fn spread_label(separation: Separation) -> Text {
+  match separation.gap {
+    :at_least(_) => "{hundredths(separation.spread, :down)}"
+    :on_average(_) => F64(separation.spread).to_fixed(2)
+  }
+}
+
 fn gap_label(gap: Gap, unit: Str) -> Text {
   match gap {
-    :at_least(speed) => "{F64(speed).to_fixed(2)} {unit} or more"
-    :on_average(speed) => {
-      // As a float, 1.005 would round down.
-      rounded = Hundredths.from_decimal(speed, :half_up) else panic("a speed is small")
-      "about {rounded} {unit}"
-    }
+    :at_least(speed) => "{hundredths(speed, :down)} {unit} or more"
+    :on_average(speed) => "about {hundredths(speed, :half_up)} {unit}"
   }
 }
 
