@@ -1,8 +1,9 @@
 import random
 import time
 import ./box_plot { Span }
-import ./fixtures { any_festival, clock_time, hourly, similar_names, steady }
+import ./fixtures { any_festival, at_times, clock_time, hourly, similar_names, steady }
 import ./limit { Coverage, Performance }
+import ./looks { contrast, faint, plain, read_style_sheet, white }
 import ./outlook { Panel, Separation }
 import ./picture { Section, Shape, is_near, read_sections }
 import ./wind { Ensemble, Forecast, Minute, Speed, Thousandths }
@@ -481,5 +482,69 @@ test "the charts that are read back have every kind of panel and count" {
   for coverage in [Coverage.whole, :holed, :partial] {
     expect risks.count(risk => risk.coverage == coverage and risk.over == 0) >= 10
     expect risks.count(risk => risk.coverage == coverage and risk.over > 0) >= 10
+  }
+}
+
+// Ten groups, each with a stray, and a hole. Its performances are clear, unknown and at risk.
+fn chart_with_every_mark() -> Text {
+  curves: List<List<Int>> = List.filled_by(60, index => {
+    speed = index / 6 * 50 + if index % 6 == 5 { 2 } else { 0 }
+    [speed, speed, speed + 500]
+  })
+
+  draw(
+    Outlook(at_times([0, 60, 300], curves), [show(0, 30), show(61, 62), show(290, 300)], 460),
+    "m/s",
+  )
+}
+
+test "every mark has a style, and can be seen" {
+  picture = chart_with_every_mark()
+  sheet = read_style_sheet(picture)
+  expect picture.contains(".paper \{ fill: #fff }")
+  for shape in read_sections(picture).flat_map(section => section.shapes) {
+    expect shape.class.words().all(class => sheet.has_class(class))
+    look = sheet.look_of(shape)
+    expect match shape.tag {
+      "text" => contrast(look.fill, white) >= 128.0 and look.font_size >= 10.0
+      "polyline" => look.has_line() and look.fill == white
+      else => look.has_line() or contrast(look.fill, white) >= faint
+    }
+  }
+}
+
+fn expect_all_unlike(picture: Str, section: Section, classes: [Str]) {
+  sheet = read_style_sheet(picture)
+  looks = classes.map(class => sheet.look_of(section.mark(class)))
+  for i, look in looks {
+    alike = List.filled_by(i, j => j).filter(j => not look.is_unlike(looks[j]))
+    expect alike.map(j => "{classes[j]} looks like {classes[i]}") == []
+  }
+}
+
+test "marks that mean different things look different" {
+  picture = chart_with_every_mark()
+  sections = read_sections(picture)
+  (risks, panels) = (sections[1], sections[2..sections.size - 1])
+  expect_all_unlike(picture, risks, ["clear", "unknown", "at-risk", "danger"])
+  expect_all_unlike(picture, risks, ["muted", "strong", "strong danger"])
+  for index, panel in panels {
+    expect_all_unlike(picture, risks, ["track", "tinted group{index}"])
+    expect_all_unlike(picture, panel, ["central", "stray", "average", "limit", "grid"])
+    expect_all_unlike(picture, panel, ["band", "whiskers", "performance", "hole"])
+  }
+}
+
+test "each group has a color of its own, in its panel and in the counts" {
+  picture = chart_with_every_mark()
+  sheet = read_style_sheet(picture)
+  sections = read_sections(picture)
+  (risks, panels) = (sections[1], sections[2..sections.size - 1])
+  colors = panels.map(panel => sheet.look_of(panel.mark("central")).stroke)
+  expect colors.size == 10
+  for index, color in colors {
+    expect colors.count(other => contrast(color, other) < plain) == 1
+    expect sheet.look_of(panels[index].mark("heading tinted")).fill == color
+    expect sheet.look_of(risks.mark("tinted group{index}")).fill == color
   }
 }

@@ -1,6 +1,7 @@
 // These tests run the real main on a simulated machine.
 import server/scenarios { CommandResult, check_all_or_nothing, read_file, run_command, write_file }
 import ./fixtures { any_festival, clock_time }
+import ./looks { read_style_sheet }
 import ./picture { Section, read_sections }
 import ./wind { Minute }
 
@@ -225,8 +226,8 @@ test "the chart is of just what the files and options say" (seed: u8) with scena
   })
 }
 
-// Runs the command on these files, and reads back the chart that it saves.
-fn saved_chart(wind: Str, shows: Str, options: Str = "") -> List<Section> {
+// Runs the command on these files, and returns the picture that it saves.
+fn saved_picture(wind: Str, shows: Str, options: Str = "") -> Text {
   var picture = ""
   with_tool(() => {
     write_file("wind.csv", wind)
@@ -236,7 +237,11 @@ fn saved_chart(wind: Str, shows: Str, options: Str = "") -> List<Section> {
     picture = read_file("chart.svg") else panic("the chart was saved")
   })
 
-  read_sections(picture)
+  picture
+}
+
+fn saved_chart(wind: Str, shows: Str, options: Str = "") -> List<Section> {
+  read_sections(saved_picture(wind, shows, options))
 }
 
 // Its first step is just 180 minutes, and its third is 181.
@@ -334,4 +339,14 @@ test "groups that differ by 2.996 aren't said to differ by 3.00 or more" with sc
     expect panel.words_in("caption")[8..]
       == ["from each other by about 0.00,", "from the rest by 2.99 m/s or more"]
   }
+}
+
+test "a saved chart tells its groups apart, and an unknown slot from a clear one" with scenarios {
+  picture = saved_picture(wind_in_two_groups, shows_past_the_end)
+  (sheet, sections) = (read_style_sheet(picture), read_sections(picture))
+  [_, risks, first, second, _] = sections else panic("two panels")
+  expect verdicts(sections) == [("clear", "0 of 10"), ("unknown", "unknown: only partly forecast")]
+  expect sheet.look_of(risks.mark("clear")).is_unlike(sheet.look_of(risks.mark("unknown")))
+  expect sheet.look_of(first.mark("central")).is_unlike(sheet.look_of(second.mark("central")))
+  expect [first, second].all(panel => sheet.look_of(panel.mark("limit")).has_line())
 }

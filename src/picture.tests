@@ -3,7 +3,8 @@
 pub data Shape {
   tag: Text,
   class: Text,
-  group: Text,  // The class of the nearest group around it that has one.
+  group: Text,                // The class of the nearest group around it that has one.
+  outer_classes: List<Text>,  // Those of all the groups around it, outermost first.
   attributes: Map<Text, Text>,
   words: Text,
   tooltip: Text,
@@ -53,6 +54,7 @@ pub fn read_sections(svg: Str) -> List<Section> {
           tag: name,
           class,
           group: around.class,
+          outer_classes: open.map(group => group.class),
           attributes,
           words,
           tooltip: around.tooltip,
@@ -67,6 +69,11 @@ pub fn read_sections(svg: Str) -> List<Section> {
 
 pub fn Section.shapes_of(self, tag: Str, class: Str) -> List<Shape> {
   @shapes.filter(shape => shape.tag == tag and shape.class == class)
+}
+
+// Returns the first shape of that class.
+pub fn Section.mark(self, class: Str) -> Shape {
+  @shapes.first_where(shape => shape.class == class) else panic("nothing is drawn as {class}")
 }
 
 pub fn Section.words_in(self, group: Str) -> List<Text> {
