@@ -548,3 +548,33 @@ test "each group has a color of its own, in its panel and in the counts" {
     expect sheet.look_of(risks.mark("tinted group{index}")).fill == color
   }
 }
+
+// The tests above show what each class of shape stands for in a panel.
+test "the legend says truly what each of a panel's marks is" {
+  picture = chart_with_every_mark()
+  (sheet, sections) = (read_style_sheet(picture), read_sections(picture))
+  (panel, legend) = (sections[2], sections[sections.size - 1])
+  meanings: List<(Text, Text)> = [
+    ("central", "most central forecast"),
+    ("band", "central half"),
+    ("whiskers", "all but the strays"),
+    ("stray", "stray forecast"),
+    ("average", "average of all forecasts"),
+    ("performance", "performance"),
+    ("limit", "wind limit"),
+    ("hole", "hole in the readings"),
+  ]
+
+  expect legend.words_in(legend.class).size == meanings.size
+  for (class, words) in meanings {
+    (mark, sample) = (panel.mark(class), legend.sample_beside(words))
+    expect sheet.look_of(sample) == sheet.look_of(mark)
+    expect (sample.tag == "polyline") == (mark.tag == "polyline")
+  }
+
+  // No mark on the plot goes unexplained.
+  for shape in panel.shapes {
+    if shape.tag == "text" or shape.class == "grid" { continue }
+    expect meanings.any(((class, _)) => class == shape.class)
+  }
+}

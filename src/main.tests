@@ -350,3 +350,14 @@ test "a saved chart tells its groups apart, and an unknown slot from a clear one
   expect sheet.look_of(first.mark("central")).is_unlike(sheet.look_of(second.mark("central")))
   expect [first, second].all(panel => sheet.look_of(panel.mark("limit")).has_line())
 }
+
+test "the legend's thick line is the most central, and its dotted one the average" with scenarios {
+  picture = saved_picture(wind_in_two_groups, shows_past_the_end)
+  (sheet, legend) = (read_style_sheet(picture), read_sections(picture)[4])
+  lines = legend.shapes.filter(shape => shape.tag == "polyline").map(line => sheet.look_of(line))
+  central = sheet.look_of(legend.sample_beside("most central forecast"))
+  average = sheet.look_of(legend.sample_beside("average of all forecasts"))
+  expect central.pattern is :solid
+    and lines.filter(line => line.width >= central.width) == [central]
+  expect lines.filter(line => line.pattern is :dotted) == [average]
+}

@@ -76,6 +76,19 @@ pub fn Section.mark(self, class: Str) -> Shape {
   @shapes.first_where(shape => shape.class == class) else panic("nothing is drawn as {class}")
 }
 
+// Returns the shape in a legend that's just to the left of these words.
+pub fn Section.sample_beside(self, words: Str) -> Shape {
+  text = @shapes.first_where(shape => shape.words == words) else panic("nothing says '{words}'")
+  [sample] = @shapes.filter(shape => {
+    (right, bottom) = shape.points()[shape.points().size - 1]
+    shape.tag != "text"
+      and 0.0 < text.number("x") - right < 20.0
+      and (text.number("y") - bottom).abs() < 10.0
+  }) else panic("'{words}' isn't beside just one shape")
+
+  sample
+}
+
 pub fn Section.words_in(self, group: Str) -> List<Text> {
   @shapes.filter(shape => shape.tag == "text" and shape.group == group).map(shape => shape.words)
 }
