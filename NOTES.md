@@ -1,9 +1,7 @@
 # Notes
 
 ## Open questions about the spec
-- Should the search by peaks also run inside each group that the curves give? Today a third story can hide a storm. test/storms/may_miss.csv has a calm panel and a stormy one, but add five steady forecasts of 25 to 27 m/s, and those two share a panel with a calm central line.
-- Should a forecast with a lone squall always be a stray? Today it can rank in the central half by its calm hours, and then the band shows a squall that only it has. Among 49 calm forecasts, that happened in 8 of 100 generated sets.
-- Should every digit of a very long reading count when it's rounded up? Today only about the first 16 do, so 15.0000000000000001 is read as 15, and isn't over a limit of 15. Counting them all would turn 5.200000000000000178, which is how some programs write 5.2, into 5.201.
+- Should a very short performance's slot have a least width? Today it's to scale, so one minute on a two-week axis has no visible slot, though its count is shown.
 
 ## Rules that must always hold
 1. The central line is one of the forecasts that I gave, and none in its group lies between pairs of the others more often.
@@ -14,10 +12,11 @@
 6. A performance that the forecasts don't cover, or that has any moment in a hole, is never shown as clear.
 7. Holes and `--max-step` change no count, group or ranking.
 8. Shortening never gives two forecasts the same label.
+9. Marks that mean different things look different, every kind of mark is visible, and the legend says truly what each is.
 
 ## Other rules
 - A forecast is scored within its own group. Touching one of a pair counts as lying between them. Of equal scores, the earlier column ranks first.
-- A calm hour counts as much as a stormy one in a score, so the central forecast can have one of its group's weaker storms.
+- A calm hour counts as much as a stormy one in a score, so the central forecast can have one of its group's weaker storms, and a forecast with a lone squall may rank in the central half and widen the band.
 - The wind between two readings is the straight line that the chart draws, so a short performance between two readings can still be over the limit.
 - Times may be unevenly spaced. In scores and differences, a reading counts for the time that's nearer to it than to another.
 - The central half rounds up. A paler band holds all but the strays.
@@ -25,7 +24,7 @@
 - Two forecasts differ by the root mean square of the difference in their speeds, rounded down to a thousandth.
 - A group takes at least five forecasts, and a tenth of them all. Groups are drawn largest first, on shared axes. Of the two sides of a split by peaks, the one with the first column comes first if they're the same size.
 - Groups are first sought by their curves. The *closest* two forecasts from different groups have to differ more than two from either group do on average, and the captions give that least difference. They round it down to a hundredth, and the difference within the group too. Forecasts too few for a group join the one that's nearest on average. Splits are found by merging the two clusters that are closest on average, again and again. Of those that pass, the first with the most groups is drawn.
-- Only if that finds no groups, the forecasts are ordered by their peaks (highest readings), and cut at the widest step between neighbours that leaves enough for a group on both sides. Of equal steps it's the lowest, and no other cut is tried. The sides are groups just when both of these hold for each side, where equal isn't more:
+- Peaks are tried only when that finds no groups, and never within a group. The forecasts are ordered by their peaks (highest readings), and cut at the widest step between neighbours that leaves enough for a group on both sides. Of equal steps it's the lowest, and no other cut is tried. The sides are groups just when both of these hold for each side, where equal isn't more:
   - The step is more than 1, in the file's unit, and more than the average difference between two of the side's peaks.
   - Two forecasts from different sides differ more on average than two within the side do. The captions give that average across the sides, as "from the rest by about 6.78 m/s".
 - A speed equal to the limit doesn't exceed it. A performance includes the moments at which it starts and ends.
@@ -35,6 +34,7 @@
 - A forecast's long name is shortened to its end. If another name in the file has that ending, the label begins with "#" and its place among the forecasts, from 1, as in "#4 …member_01", in no more room. If that's the very name of another forecast, it's cut shorter still.
 - A performance's row gives the day that it ends only if it lasts 24 hours or more.
 - A reading is from 0 to 998.999, after any more decimal places are rounded up, so that codes such as -999 and 999 are refused, as a blank is. The message names the line and the forecast. The limit is from 0 to 999.999, and is refused if it has more than three decimal places.
+- About the first 16 digits of a reading count, so 15.0000000000000001 is read as 15.
 - Times are whole minutes, and may have a T in place of the space. One with a zone is refused. Clock changes aren't known, so across one, write both files in UTC.
 - Forecasts need different names, and at least two times. Performances may overlap, are listed by their starts, and may have other columns, which are ignored. A second column named name, start or end is refused.
 - `--out` is refused if it's one of the inputs, and is written whole or not at all.

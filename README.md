@@ -6,6 +6,8 @@ Averaging fifty forecasts flattens a storm whose timing varies. So windbox ranks
 
 Groups are first sought by their whole curves. If that finds none, windbox looks for a wide step between the forecasts' peaks, so that a storm which may not come at all is drawn apart from the calm forecasts. That has limits. A storm whose hour varies very widely may still share a panel with the calm forecasts. So may one whose hour varies less, if the curves give some other group, since the peaks then aren't tried. The step has to be more than 1, in the file's unit, so that rounding to whole numbers doesn't make one. Coarser readings, such as whole m/s converted to knots, may still split a calm day. The counts don't depend on the panels.
 
+The ranking has a limit too. Calm hours count as much as stormy ones, so a forecast with a lone squall may rank in the central half. It then widens the band, and isn't drawn as a stray.
+
 ## Running it
 
     stet build
@@ -24,6 +26,8 @@ The forecasts have a row for each time, in order, and a column for each forecast
 A reading that's blank, negative, or 999 or more is refused, since it stands for a missing one. 99.9 is a possible wind and is read as one, so check a file that may use it as a code.
 
 Neighbouring readings more than 180 minutes apart leave a hole, which is marked in every panel. A performance with any moment in one is never shown as clear: it reads "unknown", or "at least" its count. For six-hourly forecasts, pass `--max-step 360`. Counts, groups and rankings still follow the straight line across a hole.
+
+A long name is shortened to its end. If another forecast's name ends that way too, the label begins with its place among the file's forecasts, as in "#4 …member_01".
 
 The performances have a row each. Both files use the same clock, with no time zone.
 
@@ -49,9 +53,10 @@ Three proofs stop at smaller parts, and what uses those parts is only tested:
 
 ## What's only tested
 
-- **Finding the groups that are there.** A program that never split anything would pass the proofs. So both searches, by curves and by peaks, are compared with a slow model that shares no code with them, and stories that are plainly apart have to get different panels.
+- **Finding the groups that are there.** A program that never split anything would pass the proofs. So both searches, by curves and by peaks, are compared with a slow model that shares no code with them. Stories that are plainly apart have to get different panels, and peaks that are only a rounding apart mustn't split.
 - **The smaller choices,** on generated sets: which forecasts are strays, that the paler band is no wider than it should be, the order of equal scores and of panels, and the differences that a caption gives.
-- **The drawing.** Generated charts are read back from their SVG. Each line and band is measured by its own panel's axes, and the captions, rankings, counts and shares are compared with the figures above. No test checks the legend or the colors in src/style.html, and where a stray's name goes has one example.
+- **The drawing.** Generated charts are read back from their SVG. Each line and band is measured by its own panel's axes, and the holes, captions, rankings, counts and shares are compared with the figures above. No label can be read as another forecast's, and a caption's "or more" is true. Where a stray's name goes has one example.
+- **The looks.** On a chart with every kind of mark and ten groups, each shape's look is worked out from the style sheet. Each has to show on white paper, differ from the marks that it could be taken for, and match its sample in the legend. That doesn't check whether one shape hides another, or is too narrow to see.
 - **Reading and saving.** The command is run on generated files and on bad ones, and with a failing disk. A script runs the built program on 500 forecasts.
 
 Overflow, indexes and the order of the times are checked at run time.
