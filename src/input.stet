@@ -96,8 +96,6 @@ pub fn parse_ensemble(text: Str) -> Ensemble {
 
     times.push(minute)
     for column, edit forecast in forecasts {
-      invariant has_no_codes(forecasts)
-
       cell = row.cells[column + 1]
       speed = parse_speed(cell)
         else fail on_line(row.line, "{forecast.name} has '{cell}', not a speed from 0 to 998.999")

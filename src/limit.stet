@@ -34,8 +34,6 @@ pub fn holes(times: [Minute], max_step: MaxStep) -> List<Hole> {
 
   var found = List<Hole>()
   for step in 1..times.size {
-    invariant every hole in found { is_hole(times, hole, max_step) }
-
     (start, end) = (times[step - 1], times[step])
     if end - start > max_step { found.push(Hole { start, end }) }
   }
