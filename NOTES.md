@@ -1,7 +1,7 @@
 # Notes
 
 ## Open questions about the spec
-- Should a very short performance's slot have a least width? Today it's to scale, so one minute on a two-week axis has no visible slot, though its count is shown.
+None.
 
 ## Rules that must always hold
 1. The central line is one of the forecasts that I gave, and none in its group lies between pairs of the others more often.
@@ -13,6 +13,9 @@
 7. Holes and `--max-step` change no count, group or ranking.
 8. Shortening never gives two forecasts the same label.
 9. Marks that mean different things look different, every kind of mark is visible, and the legend says truly what each is.
+10. Whichever of the suggestions I take, each moved performance is wholly covered, has just the count promised, and keeps the changeover from every other.
+11. Choosing the hours never changes a listed performance's count, or whether it's shown as clear.
+12. Readings that aren't drawn change no group, ranking or band.
 
 ## Other rules
 - A forecast is scored within its own group. Touching one of a pair counts as lying between them. Of equal scores, the earlier column ranks first.
@@ -30,7 +33,13 @@
 - A speed equal to the limit doesn't exceed it. A performance includes the moments at which it starts and ends.
 - A performance that the forecasts only partly cover shows "at least" its count, or "unknown" if that's 0. One that they don't cover shows "unknown".
 - Neighbouring readings more than `--max-step` minutes apart, 180 by default, leave a hole, strictly between them. A performance with any moment in one shows "at least 1 of 3: hole in the readings", or "unknown: hole in the readings" if its count is 0. One that also runs outside the forecasts shows "only partly forecast".
-- The legend explains a hole's mark only if there is one, in a second row.
+- The legend explains a hole's mark or a suggested slot's only if one is drawn, in a second row.
+- Slots are drawn to scale, so one minute on a two-week axis has no visible slot, though its count is shown.
+- The hours include both of their ends, so a performance that ends at `--from` or starts at `--to` is listed. Those left out are counted under the heading, which is "No performances" if that's all of them.
+- The hours are refused if `--from` isn't before `--to`, or if they share at most one moment with the time from the first reading to the last. Hours inside a hole are accepted. A mistake in either file is reported even if it's outside the hours.
+- A suggested slot has its performance's length, starts on a quarter hour, lies within the hours and is wholly covered. It leaves the changeover from every other performance's present time, listed or not, and from every slot already suggested. It may overlap its own performance's present time, and with a changeover of 0 it may start as another ends.
+- The highest count is served first, and equal counts in the order listed. Each gets the slot with the fewest forecasts over the limit, then the nearest start, then the earlier, but only if that's fewer than its present count, or than the number after "at least". Otherwise its row says "no calmer slot". A row with no forecast over the limit adds nothing, even if it's "unknown".
+- `--suggest` is refused without both hours, and `--changeover` without `--suggest`.
 - A forecast's long name is shortened to its end. If another name in the file has that ending, the label begins with "#" and its place among the forecasts, from 1, as in "#4 …member_01", in no more room. If that's the very name of another forecast, it's cut shorter still.
 - A performance's row gives the day that it ends only if it lasts 24 hours or more.
 - A reading is from 0 to 998.999, after any more decimal places are rounded up, so that codes such as -999 and 999 are refused, as a blank is. The message names the line and the forecast. The limit is from 0 to 999.999, and is refused if it has more than three decimal places.
