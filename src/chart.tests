@@ -157,7 +157,7 @@ fn plainly(speed: Speed) -> Text { "{F64(speed)}" }
 test "each caption is about its own panel" (seed: u8) {
   outlook = any_outlook(seed)
   for index, drawn in drawn_panels(outlook) {
-    Panel { group, plot, separation } = copy outlook.panels[index]
+    Panel { group, plot, separation, .. } = copy outlook.panels[index]
     central = plot.ranking[0].forecast
     peak = central.speeds.max() else panic("a forecast has readings")
     minute = group.times[central.speeds.find(peak) else panic("the peak is a reading")]

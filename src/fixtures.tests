@@ -1,5 +1,6 @@
 // Forecasts for the other tests.
 import random
+import ./hours { Hours }
 import ./limit { MaxStep, Performance }
 import ./wind { Ensemble, Forecast, Minute, Speed, Thousandths }
 
@@ -89,6 +90,22 @@ pub fn any_festival(seed: Int) -> Festival {
     performances: performances.sorted_by(performance => performance.start),
     wind_limit: Thousandths.units(rng.below(25_000)),
     max_step: 60 + rng.below(180),
+  }
+}
+
+// Hours that overlap the forecasts. Each side is open, at a reading, at one end of a performance or
+// at any time nearby.
+pub fn Festival.any_hours(self, edit rng: random.Rng) -> Hours {
+  (start, end) = (@ensemble.start(), @ensemble.end())
+  marks = @ensemble.times + @performances.flat_map(show => [show.start, show.end])
+  loop {
+    [from, to] = [Int.min_value(), Int.max_value()].map(open => match rng.below(5) {
+      0 => open
+      1 | 2 => Int(marks[rng.below(marks.size)])
+      else => start - 60 + rng.below(end - start + 120)
+    }) else panic("there are two")
+
+    if max(from, start) < min(to, end) { return Hours { from, to } }
   }
 }
 

@@ -4,6 +4,7 @@ part proofs/outlook
 import ./box_plot { BoxPlot, is_ranking_of }
 import ./distance { Distances, root_mean_square }
 import ./grouping { Basis, Members }
+import ./hours { Hours }
 import ./limit { Coverage, Hole, MaxStep, Performance, exceeds, goes_over }
 import ./wind { Ensemble, Forecast, Minute, Speed, Thousandths }
 
@@ -13,8 +14,8 @@ pub type Gap = at_least(Speed) | on_average(Speed)
 // How much a group's forecasts differ from each other on average, and from the rest.
 pub data Separation { spread: Speed, gap: Gap }
 
-// One group. It has no separation if it's the only one.
-pub data Panel { group: Ensemble, plot: BoxPlot, separation: Separation? }
+// One group, with its forecasts' places in the file. It has no separation if it's the only one.
+pub data Panel { members: Members, group: Ensemble, plot: BoxPlot, separation: Separation? }
 
 // How many forecasts exceed the limit during a performance, in all and in each panel.
 pub data Risk {
@@ -25,11 +26,12 @@ pub data Risk {
 }
 
 pub data Outlook {
-  ensemble: Ensemble,
+  ensemble: Ensemble,  // Just the readings that are drawn.
   wind_limit: Speed,
   holes: List<Hole>,
   panels: List<Panel>,
   risks: List<Risk>,
+  left_out: Size,  // How many performances are outside the hours.
 }
 
 pub fn Outlook.new(
@@ -37,33 +39,46 @@ pub fn Outlook.new(
   performances: [Performance],
   wind_limit: Speed,
   max_step: MaxStep = limit.default_max_step,
+  hours: Hours = Hours {},
 ) -> Outlook {
-  claim result.ensemble == ensemble and result.wind_limit == wind_limit
+  require hours.overlap(ensemble)
+  claim result.ensemble == hours.cut(ensemble) and result.wind_limit == wind_limit
+
+  // With no hours chosen, nothing is left out.
+  claim if hours == (Hours {}) { result.ensemble == ensemble and result.left_out == 0 }
 
   // Every forecast is in exactly one panel, and the panels hold nothing else.
-  claim share_out(result.panels, ensemble)
+  claim share_out(result.panels, result.ensemble)
 
   // Groups are drawn separately only if they're large enough, and differ more from each other than
   // within themselves.
-  claim are_different_stories(result.panels, ensemble)
+  claim are_different_stories(result.panels, result.ensemble)
 
   // Each central line is one of the forecasts that were given.
-  claim every panel in result.panels { ensemble.forecasts.has(panel.plot.central()) }
+  claim every panel in result.panels { result.ensemble.forecasts.has(panel.plot.central()) }
 
   // Each panel's central line, ranking, band and strays are those of its own group.
   claim every panel in result.panels { panel.plots_its_group() }
 
-  // The groups and rankings depend on the forecasts alone, so `max_step` can't change them.
-  claim result.panels == panels_of(ensemble)
+  // The groups, rankings and bands depend on the drawn readings alone, so neither the other
+  // readings nor `max_step` can change them.
+  claim result.panels == panels_of(result.ensemble)
 
-  // Each performance has a count, which is of all the forecasts, however they're drawn.
-  claim result.risks.map(risk => risk.performance) == performances
+  // Just the performances that share a moment with the hours are listed, and the rest are counted.
+  claim result.risks.map(risk => risk.performance)
+    == performances.filter(performance => hours.share_a_moment_with(performance))
+  claim result.risks.size + result.left_out == performances.size
+
+  // Each has a count, which is of all the forecasts and all their readings, whatever is drawn.
   claim every risk in result.risks {
     risk.over == number_over(ensemble, risk.performance, wind_limit)
   }
 
   // Each panel's share of a count is its own, and the shares add up to the count.
-  claim every risk in result.risks { risk.is_shared_among(result.panels, wind_limit) }
+  claim are_panels_of(result.panels, groups_of(result.panels), result.ensemble)
+  claim every risk in result.risks {
+    risk.is_shared_among(groups_of(result.panels), ensemble, wind_limit)
+  }
 
   // A count says whether it's for the whole performance.
   claim every risk in result.risks {
@@ -82,11 +97,21 @@ pub fn Outlook.new(
     if risk.coverage is :missing { risk.over == 0 }
   }
 
-  panels = panels_of(ensemble)
-  risks =
-    performances.map(performance => risk_of(ensemble, panels, performance, wind_limit, max_step))
-  Outlook { ensemble, wind_limit, holes: limit.holes(ensemble.times, max_step), panels, risks }
+  drawn = hours.cut(ensemble)
+  panels = panels_of(drawn)
+  groups = panels.map(panel => panel.members)
+  listed = performances.filter(performance => hours.share_a_moment_with(performance))
+  Outlook {
+    ensemble: drawn,
+    wind_limit,
+    holes: limit.holes(drawn.times, max_step),
+    panels,
+    risks: listed.map(performance => risk_of(ensemble, groups, performance, wind_limit, max_step)),
+    left_out: performances.size - listed.size,
+  }
 }
+
+spec fn groups_of(panels: [Panel]) -> [Members] { panels.map(panel => panel.members) }
 
 spec fn share_out(panels: [Panel], ensemble: Ensemble) -> Bool {
   is_permutation(panels.flat_map(panel => panel.group.forecasts), ensemble.forecasts)
@@ -126,16 +151,24 @@ spec fn number_over(ensemble: Ensemble, performance: Performance, wind_limit: Sp
   ensemble.forecasts.count(forecast => goes_over(ensemble.times, forecast, performance, wind_limit))
 }
 
-spec fn Risk.is_shared_among(self, panels: [Panel], wind_limit: Speed) -> Bool {
-  @over_by_panel.size == panels.size
+spec fn Risk.is_shared_among(
+  self,
+  groups: [Members],
+  ensemble: Ensemble,
+  wind_limit: Speed,
+) -> Bool {
+  @over_by_panel.size == groups.size
     and @over_by_panel.sum() == @over
-    and every place, panel in panels {
-      @over_by_panel[place] == number_over(panel.group, @performance, wind_limit)
+    and every place, members in groups {
+      @over_by_panel[place] == forecasts_at(ensemble, members)
+        .count(forecast => goes_over(ensemble.times, forecast, @performance, wind_limit))
     }
 }
 
 fn panels_of(ensemble: Ensemble) -> List<Panel> {
   claim share_out(result, ensemble)
+  claim are_panels_of(result, groups_of(result), ensemble)
+  claim grouping.is_partition(groups_of(result), ensemble.forecasts.size)
   claim are_different_stories(result, ensemble)
   claim every panel in result { ensemble.forecasts.has(panel.plot.central()) }
   claim every panel in result { panel.plots_its_group() }
@@ -154,7 +187,7 @@ fn panels_of(ensemble: Ensemble) -> List<Panel> {
 fn panel_of(ensemble: Ensemble, members: Members, basis: Basis, distances: Distances) -> Panel {
   proved require distances.covers(members)
   claim ensemble.forecasts.has(result.plot.central())
-  claim result.group.times == ensemble.times
+  claim result.members == members and result.group.times == ensemble.times
   claim result.group.forecasts == forecasts_at(ensemble, members)
   claim result.plots_its_group()
 
@@ -163,7 +196,12 @@ fn panel_of(ensemble: Ensemble, members: Members, basis: Basis, distances: Dista
     forecasts: members.map(index => ensemble.forecasts[index]),
   }
 
-  Panel { plot: BoxPlot(group), group, separation: separation_of(members, basis, distances) }
+  Panel {
+    members,
+    plot: BoxPlot(group),
+    group,
+    separation: separation_of(members, basis, distances),
+  }
 }
 
 fn separation_of(members: Members, basis: Basis, distances: Distances) -> Separation? {
@@ -182,24 +220,28 @@ fn separation_of(members: Members, basis: Basis, distances: Distances) -> Separa
 
 fn risk_of(
   ensemble: Ensemble,
-  panels: [Panel],
+  groups: [Members],
   performance: Performance,
   wind_limit: Speed,
   max_step: MaxStep,
 ) -> Risk {
-  proved require share_out(panels, ensemble)
+  proved require grouping.is_partition(groups, ensemble.forecasts.size)
   claim result.performance == performance
   claim result.over == number_over(ensemble, performance, wind_limit)
-  claim result.is_shared_among(panels, wind_limit)
+  claim result.is_shared_among(groups, ensemble, wind_limit)
   claim result.coverage == limit.coverage(ensemble, performance, max_step)
   claim if result.coverage is :missing { result.over == 0 }
 
-  proof shares_add_up(panels, ensemble, performance, wind_limit)
+  proof shares_add_up(groups, ensemble, performance, wind_limit)
   Risk {
     performance,
     coverage: limit.coverage(ensemble, performance, max_step),
     over: count_over(ensemble, performance, wind_limit),
-    over_by_panel: panels.map(panel => count_over(panel.group, performance, wind_limit)),
+    over_by_panel: groups.map(members => {
+      members.count(index => {
+        exceeds(ensemble.times, ensemble.forecasts[index], performance, wind_limit)
+      })
+    }),
   }
 }
 

@@ -1,5 +1,7 @@
 import random
-import ./fixtures { SmallSpeed, any_festival, doubtful_storm, hourly, loose_stories, steady }
+import ./fixtures {
+  Festival, SmallSpeed, any_festival, doubtful_storm, hourly, loose_stories, steady,
+}
 
 const show = Performance { name: "Show", start: 0, end: 60 }
 
@@ -86,4 +88,48 @@ test "holes change no count, group or ranking" (seed: u8) {
   expect all_holes.panels == no_holes.panels
   expect all_holes.risks.map(risk => (risk.over, risk.over_by_panel))
     == no_holes.risks.map(risk => (risk.over, risk.over_by_panel))
+}
+
+// Returns what a file would hold if the rows that the hours don't need were deleted by hand.
+fn cut_by_hand(ensemble: Ensemble, hours: Hours) -> Ensemble {
+  var times = copy ensemble.times, forecasts = copy ensemble.forecasts
+  while times[1] <= hours.from {
+    times.remove(0)
+    for edit forecast in forecasts { forecast.speeds.remove(0) }
+  }
+
+  while times[times.size - 2] >= hours.to {
+    _ = times.pop()
+    for edit forecast in forecasts { _ = forecast.speeds.pop() }
+  }
+
+  Ensemble { times, forecasts }
+}
+
+test "the hours draw what a file of just their rows would, and count from the whole file" (
+  seed: u8,
+) {
+  var rng = random.new(seed)
+  festival = any_festival(seed)
+  hours = festival.any_hours(edit rng)
+  Festival { ensemble, performances, wind_limit, max_step } = festival
+  outlook = Outlook(ensemble, performances, wind_limit, max_step, hours)
+  expect Outlook { ..outlook, risks: [], left_out: 0 }
+    == Outlook(cut_by_hand(ensemble, hours), [], wind_limit, max_step)
+
+  listed = Outlook(ensemble, performances, wind_limit, max_step).risks
+    .filter(risk => not (risk.performance.end < hours.from or risk.performance.start > hours.to))
+  expect outlook.risks.map(risk => (risk.performance, risk.coverage, risk.over))
+    == listed.map(risk => (risk.performance, risk.coverage, risk.over))
+  expect outlook.left_out == performances.size - listed.size
+
+  // A panel's share is what a file of just its forecasts would count.
+  for place, panel in outlook.panels {
+    names = panel.group.forecasts.map(forecast => forecast.name)
+    forecasts = ensemble.forecasts.filter(forecast => names.has(forecast.name))
+    alone =
+      Outlook(Ensemble { ..ensemble, forecasts }, listed.map(risk => risk.performance), wind_limit)
+    expect outlook.risks.map(risk => risk.over_by_panel[place])
+      == alone.risks.map(risk => risk.over)
+  }
 }

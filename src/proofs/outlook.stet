@@ -22,6 +22,22 @@ proof fn panels_share_out(panels: [Panel], groups: [Members], ensemble: Ensemble
   require grouping.is_partition(groups, ensemble.forecasts.size)
   claim is_permutation(panels.flat_map(panel => panel.group.forecasts), ensemble.forecasts)
 
+  groups_share_out(groups, ensemble)
+  flat_map_same(
+    panels,
+    panel => panel.group.forecasts,
+    groups,
+    members => forecasts_at(ensemble, members),
+  )
+}
+
+proof fn groups_share_out(groups: [Members], ensemble: Ensemble) {
+  require grouping.is_partition(groups, ensemble.forecasts.size)
+  claim is_permutation(
+    groups.flat_map(members => forecasts_at(ensemble, members)),
+    ensemble.forecasts,
+  )
+
   listed = groups.flat_map(members => members)
   all = positions(ensemble.forecasts.size)
   prove every index: Size {
@@ -37,12 +53,6 @@ proof fn panels_share_out(panels: [Panel], groups: [Members], ensemble: Ensemble
   permutation_map(listed, all, index => forecast_at(ensemble, index))
   prove forecasts_at(ensemble, all) == ensemble.forecasts
   forecasts_in_pieces(groups, ensemble)
-  flat_map_same(
-    panels,
-    panel => panel.group.forecasts,
-    groups,
-    members => forecasts_at(ensemble, members),
-  )
 }
 
 spec fn positions(count: Size) -> [Size] {
@@ -70,23 +80,32 @@ proof fn forecasts_in_pieces(groups: [Members], ensemble: Ensemble) {
 }
 
 proof fn shares_add_up(
-  panels: [Panel],
+  groups: [Members],
   ensemble: Ensemble,
   performance: Performance,
   wind_limit: Speed,
 ) {
-  require share_out(panels, ensemble)
-  claim panels.sum(panel => number_over(panel.group, performance, wind_limit))
-    == number_over(ensemble, performance, wind_limit)
+  require grouping.is_partition(groups, ensemble.forecasts.size)
+  claim number_over(ensemble, performance, wind_limit) == groups.sum(members => {
+    forecasts_at(ensemble, members)
+      .count(forecast => goes_over(ensemble.times, forecast, performance, wind_limit))
+  })
 
-  count_by_panels(panels, forecast => goes_over(ensemble.times, forecast, performance, wind_limit))
+  groups_share_out(groups, ensemble)
+  count_by_groups(
+    groups,
+    ensemble,
+    forecast => goes_over(ensemble.times, forecast, performance, wind_limit),
+  )
 }
 
-proof fn count_by_panels(panels: [Panel], is_over: fn(Forecast) -> Bool) {
-  claim panels.flat_map(panel => panel.group.forecasts).count(is_over)
-    == panels.sum(panel => panel.group.forecasts.count(is_over))
+proof fn count_by_groups(groups: [Members], ensemble: Ensemble, is_over: fn(Forecast) -> Bool) {
+  claim groups.flat_map(members => forecasts_at(ensemble, members)).count(is_over)
+    == groups.sum(members => forecasts_at(ensemble, members).count(is_over))
 
-  if panels.size > 0 { count_by_panels(panels[..panels.size - 1], is_over) }
+  if groups.size > 0 {
+    count_by_groups(groups[..groups.size - 1], ensemble, is_over)
+  }
 }
 
 proof fn panels_stand_apart(
