@@ -2,11 +2,13 @@
 import cli
 import io
 import system
+import ./axes { format_time }
 import ./chart
+import ./hours { Hours }
 import ./input
 import ./limit { MaxStep, default_max_step }
 import ./outlook { Outlook }
-import ./wind { Speed }
+import ./wind { Minute, Speed }
 
 // Draws box plots of whole wind forecasts, as an SVG picture.
 data Options {
@@ -15,6 +17,8 @@ data Options {
   limit: Speed,  // the stage's wind limit, in the forecasts' unit
   unit: Text = "m/s",  // what the chart calls that unit
   max_step: MaxStep = default_max_step,  // readings further apart than this leave a hole
+  from: Text?,  // show the hours from this time, such as "2027-07-17 10:00"
+  to: Text?,  // show the hours up to this time
   out: cli.File?,  // save the picture here, in place of printing it
 }
 
@@ -23,6 +27,8 @@ Options is cli.Cli {
   performances as "PERFORMANCES",
   limit as "-l --limit SPEED",
   max_step as "--max-step MINUTES",
+  from as "--from TIME",
+  to as "--to TIME",
   out as "-o --out FILE"
 }
 
@@ -34,10 +40,31 @@ fn load<T: Owned>(file: cli.File, parse: fn(Str) -> T fails input.BadInput) -> T
   parse(text) catch e { fail Failure.bad_input("{file.text()}: {e.message}") }
 }
 
+fn time_option(name: Str, text: Str) -> Minute {
+  input.parse_minute(text.trim())
+    else fail Failure.bad_option("{name} isn't a local time like 2027-07-17 14:30")
+}
+
+fn Options.hours(self) -> Hours {
+  open = Hours {}
+  from: Int = if @from is some(text) { time_option("--from", text) } else { open.from }
+  to: Int = if @to is some(text) { time_option("--to", text) } else { open.to }
+  if from >= to { fail Failure.bad_option("--from has to be before --to") }
+  Hours { from, to }
+}
+
 fn run(options: Options) {
+  hours = options.hours()
   ensemble = load(options.forecasts, input.parse_ensemble)
   performances = load(options.performances, input.parse_performances)
-  outlook = Outlook(ensemble, performances, options.limit, options.max_step)
+  if not hours.overlap(ensemble) {
+    (start, end) = (format_time("%F %R", ensemble.start()), format_time("%F %R", ensemble.end()))
+    fail Failure.bad_option(
+      "--from and --to have to overlap the forecasts, which run from {start} to {end}"
+    )
+  }
+
+  outlook = Outlook(ensemble, performances, options.limit, options.max_step, hours)
   picture = chart.draw(outlook, options.unit)
   write(picture, options) catch io.Error(e) { fail Failure.write_failed("{e.unquoted()}") }
 }

@@ -361,3 +361,139 @@ test "the legend's thick line is the most central, and its dotted one the averag
     and lines.filter(line => line.width >= central.width) == [central]
   expect lines.filter(line => line.pattern is :dotted) == [average]
 }
+
+// The day has two plain stories, which the night hides.
+const wind_day_and_night = """
+  time,a1,a2,a3,a4,a5,b1,b2,b3,b4,b5
+  2027-07-17 10:00,5,5,5,5,5,5,5,5,5,5
+  2027-07-17 12:00,16,17,18,19,20,5,5,5,5,5
+  2027-07-17 14:00,5,5,5,5,5,5,5,5,5,5
+  2027-07-17 16:00,5,5,5,5,5,16,17,18,19,20
+  2027-07-17 18:00,5,5,5,5,5,5,5,5,5,5
+  2027-07-17 20:00,5,5,5,5,5,5,5,5,5,5
+  2027-07-17 22:00,4,20,5,12,18,6,4,19,9,13
+  2027-07-18 00:00,6,22,14,4,9,20,5,12,24,4
+  2027-07-18 06:00,28,5,12,24,4,6,26,14,20,4
+  """
+
+const shows_day_and_night = """
+  name,start,end
+  Dawn,2027-07-17 08:00,2027-07-17 09:00
+  Choir,2027-07-17 11:30,2027-07-17 12:30
+  Brass,2027-07-17 15:30,2027-07-17 16:30
+  Marathon,2027-07-17 17:00,2027-07-17 22:00
+  Ferry,2027-07-17 23:00,2027-07-17 23:45
+  Breakfast,2027-07-18 08:00,2027-07-18 09:00
+  """
+
+// The options for these times on 17 July.
+fn between(from: Str, to: Str) -> Text { "--from '2027-07-17 {from}' --to '2027-07-17 {to}'" }
+
+fn names_in(chart: [Section]) -> List<Text> {
+  chart[1].shapes
+    .filter(shape => shape.group == "when" and shape.class == "strong")
+    .map(name => name.words)
+}
+
+// Returns a panel's central forecast, and the names in its ranking.
+fn story_of(panel: Section) -> (Text, Text) {
+  names = panel.words_in("entry").filter(words => words[0] is 'a' | 'b')
+  (panel.words_in("caption")[2].trim_prefix("Most central: "), names.sorted().join(" "))
+}
+
+test "the hours show the day's two stories, and count from readings that aren't drawn"
+    with scenarios {
+  expect saved_chart(wind_day_and_night, shows_day_and_night).size == 4
+
+  chart = saved_chart(wind_day_and_night, shows_day_and_night, between("10:30", "17:30"))
+  [header, risks, first, second, _] = chart else panic("two panels")
+  expect header.words_in("header")[1]
+    == "From Saturday 17 July 2027 at 10:00 to Saturday 17 July 2027 at 18:00"
+  expect story_of(first) == ("a3", "a1 a2 a3 a4 a5")
+    and story_of(second) == ("b3", "b1 b2 b3 b4 b5")
+  expect chart.all(section => section.shapes.all(shape => shape.class != "hole"))
+  expect names_in(chart) == ["Choir", "Brass", "Marathon"]
+  expect risks.words_in("tally") == ["5 of 10", "5 of 10", "3 of 10"]
+  expect risks.shapes.filter(shape => shape.class.starts_with("tinted")).map(bar => bar.tooltip)
+    == ["Group A: 5 of 5", "Group B: 5 of 5", "Group A: 2 of 5", "Group B: 1 of 5"]
+  expect risks.words_in("risks").has("3 other performances are outside these hours")
+}
+
+test "without --to, the hours run on past the forecasts" with scenarios {
+  chart = saved_chart(wind_day_and_night, shows_day_and_night, "--from '2027-07-17 22:00'")
+  [header, risks, panel, _] = chart else panic("one panel")
+  expect header.words_in("header")[1]
+    == "From Saturday 17 July 2027 at 22:00 to Sunday 18 July 2027 at 06:00"
+  expect story_of(panel).0 == "b3"
+  expect panel.shapes_of("polygon", "hole").map(hole => hole.attributes["points"])
+    == ["472.5,34 1050,34 1050,434 472.5,434"]
+  expect names_in(chart) == ["Marathon", "Ferry", "Breakfast"]
+  expect risks.words_in("tally") == ["3 of 10", "4 of 10", "unknown: outside the forecast"]
+  expect risks.words_in("risks").has("3 other performances are outside these hours")
+}
+
+test "without --from, the hours begin before the forecasts" with scenarios {
+  chart = saved_chart(wind_day_and_night, shows_day_and_night, "--to ' 2027-07-17T23:00:00'")
+  expect names_in(chart) == ["Dawn", "Choir", "Brass", "Marathon", "Ferry"]
+  expect chart[1].words_in("risks").has("1 other performance is outside these hours")
+}
+
+test "hours inside a hole draw the hole, even with no performances" with scenarios {
+  chart = saved_chart(wind_with_hole, shows_around_hole, between("13:10", "13:20"))
+  expect chart[2].shapes_of("polygon", "hole").size == 1
+  expect chart[1].words_in("risks") == [
+    "No performances",
+    "Forecasts over the limit of 15 m/s",
+    "6 other performances are outside these hours",
+  ]
+}
+
+// The command exits with 2 and writes nothing, and its message has these words.
+fn expect_refusal(options: Str, words: Str) {
+  with_tool(() => {
+    write_file("wind.csv", wind_day_and_night)
+    write_file("shows.csv", shows_day_and_night)
+    result = run_command("wind.csv shows.csv --limit 15 --out chart.svg {options}")
+    expect result.exit_code == 2 and result.stdout == "" and result.stderr.contains(words)
+    expect read_file("chart.svg") is none
+  })
+}
+
+test "the hours have to be times, in order" with scenarios {
+  option = each("--from", "--to")
+  for bad in [
+    "",
+    "12:00",
+    "2027-07-17",
+    "2027-07-17 12:00Z",
+    "2027-07-17 12:00:30",
+    "2027-02-30 12:00",
+  ] {
+    expect_refusal("{option} '{bad}'", "{option} isn't a local time")
+  }
+
+  expect_refusal(between("12:00", each("12:00", "11:59")), "--from has to be before --to")
+}
+
+test "the hours have to share more than a moment with the forecasts" with scenarios {
+  options = each(
+    "--from '2027-07-18 06:00' --to '2027-07-18 10:00'",
+    "--from '2027-07-18 06:01'",
+    "--to '2027-07-17 10:00'",
+    between("08:00", "09:00"),
+  )
+
+  expect_refusal(options, "which run from 2027-07-17 10:00 to 2027-07-18 06:00")
+}
+
+test "a mistake outside the hours is still refused" with scenarios {
+  (file, text) = each(
+    ("wind.csv", "{forecasts_csv}\n2027-07-20 12:00,1,999,3"),
+    ("shows.csv", "{performances_csv}Late,2027-07-20 12:00,2027-07-20 11:00"),
+  )
+
+  with_tool(() => {
+    write_file(file, text)
+    expect run_command("wind.csv shows.csv -l 15 {between("12:00", "13:00")}").exit_code == 1
+  })
+}

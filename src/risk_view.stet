@@ -7,6 +7,7 @@ import ./svg { Area }
 
 const first_row_top = 44.0
 const row_height = 38.0
+const line_height = 18.0
 
 table Status | slot_class: Str | text_class: Str {
   clear      | "clear"         | "muted"
@@ -30,6 +31,12 @@ pub fn draw(outlook: Outlook, axes: Axes, unit: Str) -> Block {
   ]
 
   var top = first_row_top
+  if outlook.left_out > 0 {
+    others = outlook.left_out.with_noun("other performance is", "other performances are")
+    shapes.push(svg.text("muted", margin, top + 4.0, "{others} outside these hours"))
+    top += line_height
+  }
+
   for risk in outlook.risks {
     shapes.push(slot(risk, outlook.ensemble.forecasts.size, axes, top))
     shapes.push(tally(risk, outlook, top))
