@@ -162,3 +162,13 @@ pub fn exceeds(
 
   false
 }
+
+pub spec fn number_over(ensemble: Ensemble, performance: Performance, wind_limit: Speed) -> Int {
+  ensemble.forecasts.count(forecast => goes_over(ensemble.times, forecast, performance, wind_limit))
+}
+
+pub fn count_over(ensemble: Ensemble, performance: Performance, wind_limit: Speed) -> Size {
+  claim result == number_over(ensemble, performance, wind_limit)
+
+  ensemble.forecasts.count(forecast => exceeds(ensemble.times, forecast, performance, wind_limit))
+}

@@ -5,7 +5,7 @@ import ./box_plot { BoxPlot, is_ranking_of }
 import ./distance { Distances, root_mean_square }
 import ./grouping { Basis, Members }
 import ./hours { Hours }
-import ./limit { Coverage, Hole, MaxStep, Performance, exceeds, goes_over }
+import ./limit { Coverage, Hole, MaxStep, Performance, count_over, exceeds, goes_over, number_over }
 import ./wind { Ensemble, Forecast, Minute, Speed, Thousandths }
 
 // How much a group's forecasts differ from those outside it, by the standard that split them.
@@ -147,10 +147,6 @@ spec fn Panel.plots_its_group(self) -> Bool {
     and @plot.has_strays_from(@group)
 }
 
-spec fn number_over(ensemble: Ensemble, performance: Performance, wind_limit: Speed) -> Int {
-  ensemble.forecasts.count(forecast => goes_over(ensemble.times, forecast, performance, wind_limit))
-}
-
 spec fn Risk.is_shared_among(
   self,
   groups: [Members],
@@ -243,10 +239,4 @@ fn risk_of(
       })
     }),
   }
-}
-
-fn count_over(ensemble: Ensemble, performance: Performance, wind_limit: Speed) -> Size {
-  claim result == number_over(ensemble, performance, wind_limit)
-
-  ensemble.forecasts.count(forecast => exceeds(ensemble.times, forecast, performance, wind_limit))
 }

@@ -1,0 +1,89 @@
+// Looks for calmer slots for the performances that are at risk, as if all were on one stage.
+import ./hours { Hours }
+import ./limit { MaxStep, Performance, count_over, coverage, number_over }
+import ./wind { Ensemble, Speed }
+
+const quarter_hour = 15
+
+// The least number of minutes between a slot and another performance.
+pub type Changeover = Int where it >= 0
+
+// A performance at another time, and how many forecasts are over the limit then.
+pub data Slot { moved: Performance, over: Size }
+
+// `ensemble` has all of the file's readings, drawn or not.
+pub data Planner {
+  ensemble: Ensemble,
+  wind_limit: Speed,
+  max_step: MaxStep,
+  hours: Hours,
+  changeover: Changeover,
+}
+
+// Whether one of the two is over at least the changeover before the other starts.
+pub spec fn keeps_changeover(a: Performance, b: Performance, changeover: Changeover) -> Bool {
+  a.end + changeover <= b.start or b.end + changeover <= a.start
+}
+
+// Whether the performance could be moved there, if it had the stage to itself.
+spec fn Planner.allows(self, performance: Performance, moved: Performance) -> Bool {
+  moved.name == performance.name
+    and moved.end - moved.start == performance.end - performance.start
+    and moved.start.floor_mod(15) == 0
+    and @hours.from <= moved.start
+    and moved.end <= @hours.to
+    and coverage(@ensemble, moved, @max_step) is :whole
+}
+
+spec fn Planner.is_free(self, moved: Performance, others: [Performance]) -> Bool {
+  every other in others { keeps_changeover(moved, other, @changeover) }
+}
+
+// Whether the slot has fewer forecasts over the limit than the rival, or as many and a start that's
+// nearer the present one, or as near and no later.
+spec fn Planner.prefers(self, slot: Slot, rival: Performance, present: Performance) -> Bool {
+  over = number_over(@ensemble, rival, @wind_limit)
+  (near, far) = ((slot.moved.start - present.start).abs(), (rival.start - present.start).abs())
+  slot.over < over
+    or (slot.over == over and (near < far or (near == far and slot.moved.start <= rival.start)))
+}
+
+// The slot with the lowest of these is chosen.
+fn Slot.rank(self, present: Performance) -> (Size, Int, Int) {
+  (@over, (@moved.start - present.start).abs(), @moved.start)
+}
+
+// Returns the best slot that keeps the changeover from the others, whether or not it's calmer.
+fn Planner.best_slot(self, performance: Performance, others: [Performance]) -> Slot? {
+  claim if result is some(slot) {
+    @allows(performance, slot.moved)
+      and @is_free(slot.moved, others)
+      and slot.over == number_over(@ensemble, slot.moved, @wind_limit)
+  }
+
+  // No slot is overlooked.
+  claim every rival: Performance {
+    if @allows(performance, rival) and @is_free(rival, others) {
+      result is some(slot) and @prefers(slot, rival, performance)
+    }
+  }
+
+  length = performance.end - performance.start
+  earliest = max(@hours.from, @ensemble.start())
+  latest = min(@hours.to, @ensemble.end())
+  var best: Slot? = none
+  for quarter in earliest.ceil_div(quarter_hour)..(latest - length).floor_div(quarter_hour) + 1 {
+    start = quarter * quarter_hour
+    moved = Performance { name: performance.name, start, end: start + length }
+    if others.any(other => minutes_between(moved, other) < @changeover) { continue }
+    if coverage(@ensemble, moved, @max_step) is not :whole { continue }
+    slot = Slot { over: count_over(@ensemble, moved, @wind_limit), moved }
+    if best is some(leader) and leader.rank(performance) < slot.rank(performance) { continue }
+    best = slot
+  }
+
+  best
+}
+
+// It's negative if they overlap.
+fn minutes_between(a: Performance, b: Performance) -> Int { max(a.start - b.end, b.start - a.end) }
