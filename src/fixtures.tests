@@ -93,6 +93,40 @@ pub fn any_festival(seed: Int) -> Festival {
   }
 }
 
+// A few forecasts of gusts over much of 1 January 1970, and performances that compete for the calm
+// times between them. Most times are on a grid, so that slots often touch and tie.
+pub fn gusty_festival(edit rng: random.Rng) -> Festival {
+  grid = [1, 5, 15, 15][rng.below(4)]
+  var times: List<Minute> = [Minute(60 + grid * rng.below(9))]
+  for _ in 0..12 {
+    minutes = if rng.below(10) == 0 { 120 } else { 15 + grid * rng.below(60 / grid) }
+    times.push(times[times.size - 1] + minutes)
+  }
+
+  curves = List.filled_by(1 + rng.below(4), _ => {
+    times.map(_ => if rng.below(4) == 0 { 15 + rng.below(9) } else { rng.below(15) })
+  })
+
+  var performances = List<Performance>()
+  for index in 0..2 + rng.below(5) {
+    start = grid * rng.below(times[times.size - 1] / grid + 3)
+    show = Performance {
+      name: "Show {index}",
+      start,
+      end: start + grid * (1 + rng.below(45 / grid)),
+    }
+
+    for _ in 0..if rng.below(12) == 0 { 2 } else { 1 } { performances.push(show) }
+  }
+
+  Festival {
+    ensemble: at_times(times, curves),
+    performances: performances.sorted_by(performance => performance.start),
+    wind_limit: 15,
+    max_step: 100,
+  }
+}
+
 // Hours that overlap the forecasts. Each side is open, at a reading, at one end of a performance or
 // at any time nearby.
 pub fn Festival.any_hours(self, edit rng: random.Rng) -> Hours {

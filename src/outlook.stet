@@ -6,6 +6,7 @@ import ./distance { Distances, root_mean_square }
 import ./grouping { Basis, Members }
 import ./hours { Hours }
 import ./limit { Coverage, Hole, MaxStep, Performance, count_over, exceeds, goes_over, number_over }
+import ./slots { Advice, Changeover, Planner }
 import ./wind { Ensemble, Forecast, Minute, Speed, Thousandths }
 
 // How much a group's forecasts differ from those outside it, by the standard that split them.
@@ -23,6 +24,7 @@ pub data Risk {
   coverage: Coverage,
   over: Size,
   over_by_panel: List<Size>,
+  advice: Advice = :not_sought,
 }
 
 pub data Outlook {
@@ -34,12 +36,14 @@ pub data Outlook {
   left_out: Size,  // How many performances are outside the hours.
 }
 
+// Calmer slots are only sought if a changeover is given.
 pub fn Outlook.new(
   ensemble: Ensemble,
   performances: [Performance],
   wind_limit: Speed,
   max_step: MaxStep = limit.default_max_step,
   hours: Hours = Hours {},
+  changeover: Changeover? = none,
 ) -> Outlook {
   require hours.overlap(ensemble)
   claim result.ensemble == hours.cut(ensemble) and result.wind_limit == wind_limit
@@ -97,18 +101,56 @@ pub fn Outlook.new(
     if risk.coverage is :missing { risk.over == 0 }
   }
 
+  // A suggested slot has its performance's length, starts on a quarter hour, is within the hours
+  // and wholly covered, and has just the count that it gives, which is lower.
+  claim every risk in result.risks {
+    if risk.advice is :move(slot) {
+      changeover is some(minutes)
+        and Planner { ensemble, wind_limit, max_step, hours, changeover: minutes }.is_calmer_slot(
+          slot, risk.performance,
+        )
+    }
+  }
+
+  // Whichever of the suggestions are taken, the stage is free for each one.
+  claim every i, risk in result.risks {
+    if changeover is some(minutes) and risk.advice is :move(slot) {
+      (every j, other in result.risks { i == j or other.leaves_stage_free(slot.moved, minutes) })
+        and every other in performances {
+          hours.share_a_moment_with(other) or slots.keeps_changeover(slot.moved, other, minutes)
+        }
+    }
+  }
+
   drawn = hours.cut(ensemble)
   panels = panels_of(drawn)
   groups = panels.map(panel => panel.members)
   listed = performances.filter(performance => hours.share_a_moment_with(performance))
+  unlisted = performances.filter(performance => not hours.share_a_moment_with(performance))
+  advice = if changeover is some(minutes) {
+    Planner { ensemble, wind_limit, max_step, hours, changeover: minutes }.advise(listed, unlisted)
+  } else {
+    List.filled(listed.size, Advice.not_sought)
+  }
+
+  risks = List.filled_by(listed.size, index => {
+    Risk { ..risk_of(ensemble, groups, listed[index], wind_limit, max_step), advice: advice[index] }
+  })
+
   Outlook {
     ensemble: drawn,
     wind_limit,
     holes: limit.holes(drawn.times, max_step),
     panels,
-    risks: listed.map(performance => risk_of(ensemble, groups, performance, wind_limit, max_step)),
-    left_out: performances.size - listed.size,
+    risks,
+    left_out: unlisted.size,
   }
+}
+
+// Whether it keeps the changeover from `moved`, whether or not it takes its own advice.
+spec fn Risk.leaves_stage_free(self, moved: Performance, changeover: Changeover) -> Bool {
+  slots.keeps_changeover(moved, @performance, changeover)
+    and if @advice is :move(slot) { slots.keeps_changeover(moved, slot.moved, changeover) }
 }
 
 spec fn groups_of(panels: [Panel]) -> [Members] { panels.map(panel => panel.members) }

@@ -11,6 +11,9 @@ pub type Changeover = Int where it >= 0
 // A performance at another time, and how many forecasts are over the limit then.
 pub data Slot { moved: Performance, over: Size }
 
+// Nothing is sought for a performance with no forecast over the limit.
+pub type Advice = not_sought | no_calmer_slot | move(Slot)
+
 // `ensemble` has all of the file's readings, drawn or not.
 pub data Planner {
   ensemble: Ensemble,
@@ -37,6 +40,58 @@ spec fn Planner.allows(self, performance: Performance, moved: Performance) -> Bo
 
 spec fn Planner.is_free(self, moved: Performance, others: [Performance]) -> Bool {
   every other in others { keeps_changeover(moved, other, @changeover) }
+}
+
+// Whether the slot is allowed, has the count that it gives, and is calmer than the present time.
+pub spec fn Planner.is_calmer_slot(self, slot: Slot, present: Performance) -> Bool {
+  @allows(present, slot.moved)
+    and slot.over == number_over(@ensemble, slot.moved, @wind_limit)
+    and slot.over < number_over(@ensemble, present, @wind_limit)
+}
+
+// Whether each move is to a calmer slot, which keeps the changeover from every other performance,
+// both where that is now and where it may move to.
+pub spec fn Planner.is_sound(
+  self,
+  advice: [Advice],
+  listed: [Performance],
+  unlisted: [Performance],
+) -> Bool {
+  advice.size == listed.size and every i, performance in listed {
+    if advice[i] is :move(slot) {
+      @is_calmer_slot(slot, performance)
+        and @is_free(slot.moved, unlisted)
+        and every j, other in listed {
+          if i != j {
+            keeps_changeover(slot.moved, other, @changeover)
+              and if advice[j] is :move(rival) {
+                keeps_changeover(slot.moved, rival.moved, @changeover)
+              }
+          }
+        }
+    }
+  }
+}
+
+// Returns advice for each listed performance. The unlisted ones stay where they are.
+pub fn Planner.advise(self, listed: [Performance], unlisted: [Performance]) -> List<Advice> {
+  claim @is_sound(result, listed, unlisted)
+
+  counts = listed.map(performance => count_over(@ensemble, performance, @wind_limit))
+  queue = List.filled_by(listed.size, index => index).sorted_by(index => -counts[index])
+  var advice = List.filled(listed.size, Advice.not_sought), taken = copy unlisted
+  for index in queue {
+    if counts[index] == 0 { continue }
+    others = listed[..index] + listed[index + 1..] + copy taken
+    if @best_slot(listed[index], others) is some(slot) and slot.over < counts[index] {
+      taken.push(slot.moved)
+      advice[index] = :move(slot)
+    } else {
+      advice[index] = :no_calmer_slot
+    }
+  }
+
+  advice
 }
 
 // Whether the slot has fewer forecasts over the limit than the rival, or as many and a start that's
