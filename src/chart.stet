@@ -65,14 +65,23 @@ table Mark    | is_area: Bool | meaning: Str {
   performance | true          | "performance"
   limit       | false         | "wind limit"
   hole        | true          | "hole in the readings"
+  suggested   | true          | "suggested slot"
 }
 
-// The marks that every chart has fill the first row, so a hole's goes below them.
+// The marks that every chart has fill the first row, so the others go below them.
 const marks_per_row = 7
 const legend_row_height = 24.0
 
+fn Mark.is_in_legend(self, outlook: Outlook) -> Bool {
+  match self {
+    :hole => not outlook.holes.is_empty()
+    :suggested => outlook.risks.any(risk => risk.advice is :move(_))
+    else => true
+  }
+}
+
 fn legend(outlook: Outlook) -> Block {
-  marks = Mark.all.filter(mark => mark is not :hole or not outlook.holes.is_empty())
+  marks = Mark.all.filter(mark => mark.is_in_legend(outlook))
   spacing = (page_width - 2.0 * margin) / F64(marks_per_row)
   var shapes = List<Html>()
   for index, mark in marks {

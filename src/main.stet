@@ -8,6 +8,7 @@ import ./hours { Hours }
 import ./input
 import ./limit { MaxStep, default_max_step }
 import ./outlook { Outlook }
+import ./slots { Changeover, default_changeover }
 import ./wind { Minute, Speed }
 
 // Draws box plots of whole wind forecasts, as an SVG picture.
@@ -19,6 +20,8 @@ data Options {
   max_step: MaxStep = default_max_step,  // readings further apart than this leave a hole
   from: Text?,  // show the hours from this time, such as "2027-07-17 10:00"
   to: Text?,  // show the hours up to this time
+  suggest: Bool,  // look for calmer slots between --from and --to
+  changeover: Changeover?,  // the time around a suggested slot, 15 by default
   out: cli.File?,  // save the picture here, in place of printing it
 }
 
@@ -29,6 +32,7 @@ Options is cli.Cli {
   max_step as "--max-step MINUTES",
   from as "--from TIME",
   to as "--to TIME",
+  changeover as "--changeover MINUTES",
   out as "-o --out FILE"
 }
 
@@ -53,8 +57,22 @@ fn Options.hours(self) -> Hours {
   Hours { from, to }
 }
 
+// Returns none if no slots are to be suggested.
+fn Options.slot_changeover(self) -> Changeover? {
+  if not @suggest {
+    if @changeover is not none { fail Failure.bad_option("--changeover needs --suggest") }
+    return none
+  }
+
+  if @from is none or @to is none {
+    fail Failure.bad_option("--suggest needs both --from and --to")
+  }
+
+  @changeover else default_changeover
+}
+
 fn run(options: Options) {
-  hours = options.hours()
+  (hours, changeover) = (options.hours(), options.slot_changeover())
   ensemble = load(options.forecasts, input.parse_ensemble)
   performances = load(options.performances, input.parse_performances)
   if not hours.overlap(ensemble) {
@@ -64,7 +82,7 @@ fn run(options: Options) {
     )
   }
 
-  outlook = Outlook(ensemble, performances, options.limit, options.max_step, hours)
+  outlook = Outlook(ensemble, performances, options.limit, options.max_step, hours, changeover)
   picture = chart.draw(outlook, options.unit)
   write(picture, options) catch io.Error(e) { fail Failure.write_failed("{e.unquoted()}") }
 }

@@ -497,3 +497,145 @@ test "a mistake outside the hours is still refused" with scenarios {
     expect run_command("wind.csv shows.csv -l 15 {between("12:00", "13:00")}").exit_code == 1
   })
 }
+
+const wind_in_the_afternoon = """
+  time,m1,m2,m3
+  2027-07-17 10:00,5,5,5
+  2027-07-17 11:00,5,5,5
+  2027-07-17 12:00,5,5,5
+  2027-07-17 13:00,5,5,5
+  2027-07-17 14:00,5,5,5
+  2027-07-17 15:00,20,20,5
+  2027-07-17 16:00,5,20,20
+  2027-07-17 17:00,5,5,20
+  2027-07-17 18:00,5,5,20
+  2027-07-17 19:00,5,5,5
+  2027-07-17 20:00,5,5,5
+  2027-07-17 21:00,5,5,5
+  2027-07-17 22:00,5,5,5
+  """
+
+const shows_in_the_afternoon = """
+  name,start,end
+  Choir,2027-07-17 12:00,2027-07-17 13:30
+  Brass,2027-07-17 14:00,2027-07-17 15:00
+  Tides,2027-07-17 15:15,2027-07-17 16:15
+  Ferry,2027-07-17 20:05,2027-07-17 21:00
+  """
+
+// Returns the words in the performances' rows, without their present times.
+fn plan_in(chart: [Section]) -> List<Text> {
+  chart[1].shapes
+    .filter(
+      shape => shape.tag == "text" and shape.group != "risks" and shape.class != "small muted"
+    )
+    .map(shape => shape.words)
+}
+
+// The time axis is 770 wide from 280, for the eight hours from 12:00.
+test "the highest count gets the calmest slot, and each slot is marked" with scenarios {
+  options = "{between("12:00", "20:00")} --suggest"
+  chart = saved_chart(wind_in_the_afternoon, shows_in_the_afternoon, options)
+  [_, risks, _, legend] = chart else panic("one panel")
+  expect plan_in(chart) == [
+    "Choir",
+    "0 of 3",
+    "Brass",
+    "2 of 3",
+    "move to Sat 17 Jul, 16:30 to 17:30: 1 of 3",
+    "Tides",
+    "3 of 3",
+    "move to Sat 17 Jul, 18:30 to 19:30: 0 of 3",
+  ]
+
+  expect verdicts(chart).map(verdict => verdict.0) == ["clear", "at-risk", "at-risk"]
+  expect risks.shapes_of("rect", "suggested").map(slot => (slot.number("x"), slot.number("width")))
+    == [(713.1, 96.3), (905.6, 96.3)]
+  expect legend.sample_beside("suggested slot").class == "suggested"
+  expect risks.words_in("risks").has("1 other performance is outside these hours")
+}
+
+test "with no changeover, a slot may start as another performance ends" with scenarios {
+  options = "{between("12:00", "20:00")} --suggest --changeover 0"
+  expect saved_chart(wind_in_the_afternoon, shows_in_the_afternoon, options)[1].words_in("advice")
+    == ["move to Sat 17 Jul, 13:30 to 14:30: 0 of 3", "move to Sat 17 Jul, 18:30 to 19:30: 0 of 3"]
+}
+
+test "the changeover is 15 minutes unless it's given" with scenarios {
+  (end, slot) = each(("13:15", "13:30 to 14:30"), ("13:16", "16:30 to 17:30"))
+  shows = shows_in_the_afternoon.replace("13:30", end)
+  chart = saved_chart(wind_in_the_afternoon, shows, "{between("12:00", "20:00")} --suggest")
+  expect chart[1].words_in("advice")[0].contains(slot)
+}
+
+test "an unlisted performance rules out a slot, and the earlier of two as near wins"
+    with scenarios {
+  wind = """
+    time,m1,m2,m3
+    2027-07-17 10:00,5,5,5
+    2027-07-17 11:00,5,5,5
+    2027-07-17 12:00,20,5,5
+    2027-07-17 13:00,5,5,5
+    2027-07-17 14:00,5,5,5
+    2027-07-17 15:00,5,5,5
+    2027-07-17 16:00,5,5,5
+    2027-07-17 17:00,5,5,5
+    2027-07-17 18:00,20,5,5
+    2027-07-17 19:00,5,5,5
+    2027-07-17 20:00,5,5,5
+    2027-07-17 21:00,5,5,5
+    2027-07-17 22:00,5,5,5
+    """
+  shows = """
+    name,start,end
+    Dawn,2027-07-17 10:00,2027-07-17 10:20
+    Choir,2027-07-17 11:30,2027-07-17 12:30
+    Orchard,2027-07-17 17:30,2027-07-17 18:30
+    """
+  expect plan_in(saved_chart(wind, shows, "{between("10:30", "22:00")} --suggest")) == [
+    "Choir",
+    "1 of 3",
+    "move to Sat 17 Jul, 12:30 to 13:30: 0 of 3",
+    "Orchard",
+    "1 of 3",
+    "move to Sat 17 Jul, 16:30 to 17:30: 0 of 3",
+  ]
+}
+
+test "a slot in a hole or outside the forecasts is never suggested" with scenarios {
+  wind = """
+    time,m1,m2,m3
+    2027-07-17 10:00,20,5,5
+    2027-07-17 11:00,20,5,5
+    2027-07-17 12:00,20,5,5
+    2027-07-17 13:00,5,5,5
+    2027-07-17 17:00,5,5,5
+    2027-07-17 18:00,20,5,5
+    """
+  shows = """
+    name,start,end
+    Choir,2027-07-17 10:30,2027-07-17 11:30
+    Tides,2027-07-17 16:00,2027-07-17 16:30
+    """
+  chart = saved_chart(wind, shows, "{between("09:00", "21:00")} --suggest")
+  expect chart[0].words_in("header")[1]
+    == "From Saturday 17 July 2027 at 10:00 to Saturday 17 July 2027 at 18:00"
+  expect plan_in(chart)
+    == ["Choir", "1 of 3", "no calmer slot", "Tides", "unknown: hole in the readings"]
+  for shape in chart.flat_map(section => section.shapes) {
+    expect shape.class != "suggested" and shape.words != "suggested slot"
+  }
+}
+
+test "--suggest needs both hours" with scenarios {
+  expect_refusal("--from '2027-07-17 12:00' --suggest", "--to")
+  expect_refusal(each("--to '2027-07-17 12:00' --suggest", "--suggest"), "--from")
+}
+
+test "--changeover needs --suggest, and has to be a whole number from 0" with scenarios {
+  hours = between("12:00", "20:00")
+  expect_refusal("{hours} --changeover {each(0, 15)}", "--changeover needs --suggest")
+  for minutes in ["-1", "1.5", "15m", ""] {
+    expect_refusal("{hours} --suggest --changeover {minutes}", "--changeover")
+  }
+}

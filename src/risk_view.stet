@@ -3,6 +3,7 @@ import markup
 import ./axes { Axes, period_label, speed_label }
 import ./layout { Block, figures_left, figures_width, margin, plot_left, plot_right }
 import ./outlook { Outlook, Risk }
+import ./slots { Slot }
 import ./svg { Area }
 
 const first_row_top = 44.0
@@ -40,6 +41,11 @@ pub fn draw(outlook: Outlook, axes: Axes, unit: Str) -> Block {
   for risk in outlook.risks {
     shapes.push(slot(risk, outlook.ensemble.forecasts.size, axes, top))
     shapes.push(tally(risk, outlook, top))
+    if advice(risk, outlook.ensemble.forecasts.size, axes, top) is some(added) {
+      shapes.push(added)
+      top += line_height
+    }
+
     top += row_height
   }
 
@@ -64,6 +70,27 @@ fn slot(risk: Risk, total: Size, axes: Axes, top: F64) -> Html {
   ]
 
   svg.group("when", shapes)
+}
+
+// The words get a line of their own below the time axis, which they may be long enough to reach.
+fn advice(risk: Risk, total: Size, axes: Axes, top: F64) -> Html? {
+  y = top + 44.0
+  shapes: List<Html> = match risk.advice {
+    :not_sought => return none
+    :no_calmer_slot => [svg.text("muted", margin, y, "no calmer slot")]
+    :move(Slot { moved, over }) => [
+      svg.text(
+        "move",
+        margin,
+        y,
+        "move to {period_label(moved.start, moved.end)}: {over} of {total}",
+      ),
+      // It's lower than the present slot, so that both show where they overlap.
+      svg.rect("suggested", layout.performance_area(axes, moved, top + 9.0, 14.0)),
+    ]
+  }
+
+  svg.group("advice", shapes)
 }
 
 // The count, above a bar that shows which groups it comes from.

@@ -8,6 +8,8 @@ const quarter_hour = 15
 // The least number of minutes between a slot and another performance.
 pub type Changeover = Int where it >= 0
 
+pub const default_changeover = 15
+
 // A performance at another time, and how many forecasts are over the limit then.
 pub data Slot { moved: Performance, over: Size }
 

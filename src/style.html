@@ -22,6 +22,7 @@
   .muted { fill: #5f6b78 }
   .tinted { fill: currentColor }
   .danger { fill: #c81e2b }
+  .move { fill: #004a8f }
   .middle { text-anchor: middle }
   .end { text-anchor: end }
   .halo { stroke: #fff; stroke-width: 3px; paint-order: stroke }
@@ -40,5 +41,6 @@
   .unknown { fill: none; stroke: #1f2933; stroke-dasharray: 3 3 }
   .clear { fill: #f4f4f2; stroke: #b4b9bf }
   .at-risk { fill: #fdeeef; stroke: #c81e2b }
+  .suggested { fill: #00b7ff; fill-opacity: 0.3; stroke: #004a8f; stroke-width: 2px }
   .track { fill: #e9ecef }
 </style>
