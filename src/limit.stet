@@ -154,7 +154,11 @@ pub fn exceeds(
     if performance.start <= minute <= performance.end and forecast.speeds[step] > limit { result }
   }
 
-  for step in 1..times.size {
+  // A search for a slot asks this very often, so only the lines that reach the performance are
+  // tried.
+  first = times.partition_point(time => time < performance.start)
+  last = times.partition_point(time => time <= performance.end)
+  for step in max(first, 1)..min(last + 1, times.size) {
     if segment_before(step, times, forecast.speeds).is_over_during(performance, limit) {
       return true
     }

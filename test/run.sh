@@ -67,3 +67,27 @@ awk 'BEGIN {
 expect_count doubtful.svg ">from the rest by about " 2
 expect_count doubtful.svg ">300 of 500, " 1
 expect_count doubtful.svg ">200 of 500, " 1
+
+# Fifty forecasts every five minutes for ten days, with sixty performances to move. One forecast is
+# always over the limit, and another is in the first hour of every four.
+awk 'BEGIN {
+  printf "time"
+  for (member = 0; member < 50; member++) printf ",m%d", member
+  for (minute = 0; minute <= 10 * 1440; minute += 5) {
+    printf "\n2027-07-%02d %02d:%02d", 10 + int(minute / 1440), int(minute / 60) % 24, minute % 60
+    printf ",20,%d", minute % 240 <= 60 ? 20 : 5
+    for (member = 2; member < 50; member++) printf ",%.2f", 4 + 8 * rand()
+  }
+}' > ten_days.csv
+awk 'BEGIN {
+  print "name,start,end"
+  for (show = 0; show < 60; show++) {
+    day = 10 + int(show / 6)
+    printf "Show %d,2027-07-%d %02d:00,2027-07-%d %02d:00\n", show, day, show % 6 * 4, day, show % 6 * 4 + 1
+  }
+}' > sixty.csv
+timeout 5 "$PROGRAM" ten_days.csv sixty.csv --limit 15 --suggest \
+  --from "2027-07-10 00:00" --to "2027-07-20 00:00" > ten_days.svg
+expect_count ten_days.svg ">2 of 50<" 60
+expect_count ten_days.svg ":15: 1 of 50<" 1
+expect_count ten_days.svg ":45: 1 of 50<" 59
