@@ -1,7 +1,7 @@
 import random
 import time
 import ./box_plot { Span }
-import ./fixtures { any_festival, at_times, clock_time, hourly, similar_names, steady }
+import ./fixtures { any_festival, any_plan, at_times, clock_time, hourly, similar_names, steady }
 import ./limit { Coverage, Performance }
 import ./looks { contrast, faint, plain, read_style_sheet, white }
 import ./outlook { Panel, Separation }
@@ -336,7 +336,7 @@ fn drawn_rows(outlook: Outlook) -> List<List<Shape>> {
   var rows = List<List<Shape>>()
   for shape in read_sections(draw(outlook, "m/s")).flat_map(section => section.shapes) {
     if shape.words.starts_with("Show ") { rows.push([]) }
-    if shape.group is "when" | "tally" { rows[rows.size - 1].push(shape) }
+    if shape.group is "when" | "tally" | "advice" { rows[rows.size - 1].push(shape) }
   }
 
   expect rows.map(row => row[0].words) == outlook.risks.map(risk => risk.performance.name)
@@ -485,17 +485,80 @@ test "the charts that are read back have every kind of panel and count" {
   }
 }
 
+test "each row gives its own advice, and marks its slot on the panels' time axis" (seed: u16) {
+  plan = any_plan(seed)
+  outlook = plan.outlook(plan.changeover)
+  (minutes, _) = drawn_panels(outlook)[0].scales()
+  for index, row in drawn_rows(outlook) {
+    added = row.filter(shape => shape.group == "advice")
+    match outlook.risks[index].advice {
+      :not_sought => { expect added.is_empty() }
+      :no_calmer_slot => { expect added.map(shape => shape.words) == ["no calmer slot"] }
+      :move(slot) => {
+        [label, mark] = added else panic("a move has words and a mark")
+        (start, end, total) = (slot.moved.start, slot.moved.end, outlook.ensemble.forecasts.size)
+        expect label.words
+          == "move to Thu 1 Jan, {clock_time(start)} to {clock_time(end)}: {slot.over} of {total}"
+        [(left, top), (right, bottom)] = mark.points() else panic("it's a rectangle")
+        expect mark.class == "suggested"
+        expect is_near(left, minutes.place(F64(start))) and is_near(right, minutes.place(F64(end)))
+        expect row.any(line => line.class == "grid" and top < line.points()[0].1 < bottom)
+      }
+    }
+  }
+}
+
+test "suggestions change no present row or panel, and are in the legend if there are any" (
+  seed: u16,
+) {
+  plan = any_plan(seed)
+  (before, after) = (plan.outlook(none), plan.outlook(plan.changeover))
+  expect drawn_panels(after).map(panel => panel.shapes)
+    == drawn_panels(before).map(panel => panel.shapes)
+
+  (old_page, new_page) = (read_sections(draw(before, "m/s")), read_sections(draw(after, "m/s")))
+  [old_rows, rows] = [old_page[1], new_page[1]].map(section => {
+    section.shapes
+      .filter(shape => shape.group != "advice")
+      .map(shape => (shape.class, shape.words, shape.points().map(point => point.0)))
+  }) else panic("there are two")
+
+  expect rows == old_rows
+  expect new_page[new_page.size - 1].shapes.count(shape => shape.class == "suggested")
+    == min(new_page[1].shapes_of("rect", "suggested").size, 1)
+}
+
+// Words on the left could be any width, so each has to have its line to itself.
+test "no words overlap among the performances, or leave their block" (seed: u16) {
+  plan = any_plan(seed)
+  picture = draw(plan.outlook(plan.changeover), "m/s")
+  (sheet, risks) = (read_style_sheet(picture), read_sections(picture)[1])
+  for column in [margin, layout.figures_left] {
+    var bottom = 0.0
+    for text in risks.shapes.filter(shape => shape.tag == "text" and shape.number("x") == column) {
+      size = sheet.look_of(text).font_size
+      expect bottom <= text.number("y") - 0.9 * size
+      bottom = text.number("y") + 0.25 * size
+    }
+
+    expect bottom <= risks.bottom - risks.top
+  }
+
+  expect risks.shapes.all(
+    shape => shape.tag != "text" or [margin, layout.figures_left].has(shape.number("x"))
+  )
+}
+
 // Ten groups, each with a stray, and a hole. Its performances are clear, unknown and at risk.
+// One of those at risk has a calmer slot, and one is too long for any.
 fn chart_with_every_mark() -> Text {
   curves: List<List<Int>> = List.filled_by(60, index => {
     speed = index / 6 * 50 + if index % 6 == 5 { 2 } else { 0 }
     [speed, speed, speed + 500]
   })
 
-  draw(
-    Outlook(at_times([0, 60, 300], curves), [show(0, 30), show(61, 62), show(290, 300)], 460),
-    "m/s",
-  )
+  shows = [show(0, 30), show(61, 62), show(290, 300), show(295, 400)]
+  draw(Outlook(at_times([0, 60, 300], curves), shows, 460, changeover: 0), "m/s")
 }
 
 test "every mark has a style, and can be seen" {
@@ -526,13 +589,16 @@ test "marks that mean different things look different" {
   picture = chart_with_every_mark()
   sections = read_sections(picture)
   (risks, panels) = (sections[1], sections[2..sections.size - 1])
-  expect_all_unlike(picture, risks, ["clear", "unknown", "at-risk", "danger"])
-  expect_all_unlike(picture, risks, ["muted", "strong", "strong danger"])
+  expect_all_unlike(picture, risks, ["clear", "unknown", "at-risk", "danger", "suggested"])
+  expect_all_unlike(picture, risks, ["muted", "strong", "strong danger", "move"])
   for index, panel in panels {
     expect_all_unlike(picture, risks, ["track", "tinted group{index}"])
     expect_all_unlike(picture, panel, ["central", "stray", "average", "limit", "grid"])
     expect_all_unlike(picture, panel, ["band", "whiskers", "performance", "hole"])
   }
+
+  legend = sections[sections.size - 1]
+  expect_all_unlike(picture, legend, ["band", "whiskers", "performance", "hole", "suggested"])
 }
 
 test "each group has a color of its own, in its panel and in the counts" {
@@ -550,7 +616,7 @@ test "each group has a color of its own, in its panel and in the counts" {
 }
 
 // The tests above show what each class of shape stands for in a panel.
-test "the legend says truly what each of a panel's marks is" {
+test "the legend says truly what each of a panel's marks is, and a suggested slot's" {
   picture = chart_with_every_mark()
   (sheet, sections) = (read_style_sheet(picture), read_sections(picture))
   (panel, legend) = (sections[2], sections[sections.size - 1])
@@ -565,7 +631,9 @@ test "the legend says truly what each of a panel's marks is" {
     ("hole", "hole in the readings"),
   ]
 
-  expect legend.words_in(legend.class).size == meanings.size
+  expect legend.words_in(legend.class).size == meanings.size + 1
+  expect sheet.look_of(legend.sample_beside("suggested slot"))
+    == sheet.look_of(sections[1].mark("suggested"))
   for (class, words) in meanings {
     (mark, sample) = (panel.mark(class), legend.sample_beside(words))
     expect sheet.look_of(sample) == sheet.look_of(mark)

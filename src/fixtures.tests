@@ -2,6 +2,8 @@
 import random
 import ./hours { Hours }
 import ./limit { MaxStep, Performance }
+import ./outlook { Outlook }
+import ./slots { Changeover }
 import ./wind { Ensemble, Forecast, Minute, Speed, Thousandths }
 
 // The forecasts are named f0, f1 and so on.
@@ -95,7 +97,7 @@ pub fn any_festival(seed: Int) -> Festival {
 
 // A few forecasts of gusts over much of 1 January 1970, and performances that compete for the calm
 // times between them. Most times are on a grid, so that slots often touch and tie.
-pub fn gusty_festival(edit rng: random.Rng) -> Festival {
+fn gusty_festival(edit rng: random.Rng) -> Festival {
   grid = [1, 5, 15, 15][rng.below(4)]
   var times: List<Minute> = [Minute(60 + grid * rng.below(9))]
   for _ in 0..12 {
@@ -141,6 +143,23 @@ pub fn Festival.any_hours(self, edit rng: random.Rng) -> Hours {
 
     if max(from, start) < min(to, end) { return Hours { from, to } }
   }
+}
+
+pub data Plan { festival: Festival, hours: Hours, changeover: Changeover }
+
+pub fn any_plan(seed: Int) -> Plan {
+  var rng = random.new(seed)
+  festival = gusty_festival(edit rng)
+  Plan {
+    hours: festival.any_hours(edit rng),
+    changeover: [0, 1, 15, 16, 30][rng.below(5)],
+    festival,
+  }
+}
+
+pub fn Plan.outlook(self, changeover: Changeover?) -> Outlook {
+  Festival { ensemble, performances, wind_limit, max_step } = copy @festival
+  Outlook(ensemble, performances, wind_limit, max_step, @hours, changeover)
 }
 
 // Different names, of lengths on both sides of a label's. Many end alike, some are the whole end of

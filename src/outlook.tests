@@ -1,7 +1,7 @@
 import random
 import ./slots { Slot }
 import ./fixtures {
-  Festival, SmallSpeed, any_festival, doubtful_storm, gusty_festival, hourly, loose_stories, steady,
+  Plan, any_plan, Festival, SmallSpeed, any_festival, doubtful_storm, hourly, loose_stories, steady,
 }
 
 const show = Performance { name: "Show", start: 0, end: 60 }
@@ -133,23 +133,6 @@ test "the hours draw what a file of just their rows would, and count from the wh
     expect outlook.risks.map(risk => risk.over_by_panel[place])
       == alone.risks.map(risk => risk.over)
   }
-}
-
-data Plan { festival: Festival, hours: Hours, changeover: Changeover }
-
-fn any_plan(seed: Int) -> Plan {
-  var rng = random.new(seed)
-  festival = gusty_festival(edit rng)
-  Plan {
-    hours: festival.any_hours(edit rng),
-    changeover: [0, 1, 15, 16, 30][rng.below(5)],
-    festival,
-  }
-}
-
-fn Plan.outlook(self, changeover: Changeover?) -> Outlook {
-  Festival { ensemble, performances, wind_limit, max_step } = copy @festival
-  Outlook(ensemble, performances, wind_limit, max_step, @hours, changeover)
 }
 
 // The model below goes minute by minute, and calls none of the program's code. This returns the
