@@ -275,10 +275,21 @@ fn risk_of(
     performance,
     coverage: limit.coverage(ensemble, performance, max_step),
     over: count_over(ensemble, performance, wind_limit),
-    over_by_panel: groups.map(members => {
-      members.count(index => {
-        exceeds(ensemble.times, ensemble.forecasts[index], performance, wind_limit)
-      })
-    }),
+    over_by_panel: groups.map(members => share_of(members, ensemble, performance, wind_limit)),
   }
+}
+
+fn share_of(
+  members: Members,
+  ensemble: Ensemble,
+  performance: Performance,
+  wind_limit: Speed,
+) -> Size {
+  proved require every index in members { index < ensemble.forecasts.size }
+  claim result == forecasts_at(ensemble, members)
+    .count(forecast => goes_over(ensemble.times, forecast, performance, wind_limit))
+
+  members.count(
+    index => exceeds(ensemble.times, ensemble.forecasts[index], performance, wind_limit)
+  )
 }

@@ -83,6 +83,12 @@ pub fn Planner.advise(self, listed: [Performance], unlisted: [Performance]) -> L
   queue = List.filled_by(listed.size, index => index).sorted_by(index => -counts[index])
   var advice = List.filled(listed.size, Advice.not_sought), taken = copy unlisted
   for index in queue {
+    invariant @is_sound(advice, listed, unlisted)
+    invariant every other in unlisted { taken.has(other) }
+    invariant every given in advice {
+      if given is :move(slot) { taken.has(slot.moved) }
+    }
+
     if counts[index] == 0 { continue }
     others = listed[..index] + listed[index + 1..] + copy taken
     if @best_slot(listed[index], others) is some(slot) and slot.over < counts[index] {
@@ -130,6 +136,20 @@ fn Planner.best_slot(self, performance: Performance, others: [Performance]) -> S
   latest = min(@hours.to, @ensemble.end())
   var best: Slot? = none
   for quarter in earliest.ceil_div(quarter_hour)..(latest - length).floor_div(quarter_hour) + 1 {
+    invariant if best is some(slot) {
+      @allows(performance, slot.moved)
+        and @is_free(slot.moved, others)
+        and slot.over == number_over(@ensemble, slot.moved, @wind_limit)
+    }
+
+    invariant every rival: Performance {
+      if rival.start < quarter * quarter_hour
+          and @allows(performance, rival)
+          and @is_free(rival, others) {
+        best is some(slot) and @prefers(slot, rival, performance)
+      }
+    }
+
     start = quarter * quarter_hour
     moved = Performance { name: performance.name, start, end: start + length }
     if others.any(other => minutes_between(moved, other) < @changeover) { continue }
