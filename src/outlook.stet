@@ -101,6 +101,15 @@ pub fn Outlook.new(
     if risk.coverage is :missing { risk.over == 0 }
   }
 
+  // The advice is the planner's, from the whole file and the whole schedule.
+  claim if changeover is some(minutes) {
+    result.risks.map(risk => risk.advice)
+      == Planner { ensemble, wind_limit, max_step, hours, changeover: minutes }.advise(
+        performances.filter(performance => hours.share_a_moment_with(performance)),
+        performances.filter(performance => not hours.share_a_moment_with(performance)),
+      )
+  }
+
   // A suggested slot has its performance's length, starts on a quarter hour, is within the hours
   // and wholly covered, and has just the count that it gives, which is lower.
   claim every risk in result.risks {

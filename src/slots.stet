@@ -1,4 +1,5 @@
 // Looks for calmer slots for the performances that are at risk, as if all were on one stage.
+import ./grouping { everyone }
 import ./hours { Hours }
 import ./limit { MaxStep, Performance, count_over, coverage, number_over }
 import ./wind { Ensemble, Speed }
@@ -75,14 +76,69 @@ pub spec fn Planner.is_sound(
   }
 }
 
+// Whether it keeps the changeover from every slot that's suggested.
+spec fn Planner.avoids(self, moved: Performance, advice: [Advice]) -> Bool {
+  every given in advice {
+    if given is :move(slot) { keeps_changeover(moved, slot.moved, @changeover) }
+  }
+}
+
+// Whether each calmer time for a listed performance is too near another one, or a suggested slot.
+spec fn Planner.is_stuck(
+  self,
+  index: Int,
+  advice: [Advice],
+  listed: [Performance],
+  unlisted: [Performance],
+) -> Bool {
+  0 <= index < listed.size and every rival: Performance {
+    if @allows(listed[index], rival)
+        and @is_free(rival, unlisted)
+        and (every j, other in listed { j == index or keeps_changeover(rival, other, @changeover) })
+        and @avoids(rival, advice) {
+      number_over(@ensemble, rival, @wind_limit)
+        >= number_over(@ensemble, listed[index], @wind_limit)
+    }
+  }
+}
+
 // Returns advice for each listed performance. The unlisted ones stay where they are.
 pub fn Planner.advise(self, listed: [Performance], unlisted: [Performance]) -> List<Advice> {
   claim @is_sound(result, listed, unlisted)
 
+  // Every performance at risk gets advice, and is only told that there's no calmer slot if that's
+  // so.
+  claim every i, performance in listed {
+    (result[i] is :not_sought) == (number_over(@ensemble, performance, @wind_limit) == 0)
+  }
+
+  claim every i, given in result {
+    if given is :no_calmer_slot { @is_stuck(i, result, listed, unlisted) }
+  }
+
   counts = listed.map(performance => count_over(@ensemble, performance, @wind_limit))
-  queue = List.filled_by(listed.size, index => index).sorted_by(index => -counts[index])
+  queue = everyone(listed.size).sorted_by(index => -counts[index])
   var advice = List.filled(listed.size, Advice.not_sought), taken = copy unlisted
-  for index in queue {
+  prove every i in 0..listed.size { queue.count_of(i) == 1 }
+  prove every i in 0..listed.size { queue.has(i) }
+  prove every a, x in queue {
+    every b, y in queue { a == b or x != y }
+  }
+
+  for turn, index in queue {
+    invariant advice.size == listed.size
+    invariant every place, i in queue {
+      (advice[i] is :not_sought) == (place >= turn or counts[i] == 0)
+    }
+
+    invariant every other in taken {
+      unlisted.has(other) or any given in advice { given is :move(slot) and slot.moved == other }
+    }
+
+    invariant every i, given in advice {
+      if given is :no_calmer_slot { @is_stuck(i, advice, listed, unlisted) }
+    }
+
     invariant @is_sound(advice, listed, unlisted)
     invariant every other in unlisted { taken.has(other) }
     invariant every given in advice {
