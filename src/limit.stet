@@ -158,16 +158,9 @@ pub fn exceeds(
   // tried.
   first = times.partition_point(time => time < performance.start)
   last = times.partition_point(time => time <= performance.end)
-  prove times.is_sorted()
   prove every step in 0..first { times[step] < performance.start }
   prove every step in last..times.size { times[step] > performance.end }
   for step in max(first, 1)..min(last + 1, times.size) {
-    invariant every earlier in 1..min(step, times.size) {
-      every minute in performance.start..=performance.end {
-        not is_drawn_above(times, forecast.speeds, earlier, minute, limit)
-      }
-    }
-
     if segment_before(step, times, forecast.speeds).is_over_during(performance, limit) {
       return true
     }

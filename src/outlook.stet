@@ -152,7 +152,7 @@ pub fn Outlook.new(
     holes: limit.holes(drawn.times, max_step),
     panels,
     risks,
-    left_out: unlisted.size,
+    left_out: performances.size - listed.size,
   }
 }
 

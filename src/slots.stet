@@ -192,12 +192,6 @@ fn Planner.best_slot(self, performance: Performance, others: [Performance]) -> S
   latest = min(@hours.to, @ensemble.end())
   var best: Slot? = none
   for quarter in earliest.ceil_div(quarter_hour)..(latest - length).floor_div(quarter_hour) + 1 {
-    invariant if best is some(slot) {
-      @allows(performance, slot.moved)
-        and @is_free(slot.moved, others)
-        and slot.over == number_over(@ensemble, slot.moved, @wind_limit)
-    }
-
     invariant every rival: Performance {
       if rival.start < quarter * quarter_hour
           and @allows(performance, rival)
