@@ -2,7 +2,7 @@
 
 Draws box plots of whole wind forecasts, as one SVG picture.
 
-Averaging fifty forecasts flattens a storm whose timing varies. So windbox ranks each whole curve by how often it lies between pairs of the others, and draws the most central one, a band that holds the central half, and any strays. If the forecasts form distinct groups, each gets its own panel and ranking. Above the panels, it counts the forecasts that exceed the stage's wind limit during each performance.
+Averaging fifty forecasts flattens a storm whose timing varies. So windbox ranks each whole curve by how often it lies between pairs of the others, and draws the most central one, a band that holds the central half, and any strays. If the forecasts form distinct groups, each gets its own panel and ranking. Above the panels, it counts the forecasts that exceed the stage's wind limit during each performance, and can suggest calmer slots.
 
 Groups are first sought by their whole curves. If that finds none, windbox looks for a wide step between the forecasts' peaks, so that a storm which may not come at all is drawn apart from the calm forecasts. That has limits. A storm whose hour varies very widely may still share a panel with the calm forecasts. So may one whose hour varies less, if the curves give some other group, since the peaks then aren't tried. The step has to be more than 1, in the file's unit, so that rounding to whole numbers doesn't make one. Coarser readings, such as whole m/s converted to knots, may still split a calm day. The counts don't depend on the panels.
 
@@ -10,10 +10,19 @@ The ranking has a limit too. Calm hours count as much as stormy ones, so a forec
 
 ## Running it
 
-    stet build
-    tmp/main examples/forecasts.csv examples/performances.csv --limit 15 --out tmp/chart.svg
+This plans one day, from noon until the stage closes:
 
-In this made-up example, 30 forecasts have an afternoon storm and 20 have an evening one. Their average, drawn as a dotted line, never reaches the limit. Yet 26 of them exceed it during one performance, and 20 during another.
+    stet build
+    tmp/main examples/forecasts.csv examples/performances.csv --limit 15 \
+      --from "2027-07-17 12:00" --to "2027-07-18 01:00" --suggest --out tmp/chart.svg
+
+In this made-up example, 30 forecasts have an afternoon storm and 20 have an evening one. Their average, drawn as a dotted line, never reaches the limit. Yet 26 of them exceed it during one performance, and 20 during another. The chart offers "move to Sat 17 Jul, 13:45 to 15:15: 17 of 50" for the first, and moves the closing parade by a quarter of an hour, to where none is over. The morning's choir is outside the hours, and isn't listed.
+
+`--from` and `--to` choose the hours, so that a storm on another day doesn't decide the groups. Either can be left out. The chart is drawn from the last reading at or before `--from` to the first at or after `--to`, as a file of just those rows would be, and lists the performances that share a moment with the hours. Their counts still come from the whole file, so one that runs past the hours may be at risk from wind that isn't drawn.
+
+`--suggest` needs both hours. For each listed performance that has a forecast over the limit, highest count first, it looks for a slot with fewer. A slot starts on a quarter hour, lies within the hours and is wholly covered by the forecasts. It's the calmest that's free, and then the nearest. A calmer slot may still be at risk, so read its count.
+
+**Suggestions treat the schedule as one stage.** A slot leaves `--changeover` minutes, 15 by default, between itself and every other performance in the file, and every other suggestion. So you can take any of them and leave the rest. For the same reason, none uses the time that another move would free: make the moves that you want, and run it again.
 
 Without `--out`, it prints the picture. `--unit knots` changes the labels from m/s, and converts nothing. It exits with 1 for a mistake in a file, 2 for a wrong option or a file that it can't read, and 3 if it can't write the picture.
 
@@ -38,26 +47,32 @@ The performances have a row each. Both files use the same clock, with no time zo
 
 These hold of the figures that the picture is drawn from, in any run that finishes. They start from the forecasts and performances as they were read, with speeds rounded up to a thousandth, and are claimed on `Outlook.new`.
 
+- The drawn readings are just the rows from the last at or before the hours to the first at or after them. The groups, rankings and bands depend on those rows alone, and what's said of panels below is about those rows.
+- Just the performances that share a moment with the hours are listed, and the number left out is right.
 - Every forecast is in exactly one panel, and the panels hold nothing else.
 - If there are several panels, each has at least five forecasts and a tenth of them all. Two forecasts from different panels differ more on average than two from either do, by the root mean square of the difference in their speeds.
 - Each central line is one of the given forecasts, and none in its group lies between pairs of the others for longer. Each ranking has its group's forecasts once each, with their exact scores, highest first.
 - Each band holds the higher-scoring half of its group at every reading, and is no wider. Each of the group's forecasts is within the paler band, or is listed as a stray, and a stray is always one of the group that leaves the band.
-- A performance's count is exactly the number of forecasts, strays included, that are over the limit at some minute of it, taking the wind between two readings as a straight line. So is each panel's share, of its own forecasts, and the shares add up to the count.
-- A performance is marked as wholly covered, meeting a hole, partly outside the forecasts or wholly outside them just when it is. Every minute of one that's wholly covered has a reading, or is between two that are at most `--max-step` minutes apart. That option changes no count, group or ranking.
+- A performance's count is exactly the number of forecasts, strays included, that are over the limit at some minute of it, taking the wind between two readings as a straight line. So is each panel's share, of its own forecasts, and the shares add up to the count. These come from the whole file, as does whether it's covered, so the hours change neither a count nor whether it's clear.
+- A performance is marked as wholly covered, meeting a hole, partly outside the forecasts or wholly outside them just when it is. Every minute of one that's wholly covered has a reading, or is between two that are at most `--max-step` minutes apart. That option changes no present count, group or ranking.
+- A suggested slot has its performance's length, starts on a quarter hour, lies within the hours and is wholly covered. Its count is exact, and lower than the present one. It keeps the changeover from every other performance, listed or not, and from every other suggestion.
+- With `--suggest`, just the listed performances whose count is above 0 get advice. "No calmer slot" is only given if every calmer slot is too near another performance or a suggestion.
 
-Three proofs stop at smaller parts, and what uses those parts is only tested:
+Four proofs stop at smaller parts, and what uses those parts is only tested:
 
 - No forecast that's read from a file has a reading of 999 or more. That's claimed on `input.parse_ensemble`. That lower readings are accepted is only tested.
 - Where the search finds groups by their curves, even the closest two forecasts from different groups differ more than two from either do on average. That's claimed on `grouping.split`.
+- One search finds the calmest free slot, then the nearest, then the earlier. That's claimed on `Planner.best_slot`.
 - A performance's slot gets the clear look just when it's wholly covered and no forecast is over the limit. If it isn't wholly covered, its words begin with "at least" or "unknown". That's claimed of the shapes that src/risk_view.stet makes for a row, and not of the finished page.
 
 ## What's only tested
 
 - **Finding the groups that are there.** A program that never split anything would pass the proofs. So both searches, by curves and by peaks, are compared with a slow model that shares no code with them. Stories that are plainly apart have to get different panels, and peaks that are only a rounding apart mustn't split.
+- **Who gets which slot.** The order in which performances are served, and so the slot that each gets, is compared with a slow model that goes minute by minute.
 - **The smaller choices,** on generated sets: which forecasts are strays, that the paler band is no wider than it should be, the order of equal scores and of panels, and the differences that a caption gives.
-- **The drawing.** Generated charts are read back from their SVG. Each line and band is measured by its own panel's axes, and the holes, captions, rankings, counts and shares are compared with the figures above. No label can be read as another forecast's, and a caption's "or more" is true. Where a stray's name goes has one example.
+- **The drawing.** Generated charts are read back from their SVG. Each line and band is measured by its own panel's axes, and the holes, captions, rankings, counts, shares and suggestions are compared with the figures above. The lines of words among the performances don't overlap. No label can be read as another forecast's, and a caption's "or more" is true. Where a stray's name goes has one example.
 - **The looks.** On a chart with every kind of mark and ten groups, each shape's look is worked out from the style sheet. Each has to show on white paper, differ from the marks that it could be taken for, and match its sample in the legend. That doesn't check whether one shape hides another, or is too narrow to see.
-- **Reading and saving.** The command is run on generated files and on bad ones, and with a failing disk. A script runs the built program on 500 forecasts.
+- **Reading and saving.** The command is run on generated files and on bad ones, with good and bad options, and with a failing disk. A script runs the built program on 500 forecasts, and times the suggestions for sixty performances over ten days.
 
 Overflow, indexes and the order of the times are checked at run time.
 

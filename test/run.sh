@@ -12,7 +12,16 @@ expect_xml() {
   python3 -c 'import sys, xml.dom.minidom as dom; dom.parse(sys.argv[1])' "$1"
 }
 
-# The example in README.md. A stray is the only forecast over the limit in two performances.
+# The example in README.md.
+"$PROGRAM" "$examples/forecasts.csv" "$examples/performances.csv" --limit 15 \
+  --from "2027-07-17 12:00" --to "2027-07-18 01:00" --suggest --out day.svg
+expect_xml day.svg
+expect_count day.svg "class='panel " 2
+expect_count day.svg ">1 other performance is outside these hours<" 1
+expect_count day.svg ">move to Sat 17 Jul, 13:45 to 15:15: 17 of 50<" 1
+expect_count day.svg ">move to Sat 17 Jul, 23:45 to 01:00: 0 of 50<" 1
+
+# The same files, whole. A stray is the only forecast over the limit in two performances.
 "$PROGRAM" "$examples/forecasts.csv" "$examples/performances.csv" --limit 15 --out chart.svg
 expect_xml chart.svg
 expect_count chart.svg "class='panel " 2
