@@ -134,6 +134,12 @@ pub fn Outlook.new(
   drawn = hours.cut(ensemble)
   panels = panels_of(drawn)
   groups = panels.map(panel => panel.members)
+
+  // The cut keeps every forecast in its place, so the groups share out the whole file's too.
+  prove drawn.forecasts.size == ensemble.forecasts.size
+  prove groups == groups_of(panels)
+  prove grouping.is_partition(groups, ensemble.forecasts.size)
+
   listed = performances.filter(performance => hours.share_a_moment_with(performance))
   unlisted = performances.filter(performance => not hours.share_a_moment_with(performance))
   advice = if changeover is some(minutes) {
