@@ -77,12 +77,12 @@ expect_count doubtful.svg ">from the rest by about " 2
 expect_count doubtful.svg ">300 of 500, " 1
 expect_count doubtful.svg ">200 of 500, " 1
 
-# Fifty forecasts every five minutes for ten days, with sixty performances to move. One forecast is
+# Fifty forecasts every quarter hour for ten days, with sixty performances to move. One forecast is
 # always over the limit, and another is in the first hour of every four.
 awk 'BEGIN {
   printf "time"
   for (member = 0; member < 50; member++) printf ",m%d", member
-  for (minute = 0; minute <= 10 * 1440; minute += 5) {
+  for (minute = 0; minute <= 10 * 1440; minute += 15) {
     printf "\n2027-07-%02d %02d:%02d", 10 + int(minute / 1440), int(minute / 60) % 24, minute % 60
     printf ",20,%d", minute % 240 <= 60 ? 20 : 5
     for (member = 2; member < 50; member++) printf ",%.2f", 4 + 8 * rand()
