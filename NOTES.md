@@ -1,7 +1,7 @@
 # Notes
 
 ## Open questions about the spec
-None.
+Should `--brief` also drop the rows that say "unknown"? Its ticket drops a row if no forecast goes over the limit, which is true of those too. But the line that stands for dropped rows calls them clear, against rule 6, so they keep their rows. If they're to go, they need a line of their own.
 
 ## Rules that must always hold
 1. The central line is one of the forecasts that I gave, and none in its group lies between pairs of the others more often.
@@ -16,6 +16,8 @@ None.
 10. Whichever of the suggestions I take, each moved performance is wholly covered, has just the count promised, and keeps the changeover from every other.
 11. Choosing the hours never changes a listed performance's count, or whether it's shown as clear.
 12. Readings that aren't drawn change no group, ranking or band.
+13. Every performance in the file either has a row, or is counted in exactly one line under the heading.
+14. `--brief` changes no count, no suggestion and nothing in the panels.
 
 ## Other rules
 - A forecast is scored within its own group. Touching one of a pair counts as lying between them. Of equal scores, the earlier column ranks first.
@@ -36,6 +38,7 @@ None.
 - The legend explains a hole's mark or a suggested slot's only if one is drawn, in a second row.
 - Slots are drawn to scale, so one minute on a two-week axis has no visible slot, though its count is shown.
 - The hours include both of their ends, so a performance that ends at `--from` or starts at `--to` is listed. Those left out are counted under the heading, which is "No performances" if that's all of them.
+- `--brief` drops the rows of the clear performances: those that are wholly covered, with no forecast over the limit. If there are any, a line under the heading counts them, above the line for those outside the hours. One that's outside the hours is only counted as that. The heading stays "Performances" even if no row is left.
 - The hours are refused if `--from` isn't before `--to`, or if they share at most one moment with the time from the first reading to the last. Hours inside a hole are accepted. A mistake in either file is reported even if it's outside the hours.
 - A suggested slot has its performance's length, starts on a quarter hour, lies within the hours and is wholly covered. It leaves the changeover from every other performance's present time, listed or not, and from every slot already suggested. It may overlap its own performance's present time, and with a changeover of 0 it may start as another ends.
 - The highest count is served first, and equal counts in the order listed. Each gets the slot with the fewest forecasts over the limit, then the nearest start, then the earlier, but only if that's fewer than its present count, or than the number after "at least". Otherwise its row says "no calmer slot". A row with no forecast over the limit adds nothing, even if it's "unknown".
