@@ -9,9 +9,10 @@ import ./svg { Area }
 
 const style: Html = embed "style.html"
 
-pub fn draw(outlook: Outlook, unit: Str) -> Text {
+// A brief chart has no rows for the clear performances.
+pub fn draw(outlook: Outlook, unit: Str, is_brief: Bool = false) -> Text {
   axes = Axes(outlook.ensemble, outlook.wind_limit)
-  var blocks: List<Block> = [header(outlook), risk_view.draw(outlook, axes, unit)]
+  var blocks: List<Block> = [header(outlook), risk_view.draw(outlook, axes, unit, is_brief)]
   for index in 0..outlook.panels.size { blocks.push(panel_view.draw(outlook, index, axes, unit)) }
   blocks.push(legend(outlook))
   page(headline(outlook), blocks).xml()

@@ -332,13 +332,18 @@ test "the headings give the forecasts, the stories, their times and the limit" (
 }
 
 // Returns the shapes in each performance's row, which starts with its name.
-fn drawn_rows(outlook: Outlook) -> List<List<Shape>> {
+fn rows_in(page: [Section]) -> List<List<Shape>> {
   var rows = List<List<Shape>>()
-  for shape in read_sections(draw(outlook, "m/s")).flat_map(section => section.shapes) {
+  for shape in page.flat_map(section => section.shapes) {
     if shape.words.starts_with("Show ") { rows.push([]) }
     if shape.group is "when" | "tally" | "advice" { rows[rows.size - 1].push(shape) }
   }
 
+  rows
+}
+
+fn drawn_rows(outlook: Outlook) -> List<List<Shape>> {
+  rows = rows_in(read_sections(draw(outlook, "m/s")))
   expect rows.map(row => row[0].words) == outlook.risks.map(risk => risk.performance.name)
   rows
 }
@@ -531,7 +536,7 @@ test "suggestions change no present row or panel, and are in the legend if there
 // Words on the left could be any width, so each has to have its line to itself.
 test "no words overlap among the performances, or leave their block" (seed: u16) {
   plan = any_plan(seed)
-  picture = draw(plan.outlook(plan.changeover), "m/s")
+  picture = draw(plan.outlook(plan.changeover), "m/s", is_brief: each(false, true))
   (sheet, risks) = (read_style_sheet(picture), read_sections(picture)[1])
   for column in [margin, layout.figures_left] {
     var bottom = 0.0
@@ -547,6 +552,105 @@ test "no words overlap among the performances, or leave their block" (seed: u16)
   expect risks.shapes.all(
     shape => shape.tag != "text" or [margin, layout.figures_left].has(shape.number("x"))
   )
+}
+
+// Returns a plan's full page and its brief one, both with suggestions.
+fn full_and_brief(seed: Int) -> (List<Section>, List<Section>) {
+  plan = any_plan(seed)
+  outlook = plan.outlook(plan.changeover)
+  (read_sections(draw(outlook, "m/s")), read_sections(draw(outlook, "m/s", is_brief: true)))
+}
+
+// Whether a row gives a bare count of 0, as in "0 of 50".
+fn says_clear(row: [Shape]) -> Bool { row.any(shape => shape.words.starts_with("0 of ")) }
+
+// Returns where each row's name is, and then the bottom of their block.
+fn row_edges(page: [Section]) -> List<F64> {
+  rows_in(page).map(row => row[0].number("y")) + [page[1].bottom - page[1].top]
+}
+
+// Returns the shape with its heights measured from `top`, so that a row that has moved is equal.
+fn Shape.measured_from(self, top: F64) -> Shape {
+  var moved = copy self
+  places = @points().map(((x, y)) => "{x.to_fixed(1)},{(y - top).to_fixed(1)}")
+  moved.attributes["points"] = places.join(" ")
+  _ = moved.attributes.swap_remove("y")
+  moved
+}
+
+test "a brief chart has just the rows that aren't clear, as they were, and closed up" (seed: u16) {
+  (full, brief) = full_and_brief(seed)
+  (full_rows, rows) = (rows_in(full), rows_in(brief))
+  (full_edges, edges) = (row_edges(full), row_edges(brief))
+  kept = List.filled_by(full_rows.size, at => at).filter(at => not says_clear(full_rows[at]))
+  expect rows.size == kept.size
+  for index, at in kept {
+    expect rows[index].map(shape => shape.measured_from(edges[index]))
+      == full_rows[at].map(shape => shape.measured_from(full_edges[at]))
+  }
+
+  // A clear row is 38 high, and the line that stands for them all is 18.
+  (line, dropped) =
+    (if kept.size < full_rows.size { 18.0 } else { 0.0 }, full_rows.size - kept.size)
+  for index, at in kept {
+    expect edges[index] == full_edges[at] + line - 38.0 * F64(at - index)
+  }
+
+  expect edges[kept.size] == full_edges[full_rows.size] + line - 38.0 * F64(dropped)
+}
+
+test "each performance has a row, or is counted in just one line under the heading" (seed: u16) {
+  (plan, (full, brief)) = (any_plan(seed), full_and_brief(seed))
+  shows = plan.festival.performances
+  outside = shows.count(show => show.end < plan.hours.from or plan.hours.to < show.start)
+  for (page, clear) in [(full, 0), (brief, rows_in(full).count(row => says_clear(row)))] {
+    var lines = List<Text>()
+    if clear == 1 { lines.push("1 clear performance is not listed") }
+    if clear > 1 { lines.push("{clear} clear performances are not listed") }
+    if outside == 1 { lines.push("1 other performance is outside these hours") }
+    if outside > 1 {
+      lines.push("{outside} other performances are outside these hours")
+    }
+
+    words = page[1].words_in("risks")
+    expect words[0] == if outside == shows.size { "No performances" } else { "Performances" }
+    expect words[1] == "Forecasts over the limit of 15 m/s" and words[2..] == lines
+    expect rows_in(page).size + clear + outside == shows.size
+  }
+}
+
+test "a brief chart has the same header, panels and legend" (seed: u16) {
+  (full, brief) = full_and_brief(seed)
+  expect brief.size == full.size
+  for index, section in brief {
+    if section.class == "risks" { continue }
+    expect section.class == full[index].class and section.shapes == full[index].shapes
+    expect section.bottom - section.top == full[index].bottom - full[index].top
+  }
+}
+
+test "a brief chart never counts a performance as clear unless it's wholly covered" {
+  calm = at_times([0, 60, 300], [[1, 1, 1]])
+  shows = [show(-30, 30), show(0, 60), show(100, 200), show(400, 500)]
+  risks = read_sections(draw(Outlook(calm, shows, 15), "m/s", is_brief: true))[1]
+  expect risks.words_in("risks")[2..] == ["1 clear performance is not listed"]
+  expect risks.words_in("tally") == [
+    "unknown: only partly forecast",
+    "unknown: hole in the readings",
+    "unknown: outside the forecast",
+  ]
+}
+
+test "the brief charts that are read back drop rows beside every kind that stays" {
+  pages = List
+    .filled_by(256, seed => full_and_brief(seed).1[1])
+    .map(risks => risks.shapes.map(shape => shape.words).join("\n"))
+  shortened = pages.filter(words => words.contains("not listed"))
+  expect pages.size - shortened.size >= 10
+  expect shortened.count(words => not words.contains("Show ")) >= 10
+  for kind in ["outside these hours", "unknown", "at least", "move to", "no calmer slot"] {
+    expect shortened.count(words => words.contains(kind)) >= 5
+  }
 }
 
 // Ten groups, each with a stray, and a hole. Its performances are clear, unknown and at risk.

@@ -23,7 +23,27 @@ fn status_of(risk: Risk) -> Status {
   if risk.over > 0 { :at_risk } else if risk.coverage is :whole { :clear } else { :unknown }
 }
 
-pub fn draw(outlook: Outlook, axes: Axes, unit: Str) -> Block {
+// A brief chart leaves out the clear rows. An unknown one stays, though its count is 0 too.
+fn rows_of(risks: [Risk], is_brief: Bool) -> List<Risk> {
+  risks.filter(risk => not (is_brief and status_of(risk) is :clear))
+}
+
+// The lines under the heading, which count the performances that have no row.
+fn unlisted_lines(clear: Size, outside: Size) -> List<Text> {
+  var lines = List<Text>()
+  if clear > 0 {
+    lines.push("{clear.with_noun("clear performance is", "clear performances are")} not listed")
+  }
+
+  if outside > 0 {
+    others = outside.with_noun("other performance is", "other performances are")
+    lines.push("{others} outside these hours")
+  }
+
+  lines
+}
+
+pub fn draw(outlook: Outlook, axes: Axes, unit: Str, is_brief: Bool) -> Block {
   limit = "{speed_label(outlook.wind_limit)} {unit}"
   heading = if outlook.risks.is_empty() { "No performances" } else { "Performances" }
   var shapes: List<Html> = [
@@ -31,14 +51,14 @@ pub fn draw(outlook: Outlook, axes: Axes, unit: Str) -> Block {
     svg.text("strong", figures_left, 30.0, "Forecasts over the limit of {limit}"),
   ]
 
+  rows = rows_of(outlook.risks, is_brief)
   var top = first_row_top
-  if outlook.left_out > 0 {
-    others = outlook.left_out.with_noun("other performance is", "other performances are")
-    shapes.push(svg.text("muted", margin, top + 4.0, "{others} outside these hours"))
+  for line in unlisted_lines(outlook.risks.size - rows.size, outlook.left_out) {
+    shapes.push(svg.text("muted", margin, top + 4.0, line))
     top += line_height
   }
 
-  for risk in outlook.risks {
+  for risk in rows {
     shapes.push(slot(risk, outlook.ensemble.forecasts.size, axes, top))
     shapes.push(tally(risk, outlook, top))
     if advice(risk, outlook.ensemble.forecasts.size, axes, top) is some(added) {
