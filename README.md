@@ -24,6 +24,8 @@ In this made-up example, 30 forecasts have an afternoon storm and 20 have an eve
 
 **Suggestions treat the schedule as one stage.** A slot leaves `--changeover` minutes, 15 by default, between itself and every other performance in the file, and every other suggestion. So you can take any of them and leave the rest. For the same reason, none uses the time that another move would free: make the moves that you want, and run it again.
 
+`--brief` makes a shorter chart, for a meeting. The clear performances get no rows, and one line under the heading stands for them, as in "55 clear performances are not listed". Clear means that the forecasts cover all of it and none goes over the limit, so one that reads "unknown" keeps its row. Those outside the hours are still counted in their own line. The counts, the suggestions and the panels are the same, and the panels still shade a performance that has no row.
+
 Without `--out`, it prints the picture. `--unit knots` changes the labels from m/s, and converts nothing. It exits with 1 for a mistake in a file, 2 for a wrong option or a file that it can't read, and 3 if it can't write the picture.
 
 The forecasts have a row for each time, in order, and a column for each forecast:

@@ -22,6 +22,7 @@ data Options {
   to: Text?,  // show the hours up to this time
   suggest: Bool,  // look for calmer slots between --from and --to
   changeover: Changeover?,  // the time around a suggested slot, 15 by default
+  brief: Bool,  // count the clear performances in one line, in place of their rows
   out: cli.File?,  // save the picture here, in place of printing it
 }
 
@@ -83,7 +84,7 @@ fn run(options: Options) {
   }
 
   outlook = Outlook(ensemble, performances, options.limit, options.max_step, hours, changeover)
-  picture = chart.draw(outlook, options.unit)
+  picture = chart.draw(outlook, options.unit, is_brief: options.brief)
   write(picture, options) catch io.Error(e) { fail Failure.write_failed("{e.unquoted()}") }
 }
 

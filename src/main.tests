@@ -227,12 +227,12 @@ test "the chart is of just what the files and options say" (seed: u8) with scena
 }
 
 // Runs the command on these files, and returns the picture that it saves.
-fn saved_picture(wind: Str, shows: Str, options: Str = "") -> Text {
+fn saved_picture(wind: Str, shows: Str, options: Str = "", limit: Int = 15) -> Text {
   var picture = ""
   with_tool(() => {
     write_file("wind.csv", wind)
     write_file("shows.csv", shows)
-    expect run_command("wind.csv shows.csv --limit 15 --out chart.svg {options}")
+    expect run_command("wind.csv shows.csv --limit {limit} --out chart.svg {options}")
       == CommandResult {}
     picture = read_file("chart.svg") else panic("the chart was saved")
   })
@@ -638,4 +638,108 @@ test "--changeover needs --suggest, and has to be a whole number from 0" with sc
   for minutes in ["-1", "1.5", "15m", ""] {
     expect_refusal("{hours} --suggest --changeover {minutes}", "--changeover")
   }
+}
+
+// At 11:00, m2 only reaches the limit.
+const wind_for_the_meeting = """
+  time,m1,m2,m3
+  2027-07-17 10:00,5,5,5
+  2027-07-17 11:00,5,15,5
+  2027-07-17 12:00,5,5,5
+  2027-07-17 13:00,5,5,5
+  2027-07-17 14:00,5,5,5
+  2027-07-17 15:00,20,20,5
+  2027-07-17 16:00,20,20,5
+  2027-07-17 17:00,5,5,5
+  2027-07-17 18:00,5,5,5
+  2027-07-17 19:00,5,5,20
+  2027-07-17 20:00,5,5,5
+  """
+
+const shows_for_the_meeting = """
+  name,start,end
+  Choir,2027-07-17 10:30,2027-07-17 11:30
+  Brass,2027-07-17 13:00,2027-07-17 14:00
+  Tides,2027-07-17 15:00,2027-07-17 16:00
+  Orchard,2027-07-17 17:00,2027-07-17 18:00
+  Ferry,2027-07-17 18:30,2027-07-17 19:30
+  """
+
+fn meeting_chart(options: Str, limit: Int = 15) -> List<Section> {
+  read_sections(saved_picture(wind_for_the_meeting, shows_for_the_meeting, options, limit))
+}
+
+// Returns the heading above the performances, and then the lines under it.
+fn heading_in(chart: [Section]) -> List<Text> {
+  chart[1].words_in("risks").filter(words => not words.starts_with("Forecasts over the limit"))
+}
+
+test "--brief counts the clear performances in one line, and still shades them" with scenarios {
+  chart = meeting_chart("--brief")
+  expect heading_in(chart) == ["Performances", "3 clear performances are not listed"]
+  expect plan_in(chart) == ["Tides", "2 of 3", "Ferry", "1 of 3"]
+  expect chart[2].shapes_of("rect", "performance").size == 5
+}
+
+test "without --brief, every performance has a row, above the same panel" with scenarios {
+  (full, brief) = (meeting_chart(""), meeting_chart("--brief"))
+  expect heading_in(full) == ["Performances"]
+  expect names_in(full) == ["Choir", "Brass", "Tides", "Orchard", "Ferry"]
+  expect full[3].bottom > brief[3].bottom and full[2].shapes == brief[2].shapes
+}
+
+test "the heading stays if --brief leaves no row" with scenarios {
+  chart = meeting_chart("--brief", limit: 20)
+  expect heading_in(chart) == ["Performances", "5 clear performances are not listed"]
+  expect plan_in(chart) == []
+}
+
+test "--brief changes nothing if no performance is clear" with scenarios {
+  chart = meeting_chart("--brief", limit: 4)
+  expect heading_in(chart) == ["Performances"] and chart == meeting_chart("", limit: 4)
+  expect chart[1].words_in("tally") == ["3 of 3", "3 of 3", "3 of 3", "3 of 3", "3 of 3"]
+}
+
+test "a clear performance outside the hours is only counted as outside them" with scenarios {
+  chart = meeting_chart("--brief {between("14:30", "20:00")}")
+  expect names_in(chart) == ["Tides", "Ferry"]
+  expect heading_in(chart) == [
+    "Performances",
+    "1 clear performance is not listed",
+    "2 other performances are outside these hours",
+  ]
+}
+
+test "a suggested slot keeps away from performances that have no row" with scenarios {
+  chart = meeting_chart("--brief {between("10:00", "20:00")} --suggest")
+  expect heading_in(chart) == ["Performances", "3 clear performances are not listed"]
+  expect plan_in(chart) == [
+    "Tides",
+    "2 of 3",
+    "move to Sat 17 Jul, 11:45 to 12:45: 0 of 3",
+    "Ferry",
+    "1 of 3",
+    "no calmer slot",
+  ]
+}
+
+test "a brief chart of no performances has no line under its heading" with scenarios {
+  chart = saved_chart(wind_for_the_meeting, "name,start,end\n", "--brief")
+  expect heading_in(chart) == ["No performances"]
+}
+
+test "--brief keeps the row of a performance in a hole, unless --max-step allows it"
+    with scenarios {
+  chart = saved_chart(wind_with_hole, shows_around_hole, "--brief")
+  expect heading_in(chart) == ["Performances", "2 clear performances are not listed"]
+  expect plan_in(chart)[..2] == ["Tides", "unknown: hole in the readings"]
+
+  allowed = saved_chart(wind_with_hole, shows_around_hole, "--brief --max-step 181")
+  expect heading_in(allowed) == ["Performances", "3 clear performances are not listed"]
+  expect names_in(allowed) == ["Orchard", "Parade", "Ferry"]
+}
+
+test "--brief is in the help, and takes no value" with scenarios {
+  with_tool(() => { expect run_command("--help").stdout.contains("--brief") })
+  expect_refusal("--brief={each("yes", "true", "false")}", "--brief")
 }

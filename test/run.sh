@@ -30,6 +30,13 @@ expect_count chart.svg ">20 of 50<" 1
 expect_count chart.svg ">1 of 50<" 2
 expect_count chart.svg ">0 of 50<" 2
 
+# A brief chart counts those last two, in place of their rows.
+"$PROGRAM" "$examples/forecasts.csv" "$examples/performances.csv" --limit 15 --brief > brief.svg
+expect_xml brief.svg
+expect_count brief.svg ">2 clear performances are not listed<" 1
+expect_count brief.svg "class='when'" 4
+expect_count brief.svg ">0 of 50<" 0
+
 # Without its rows from 13:30 to 18:00, the afternoon storm isn't in the readings at all.
 awk '$2 < "13:30" || $2 >= "18:01"' "$examples/forecasts.csv" > holed.csv
 "$PROGRAM" holed.csv "$examples/performances.csv" --limit 15 > holed.svg
