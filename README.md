@@ -60,12 +60,13 @@ These hold of the figures that the picture is drawn from, in any run that finish
 - A suggested slot has its performance's length, starts on a quarter hour, lies within the hours and is wholly covered. Its count is exact, and lower than the present one. It keeps the changeover from every other performance, listed or not, and from every other suggestion.
 - With `--suggest`, just the listed performances whose count is above 0 get advice. "No calmer slot" is only given if every calmer slot is too near another performance or a suggestion.
 
-Four proofs stop at smaller parts, and what uses those parts is only tested:
+Five proofs stop at smaller parts, and what uses those parts is only tested:
 
 - No forecast that's read from a file has a reading of 999 or more. That's claimed on `input.parse_ensemble`. That lower readings are accepted is only tested.
 - Where the search finds groups by their curves, even the closest two forecasts from different groups differ more than two from either do on average. That's claimed on `grouping.split`.
 - One search finds the calmest free slot, then the nearest, then the earlier. That's claimed on `Planner.best_slot`.
 - A performance's slot gets the clear look just when it's wholly covered and no forecast is over the limit. If it isn't wholly covered, its words begin with "at least" or "unknown". That's claimed of the shapes that src/risk_view.stet makes for a row, and not of the finished page.
+- Each listed performance gets a row, unless it's clear and the chart is brief, and then it gets none. The number of rows and the two numbers for the lines under the heading add up to all the performances. That's claimed of the rows and numbers that `risk_view.draw` asks for. The lines' words and the rows' order are only tested.
 
 ## What's only tested
 
@@ -73,6 +74,7 @@ Four proofs stop at smaller parts, and what uses those parts is only tested:
 - **Who gets which slot.** The order in which performances are served, and so the slot that each gets, is compared with a slow model that goes minute by minute.
 - **The smaller choices,** on generated sets: which forecasts are strays, that the paler band is no wider than it should be, the order of equal scores and of panels, and the differences that a caption gives.
 - **The drawing.** Generated charts are read back from their SVG. Each line and band is measured by its own panel's axes, and the holes, captions, rankings, counts, shares and suggestions are compared with the figures above. The lines of words among the performances don't overlap. No label can be read as another forecast's, and a caption's "or more" is true. Where a stray's name goes has one example.
+- **The brief chart.** Generated ones are compared with the full chart. The rows that stay have the same order, words and marks, and close up. The lines under the heading count the rest, and the header, panels and legend are the same.
 - **The looks.** On a chart with every kind of mark and ten groups, each shape's look is worked out from the style sheet. Each has to show on white paper, differ from the marks that it could be taken for, and match its sample in the legend. That doesn't check whether one shape hides another, or is too narrow to see.
 - **Reading and saving.** The command is run on generated files and on bad ones, with good and bad options, and with a failing disk. A script runs the built program on 500 forecasts, and times the suggestions for sixty performances over ten days.
 

@@ -25,6 +25,9 @@ fn status_of(risk: Risk) -> Status {
 
 // A brief chart leaves out the clear rows. An unknown one stays, though its count is 0 too.
 fn rows_of(risks: [Risk], is_brief: Bool) -> List<Risk> {
+  claim result == if is_brief { risks.filter(risk => not is_clear(risk)) } else { risks }
+  claim result.size + risks.count(risk => is_brief and is_clear(risk)) == risks.size
+
   risks.filter(risk => not (is_brief and status_of(risk) is :clear))
 }
 
@@ -44,6 +47,23 @@ fn unlisted_lines(clear: Size, outside: Size) -> List<Text> {
 }
 
 pub fn draw(outlook: Outlook, axes: Axes, unit: Str, is_brief: Bool) -> Block {
+  // Each row is one of the outlook's, with the same figures, and a brief chart has no clear one.
+  claim before slot(risk) {
+    outlook.risks.has(risk) and not (is_brief and is_clear(risk))
+  }
+
+  // No performance that may be in danger goes without a row.
+  claim every risk in outlook.risks {
+    if risk.over > 0 or risk.coverage is not :whole { slot(risk) called }
+  }
+
+  // The rows and the two numbers under the heading add up to all the performances.
+  claim any unlisted_lines(clear, outside) returned _ {
+    clear == outlook.risks.count(risk => is_brief and is_clear(risk))
+      and outside == outlook.left_out
+      and slot.calls.size + clear == outlook.risks.size
+  }
+
   limit = "{speed_label(outlook.wind_limit)} {unit}"
   heading = if outlook.risks.is_empty() { "No performances" } else { "Performances" }
   var shapes: List<Html> = [
@@ -58,7 +78,10 @@ pub fn draw(outlook: Outlook, axes: Axes, unit: Str, is_brief: Bool) -> Block {
     top += line_height
   }
 
-  for risk in rows {
+  for index, risk in rows {
+    invariant slot.calls.size == index
+    invariant every earlier in 0..index { slot(rows[earlier]) called }
+
     shapes.push(slot(risk, outlook.ensemble.forecasts.size, axes, top))
     shapes.push(tally(risk, outlook, top))
     if advice(risk, outlook.ensemble.forecasts.size, axes, top) is some(added) {
