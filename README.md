@@ -50,7 +50,7 @@ The performances have a row each. Both files use the same clock, with no time zo
 These hold of the figures that the picture is drawn from, in any run that finishes. They start from the forecasts and performances as they were read, with speeds rounded up to a thousandth, and are claimed on `Outlook.new`.
 
 - The drawn readings are just the rows from the last at or before the hours to the first at or after them. The groups, rankings and bands depend on those rows alone, and what's said of panels below is about those rows.
-- Just the performances that share a moment with the hours are listed, and the number left out is right.
+- Just the performances that share a moment with the hours are listed, and the number left out is right. Here the list includes the clear ones that `--brief` only counts.
 - Every forecast is in exactly one panel, and the panels hold nothing else.
 - If there are several panels, each has at least five forecasts and a tenth of them all. Two forecasts from different panels differ more on average than two from either do, by the root mean square of the difference in their speeds.
 - Each central line is one of the given forecasts, and none in its group lies between pairs of the others for longer. Each ranking has its group's forecasts once each, with their exact scores, highest first.
@@ -66,7 +66,7 @@ Five proofs stop at smaller parts, and what uses those parts is only tested:
 - Where the search finds groups by their curves, even the closest two forecasts from different groups differ more than two from either do on average. That's claimed on `grouping.split`.
 - One search finds the calmest free slot, then the nearest, then the earlier. That's claimed on `Planner.best_slot`.
 - A performance's slot gets the clear look just when it's wholly covered and no forecast is over the limit. If it isn't wholly covered, its words begin with "at least" or "unknown". That's claimed of the shapes that src/risk_view.stet makes for a row, and not of the finished page.
-- Each listed performance gets a row, unless it's clear and the chart is brief, and then it gets none. The number of rows and the two numbers for the lines under the heading add up to all the performances. That's claimed of the rows and numbers that `risk_view.draw` asks for. The lines' words and the rows' order are only tested.
+- Each performance that shares a moment with the hours gets a row, unless it's clear and the chart is brief, and then it gets none. The number of rows and the two numbers for the lines under the heading add up to all the performances. That's claimed of the rows and numbers that `risk_view.draw` asks for. The lines' words and the rows' order are only tested.
 
 ## What's only tested
 

@@ -52,6 +52,9 @@ pub fn draw(outlook: Outlook, axes: Axes, unit: Str, is_brief: Bool) -> Block {
     outlook.risks.has(risk) and not (is_brief and is_clear(risk))
   }
 
+  // A full chart has a row for every performance in the hours.
+  claim every risk in outlook.risks { is_brief or slot(risk) called }
+
   // No performance that may be in danger goes without a row.
   claim every risk in outlook.risks {
     if risk.over > 0 or risk.coverage is not :whole { slot(risk) called }
