@@ -47,33 +47,52 @@ The performances have a row each. Both files use the same clock, with no time zo
 
 ## What's proved
 
-These hold of the figures that the picture is drawn from, in any run that finishes. They start from the forecasts and performances as they were read, with speeds rounded up to a thousandth, and are claimed on `Outlook.new`.
+The proofs are about the figures that the picture is drawn from, in any run that finishes. They start from the forecasts and performances as they were read, with speeds rounded up to a thousandth. Reading the files and options, and drawing the figures, are only tested, but for the parts named below.
 
-- The drawn readings are just the rows from the last at or before the hours to the first at or after them. The groups, rankings and bands depend on those rows alone, and what's said of panels below is about those rows.
-- Just the performances that share a moment with the hours are listed, and the number left out is right. Here the list includes the clear ones that `--brief` only counts.
+**The hours**
+
+- The drawn readings are just the rows from the last at or before `--from` to the first at or after `--to`. The groups, rankings and bands depend on those rows alone.
+- A performance is listed just when it has a moment within the hours, and the number left out is right. The clear ones that `--brief` only counts are still "listed" here.
+
+**The panels,** judged by the drawn readings
+
 - Every forecast is in exactly one panel, and the panels hold nothing else.
-- If there are several panels, each has at least five forecasts and a tenth of them all. Two forecasts from different panels differ more on average than two from either do, by the root mean square of the difference in their speeds.
-- Each central line is one of the given forecasts, and none in its group lies between pairs of the others for longer. Each ranking has its group's forecasts once each, with their exact scores, highest first.
-- Each band holds the higher-scoring half of its group at every reading, and is no wider. Each of the group's forecasts is within the paler band, or is listed as a stray, and a stray is always one of the group that leaves the band.
-- A performance's count is exactly the number of forecasts, strays included, that are over the limit at some minute of it, taking the wind between two readings as a straight line. So is each panel's share, of its own forecasts, and the shares add up to the count. These come from the whole file, as does whether it's covered, so the hours change neither a count nor whether it's clear.
-- A performance is marked as wholly covered, meeting a hole, partly outside the forecasts or wholly outside them just when it is. Every minute of one that's wholly covered has a reading, or is between two that are at most `--max-step` minutes apart. That option changes no present count, group or ranking.
-- A suggested slot has its performance's length, starts on a quarter hour, lies within the hours and is wholly covered. Its count is exact, and lower than the present one. It keeps the changeover from every other performance, listed or not, and from every other suggestion.
-- With `--suggest`, just the listed performances whose count is above 0 get advice. "No calmer slot" is only given if every calmer slot is too near another performance or a suggestion.
+- If there are several panels, each has at least five forecasts and a tenth of them all. Two forecasts from different panels differ more on average than two from either panel do. The difference is the root mean square of the gap between their speeds.
+- Each central line is one of the given forecasts, and none in its group lies between pairs of the others for longer. That's judged at the readings, and each reading stands for the time nearest to it.
+- Each ranking has its group's forecasts once each, with their exact scores, highest first. Turning a score into the percentage that's shown is only tested.
+- Each band holds the higher-scoring half of its group at every reading, and is no wider.
+- Each of a group's forecasts is within the paler band, or is a stray. A stray always belongs to the group, and leaves its band.
 
-Five proofs stop at smaller parts, and what uses those parts is only tested:
+**The counts**
 
-- No forecast that's read from a file has a reading of 999 or more. That's claimed on `input.parse_ensemble`. That lower readings are accepted is only tested.
-- Where the search finds groups by their curves, even the closest two forecasts from different groups differ more than two from either do on average. That's claimed on `grouping.split`.
-- One search finds the calmest free slot, then the nearest, then the earlier. That's claimed on `Planner.best_slot`.
-- A performance's slot gets the clear look just when it's wholly covered and no forecast is over the limit. If it isn't wholly covered, its words begin with "at least" or "unknown". That's claimed of the shapes that src/risk_view.stet makes for a row, and not of the finished page.
-- Each performance that shares a moment with the hours gets a row, unless it's clear and the chart is brief, and then it gets none. The number of rows and the two numbers for the lines under the heading add up to all the performances. That's claimed of the rows and numbers that `risk_view.draw` asks for. The lines' words and the rows' order are only tested.
+- A performance's count is exactly the number of forecasts, strays included, that are over the limit at some minute of it. The wind between two readings is taken as a straight line.
+- Each panel's share of a count is exact too, and the shares add up to the count.
+- A performance is rightly marked as wholly covered, meeting a hole, partly outside the forecasts or wholly outside them. Wholly covered means that each of its minutes has a reading, or is between two that are at most `--max-step` minutes apart.
+- Counts and cover come from the whole file, so the hours change neither a count nor whether a performance is clear.
+- `--max-step` changes no group or ranking, and no count for a performance at its scheduled time.
+
+**The suggestions**
+
+- A suggested slot has its performance's length, starts on a quarter hour, lies within the hours and is wholly covered. Its count is exact, and lower than at the scheduled time.
+- It keeps the changeover from every other performance, listed or not, and from every other suggestion.
+- With `--suggest`, each listed performance whose count is above 0 gets a slot or "no calmer slot", and the others get neither. "No calmer slot" is only said if every calmer slot is too near another performance or a suggestion.
+
+All of those are claimed on `Outlook.new`, or on the functions that its claims name.
+
+**Smaller parts.** These five are each proved of one part of the program. That the rest uses the part rightly is only tested.
+
+- No forecast that's read from a file has a reading of 999 or more (`input.parse_ensemble`). That such a file is refused, and that lower readings are read as they're written, is only tested.
+- Where groups are found by their curves, even the closest two forecasts from different groups differ more than two from either group do on average (`grouping.split`).
+- The search for one performance's slot finds the calmest that's free, then the nearest, then the earlier (`Planner.best_slot`).
+- A performance's slot gets the clear look just when it's wholly covered and no forecast is over the limit. If it isn't wholly covered, the words for its count begin with "at least" or "unknown" (src/risk_view.stet).
+- Each listed performance gets a row, except that with `--brief` the clear ones get none. The rows and the two numbers under the heading add up to all the performances (`risk_view.draw`). This covers which rows are asked for. That each reaches the page, in order and with its own count and suggestion beside it, is only tested, as are the words under the heading.
 
 ## What's only tested
 
 - **Finding the groups that are there.** A program that never split anything would pass the proofs. So both searches, by curves and by peaks, are compared with a slow model that shares no code with them. Stories that are plainly apart have to get different panels, and peaks that are only a rounding apart mustn't split.
 - **Who gets which slot.** The order in which performances are served, and so the slot that each gets, is compared with a slow model that goes minute by minute.
 - **The smaller choices,** on generated sets: which forecasts are strays, that the paler band is no wider than it should be, the order of equal scores and of panels, and the differences that a caption gives.
-- **The drawing.** Generated charts are read back from their SVG. Each line and band is measured by its own panel's axes, and the holes, captions, rankings, counts, shares and suggestions are compared with the figures above. The lines of words among the performances don't overlap. No label can be read as another forecast's, and a caption's "or more" is true. Where a stray's name goes has one example.
+- **The drawing.** Generated charts are read back from their SVG. Each line and band is measured by its own panel's axes, and the holes, captions, rankings, counts, shares and suggestions are compared with the figures above. The lines of words among the performances don't overlap, but no test measures how wide words are. No label can be read as another forecast's, and a caption's "or more" is true. Where a stray's name goes has one example.
 - **The brief chart.** Generated ones are compared with the full chart. The rows that stay have the same order, words and marks, and close up. The lines under the heading count the rest, and the header, panels and legend are the same.
 - **The looks.** On a chart with every kind of mark and ten groups, each shape's look is worked out from the style sheet. Each has to show on white paper, differ from the marks that it could be taken for, and match its sample in the legend. That doesn't check whether one shape hides another, or is too narrow to see.
 - **Reading and saving.** The command is run on generated files and on bad ones, with good and bad options, and with a failing disk. A script runs the built program on 500 forecasts, and times the suggestions for sixty performances over ten days.
