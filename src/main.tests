@@ -743,3 +743,30 @@ test "--brief is in the help, and takes no value" with scenarios {
   with_tool(() => { expect run_command("--help").stdout.contains("--brief") })
   expect_refusal("--brief={each("yes", "true", "false")}", "--brief")
 }
+
+// The command exits with 1 and writes nothing. Returns its message.
+fn file_problem(wind: Str, shows: Str, options: Str = "") -> Text {
+  var message = ""
+  with_tool(() => {
+    write_file("wind.csv", wind)
+    write_file("shows.csv", shows)
+    result = run_command("wind.csv shows.csv --limit 15 --out chart.svg {options}")
+    expect result.exit_code == 1 and result.stdout == "" and read_file("chart.svg") is none
+    message = result.stderr
+  })
+
+  message
+}
+
+test "ditto marks in a schedule are refused, and don't swallow a performance" with scenarios {
+  wind = "time,m1\n2027-07-17 10:00,5\n2027-07-17 11:00,5\n2027-07-17 12:00,20\n"
+  shows = """
+    name,start,end,stage
+    Opening,2027-07-17 10:00,2027-07-17 10:15,Main
+    Choir,2027-07-17 10:30,2027-07-17 11:00,"
+    Brass,2027-07-17 11:30,2027-07-17 12:00,"
+
+    """
+  message = file_problem(wind, shows, "--brief")
+  expect message.starts_with("windbox: shows.csv: line 3: ") and message.contains("stray quote")
+}
