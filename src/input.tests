@@ -155,3 +155,81 @@ test "a reading is refused just when it rounds up to 999 or more, wherever it is
     expect ensemble_problem(text).cut(',').0 == expected
   }
 }
+
+// What someone may write in a cell. The first five stay within their line, and the rest don't.
+const notes: List<Text> = [
+  "Main",
+  "",
+  "\"\"",
+  "\"\"\"\"",
+  "\"Main, left\"",
+  "\"",
+  "\"Main",
+  "\"\"\"",
+  "\"two\nlines\"",
+  "\"two\r\nlines\"",
+  "\"two\rlines\"",
+  "\"\n\"",
+]
+
+data NotedFile { text: Text, first_bad_line: Int? }
+
+// Writes each row with a note in place of its ?, among lines that aren't filled. If a note runs
+// past its line, a later one may close it, as a second ditto mark does.
+fn with_notes(rows: [Text], edit rng: random.Rng) -> NotedFile {
+  var file = NotedFile { text: "", first_bad_line: none }
+  line_end = ["\n", "\r\n"][rng.below(2)]
+  for row in rows {
+    if rng.below(3) == 0 { file.text.add("{["", " ", ",,"][rng.below(3)]}{line_end}") }
+
+    choice = rng.below(if rng.below(3) == 0 { notes.size } else { 5 })
+    if choice >= 5 and file.first_bad_line is none {
+      file.first_bad_line = file.text.count("\n") + 1
+    }
+
+    file.text.add("{row.replace("?", notes[choice])}{line_end}")
+  }
+
+  file
+}
+
+fn expect_stray_quote(message: Str, line: Int) {
+  expect message.starts_with("line {line}: ") and message.contains("stray quote")
+}
+
+test "each filled line is one performance, or the first cell to leave its line is refused" (
+  seed: u16,
+) {
+  var rng = random.new(seed)
+  shows = List.filled_by(rng.below(5), index => {
+    Performance { name: "Show {index}", start: index, end: 60 }
+  })
+
+  var rows: List<List<Text>> = [["name", "start", "end"]]
+  for show in shows {
+    rows.push([show.name, "1970-01-01 {clock_time(show.start)}", "1970-01-01 01:00"])
+  }
+
+  note_column = rng.below(4)
+  for edit row in rows { row.insert(note_column, "?") }
+
+  file = with_notes(rows.map(row => row.join(",")), edit rng)
+  found = parse_performances(file.text) catch e {
+    expect_stray_quote(e.message, file.first_bad_line else panic("refused: {e.message}"))
+    return
+  }
+
+  expect found == shows and file.first_bad_line is none
+}
+
+test "a cell of the forecasts that leaves its line is refused, whatever it holds" {
+  (line, column, line_end) = (each(0..3), each(0..3), each("\n", "\r\n", "\r"))
+  var rows: List<List<Text>> = [
+    ["time", "a", "b"],
+    ["2027-07-17 10:00", "1", "2"],
+    ["2027-07-17 11:00", "3", "4"],
+  ]
+  cell = copy rows[line][column]
+  rows[line][column] = each("\"{cell}{line_end}\"", "\"{line_end}{cell}\"", "\"{cell}")
+  expect_stray_quote(ensemble_problem(rows.map(row => row.join(",")).join("\n")), line + 1)
+}
