@@ -18,6 +18,7 @@ Should `--brief` also drop the rows that say "unknown"? Its ticket drops a row i
 12. Readings that aren't drawn change no group, ranking or band.
 13. Every performance in the file either has a row, or is counted in exactly one line under the heading.
 14. `--brief` changes no count, no suggestion and nothing in the panels.
+15. If a schedule is accepted, each filled line below its header is exactly one performance.
 
 ## Other rules
 - A forecast is scored within its own group. Touching one of a pair counts as lying between them. Of equal scores, the earlier column ranks first.
@@ -49,4 +50,5 @@ Should `--brief` also drop the rows that say "unknown"? Its ticket drops a row i
 - About the first 16 digits of a reading count, so 15.0000000000000001 is read as 15.
 - Times are whole minutes, and may have a T in place of the space. One with a zone is refused. Clock changes aren't known, so across one, write both files in UTC.
 - Forecasts need different names, and at least two times. Performances may overlap, are listed by their starts, and may have other columns, which are ignored. A second column named name, start or end is refused.
+- A line is filled if any of its cells has more than spaces in it, and other lines are skipped. A lone CR in a quoted cell counts as a line end, so that cell is refused.
 - `--out` is refused if it's one of the inputs, and is written whole or not at all.

@@ -45,6 +45,8 @@ The performances have a row each. Both files use the same clock, with no time zo
     name,start,end
     Harbour School Choir,2027-07-17 10:30,2027-07-17 11:30
 
+In either file, a cell that runs over more than one line is refused, even in a column that's ignored. Two stray quotes, such as ditto marks, would otherwise make one cell and hide the rows between them. A real note of several lines is refused too, so put it on one. Within a line, a quoted cell may hold commas and doubled quotes.
+
 ## What's proved
 
 The proofs are about the figures that the picture is drawn from, in any run that finishes. They start from the forecasts and performances as they were read, with speeds rounded up to a thousandth. Reading the files and options, and drawing the figures, are only tested, but for the parts named below.
@@ -95,7 +97,7 @@ All of those are claimed on `Outlook.new`, or on the functions that its claims n
 - **The drawing.** Generated charts are read back from their SVG. Each line and band is measured by its own panel's axes, and the holes, captions, rankings, counts, shares and suggestions are compared with the figures above. The lines of words among the performances don't overlap, but no test measures how wide words are. No label can be read as another forecast's, and a caption's "or more" is true. Where a stray's name goes has one example.
 - **The brief chart.** Generated ones are compared with the full chart. The rows that stay have the same order, words and marks, and close up. The lines under the heading count the rest, and the header, panels and legend are the same.
 - **The looks.** On a chart with every kind of mark and ten groups, each shape's look is worked out from the style sheet. Each has to show on white paper, differ from the marks that it could be taken for, and match its sample in the legend. That doesn't check whether one shape hides another, or is too narrow to see.
-- **Reading and saving.** The command is run on generated files and on bad ones, with good and bad options, and with a failing disk. A script runs the built program on 500 forecasts, and times the suggestions for sixty performances over ten days.
+- **Reading and saving.** The command is run on generated files and on bad ones, with good and bad options, and with a failing disk. In generated schedules with quotes among their notes, each filled line has to be one performance, or the file refused. A script runs the built program on 500 forecasts, and times the suggestions for sixty performances over ten days.
 
 Overflow, indexes and the order of the times are checked at run time.
 

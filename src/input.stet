@@ -11,19 +11,34 @@ fn on_line(line: Int, problem: Str) -> BadInput { BadInput { message: "line {lin
 
 data Row { line: Int, cells: List<Text> }
 
+const cell_past_line_end = "a quote isn't closed on this line, and a cell can't run over more "
+  + "than one. A stray quote may be why"
+
+// Each line is read by itself, so that a quote can't take the next line's row into its cell.
+fn read_cells(line: Int, text: Str) -> List<Text> {
+  var reader = csv.reader_with_blank_lines(text, ',')
+  has_row = reader.next() catch e {
+    if e.kind is :unclosed_quote { fail on_line(line, cell_past_line_end) }
+    fail on_line(line, "{e.kind.message()}")
+  }
+
+  // An editor may show a lone CR as a line end too.
+  if text.has('\r') { fail on_line(line, cell_past_line_end) }
+  if has_row { reader.row.map(cell => Text(cell.trim())) } else { [] }
+}
+
 // Returns the header and the rows below it, all of one length, with their cells trimmed.
 fn read_table(text: Str) -> (Row, List<Row>) {
-  var reader = csv.reader(text, ','), rows = List<Row>()
-  loop {
-    has_row = reader.next() catch e { fail on_line(e.line, "{e.kind.message()}") }
-    if not has_row { break }
-    cells = reader.row.map(cell => Text(cell.trim()))
+  var rows = List<Row>()
+  for index, written in text.lines() {
+    line = index + 1
+    cells = read_cells(line, written)
     if cells.all(cell => cell.is_empty()) { continue }
     if rows.first() is some(header) and cells.size != header.cells.size {
-      fail on_line(reader.line, "expected {header.cells.size} cells, but found {cells.size}")
+      fail on_line(line, "expected {header.cells.size} cells, but found {cells.size}")
     }
 
-    rows.push(Row { line: reader.line, cells })
+    rows.push(Row { line, cells })
   }
 
   if rows.is_empty() { fail BadInput { message: "it's empty" } }

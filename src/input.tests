@@ -58,7 +58,9 @@ test "a bad row is explained" {
     == "line 3: each time has to be later than the one before"
   expect ensemble_problem("{top}noon,5")
     == "line 3: 'noon' isn't a local time like 2027-07-17 14:30"
-  expect ensemble_problem("{top}\"") == "line 3: a quote isn't closed"
+  expect ensemble_problem("{top}\"")
+    == "line 3: a quote isn't closed on this line, and a cell can't run over more than one. "
+      + "A stray quote may be why"
 }
 
 test "performances are read by column name, and sorted" {
