@@ -770,3 +770,46 @@ test "ditto marks in a schedule are refused, and don't swallow a performance" wi
   message = file_problem(wind, shows, "--brief")
   expect message.starts_with("windbox: shows.csv: line 3: ") and message.contains("stray quote")
 }
+
+const wind_after_noon = """
+  time,m1
+  2027-07-17 12:00,20
+  2027-07-17 15:00,5
+  2027-07-17 18:00,5
+
+  """
+
+const shows_after_noon = """
+  name,start,end
+  Brass,2027-07-17 12:15,2027-07-17 12:45
+  Tides,2027-07-17 15:30,2027-07-17 16:00
+  """
+
+test "the header gives the chosen hours, below those that are drawn" with scenarios {
+  chart = saved_chart(wind_after_noon, shows_after_noon, "{between("14:00", "17:00")} --brief")
+  expect chart[0].words_in("header")[1..] == [
+    "From Saturday 17 July 2027 at 12:00 to Saturday 17 July 2027 at 18:00",
+    "Chosen hours: from Saturday 17 July 2027 at 14:00 to Saturday 17 July 2027 at 17:00",
+  ]
+  expect plan_in(chart) == []
+  expect heading_in(chart)[1..]
+    == ["1 clear performance is not listed", "1 other performance is outside the chosen hours"]
+}
+
+test "with --to alone, the header says what the hours run up to" with scenarios {
+  chart = saved_chart(wind_after_noon, shows_after_noon, "--to '2027-07-17 15:15'")
+  expect chart[0].words_in("header")[1..] == [
+    "From Saturday 17 July 2027 at 12:00 to Saturday 17 July 2027 at 18:00",
+    "Chosen hours: up to Saturday 17 July 2027 at 15:15",
+  ]
+  expect plan_in(chart) == ["Brass", "1 of 1"]
+  expect heading_in(chart)[1..] == ["1 other performance is outside the chosen hours"]
+}
+
+test "the chosen hours are as they were given, however far beyond the forecasts" with scenarios {
+  options = "--from '0001-01-01 00:00' --to '9999-12-31 23:59'"
+  [_, _, chosen] = saved_chart(wind_after_noon, shows_after_noon, options)[0].words_in("header")
+    else panic("the header has three lines")
+  expect chosen
+    == "Chosen hours: from Monday 1 January 0001 at 00:00 to Friday 31 December 9999 at 23:59"
+}
