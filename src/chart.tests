@@ -2,6 +2,7 @@ import random
 import time
 import ./box_plot { Span }
 import ./fixtures { any_festival, any_plan, at_times, clock_time, hourly, similar_names, steady }
+import ./hours { Hours }
 import ./limit { Coverage, Performance }
 import ./looks { contrast, faint, plain, read_style_sheet, white }
 import ./outlook { Panel, Separation }
@@ -617,6 +618,46 @@ test "each performance has a row, or is counted in just one line under the headi
     expect words[1] == "Forecasts over the limit of 15 m/s" and words[2..] == lines
     expect rows_in(page).size + clear + outside == shows.size
   }
+}
+
+// Reads a time such as "Thursday 1 January 1970 at 14:00", on that day or the one before or after.
+fn read_long_time(words: Str) -> Int {
+  days: List<Text> = [
+    "Wednesday 31 December 1969",
+    "Thursday 1 January 1970",
+    "Friday 2 January 1970",
+  ]
+  (day, some(clock)) = words.cut_text(" at ") else panic("'{words}' has no time of day")
+  place = days.find(day) else panic("'{day}' isn't one of the days")
+  (place - 1) * 24 * 60 + minute_of_day(clock)
+}
+
+// Returns the hours that a reader of the header would take for the chosen ones.
+fn hours_in(header: Section) -> Hours {
+  [_, drawn, chosen] = header.shapes else return Hours {}
+  expect chosen.number("x") == drawn.number("x") and chosen.number("y") > drawn.number("y")
+  if chosen.words.strip_prefix("Chosen hours: up to ") is some(to) {
+    return Hours { to: read_long_time(to) }
+  }
+
+  times =
+    chosen.words.strip_prefix("Chosen hours: from ") else panic("'{chosen.words}' isn't hours")
+  (from, some(to)) = times.cut_text(" to ") else return Hours { from: read_long_time(times) }
+  Hours { from: read_long_time(from), to: read_long_time(to) }
+}
+
+test "the header gives just the hours that were chosen, and so which performances are left out" (
+  seed: u16,
+) {
+  plan = any_plan(seed)
+  page = read_sections(draw(plan.outlook(none), "m/s"))
+  hours = hours_in(page[0])
+  expect hours == plan.hours
+  expect page[0].shapes.size == if hours == (Hours {}) { 2 } else { 3 }
+  expect rows_in(page).map(row => row[0].words)
+    == plan.festival.performances
+      .filter(show => hours.from <= show.end and show.start <= hours.to)
+      .map(show => show.name)
 }
 
 test "a brief chart has the same header, panels and legend" (seed: u16) {
