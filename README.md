@@ -18,7 +18,7 @@ This plans one day, from noon until the stage closes:
 
 In this made-up example, 30 forecasts have an afternoon storm and 20 have an evening one. Their average, drawn as a dotted line, never reaches the limit. Yet 26 of them exceed it during one performance, and 20 during another. The chart offers "move to Sat 17 Jul, 13:45 to 15:15: 17 of 50" for the first, and moves the closing parade by a quarter of an hour, to where none is over. The morning's choir is outside the hours, and isn't listed.
 
-`--from` and `--to` choose the hours, so that a storm on another day doesn't decide the groups. Either can be left out. The chart is drawn from the last reading at or before `--from` to the first at or after `--to`, as a file of just those rows would be, and lists the performances that share a moment with the hours. Their counts still come from the whole file, so one that runs past the hours may be at risk from wind that isn't drawn.
+`--from` and `--to` choose the hours, so that a storm on another day doesn't decide the groups. Either can be left out. The chart is drawn from the last reading at or before `--from` to the first at or after `--to`, as a file of just those rows would be, and lists the performances that share a moment with the hours. Their counts still come from the whole file, so one that runs past the hours may be at risk from wind that isn't drawn. The header gives the times that are drawn, and below them the chosen hours, as you gave them.
 
 `--suggest` needs both hours. For each listed performance that has a forecast over the limit, highest count first, it looks for a slot with fewer. A slot starts on a quarter hour, lies within the hours and is wholly covered by the forecasts. It's the calmest that's free, and then the nearest. A calmer slot may still be at risk, so read its count.
 
@@ -94,7 +94,7 @@ All of those are claimed on `Outlook.new`, or on the functions that its claims n
 - **Finding the groups that are there.** A program that never split anything would pass the proofs. So both searches, by curves and by peaks, are compared with a slow model that shares no code with them. Stories that are plainly apart have to get different panels, and peaks that are only a rounding apart mustn't split.
 - **Who gets which slot.** The order in which performances are served, and so the slot that each gets, is compared with a slow model that goes minute by minute.
 - **The smaller choices,** on generated sets: which forecasts are strays, that the paler band is no wider than it should be, the order of equal scores and of panels, and the differences that a caption gives.
-- **The drawing.** Generated charts are read back from their SVG. Each line and band is measured by its own panel's axes, and the holes, captions, rankings, counts, shares and suggestions are compared with the figures above. The lines of words among the performances don't overlap, but no test measures how wide words are. No label can be read as another forecast's, and a caption's "or more" is true. Where a stray's name goes has one example.
+- **The drawing.** Generated charts are read back from their SVG. Each line and band is measured by its own panel's axes, and the chosen hours, holes, captions, rankings, counts, shares and suggestions are compared with the figures above. The lines of words among the performances don't overlap, but no test measures how wide words are. No label can be read as another forecast's, and a caption's "or more" is true. Where a stray's name goes has one example.
 - **The brief chart.** Generated ones are compared with the full chart. The rows that stay have the same order, words and marks, and close up. The lines under the heading count the rest, and the header, panels and legend are the same.
 - **The looks.** On a chart with every kind of mark and ten groups, each shape's look is worked out from the style sheet. Each has to show on white paper, differ from the marks that it could be taken for, and match its sample in the legend. That doesn't check whether one shape hides another, or is too narrow to see.
 - **Reading and saving.** The command is run on generated files and on bad ones, with good and bad options, and with a failing disk. In generated schedules with quotes among their notes, each filled line has to be one performance, or the file refused. A script runs the built program on 500 forecasts, and times the suggestions for sixty performances over ten days.

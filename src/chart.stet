@@ -1,11 +1,13 @@
 // Draws an outlook as one SVG picture.
 import markup
 import ./axes { Axes, format_time }
+import ./hours { Hours }
 import ./layout { Block, margin, page_width }
 import ./outlook { Outlook }
 import ./panel_view
 import ./risk_view
 import ./svg { Area }
+import ./wind { Minute }
 
 const style: Html = embed "style.html"
 
@@ -46,15 +48,32 @@ fn headline(outlook: Outlook) -> Text {
 }
 
 fn header(outlook: Outlook) -> Block {
-  from = format_time("%A %-d %B %Y at %R", outlook.ensemble.start())
-  to = format_time("%A %-d %B %Y at %R", outlook.ensemble.end())
-  shapes = [
+  (from, to) = (long_time(outlook.ensemble.start()), long_time(outlook.ensemble.end()))
+  var shapes: List<Html> = [
     svg.text("title", margin, 46.0, headline(outlook)),
     svg.text("muted", margin, 70.0, "From {from} to {to}"),
   ]
 
-  Block { height: 88.0, shapes: svg.group("header", shapes) }
+  var y = 70.0
+  if chosen_period(outlook.hours) is some(period) {
+    y += 18.0
+    shapes.push(svg.text("muted", margin, y, "Chosen hours: {period}"))
+  }
+
+  Block { height: y + 18.0, shapes: svg.group("header", shapes) }
 }
+
+// A side that's left open isn't a Minute, since it's beyond any time.
+fn chosen_period(hours: Hours) -> Text? {
+  match (Minute.of(hours.from), Minute.of(hours.to)) {
+    (some(from), some(to)) => "from {long_time(from)} to {long_time(to)}"
+    (some(from), none) => "from {long_time(from)}"
+    (none, some(to)) => "up to {long_time(to)}"
+    (none, none) => none
+  }
+}
+
+fn long_time(minute: Minute) -> Text { format_time("%A %-d %B %Y at %R", minute) }
 
 // A mark's name is its class.
 table Mark    | is_area: Bool | meaning: Str {

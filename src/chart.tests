@@ -2,12 +2,11 @@ import random
 import time
 import ./box_plot { Span }
 import ./fixtures { any_festival, any_plan, at_times, clock_time, hourly, similar_names, steady }
-import ./hours { Hours }
 import ./limit { Coverage, Performance }
 import ./looks { contrast, faint, plain, read_style_sheet, white }
 import ./outlook { Panel, Separation }
 import ./picture { Section, Shape, is_near, read_sections }
-import ./wind { Ensemble, Forecast, Minute, Speed, Thousandths }
+import ./wind { Ensemble, Forecast, Speed, Thousandths }
 
 fn chart_of(ensemble: Ensemble, performances: [Performance] = []) -> Text {
   draw(Outlook(ensemble, performances, 15), "m/s")
@@ -608,9 +607,12 @@ test "each performance has a row, or is counted in just one line under the headi
     var lines = List<Text>()
     if clear == 1 { lines.push("1 clear performance is not listed") }
     if clear > 1 { lines.push("{clear} clear performances are not listed") }
-    if outside == 1 { lines.push("1 other performance is outside these hours") }
+    if outside == 1 {
+      lines.push("1 other performance is outside the chosen hours")
+    }
+
     if outside > 1 {
-      lines.push("{outside} other performances are outside these hours")
+      lines.push("{outside} other performances are outside the chosen hours")
     }
 
     words = page[1].words_in("risks")
@@ -689,7 +691,7 @@ test "the brief charts that are read back drop rows beside every kind that stays
   shortened = pages.filter(words => words.contains("not listed"))
   expect pages.size - shortened.size >= 10
   expect shortened.count(words => not words.contains("Show ")) >= 10
-  for kind in ["outside these hours", "unknown", "at least", "move to", "no calmer slot"] {
+  for kind in ["outside the chosen hours", "unknown", "at least", "move to", "no calmer slot"] {
     expect shortened.count(words => words.contains(kind)) >= 5
   }
 }

@@ -416,7 +416,7 @@ test "the hours show the day's two stories, and count from readings that aren't 
   expect risks.words_in("tally") == ["5 of 10", "5 of 10", "3 of 10"]
   expect risks.shapes.filter(shape => shape.class.starts_with("tinted")).map(bar => bar.tooltip)
     == ["Group A: 5 of 5", "Group B: 5 of 5", "Group A: 2 of 5", "Group B: 1 of 5"]
-  expect risks.words_in("risks").has("3 other performances are outside these hours")
+  expect risks.words_in("risks").has("3 other performances are outside the chosen hours")
 }
 
 test "without --to, the hours run on past the forecasts" with scenarios {
@@ -429,13 +429,13 @@ test "without --to, the hours run on past the forecasts" with scenarios {
     == ["472.5,34 1050,34 1050,434 472.5,434"]
   expect names_in(chart) == ["Marathon", "Ferry", "Breakfast"]
   expect risks.words_in("tally") == ["3 of 10", "4 of 10", "unknown: outside the forecast"]
-  expect risks.words_in("risks").has("3 other performances are outside these hours")
+  expect risks.words_in("risks").has("3 other performances are outside the chosen hours")
 }
 
 test "without --from, the hours begin before the forecasts" with scenarios {
   chart = saved_chart(wind_day_and_night, shows_day_and_night, "--to ' 2027-07-17T23:00:00'")
   expect names_in(chart) == ["Dawn", "Choir", "Brass", "Marathon", "Ferry"]
-  expect chart[1].words_in("risks").has("1 other performance is outside these hours")
+  expect chart[1].words_in("risks").has("1 other performance is outside the chosen hours")
 }
 
 test "hours inside a hole draw the hole, even with no performances" with scenarios {
@@ -444,7 +444,7 @@ test "hours inside a hole draw the hole, even with no performances" with scenari
   expect chart[1].words_in("risks") == [
     "No performances",
     "Forecasts over the limit of 15 m/s",
-    "6 other performances are outside these hours",
+    "6 other performances are outside the chosen hours",
   ]
 }
 
@@ -552,7 +552,7 @@ test "the highest count gets the calmest slot, and each slot is marked" with sce
   expect risks.shapes_of("rect", "suggested").map(slot => (slot.number("x"), slot.number("width")))
     == [(713.1, 96.3), (905.6, 96.3)]
   expect legend.sample_beside("suggested slot").class == "suggested"
-  expect risks.words_in("risks").has("1 other performance is outside these hours")
+  expect risks.words_in("risks").has("1 other performance is outside the chosen hours")
 }
 
 test "with no changeover, a slot may start as another performance ends" with scenarios {
@@ -706,7 +706,7 @@ test "a clear performance outside the hours is only counted as outside them" wit
   expect heading_in(chart) == [
     "Performances",
     "1 clear performance is not listed",
-    "2 other performances are outside these hours",
+    "2 other performances are outside the chosen hours",
   ]
 }
 

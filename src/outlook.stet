@@ -29,6 +29,7 @@ pub data Risk {
 
 pub data Outlook {
   ensemble: Ensemble,  // Just the readings that are drawn.
+  hours: Hours,
   wind_limit: Speed,
   holes: List<Hole>,
   panels: List<Panel>,
@@ -47,6 +48,7 @@ pub fn Outlook.new(
 ) -> Outlook {
   require hours.overlap(ensemble)
   claim result.ensemble == hours.cut(ensemble) and result.wind_limit == wind_limit
+  claim result.hours == hours
 
   // With no hours chosen, nothing is left out.
   claim if hours == (Hours {}) { result.ensemble == ensemble and result.left_out == 0 }
@@ -154,6 +156,7 @@ pub fn Outlook.new(
 
   Outlook {
     ensemble: drawn,
+    hours,
     wind_limit,
     holes: limit.holes(drawn.times, max_step),
     panels,

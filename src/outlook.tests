@@ -116,7 +116,7 @@ test "the hours draw what a file of just their rows would, and count from the wh
   Festival { ensemble, performances, wind_limit, max_step } = festival
   outlook = Outlook(ensemble, performances, wind_limit, max_step, hours)
   expect Outlook { ..outlook, risks: [], left_out: 0 }
-    == Outlook(cut_by_hand(ensemble, hours), [], wind_limit, max_step)
+    == Outlook { ..Outlook(cut_by_hand(ensemble, hours), [], wind_limit, max_step), hours }
 
   listed = Outlook(ensemble, performances, wind_limit, max_step).risks
     .filter(risk => not (risk.performance.end < hours.from or risk.performance.start > hours.to))

@@ -40,7 +40,7 @@ fn unlisted_lines(clear: Size, outside: Size) -> List<Text> {
 
   if outside > 0 {
     others = outside.with_noun("other performance is", "other performances are")
-    lines.push("{others} outside these hours")
+    lines.push("{others} outside the chosen hours")
   }
 
   lines

@@ -17,7 +17,7 @@ expect_xml() {
   --from "2027-07-17 12:00" --to "2027-07-18 01:00" --suggest --out day.svg
 expect_xml day.svg
 expect_count day.svg "class='panel " 2
-expect_count day.svg ">1 other performance is outside these hours<" 1
+expect_count day.svg ">1 other performance is outside the chosen hours<" 1
 expect_count day.svg ">move to Sat 17 Jul, 13:45 to 15:15: 17 of 50<" 1
 expect_count day.svg ">move to Sat 17 Jul, 23:45 to 01:00: 0 of 50<" 1
 
