@@ -813,3 +813,20 @@ test "the chosen hours are as they were given, however far beyond the forecasts"
   expect chosen
     == "Chosen hours: from Monday 1 January 0001 at 00:00 to Friday 31 December 9999 at 23:59"
 }
+
+const choir_alone = "name,start,end\nChoir,2027-07-17 10:30,2027-07-17 11:00\n"
+
+test "a column for the mean is refused, and doesn't become the central line" with scenarios {
+  wind = """
+    time,a,b,c,ENS_Mean
+    2027-07-17 10:00,5,5,5,5
+    2027-07-17 11:00,20,5,5,10
+    2027-07-17 12:00,5,20,5,10
+    2027-07-17 13:00,5,5,20,10
+    2027-07-17 14:00,5,5,5,5
+
+    """
+  expect file_problem(wind, choir_alone)
+    == "windbox: wind.csv: line 1: 'ENS_Mean' is named like "
+      + "an average. Remove that column, or rename it if it's a real forecast\n"
+}
