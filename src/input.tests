@@ -235,3 +235,34 @@ test "a cell of the forecasts that leaves its line is refused, whatever it holds
   rows[line][column] = each("\"{cell}{line_end}\"", "\"{line_end}{cell}\"", "\"{cell}")
   expect_stray_quote(ensemble_problem(rows.map(row => row.join(",")).join("\n")), line + 1)
 }
+
+type Average = mean | median | average | avg
+
+test "a forecast is refused just when its name ends as an average's does, in any capitals" (
+  average: Average,
+  column: Place,
+  seed: Int,
+) {
+  var rng = random.new(seed)
+  word = average.name.chars
+    .map(c => if rng.below(2) == 0 { "{c}" } else { "{c}".upper_ascii() })
+    .join("")
+  cases: List<(Text, Bool)> = [
+    (word, true),
+    ("ENS_{word}", true),
+    ("ens{word}", true),
+    ("気象庁 {word}", true),
+    ("{word}_wind_02", false),
+    ("ENS_{word}1", false),
+    ("ENS_{word[1..]}", false),
+    ("ENS_{word[..word.size - 1]}", false),
+  ]
+
+  for (name, is_refused) in cases {
+    // The middle column is the very mean of the others, which mustn't matter.
+    names = List.filled_by(3, at => if at == column { "\" {name} \"" } else { "m{at}" })
+    text = "time,{names.join(",")}\n2027-07-17 10:00,1,2,3\n2027-07-17 11:00,9,5,1\n"
+    expect ensemble_problem(text).cut_text(" is named like an average").0
+      == if is_refused { "line 1: '{name}'" } else { "accepted" }
+  }
+}
