@@ -34,6 +34,8 @@ The forecasts have a row for each time, in order, and a column for each forecast
     2027-07-17 10:00,5.2,6.1,4.8
     2027-07-17 12:00,5.9,16.4,7.3
 
+A column whose name ends in "mean", "median", "average" or "avg", in any capitals, is refused, since an average would usually become the central line. Remove it, or rename it if it's a real forecast. Only the name decides, and **every other column after the time is taken as a forecast.** So remove a maximum or a wind direction by hand. One wild column can hide the groups.
+
 A reading that's blank, negative, or 999 or more is refused, since it stands for a missing one. 99.9 is a possible wind and is read as one, so check a file that may use it as a code.
 
 Neighbouring readings more than 180 minutes apart leave a hole, which is marked in every panel. A performance with any moment in one is never shown as clear: it reads "unknown", or "at least" its count. For six-hourly forecasts, pass `--max-step 360`. Counts, groups and rankings still follow the straight line across a hole.

@@ -69,6 +69,11 @@ fn Row.minute(self, column: Int) -> Minute {
   parse_minute(cell) else fail on_line(@line, "'{cell}' isn't a local time like 2027-07-17 14:30")
 }
 
+// An average lies between the forecasts more often than any of them, so it would rank first.
+fn is_named_like_an_average(name: Str) -> Bool {
+  ["mean", "median", "average", "avg"].any(ending => name.lower_ascii().ends_with(ending))
+}
+
 fn forecast_names(header: Row) -> List<Text> {
   if header.cells.size < 2 or header.cells[0].lower_ascii() != "time" {
     fail on_line(header.line, "expected a column named time, and then one for each forecast")
@@ -79,6 +84,11 @@ fn forecast_names(header: Row) -> List<Text> {
     if name.is_empty() { fail on_line(header.line, "a forecast has no name") }
     if names.has(name) {
       fail on_line(header.line, "two forecasts are named '{name}'")
+    }
+
+    if is_named_like_an_average(name) {
+      advice = "Remove that column, or rename it if it's a real forecast"
+      fail on_line(header.line, "'{name}' is named like an average. {advice}")
     }
 
     names.add(name)
