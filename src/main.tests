@@ -830,3 +830,30 @@ test "a column for the mean is refused, and doesn't become the central line" wit
     == "windbox: wind.csv: line 1: 'ENS_Mean' is named like "
       + "an average. Remove that column, or rename it if it's a real forecast\n"
 }
+
+test "forecasts with no last line end get a warning, and the same chart" with scenarios {
+  wind = "time,m1,m2,m3\n2027-07-17 10:00,5,5,5\n2027-07-17 11:00,5,5,1"
+  whole = saved_picture("{wind}\n", choir_alone)
+  expect plan_in(read_sections(whole)) == ["Choir", "0 of 3"]
+  with_tool(() => {
+    write_file("wind.csv", wind)
+    write_file("shows.csv", choir_alone)
+    expect run_command("wind.csv shows.csv --limit 15 --out chart.svg") == CommandResult {
+      stderr: "windbox: wind.csv: line 3: warning: the last row has no line end, so the file may "
+        + "be cut short\n",
+    }
+
+    expect read_file("chart.svg") == whole
+  })
+}
+
+test "whole files get no warning, with quoted cells and 'mean' early in a name" with scenarios {
+  wind = "time,mean_wind_01,mean_wind_02,mean_wind_03\r\n2027-07-17 10:00,5,6,7\r\n"
+    + "2027-07-17 11:00,5,6,7\r\n2027-07-17 12:00,5,6,20\r\n"
+  shows = "name,start,end,stage\n\"Choir, Junior\",2027-07-17 10:30,2027-07-17 11:00,\"\"\"\"\n"
+    + "Brass,2027-07-17 11:30,2027-07-17 12:00,\"\"\"\""
+  chart = saved_chart(wind, shows)
+  expect chart[0].words_in("header").size == 2
+  expect plan_in(chart) == ["Choir, Junior", "0 of 3", "Brass", "1 of 3"]
+  expect chart[2].words_in("caption").has("Most central: mean_wind_02")
+}
