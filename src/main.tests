@@ -857,3 +857,38 @@ test "whole files get no warning, with quoted cells and 'mean' early in a name" 
   expect plan_in(chart) == ["Choir, Junior", "0 of 3", "Brass", "1 of 3"]
   expect chart[2].words_in("caption").has("Most central: mean_wind_02")
 }
+
+// Nothing shows that a file was cut between its rows, or in what follows the last.
+test "forecasts that are cut at any byte of a row are refused, or warned of" with scenarios {
+  line_end = each("\n", "\r\n")
+  rows: List<Text> = [
+    "time,m1,m2",
+    "2027-07-17 10:00,5,5",
+    "",
+    "2027-07-17 11:00,5,16.4",
+    "2027-07-17 12:00,5,\"16.4\"",
+    "2027-07-17 13:00,5,1.64e1 ",
+    ",,",
+  ]
+
+  whole = rows.map(row => "{row}{line_end}").join("")
+  with_tool(() => {
+    for size in 0..=whole.size {
+      write_file("wind.csv", whole[..size])
+      result = run_command("wind.csv shows.csv --limit 15")
+      lines = whole[..size].split('\n').list()
+      if result.exit_code != 0 {
+        expect result.exit_code == 1 and result.stdout == ""
+        expect lines.size <= 4 or not lines[lines.size - 1].is_empty()
+      } else if lines[lines.size - 1].starts_with("2027") {
+        expect result.stderr.starts_with("windbox: wind.csv: line {lines.size}: ")
+        expect result.stderr.contains("cut short")
+        write_file("wind.csv", "{whole[..size]}{line_end}")
+        expect run_command("wind.csv shows.csv --limit 15")
+          == CommandResult { stdout: result.stdout }
+      } else {
+        expect result.stderr == ""
+      }
+    }
+  })
+}
