@@ -51,4 +51,5 @@ Should `--brief` also drop the rows that say "unknown"? Its ticket drops a row i
 - Times are whole minutes, and may have a T in place of the space. One with a zone is refused. Clock changes aren't known, so across one, write both files in UTC.
 - Forecasts need different names, and at least two times. Performances may overlap, are listed by their starts, and may have other columns, which are ignored. A second column named name, start or end is refused.
 - A line is filled if any of its cells has more than spaces in it, and other lines are skipped. A lone CR in a quoted cell counts as a line end, so that cell is refused.
+- The warning that the forecasts may be cut short is given as soon as they're accepted, even if their last row is outside the hours, or the run then fails. Lines after the last row that aren't filled need no line end.
 - `--out` is refused if it's one of the inputs, and is written whole or not at all.

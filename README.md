@@ -38,6 +38,8 @@ A column whose name ends in "mean", "median", "average" or "avg", in any capital
 
 A reading that's blank, negative, or 999 or more is refused, since it stands for a missing one. 99.9 is a possible wind and is read as one, so check a file that may use it as a code.
 
+If the forecasts' last row has no line end after it, a warning on standard error says that the file may be cut short, since 16.4 that's cut to 1 is still a reading. Whole files can end that way too, so the chart is the same, and the exit code is 0. That's the only sign that windbox has: a file that's cut just after a line end gets no warning, and nor does the schedule.
+
 Neighbouring readings more than 180 minutes apart leave a hole, which is marked in every panel. A performance with any moment in one is never shown as clear: it reads "unknown", or "at least" its count. For six-hourly forecasts, pass `--max-step 360`. Counts, groups and rankings still follow the straight line across a hole.
 
 A long name is shortened to its end. If another forecast's name ends that way too, the label begins with its place among the file's forecasts, as in "#4 …member_01".
@@ -99,7 +101,7 @@ All of those are claimed on `Outlook.new`, or on the functions that its claims n
 - **The drawing.** Generated charts are read back from their SVG. Each line and band is measured by its own panel's axes, and the chosen hours, holes, captions, rankings, counts, shares and suggestions are compared with the figures above. The lines of words among the performances don't overlap, but no test measures how wide words are. No label can be read as another forecast's, and a caption's "or more" is true. Where a stray's name goes has one example.
 - **The brief chart.** Generated ones are compared with the full chart. The rows that stay have the same order, words and marks, and close up. The lines under the heading count the rest, and the header, panels and legend are the same.
 - **The looks.** On a chart with every kind of mark and ten groups, each shape's look is worked out from the style sheet. Each has to show on white paper, differ from the marks that it could be taken for, and match its sample in the legend. That doesn't check whether one shape hides another, or is too narrow to see.
-- **Reading and saving.** The command is run on generated files and on bad ones, with good and bad options, and with a failing disk. In generated schedules with quotes among their notes, each filled line has to be one performance, or the file refused. A script runs the built program on 500 forecasts, and times the suggestions for sixty performances over ten days.
+- **Reading and saving.** The command is run on generated files and on bad ones, with good and bad options, and with a failing disk. In generated schedules with quotes among their notes, each filled line has to be one performance, or the file refused. A forecast file that's cut at any byte within a row has to be refused or warned of. A script runs the built program on 500 forecasts, and times the suggestions for sixty performances over ten days.
 
 Overflow, indexes and the order of the times are checked at run time.
 

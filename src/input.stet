@@ -103,10 +103,14 @@ spec fn has_no_codes(forecasts: [Forecast]) -> Bool {
   }
 }
 
+// A file that's cut within its last number is still valid. The only sign is a last row with no line
+// end, and `unended_line` is where that row is.
+pub data ForecastFile { ensemble: Ensemble, unended_line: Int? }
+
 // Reads a table that has a row for each time, and a column for each forecast.
-pub fn parse_ensemble(text: Str) -> Ensemble {
+pub fn parse_ensemble(text: Str) -> ForecastFile {
   // No code for a missing reading, from 999 up, is ever taken for a wind.
-  claim if succeeds { has_no_codes(result.forecasts) }
+  claim if succeeds { has_no_codes(result.ensemble.forecasts) }
 
   (header, rows) = read_table(text)
   var forecasts = forecast_names(header).map(name => Forecast { name, speeds: [] })
@@ -133,7 +137,11 @@ pub fn parse_ensemble(text: Str) -> Ensemble {
     fail BadInput { message: "a curve needs at least two times" }
   }
 
-  Ensemble { times, forecasts }
+  last_line = rows[rows.size - 1].line
+  ForecastFile {
+    ensemble: Ensemble { times, forecasts },
+    unended_line: if text.count("\n") < last_line { last_line } else { none },
+  }
 }
 
 // Returns the position of the one column that has this name, in any case.

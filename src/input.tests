@@ -34,7 +34,8 @@ test "a missing reading isn't a speed" {
 }
 
 test "each column is a forecast" {
-  ensemble = parse_ensemble("Time, a,\"b, c\"\r\n1970-01-01 00:00,1, 2.5\n,,\n1970-01-01 03:00,3,4")
+  text = "Time, a,\"b, c\"\r\n1970-01-01 00:00,1, 2.5\n,,\n1970-01-01 03:00,3,4"
+  ensemble = parse_ensemble(text).ensemble
   expect ensemble.times == [0, 180]
   expect ensemble.forecasts
     == [Forecast { name: "a", speeds: [1, 3] }, Forecast { name: "b, c", speeds: [2.5, 4] }]

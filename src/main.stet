@@ -9,7 +9,7 @@ import ./input
 import ./limit { MaxStep, default_max_step }
 import ./outlook { Outlook }
 import ./slots { Changeover, default_changeover }
-import ./wind { Minute, Speed }
+import ./wind { Ensemble, Minute, Speed }
 
 // Draws box plots of whole wind forecasts, as an SVG picture.
 data Options {
@@ -45,6 +45,17 @@ fn load<T: Owned>(file: cli.File, parse: fn(Str) -> T fails input.BadInput) -> T
   parse(text) catch e { fail Failure.bad_input("{file.text()}: {e.message}") }
 }
 
+// A whole file can lack its last line end too, so that's only a warning.
+fn load_forecasts(file: cli.File) -> Ensemble {
+  loaded = load(file, input.parse_ensemble)
+  if loaded.unended_line is some(line) {
+    warning = "warning: the last row has no line end, so the file may be cut short"
+    Log.line("windbox: {system.unquoted_line("{file.text()}: line {line}: {warning}")}")
+  }
+
+  loaded.ensemble
+}
+
 fn time_option(name: Str, text: Str) -> Minute {
   input.parse_minute(text.trim())
     else fail Failure.bad_option("{name} isn't a local time like 2027-07-17 14:30")
@@ -74,7 +85,7 @@ fn Options.slot_changeover(self) -> Changeover? {
 
 fn run(options: Options) {
   (hours, changeover) = (options.hours(), options.slot_changeover())
-  ensemble = load(options.forecasts, input.parse_ensemble)
+  ensemble = load_forecasts(options.forecasts)
   performances = load(options.performances, input.parse_performances)
   if not hours.overlap(ensemble) {
     (start, end) = (format_time("%F %R", ensemble.start()), format_time("%F %R", ensemble.end()))

@@ -10,6 +10,7 @@ const forecasts_csv = """
   2027-07-17 12:00,1,2,3
   2027-07-17 13:00,4,12,20
   2027-07-17 14:00,1,2,3
+
   """
 
 const performances_csv = "name,start,end\nChoir,2027-07-17 12:30,2027-07-17 13:30\n"
@@ -48,6 +49,7 @@ test "999 isn't read as a wind, though 99.9 is" with scenarios {
     2027-07-17 12:00,5,5,5
     2027-07-17 13:00,99.9,5,5
     2027-07-17 14:00,5,999,5
+
     """
   with_tool(() => {
     write_file("wind.csv", wind)
@@ -252,6 +254,7 @@ const wind_with_hole = """
   2027-07-17 13:00,6,7,5
   2027-07-17 16:01,6,17,8
   2027-07-17 17:00,5,12,7
+
   """
 
 const shows_around_hole = """
@@ -313,6 +316,7 @@ test "forecasts whose names end alike get different labels" with scenarios {
     time,{ecmwf},icon_ensemble_member_01,icon_ensemble_member_02
     2027-07-17 12:00,4,5,6,7,8
     2027-07-17 13:00,4,5,6,7,8
+
     """
   panel = saved_chart(wind, performances_csv)[2]
   expect panel.words_in("entry").filter(words => words.contains("member"))
@@ -324,6 +328,7 @@ const wind_in_two_groups = """
   time,low1,low2,low3,low4,low5,high1,high2,high3,high4,high5
   2027-07-17 12:00,1,1,1,1,1,3.996,3.996,3.996,3.996,3.996
   2027-07-17 13:00,1,1,1,1,1,3.996,3.996,3.996,3.996,3.996
+
   """
 
 const shows_past_the_end = """
@@ -374,6 +379,7 @@ const wind_day_and_night = """
   2027-07-17 22:00,4,20,5,12,18,6,4,19,9,13
   2027-07-18 00:00,6,22,14,4,9,20,5,12,24,4
   2027-07-18 06:00,28,5,12,24,4,6,26,14,20,4
+
   """
 
 const shows_day_and_night = """
@@ -488,7 +494,7 @@ test "the hours have to share more than a moment with the forecasts" with scenar
 
 test "a mistake outside the hours is still refused" with scenarios {
   (file, text) = each(
-    ("wind.csv", "{forecasts_csv}\n2027-07-20 12:00,1,999,3"),
+    ("wind.csv", "{forecasts_csv}2027-07-20 12:00,1,999,3"),
     ("shows.csv", "{performances_csv}Late,2027-07-20 12:00,2027-07-20 11:00"),
   )
 
@@ -513,6 +519,7 @@ const wind_in_the_afternoon = """
   2027-07-17 20:00,5,5,5
   2027-07-17 21:00,5,5,5
   2027-07-17 22:00,5,5,5
+
   """
 
 const shows_in_the_afternoon = """
@@ -585,6 +592,7 @@ test "an unlisted performance rules out a slot, and the earlier of two as near w
     2027-07-17 20:00,5,5,5
     2027-07-17 21:00,5,5,5
     2027-07-17 22:00,5,5,5
+
     """
   shows = """
     name,start,end
@@ -611,6 +619,7 @@ test "a slot in a hole or outside the forecasts is never suggested" with scenari
     2027-07-17 13:00,5,5,5
     2027-07-17 17:00,5,5,5
     2027-07-17 18:00,20,5,5
+
     """
   shows = """
     name,start,end
@@ -654,6 +663,7 @@ const wind_for_the_meeting = """
   2027-07-17 18:00,5,5,5
   2027-07-17 19:00,5,5,20
   2027-07-17 20:00,5,5,5
+
   """
 
 const shows_for_the_meeting = """

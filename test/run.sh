@@ -61,6 +61,7 @@ awk 'BEGIN {
       printf ",%.2f", 4 + rand() + 15 / (1 + away * away)
     }
   }
+  print ""
 }' > large.csv
 "$PROGRAM" large.csv "$examples/performances.csv" --limit 15 > large.svg
 expect_count large.svg "class='panel " 3
@@ -78,6 +79,7 @@ awk 'BEGIN {
       printf ",%.2f", 4 + 8 * rand() + strength / (1 + away * away)
     }
   }
+  print ""
 }' > doubtful.csv
 "$PROGRAM" doubtful.csv "$examples/performances.csv" --limit 15 > doubtful.svg
 expect_count doubtful.svg ">from the rest by about " 2
@@ -94,6 +96,7 @@ awk 'BEGIN {
     printf ",20,%d", minute % 240 <= 60 ? 20 : 5
     for (member = 2; member < 50; member++) printf ",%.2f", 4 + 8 * rand()
   }
+  print ""
 }' > ten_days.csv
 awk 'BEGIN {
   print "name,start,end"
