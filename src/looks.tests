@@ -16,9 +16,11 @@ const initial_values: Map<Text, Text> = Map.of_pairs([
   ("stroke-dasharray", "none"),
   ("stroke-linecap", "butt"),
   ("font-size", "16px"),
+  ("font-weight", "normal"),
+  ("text-anchor", "start"),
 ])
 
-const ignored = ["font-family", "font-weight", "text-anchor", "paint-order", "stroke-linejoin"]
+const ignored = ["font-family", "paint-order", "stroke-linejoin"]
 
 fn between(text: Str, first: Str, last: Str) -> Text {
   (text.cut_text(first).1 else panic("there's no {first}")).cut_text(last).0
@@ -45,7 +47,7 @@ pub fn StyleSheet.has_class(self, class: Str) -> Bool {
 }
 
 // A shape's classes outrank its tag, which outranks its groups. Otherwise the last rule wins.
-fn StyleSheet.value(self, shape: Shape, property: Str) -> Text {
+pub fn StyleSheet.value(self, shape: Shape, property: Str) -> Text {
   levels = shape.outer_classes.map(classes => classes.words().map(class => ".{class}"))
     + [List.filled(1, shape.tag), shape.class.words().map(class => ".{class}")]
   var value = copy initial_values[property]

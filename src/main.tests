@@ -1,6 +1,7 @@
 // These tests run the real main on a simulated machine.
 import server/scenarios { CommandResult, check_all_or_nothing, read_file, run_command, write_file }
 import ./fixtures { any_festival, clock_time }
+import ./legibility { illegible_words }
 import ./looks { read_style_sheet }
 import ./picture { Section, read_sections }
 import ./wind { Minute }
@@ -901,4 +902,49 @@ test "forecasts that are cut at any byte of a row are refused, or warned of" wit
       }
     }
   })
+}
+
+// Hourly readings from 10:00, for five forecasts whose names are numbered after `prefix`.
+fn five_members(prefix: Str, rows: [Str]) -> Text {
+  var wind = "time,{List.filled_by(5, index => "{prefix}0{index + 1}").join(",")}\n"
+  for hour, row in rows { wind.add("2027-07-17 {10 + hour}:00,{row}\n") }
+  wind
+}
+
+test "long names in capitals keep clear of their scores" with scenarios {
+  wind = five_members("ECMWF_MEMBER_", ["5,6,7,8,9", "5,6,7,8,9", "5,6,7,8,9"])
+  picture = saved_picture(wind, choir_alone)
+  expect illegible_words(picture) == []
+  expect read_sections(picture)[2].words_in("entry").map(words => words.last_bytes(5)).join(" ")
+    == "1 67% ER_03 2 50% ER_02 3 50% ER_04 4 0% ER_01 5 0% ER_05"
+}
+
+test "a stray's name, the word 'stray' and its score keep clear of each other" with scenarios {
+  wind = five_members("ECMWF_ENS_MEMBER_", ["5,5,5,5,5", "5,5,5,5,20", "5,5,5,5,5"])
+  picture = saved_picture(wind, choir_alone)
+  chart = read_sections(picture)
+  expect illegible_words(picture) == []
+  expect chart[2].words_in("entry").map(words => words.last_bytes(5)).join(" ")
+    == "1 100% ER_01 2 100% ER_02 3 100% ER_03 4 100% ER_04 5 50% stray ER_05"
+  expect plan_in(chart) == ["Choir", "1 of 5"]
+}
+
+test "two strays that peak an hour apart don't have their names overlap" with scenarios {
+  var rows = List.filled(13, "5,5,5,5,5"[..])
+  (rows[4], rows[5]) = ("5,5,5,20,5", "5,5,5,5,20")
+  expect illegible_words(saved_picture(five_members("ECMWF_ENS_", rows), choir_alone)) == []
+}
+
+test "a caption can be read to its end, with the unit spelled out" with scenarios {
+  picture = saved_picture(wind_in_two_groups, shows_past_the_end, "--unit 'kilometres per hour'")
+  expect illegible_words(picture) == []
+  expect read_sections(picture)[2]
+    .words_in("caption")
+    .join(" ")
+    .ends_with("from the rest by 2.99 kilometres per hour or more")
+}
+
+test "a performance's name in capitals isn't hidden by its slot" with scenarios {
+  shows = "name,start,end\nWOMAD WORLD DRUMMERS WARM-UP,2027-07-17 12:00,2027-07-17 12:30\n"
+  expect illegible_words(saved_picture(forecasts_csv, shows)) == []
 }
