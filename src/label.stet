@@ -1,22 +1,25 @@
 // What the chart calls a forecast, where there may not be room for its name.
 import unicode
+import ./font { Room }
 import ./wind { Forecast }
 
 // A long name keeps its end, which is where names such as wind_speed_member07 differ. If another
 // name ends that way too, the label begins with the forecast's place, as in "#4 …member_01".
 // `everyone` has all of the file's forecasts, whichever panels they're in.
-pub fn forecast_label(name: Str, everyone: [Forecast], max_columns: Int) -> Text {
-  short = unicode.truncate_start(name, max_columns)
+pub fn forecast_label(name: Str, everyone: [Forecast], room: Room) -> Text {
+  short = room.keep_end(name)
   if short == name { return short }
   ending = short.trim_prefix("…")
   if everyone.count(forecast => forecast.name.ends_with(ending)) == 1 { return short }
 
   index = everyone.find_where(forecast => forecast.name == name) else panic("it's in the file")
   number = "#{index + 1} "
+  width = room.width - room.font.width(number)
+  columns = unicode.display_width(unicode.truncate_start(name, room.max_columns)) - number.size
 
   // A label that's the very name of another forecast is cut shorter.
-  for room in reverse 1..=unicode.display_width(short) - number.size {
-    label = "{number}{unicode.truncate_start(name, room)}"
+  for max_columns in reverse 1..=columns {
+    label = number + Room { font: room.font, width, max_columns }.keep_end(name)
     if not everyone.any(forecast => forecast.name == label) { return label }
   }
 

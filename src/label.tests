@@ -1,9 +1,14 @@
 import random
 import ./fixtures { similar_names }
 
+// The room is wide enough that only its columns matter.
 fn labels(names: List<Text>, max_columns: Int) -> List<Text> {
   everyone = names.map(name => Forecast { name, speeds: [] })
-  names.map(name => forecast_label(name, everyone, max_columns))
+  names.map(name => forecast_label(name, everyone, Room {
+    font: :small,
+    width: 1000.0,
+    max_columns,
+  }))
 }
 
 test "a long name keeps its end" {
@@ -42,4 +47,11 @@ test "a label only changes if its ending is shared, and then takes no more room"
       expect unicode.display_width(found[index]) <= unicode.display_width(plain)
     }
   }
+}
+
+test "an ending that's shared once it's cut to its width is numbered, within that width" {
+  everyone = ["AWWWW1", "BWWWW1", "CWWWW2"].map(name => Forecast { name, speeds: [] })
+  room = Room { font: :small, width: 50.0, max_columns: 9 }
+  expect everyone.map(forecast => forecast_label(forecast.name, everyone, room))
+    == ["#1 …W1", "#2 …W1", "…WWW2"]
 }

@@ -26,7 +26,8 @@ const widths_by_weight: Map<Text, List<F64>> = Map.of_pairs([
 // Beyond ASCII, the tests only use the ellipsis and Japanese, whose characters are square.
 pub fn helvetica_width(words: Str, weight: Str, size: F64) -> F64 {
   widths = widths_by_weight[weight]
-  words.char_list().sum(c => if c is ' '..='~' { widths[Int(c) - 32] } else { 1000.0 }) * size / 1000.0
+  words.char_list().sum(c => if c is ' '..='~' { widths[Int(c) - 32] } else { 1000.0 }) * size
+    / 1000.0
 }
 
 data Bounds { left: F64, top: F64, right: F64, bottom: F64 }
@@ -48,8 +49,10 @@ fn bounds_of_text(text: Shape, sheet: StyleSheet) -> Bounds {
 const least_gap = 3.0
 
 fn Bounds.crowds(self, other: Bounds) -> Bool {
-  @left < other.right + least_gap and other.left < @right + least_gap
-    and @top < other.bottom and other.top < @bottom
+  @left < other.right + least_gap
+    and other.left < @right + least_gap
+    and @top < other.bottom
+    and other.top < @bottom
 }
 
 // A line is judged piece by piece, and any other mark by the rectangle around it.
@@ -57,8 +60,10 @@ fn Bounds.is_under(self, mark: Shape) -> Bool {
   points = mark.points()
   if mark.tag != "polyline" {
     (xs, ys) = (points.map(point => point.0), points.map(point => point.1))
-    return xs.any(x => x < @right) and xs.any(x => x > @left)
-      and ys.any(y => y < @bottom) and ys.any(y => y > @top)
+    return xs.any(x => x < @right)
+      and xs.any(x => x > @left)
+      and ys.any(y => y < @bottom)
+      and ys.any(y => y > @top)
   }
 
   for at in 1..points.size {
@@ -93,8 +98,10 @@ pub fn illegible_words(picture: Str) -> List<Text> {
       }
 
       placed = bounds_of_text(shape, sheet)
-      if placed.left < 0.0 or placed.right > 1400.0
-        or placed.top < 0.0 or placed.bottom > section.bottom - section.top {
+      if placed.left < 0.0
+          or placed.right > 1400.0
+          or placed.top < 0.0
+          or placed.bottom > section.bottom - section.top {
         faults.push("'{shape.words}' leaves its block")
       }
 

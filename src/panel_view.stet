@@ -2,6 +2,7 @@
 import markup
 import ./axes { Axes, format_time, speed_label, tick_label }
 import ./box_plot { Span }
+import ./font { Font, Room }
 import ./label { forecast_label }
 import ./layout { Block, margin, plot_left, plot_right, time_x }
 import ./limit { Hole }
@@ -12,6 +13,9 @@ import ./wind { Ensemble, Forecast, Minute, Speed, Thousandths }
 
 const plot_top = 34.0
 const line_height = 19.0
+
+// This stops short of the widest label on the speed axis.
+const caption_width = plot_left - margin - 40.0
 
 type Hundredths = Decimal(2)
 
@@ -84,9 +88,11 @@ fn facts(panel: Panel, everyone: [Forecast], unit: Str) -> List<Fact> {
   peak_time = format_time("%a %-d %b at %R", panel.group.times[central.peak_step()])
   peaks = panel.group.forecasts.map(forecast => forecast.peak()).sorted()
   (lowest, highest) = (speed_label(peaks[0]), speed_label(peaks[peaks.size - 1]))
+  lead = "Most central: "
+  room = Room { font: :strong, width: caption_width - Font.strong.width(lead), max_columns: 14 }
   var found: List<Fact> = [
     Fact {
-      lead: "Most central: {forecast_label(central.name, everyone, 14)}",
+      lead: lead + forecast_label(central.name, everyone, room),
       lines: ["peaks at {speed_label(central.peak())} {unit}", "on {peak_time}"],
     },
     Fact { lead: "The peaks range", lines: ["from {lowest} to {highest} {unit}"] },
@@ -164,6 +170,8 @@ fn average(ensemble: Ensemble) -> List<Speed> {
   })
 }
 
+const stray_name_room = Room { font: :small, width: 110.0, max_columns: 10 }
+
 // A stray's name is left off if another is in the way. The ranking still has it.
 fn stray_curves(strays: [Forecast], everyone: [Forecast], band: [Span], frame: Frame) -> Html {
   var shapes = List<Html>(), taken = List<Point>()
@@ -171,7 +179,7 @@ fn stray_curves(strays: [Forecast], everyone: [Forecast], band: [Span], frame: F
     shapes.push(svg.with_tooltip(stray.name, svg.polyline("stray", frame.points(stray.speeds))))
     spot = name_spot(stray.speeds, band, frame)
     if taken.all(other => (other.x - spot.x).abs() > 60.0 or (other.y - spot.y).abs() > 12.0) {
-      label = forecast_label(stray.name, everyone, 10)
+      label = forecast_label(stray.name, everyone, stray_name_room)
       shapes.push(svg.shortened("small middle halo", spot.x, spot.y, stray.name, label))
       taken.push(spot)
     }

@@ -1,6 +1,7 @@
 // Draws a group's ranking beside its panel, in two columns.
 import markup
 import ./box_plot { BoxPlot, central_half }
+import ./font { Font, Room, gap }
 import ./label { forecast_label }
 import ./layout { Block, figures_left, figures_width }
 import ./svg { Area }
@@ -10,7 +11,6 @@ const first_row_top = 50.0
 const row_height = 15.0
 const gutter = 12.0
 const column_width = (figures_width - gutter) / 2.0
-const number_width = 20.0
 
 // `everyone` has all of the file's forecasts, which the labels have to tell apart.
 pub fn draw(plot: BoxPlot, everyone: [Forecast]) -> Block {
@@ -29,11 +29,17 @@ pub fn draw(plot: BoxPlot, everyone: [Forecast]) -> Block {
   Block { height: first_row_top + F64(rows + 1) * row_height, shapes: svg.group("ranking", shapes) }
 }
 
+// A place may reach into the gutter on its left, and only the thousands need more than that.
+fn width_for_places(count: Size) -> F64 {
+  max(20.0, gap - gutter + Font.small.width("{count}") + 5.0)
+}
+
+// The score and the word "stray" are placed from the right, and the name gets the room that's left.
 fn entry(plot: BoxPlot, everyone: [Forecast], place: Size, left: F64, top: F64) -> Html {
   scored = plot.ranking[place]
   is_stray = plot.strays.has(scored.forecast)
-  name_class = if place == 0 or is_stray { "small strong" } else { "small" }
-  (right, baseline) = (left + column_width, top + 10.5)
+  (number_width, baseline) = (width_for_places(plot.ranking.size), top + 10.5)
+  var right = left + column_width
   var shapes: List<Html> = [
     svg.text("small muted end", left + number_width - 5.0, baseline, "{place + 1}"),
   ]
@@ -53,14 +59,22 @@ fn entry(plot: BoxPlot, everyone: [Forecast], place: Size, left: F64, top: F64) 
       svg.rect(if place < central_half(plot.ranking.size) { "band" } else { "whiskers" }, bar)
     )
     shapes.push(svg.text("small muted end", right, baseline, percent))
+    right -= Font.small.width(percent) + gap
   }
 
   if is_stray {
-    shapes.push(svg.text("small end", right - 26.0, baseline, "stray"))
+    shapes.push(svg.text("small end", right, baseline, "stray"))
+    right -= Font.small.width("stray") + gap
   }
 
-  name = scored.forecast.name
-  label = forecast_label(name, everyone, if is_stray { 9 } else { 13 })
-  shapes.push(svg.shortened(name_class, left + number_width + 3.0, baseline, name, label))
+  (name, x) = (scored.forecast.name, left + number_width + 3.0)
+  room = Room {
+    font: if place == 0 or is_stray { :small_strong } else { :small },
+    width: right - x,
+    max_columns: if is_stray { 9 } else { 13 },
+  }
+
+  label = forecast_label(name, everyone, room)
+  shapes.push(svg.shortened(room.font.class, x, baseline, name, label))
   svg.group("entry", shapes)
 }

@@ -1,0 +1,103 @@
+// How wide words are in Helvetica, or in Arial, which has the same widths.
+import unicode
+
+// The least room between two pieces of text on a line. It's a little more than a space.
+pub const gap = 4.0
+
+// These are the sizes and weights in style.html.
+pub table Font | class: Str     | size: F64 | is_bold: Bool {
+  plain        | ""             | 13.0      | false
+  strong       | "strong"       | 13.0      | true
+  small        | "small"        | 11.0      | false
+  small_strong | "small strong" | 11.0      | true
+}
+
+// Most of Helvetica's widths are whole eighteenths of its size, and the rest are rounded up here.
+// A letter with an accent is only listed if it's wider than the bare letter.
+const regular_widths = by_character([
+  (4, "'ijlłſιіј‘’"),
+  (5, " !,./:;I[\\]ft|¦·ìíîïĩīĭıŧΙІї"),
+  (6, "()-`r\{}¡¨²³´¸¹ľŀ“”"),
+  (7, "\"*ªºťг•"),
+  (8, "°ĳζτкґ"),
+  (9, "J^cksvxyzĸγεκλνξςЈзстухѕҐ"),
+  (10, "#$0123456789?L_abdeghnopqu¢£¤¥§«¯±¶»ð÷þđħĿŁŋΓδηθουχГавенопрчьэяђєћџ–€"),
+  (11, "+<=>FTZ~¬µ¿×ßøŉŦΖΤαβμρЗКТбдилц"),
+  (12, "&ABEKPSVXYÞďΑΒΕΚΞΡΣΥΧσφЅАБВЕЛРУХЧЬъ"),
+  (13, "CDHNRUwÐĐĦŊΔΗΛΝΠπψЄЏДИНПСЭЯжмы"),
+  (14, "GOQ©®ØĲΘΟΩОФЦю"),
+  (15, "Mm¼½¾ΜΦωМЪфшщњ"),
+  (16, "%æΨЂЋЫ"),
+  (17, "WœЖШЩљ"),
+  (18, "ÆŒ—…"),
+  (19, "@ЊЮ"),
+  (20, "Љ"),
+])
+
+const bold_widths = by_character([
+  (5, " ',./I\\ijl·ıłſΙιІіј‘’"),
+  (6, "!()-:;[]`ft|¡¦¨²³´¸¹ŧї"),
+  (7, "*r\{}ªºľ•"),
+  (8, "°ξг"),
+  (9, "\"zŀťεζτзктҐґ“”"),
+  (10, "#$0123456789J_aceksvxy¢£¤¥§«¯±¶»÷ĳĸγθλνςЈаесухэєѕ–€"),
+  (11, "+<=>?FLTZ^bdghnopqu~¬µ¿×ßðøþđħĿŁŋŦΓΖΣΤβδηκμουχГКТнопрчяђћџ"),
+  (12, "EPSVXYÞΕΛΞΡΥΧαρЅЕЗРУХбвдилць"),
+  (13, "&ABCDHKNRUÐďĐĦŉŊΑΒΔΗΚΝΠσφЁЄЏАБВДИЛНПСЧЬЭЯж"),
+  (14, "GOQw©®ØΘΟπψОЦмъ"),
+  (15, "M¼½¾ĲΜΦΨΩМш"),
+  (16, "%mæωЂЋФЪфщыю"),
+  (17, "WœЖњ"),
+  (18, "@ÆŒЫљ—…"),
+  (19, "ШЩЮ"),
+  (20, "ЉЊ"),
+])
+
+fn by_character(rows: [(Int, Str)]) -> Map<Char, Int> {
+  var widths = Map<Char, Int>()
+  for (width, characters) in rows {
+    for character in characters.chars { widths[character] = width }
+  }
+
+  widths
+}
+
+// Other alphabets come from another font, so their widths are generous guesses: a square, or enough
+// for an emoji.
+fn eighteenths(grapheme: Str, widths: Map<Char, Int>) -> Int {
+  if widths.get(grapheme.char_list()[0]) is some(width) { return width }
+  if widths.get(unicode.nfd(grapheme).char_list()[0]) is some(width) { return width }
+  if unicode.display_width(grapheme) < 2 { 18 } else { 23 }
+}
+
+pub fn Font.width(self, words: Str) -> F64 {
+  var total = 0
+  for grapheme in unicode.graphemes(words) {
+    total += eighteenths(grapheme, if @is_bold { bold_widths } else { regular_widths })
+  }
+
+  F64(total) * @size / 18.0
+}
+
+// Returns how many of the graphemes fit in `width`, counting from the first.
+fn Font.count_fitting(self, graphemes: [Str], width: F64) -> Size {
+  var used = 0.0
+  for count, grapheme in graphemes {
+    used += @width(grapheme)
+    if used > width { return count }
+  }
+
+  graphemes.size
+}
+
+// The space for a name of the user's, which has to fit both its columns and its width.
+pub data Room { font: Font, width: F64, max_columns: Int }
+
+// Returns the name, or an ellipsis and as much of its end as fits.
+pub fn Room.keep_end(self, name: Str) -> Text {
+  short = unicode.truncate_start(name, @max_columns)
+  if @font.width(short) <= @width { return short }
+  graphemes = unicode.graphemes(short).list()
+  count = @font.count_fitting(graphemes.reversed(), @width - @font.width("…"))
+  "…{graphemes.last_items(count).join("")}"
+}
