@@ -303,10 +303,16 @@ test "each forecast's label, wherever it's drawn, can only be read as its own" (
       expect ranked[place] == label.words or ranked[place] == label.tooltip
     }
 
-    // A stray's label follows its curve.
-    for at, label in panel.shapes {
+    // A stray's label is just above or below its own curve.
+    for label in panel.shapes {
       if label.group != "strays" or label.tag != "text" { continue }
-      expect readings_of(label.words, names) == [panel.shapes[at - 1].tooltip]
+      name = if label.tooltip == "" { label.words } else { label.tooltip }
+      expect readings_of(label.words, names) == [name]
+      [line] = panel.shapes_of("polyline", "stray").filter(line => line.tooltip == name)
+        else panic("{name} has one curve")
+      expect line.points().any(((x, y)) => {
+        (label.number("x") - x).abs() < 60.0 and -6.2 < label.number("y") - y < 14.2
+      })
     }
   }
 }

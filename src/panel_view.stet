@@ -172,16 +172,30 @@ fn average(ensemble: Ensemble) -> List<Speed> {
 
 const stray_name_room = Room { font: :small, width: 110.0, max_columns: 10 }
 
-// A stray's name is left off if another is in the way. The ranking still has it.
+// The place that a stray's name takes. `spot` is the middle of its baseline.
+data NameTag { spot: Point, half_width: F64 }
+
+// The height is a line of small text, with its white edge.
+fn NameTag.is_clear_of(self, other: NameTag) -> Bool {
+  (@spot.x - other.spot.x).abs() > @half_width + other.half_width
+    or (@spot.y - other.spot.y).abs() > 14.0
+}
+
+// A stray's name is left off if another is in the way. The ranking still has it. The names come
+// after all the curves, so that none is drawn over one.
 fn stray_curves(strays: [Forecast], everyone: [Forecast], band: [Span], frame: Frame) -> Html {
-  var shapes = List<Html>(), taken = List<Point>()
+  var shapes = strays.map(stray => {
+    svg.with_tooltip(stray.name, svg.polyline("stray", frame.points(stray.speeds)))
+  })
+
+  var taken = List<NameTag>()
   for stray in strays {
-    shapes.push(svg.with_tooltip(stray.name, svg.polyline("stray", frame.points(stray.speeds))))
-    spot = name_spot(stray.speeds, band, frame)
-    if taken.all(other => (other.x - spot.x).abs() > 60.0 or (other.y - spot.y).abs() > 12.0) {
-      label = forecast_label(stray.name, everyone, stray_name_room)
-      shapes.push(svg.shortened("small middle halo", spot.x, spot.y, stray.name, label))
-      taken.push(spot)
+    label = forecast_label(stray.name, everyone, stray_name_room)
+    half_width = max(30.0, stray_name_room.font.width(label) / 2.0 + font.gap)
+    tag = NameTag { spot: name_spot(stray.speeds, band, frame, half_width), half_width }
+    if taken.all(other => tag.is_clear_of(other)) {
+      shapes.push(svg.shortened("small middle halo", tag.spot.x, tag.spot.y, stray.name, label))
+      taken.push(tag)
     }
   }
 
@@ -190,7 +204,7 @@ fn stray_curves(strays: [Forecast], everyone: [Forecast], band: [Span], frame: F
 
 // A name goes where its curve is furthest from the band. Above the band it moves up to the nearest
 // crest, so that it doesn't lie across the curve.
-fn name_spot(speeds: [Speed], band: [Span], frame: Frame) -> Point {
+fn name_spot(speeds: [Speed], band: [Span], frame: Frame, half_width: F64) -> Point {
   distances = List.filled_by(band.size, step => band[step].distance_outside(speeds[step]))
   var at: Int = distances.find_max_by(distance => distance) else panic("a forecast has readings")
   is_above = speeds[at] > band[at].high
@@ -199,7 +213,7 @@ fn name_spot(speeds: [Speed], band: [Span], frame: Frame) -> Point {
 
   point = frame.points(speeds)[at]
   Point {
-    x: point.x.clamp(plot_left + 30.0, plot_right - 30.0),
+    x: point.x.clamp(plot_left + half_width, plot_right - half_width),
     y: if is_above { point.y - 6.0 } else { min(point.y + 14.0, frame.bottom() - 4.0) },
   }
 }
