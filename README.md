@@ -42,7 +42,9 @@ If the forecasts' last row has no line end after it, a warning on standard error
 
 Neighbouring readings more than 180 minutes apart leave a hole, which is marked in every panel. A performance with any moment in one is never shown as clear: it reads "unknown", or "at least" its count. For six-hourly forecasts, pass `--max-step 360`. Counts, groups and rankings still follow the straight line across a hole.
 
-A long name is shortened to its end. If another forecast's name ends that way too, the label begins with its place among the file's forecasts, as in "#4 …member_01".
+A long name is shortened to its end. If another forecast's name ends that way too, the label begins with its place among the file's forecasts, as in "#4 …member_01". A performance's long name keeps its start. Captions wrap around a long `--unit`, which is shortened above the speed axis. A stray's name is left off its panel if another is in the way, and is still in the ranking.
+
+Words are kept apart by their widths in Helvetica or Arial, for the Latin, Greek and Cyrillic alphabets. If your viewer has neither font, and uses a wider one, words may still touch or overlap. So may those in other alphabets, and emoji, whose widths are only guessed. The guess is generous, so such a name may be shortened more than it needs.
 
 The performances have a row each. Both files use the same clock, with no time zone.
 
@@ -98,7 +100,8 @@ All of those are claimed on `Outlook.new`, or on the functions that its claims n
 - **Finding the groups that are there.** A program that never split anything would pass the proofs. So both searches, by curves and by peaks, are compared with a slow model that shares no code with them. Stories that are plainly apart have to get different panels, and peaks that are only a rounding apart mustn't split.
 - **Who gets which slot.** The order in which performances are served, and so the slot that each gets, is compared with a slow model that goes minute by minute.
 - **The smaller choices,** on generated sets: which forecasts are strays, that the paler band is no wider than it should be, the order of equal scores and of panels, and the differences that a caption gives.
-- **The drawing.** Generated charts are read back from their SVG. Each line and band is measured by its own panel's axes, and the chosen hours, holes, captions, rankings, counts, shares and suggestions are compared with the figures above. The lines of words among the performances don't overlap, but no test measures how wide words are. No label can be read as another forecast's, and a caption's "or more" is true. Where a stray's name goes has one example.
+- **The drawing.** Generated charts are read back from their SVG. Each line and band is measured by its own panel's axes, and the chosen hours, holes, captions, rankings, counts, shares and suggestions are compared with the figures above. No label can be read as another forecast's, a stray's is beside its own curve, and a caption's "or more" is true.
+- **That words can be read.** On generated charts, with names and units of any width, every word is measured by Helvetica's widths. None may crowd another, have a mark drawn over it, or leave its block or the page. A shortened forecast's name has to keep its end, and a wrapped caption all its words.
 - **The brief chart.** Generated ones are compared with the full chart. The rows that stay have the same order, words and marks, and close up. The lines under the heading count the rest, and the header, panels and legend are the same.
 - **The looks.** On a chart with every kind of mark and ten groups, each shape's look is worked out from the style sheet. Each has to show on white paper, differ from the marks that it could be taken for, and match its sample in the legend. That doesn't check whether one shape hides another, or is too narrow to see.
 - **Reading and saving.** The command is run on generated files and on bad ones, with good and bad options, and with a failing disk. In generated schedules with quotes among their notes, each filled line has to be one performance, or the file refused. A forecast file that's cut at any byte within a row has to be refused or warned of. A script runs the built program on 500 forecasts, and times the suggestions for sixty performances over ten days.

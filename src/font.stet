@@ -1,5 +1,6 @@
 // How wide words are in Helvetica, or in Arial, which has the same widths.
 import unicode
+import unicode/wrapping
 
 // The least room between two pieces of text on a line. It's a little more than a space.
 pub const gap = 4.0
@@ -90,8 +91,33 @@ fn Font.count_fitting(self, graphemes: [Str], width: F64) -> Size {
   graphemes.size
 }
 
+// Breaks the words into lines at their spaces, and within any word that's wider than a line.
+pub fn Font.wrap(self, words: Str, width: F64) -> List<Text> {
+  var lines = List<Text>()
+  for row in wrapping.at_spaces(words, width, word => @width(word)) {
+    graphemes = unicode.graphemes(row).list()
+    var start = 0
+    while start < graphemes.size {
+      end = start + max(1, @count_fitting(graphemes[start..], width))
+      lines.push(graphemes[start..end].join(""))
+      start = end
+    }
+  }
+
+  lines
+}
+
 // The space for a name of the user's, which has to fit both its columns and its width.
-pub data Room { font: Font, width: F64, max_columns: Int }
+pub data Room { font: Font, width: F64, max_columns: Int = Int.max_value() }
+
+// Returns the name, or as much of its start as fits and an ellipsis.
+pub fn Room.keep_start(self, name: Str) -> Text {
+  short = unicode.truncate(name, @max_columns)
+  if @font.width(short) <= @width { return short }
+  graphemes = unicode.graphemes(short).list()
+  count = @font.count_fitting(graphemes, @width - @font.width("…"))
+  "{graphemes.first_items(count).join("")}…"
+}
 
 // Returns the name, or an ellipsis and as much of its end as fits.
 pub fn Room.keep_end(self, name: Str) -> Text {

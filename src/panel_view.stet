@@ -17,6 +17,9 @@ const line_height = 19.0
 // This stops short of the widest label on the speed axis.
 const caption_width = plot_left - margin - 40.0
 
+// This stops short of the widest heading, which is nearly level with the speed axis's unit.
+const unit_room = Room { font: :small, width: 132.0 }
+
 type Hundredths = Decimal(2)
 
 // Places curves on a panel.
@@ -39,9 +42,10 @@ pub fn draw(outlook: Outlook, index: Size, axes: Axes, unit: Str) -> Block {
   height = if outlook.panels.size == 1 { 400.0 } else { 240.0 }
   frame = Frame { axes, times: outlook.ensemble.times, height }
   ranking = ranking_view.draw(plot, outlook.ensemble.forecasts)
+  words = caption(outlook, index, unit)
   limit_y = frame.y(outlook.wind_limit)
   shapes = [
-    caption(outlook, index, unit),
+    words.shapes,
     backdrop(outlook, frame, unit),
     svg.polygon("whiskers", frame.outline(plot.whiskers)),
     svg.polygon("band", frame.outline(plot.band)),
@@ -53,12 +57,12 @@ pub fn draw(outlook: Outlook, index: Size, axes: Axes, unit: Str) -> Block {
   ]
 
   Block {
-    height: max(frame.bottom() + 38.0, ranking.height),
+    height: max(frame.bottom() + 38.0, max(words.height, ranking.height)),
     shapes: svg.group("panel {layout.group_class(index)}", shapes),
   }
 }
 
-fn caption(outlook: Outlook, index: Size, unit: Str) -> Html {
+fn caption(outlook: Outlook, index: Size, unit: Str) -> Block {
   panel = outlook.panels[index]
   share = "{panel.group.forecasts.size} of {outlook.ensemble.forecasts.size}"
   strays = panel.plot.strays.size.with_noun("stray", "strays")
@@ -71,13 +75,13 @@ fn caption(outlook: Outlook, index: Size, unit: Str) -> Html {
   for fact in facts(panel, outlook.ensemble.forecasts, unit) {
     y += 1.7 * line_height
     shapes.push(svg.text("strong", margin, y, fact.lead))
-    for line in fact.lines {
+    for line in fact.lines.flat_map(line => Font.plain.wrap(line, caption_width)) {
       y += line_height
       shapes.push(svg.text("muted", margin, y, line))
     }
   }
 
-  svg.group("caption", shapes)
+  Block { height: y + line_height, shapes: svg.group("caption", shapes) }
 }
 
 data Fact { lead: Text, lines: List<Text> }
@@ -139,7 +143,7 @@ fn backdrop(outlook: Outlook, frame: Frame, unit: Str) -> Html {
 
   for hole in outlook.holes { shapes.push(hole_mark(hole, frame)) }
 
-  shapes.push(svg.text("small muted end", plot_left - 8.0, plot_top - 13.0, unit))
+  shapes.push(svg.name("small muted end", plot_left - 8.0, plot_top - 13.0, unit, unit_room))
   for speed in frame.axes.speed_ticks() {
     y = frame.y(speed)
     shapes.push(svg.horizontal("grid", plot_left, plot_right, y))

@@ -1,6 +1,7 @@
 // Draws a row for each performance, with the number of forecasts that exceed the limit during it.
 import markup
 import ./axes { Axes, period_label, speed_label }
+import ./font { Font, Room }
 import ./layout { Block, figures_left, figures_width, margin, plot_left, plot_right }
 import ./outlook { Outlook, Risk }
 import ./slots { Slot }
@@ -9,6 +10,7 @@ import ./svg { Area }
 const first_row_top = 44.0
 const row_height = 38.0
 const line_height = 18.0
+const name_room = Room { font: :strong, width: plot_left - margin - font.gap, max_columns: 28 }
 
 table Status | slot_class: Str | text_class: Str {
   clear      | "clear"         | "muted"
@@ -69,10 +71,11 @@ pub fn draw(outlook: Outlook, axes: Axes, unit: Str, is_brief: Bool) -> Block {
 
   limit = "{speed_label(outlook.wind_limit)} {unit}"
   heading = if outlook.risks.is_empty() { "No performances" } else { "Performances" }
-  var shapes: List<Html> = [
-    svg.text("heading", margin, 30.0, heading),
-    svg.text("strong", figures_left, 30.0, "Forecasts over the limit of {limit}"),
-  ]
+  var shapes: List<Html> = [svg.text("heading", margin, 30.0, heading)]
+  limit_lines = Font.strong.wrap("Forecasts over the limit of {limit}", figures_width)
+  for index, line in limit_lines {
+    shapes.push(svg.text("strong", figures_left, 30.0 + F64(index) * line_height, line))
+  }
 
   rows = rows_of(outlook.risks, is_brief)
   var top = first_row_top
@@ -81,6 +84,7 @@ pub fn draw(outlook: Outlook, axes: Axes, unit: Str, is_brief: Bool) -> Block {
     top += line_height
   }
 
+  top = max(top, first_row_top + F64(limit_lines.size - 1) * line_height)
   for index, risk in rows {
     invariant slot.calls.size == index
     invariant every earlier in 0..index { slot(rows[earlier]) called }
@@ -108,7 +112,7 @@ fn slot(risk: Risk, total: Size, axes: Axes, top: F64) -> Html {
   area = layout.performance_area(axes, performance, top + 2.0, 28.0)
   level = area.height * F64(risk.over) / F64(total)
   shapes = [
-    svg.name("strong", margin, top + 13.0, performance.name, 28),
+    svg.name("strong", margin, top + 13.0, performance.name, name_room),
     svg.text("small muted", margin, top + 27.0, period_label(performance.start, performance.end)),
     svg.horizontal("grid", plot_left, plot_right, top + 16.0),
     svg.rect(status_of(risk).slot_class, area),

@@ -1,6 +1,6 @@
 // The few shapes that the chart is made of. Their looks are in style.html, by class.
 import markup
-import unicode
+import ./font { Room }
 
 pub data Point { x: F64, y: F64 }
 pub data Area { left: F64, top: F64, width: F64, height: F64 }
@@ -20,8 +20,8 @@ pub fn text(class: Str, x: F64, y: F64, words: Str) -> Html {
 }
 
 // Draws a name of the user's. One that's too long is cut short, and has a tooltip with all of it.
-pub fn name(class: Str, x: F64, y: F64, words: Str, max_columns: Int) -> Html {
-  shortened(class, x, y, words, unicode.truncate(words, max_columns))
+pub fn name(class: Str, x: F64, y: F64, words: Str, room: Room) -> Html {
+  shortened(class, x, y, words, room.keep_start(words))
 }
 
 // Draws `shown` in place of `words`, which become its tooltip if the two differ.

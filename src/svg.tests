@@ -1,7 +1,8 @@
 test "a name is escaped, and a long one keeps its whole text in a tooltip" {
-  expect name("a", 1.04, 2.0, "<&>", 5).text()
+  room = Room { font: :plain, width: 100.0, max_columns: 5 }
+  expect name("a", 1.04, 2.0, "<&>", room).text()
     == "<text class='a' x='1' y='2'>&lt;&amp;&gt;</text>\n"
-  expect name("a", 1.0, 2.0, "Headliner", 5).text()
+  expect name("a", 1.0, 2.0, "Headliner", room).text()
     == "<g><title>Headliner</title><text class='a' x='1' y='2'>Head…</text>\n</g>\n"
 }
 
