@@ -45,7 +45,7 @@ Should `--brief` also drop the rows that say "unknown"? Its ticket drops a row i
 - A suggested slot has its performance's length, starts on a quarter hour, lies within the hours and is wholly covered. It leaves the changeover from every other performance's present time, listed or not, and from every slot already suggested. It may overlap its own performance's present time, and with a changeover of 0 it may start as another ends.
 - The highest count is served first, and equal counts in the order listed. Each gets the slot with the fewest forecasts over the limit, then the nearest start, then the earlier, but only if that's fewer than its present count, or than the number after "at least". Otherwise its row says "no calmer slot". A row with no forecast over the limit adds nothing, even if it's "unknown".
 - `--suggest` is refused without both hours, and `--changeover` without `--suggest`.
-- A forecast's long name is shortened to its end. If another name in the file has that ending, the label begins with "#" and its place among the forecasts, from 1, as in "#4 …member_01", in no more room. If that's the very name of another forecast, it's cut shorter still. A label has less room in bold, or beside "stray" or a wider score, so one forecast's labels can differ in length. If its place leaves no room for any of its end, the place stands alone.
+- A forecast's long name is shortened to its end. If another name in the file has that ending, the label begins with "#" and its place among the forecasts, from 1, as in "#4 …member_01", in no more room. If that's the very name of another forecast, it's cut shorter still. A label has less room in bold, or beside "stray" or a wider score, so one forecast's labels can differ in length. If its place leaves no room for any of its end, only the place tells it apart.
 - A performance's row gives the day that it ends only if it lasts 24 hours or more.
 - A reading is from 0 to 998.999, after any more decimal places are rounded up, so that codes such as -999 and 999 are refused, as a blank is. The message names the line and the forecast. The limit is from 0 to 999.999, and is refused if it has more than three decimal places.
 - About the first 16 digits of a reading count, so 15.0000000000000001 is read as 15.

@@ -101,7 +101,7 @@ All of those are claimed on `Outlook.new`, or on the functions that its claims n
 - **Who gets which slot.** The order in which performances are served, and so the slot that each gets, is compared with a slow model that goes minute by minute.
 - **The smaller choices,** on generated sets: which forecasts are strays, that the paler band is no wider than it should be, the order of equal scores and of panels, and the differences that a caption gives.
 - **The drawing.** Generated charts are read back from their SVG. Each line and band is measured by its own panel's axes, and the chosen hours, holes, captions, rankings, counts, shares and suggestions are compared with the figures above. No label can be read as another forecast's, a stray's is beside its own curve, and a caption's "or more" is true.
-- **That words can be read.** On generated charts, with names and units of any width, every word is measured by Helvetica's widths. None may crowd another, have a mark drawn over it, or leave its block or the page. A shortened forecast's name has to keep its end, and a wrapped caption all its words.
+- **That words can be read.** On generated charts, with names and units of any width, every word is measured by Helvetica's widths. None may crowd another, have a mark drawn over it, or leave its block or the page. A shortened forecast's name has to keep its end, and a wrapped caption all its words. A script also has Chromium measure charts with accents, Greek and Cyrillic, and is skipped on a machine without it.
 - **The brief chart.** Generated ones are compared with the full chart. The rows that stay have the same order, words and marks, and close up. The lines under the heading count the rest, and the header, panels and legend are the same.
 - **The looks.** On a chart with every kind of mark and ten groups, each shape's look is worked out from the style sheet. Each has to show on white paper, differ from the marks that it could be taken for, and match its sample in the legend. That doesn't check whether one shape hides another, or is too narrow to see.
 - **Reading and saving.** The command is run on generated files and on bad ones, with good and bad options, and with a failing disk. In generated schedules with quotes among their notes, each filled line has to be one performance, or the file refused. A forecast file that's cut at any byte within a row has to be refused or warned of. A script runs the built program on 500 forecasts, and times the suggestions for sixty performances over ten days.
