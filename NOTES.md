@@ -1,7 +1,7 @@
 # Notes
 
 ## Open questions about the spec
-Should `--brief` also drop the rows that say "unknown"? Its ticket drops a row if no forecast goes over the limit, which is true of those too. But the line that stands for dropped rows calls them clear, against rule 6, so they keep their rows. If they're to go, they need a line of their own.
+None.
 
 ## Rules that must always hold
 1. The central line is one of the forecasts that I gave, and none in its group lies between pairs of the others more often.
