@@ -1,4 +1,4 @@
-import ./fixtures { at_times, steady }
+import ./helpers/fixtures { at_times, steady }
 
 fn time_labels(start: Minute, end: Minute) -> List<Text> {
   Axes(at_times([start, end], [[1, 1]]), 5).time_ticks().map(minute => tick_label(minute))

@@ -1,5 +1,5 @@
 import random
-import ./fixtures { SmallCurves, hourly, steady, uneven }
+import ./helpers/fixtures { SmallCurves, hourly, steady, uneven }
 
 fn stray_names(group: Ensemble) -> List<Text> { BoxPlot(group).strays.map(stray => stray.name) }
 

@@ -1,12 +1,14 @@
 import random
 import time
 import ./box_plot { Span }
-import ./fixtures { any_festival, any_plan, at_times, clock_time, hourly, similar_names, steady }
-import ./legibility { illegible_words }
+import ./helpers/fixtures {
+  any_festival, any_plan, at_times, clock_time, hourly, similar_names, steady,
+}
+import ./helpers/legibility { illegible_words }
 import ./limit { Coverage, Performance }
-import ./looks { contrast, faint, plain, read_style_sheet, white }
+import ./helpers/looks { contrast, faint, plain, read_style_sheet, white }
 import ./outlook { Panel, Separation }
-import ./picture { Section, Shape, is_near, read_sections }
+import ./helpers/picture { Section, Shape, is_near, read_sections }
 import ./wind { Ensemble, Forecast, Speed, Thousandths }
 
 fn chart_of(ensemble: Ensemble, performances: [Performance] = []) -> Text {

@@ -1,4 +1,4 @@
-import ./fixtures { SmallCurves, steady, uneven }
+import ./helpers/fixtures { SmallCurves, steady, uneven }
 
 fn scores(ensemble: Ensemble) -> List<Int> {
   List.filled_by(ensemble.forecasts.size, index => score(ensemble, index))

@@ -1,4 +1,4 @@
-import ./fixtures { SmallCurves, at_times, steady, uneven }
+import ./helpers/fixtures { SmallCurves, at_times, steady, uneven }
 
 test "steady forecasts are as far apart as their speeds" {
   distances = Distances(steady([1, 2, 4, 9]))

@@ -1,4 +1,4 @@
-import ./legibility { helvetica_width }
+import ./helpers/legibility { helvetica_width }
 
 test "no character of ASCII is taken as narrower than it is, or much wider" {
   (font, words) = (each(Font.all), "{Char(u8(each(32..127)))}")

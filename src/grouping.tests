@@ -1,6 +1,6 @@
 import random
 import ./distance { Distance }
-import ./fixtures { doubtful_storm, hourly, loose_stories, steady }
+import ./helpers/fixtures { doubtful_storm, hourly, loose_stories, steady }
 import ./wind { Ensemble }
 
 fn real_split(ensemble: Ensemble) -> Split {

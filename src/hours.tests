@@ -1,4 +1,4 @@
-import ./fixtures { at_times }
+import ./helpers/fixtures { at_times }
 
 // Each speed is a tenth of its time, so that a row's place can be told from either.
 fn rows_at(times: List<Minute>) -> Ensemble { at_times(times, [times.map(time => time / 10)]) }

@@ -1,5 +1,5 @@
 import random
-import ./fixtures { clock_time }
+import ./helpers/fixtures { clock_time }
 
 fn ensemble_problem(text: Str) -> Text {
   _ = parse_ensemble(text) catch e { return e.message }

@@ -1,5 +1,5 @@
 import random
-import ./fixtures { similar_names }
+import ./helpers/fixtures { similar_names }
 
 // The room is wide enough that only its columns matter.
 fn labels(names: List<Text>, max_columns: Int) -> List<Text> {

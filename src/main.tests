@@ -1,9 +1,9 @@
 // These tests run the real main on a simulated machine.
 import server/scenarios { CommandResult, check_all_or_nothing, read_file, run_command, write_file }
-import ./fixtures { any_festival, clock_time }
-import ./legibility { illegible_words }
-import ./looks { read_style_sheet }
-import ./picture { Section, read_sections }
+import ./helpers/fixtures { any_festival, clock_time }
+import ./helpers/legibility { illegible_words }
+import ./helpers/looks { read_style_sheet }
+import ./helpers/picture { Section, read_sections }
 import ./wind { Minute }
 
 const forecasts_csv = """

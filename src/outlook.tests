@@ -1,6 +1,6 @@
 import random
 import ./slots { Slot }
-import ./fixtures {
+import ./helpers/fixtures {
   Plan, any_plan, Festival, SmallSpeed, any_festival, doubtful_storm, hourly, loose_stories, steady,
 }
 

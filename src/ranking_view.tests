@@ -1,4 +1,4 @@
-import ./fixtures { steady }
+import ./helpers/fixtures { steady }
 
 // Returns the text of the entries, without the markup or the two lines of heading.
 fn entries_of(speeds: List<Int>) -> Text {

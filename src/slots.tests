@@ -1,4 +1,4 @@
-import ./fixtures { at_times, hourly }
+import ./helpers/fixtures { at_times, hourly }
 import ./wind { Minute }
 
 fn show(start: Minute, end: Minute) -> Performance { Performance { name: "Show", start, end } }

@@ -1,10 +1,10 @@
 // Forecasts for the other tests.
 import random
-import ./hours { Hours }
-import ./limit { MaxStep, Performance }
-import ./outlook { Outlook }
-import ./slots { Changeover }
-import ./wind { Ensemble, Forecast, Minute, Speed, Thousandths }
+import ../hours { Hours }
+import ../limit { MaxStep, Performance }
+import ../outlook { Outlook }
+import ../slots { Changeover }
+import ../wind { Ensemble, Forecast, Minute, Speed, Thousandths }
 
 // The forecasts are named f0, f1 and so on.
 pub fn at_times(times: List<Minute>, curves: List<List<Int>>) -> Ensemble {
