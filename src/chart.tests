@@ -8,7 +8,7 @@ import ./helpers/legibility { illegible_words }
 import ./limit { Coverage, Performance }
 import ./helpers/looks { contrast, faint, plain, read_style_sheet, white }
 import ./outlook { Panel, Separation }
-import ./helpers/picture { Section, Shape, is_near, read_sections }
+import ./helpers/picture { Page, Section, Shape, is_near, read_page }
 import ./wind { Ensemble, Forecast, Speed, Thousandths }
 
 fn chart_of(ensemble: Ensemble, performances: [Performance] = []) -> Text {
@@ -82,7 +82,7 @@ fn expected_holes(seed: Int) -> List<(Minute, Minute)> {
 }
 
 fn drawn_panels(outlook: Outlook) -> List<Section> {
-  panels = read_sections(draw(outlook, "m/s")).filter(section => section.class.starts_with("panel"))
+  panels = read_page(draw(outlook, "m/s")).panels
   expect panels.size == outlook.panels.size
   panels
 }
@@ -147,7 +147,7 @@ test "the panels share even axes, which have room for the limit and every foreca
 }
 
 test "nothing is drawn off the page, or reaches into another block" (seed: u8) {
-  for section in read_sections(draw(any_outlook(seed), "m/s")) {
+  for section in read_page(draw(any_outlook(seed), "m/s")).sections() {
     for (x, y) in section.shapes.flat_map(shape => shape.points()) {
       expect 0.0 <= x <= page_width and 0.0 <= y <= section.bottom - section.top
     }
@@ -166,34 +166,31 @@ test "each caption is about its own panel" (seed: u8) {
     minute = group.times[central.speeds.find(peak) else panic("the peak is a reading")]
     peaks = group.forecasts.filter_map(forecast => forecast.speeds.max()).sorted()
     strays = plot.strays.size.with_noun("stray", "strays")
-    words = drawn.words_in("caption")
+    caption = drawn.caption()
     expect drawn.class == "panel group{index}"
-    expect words[..7] == [
-      if outlook.panels.size == 1 {
-        "All forecasts"
-      } else {
-        "Group {"ABCDEFGHIJ"[index..index + 1]}"
-      },
-      "{group.forecasts.size} of {outlook.ensemble.forecasts.size}, with {strays}",
-      "Most central: {central.name}",
-      "peaks at {plainly(peak)} m/s",
-      "on Thu 1 Jan at {clock_time(minute)}",
-      "The peaks range",
-      "from {plainly(peaks[0])} to {plainly(peaks[peaks.size - 1])} m/s",
-    ]
+    letter = "ABCDEFGHIJ"[index..index + 1]
+    expect caption.heading
+      == if outlook.panels.size == 1 { "All forecasts" } else { "Group {letter}" }
+    expect caption.share
+      == "{group.forecasts.size} of {outlook.ensemble.forecasts.size}, with {strays}"
+    expect caption.central == central.name
+    expect caption.peak == ["peaks at {plainly(peak)} m/s", "on Thu 1 Jan at {clock_time(minute)}"]
+    expect caption.peak_range
+      == ["from {plainly(peaks[0])} to {plainly(peaks[peaks.size - 1])} m/s"]
 
-    expect words.size == if separation is none { 7 } else { 10 }
+    expect caption.differences.is_empty() == (separation is none)
     Separation { spread, gap } = separation else continue
-    within = figure_in(words[8], "from each other by about ", ",")
+    [spread_line, gap_line] = caption.differences else panic("there are two differences")
+    within = figure_in(spread_line, "from each other by about ", ",")
     match gap {
       :at_least(speed) => {
         expect within.units == spread.units / 10 * 10
-        expect figure_in(words[9], "from the rest by ", " m/s or more").units
+        expect figure_in(gap_line, "from the rest by ", " m/s or more").units
           == speed.units / 10 * 10
       }
       :on_average(speed) => {
         expect (within - spread).abs() <= 0.005
-        expect (figure_in(words[9], "from the rest by about ", " m/s") - speed).abs() <= 0.005
+        expect (figure_in(gap_line, "from the rest by about ", " m/s") - speed).abs() <= 0.005
       }
     }
   }
@@ -221,7 +218,7 @@ test "a caption's 'or more' is true, and never looks less than the difference wi
     })
 
     for panel in drawn_panels(Outlook(Ensemble { times: [0, 60], forecasts }, [], 15)) {
-      [within, across] = panel.words_in("caption")[8..] else panic("the groups are split")
+      [within, across] = panel.caption().differences else panic("the groups are split")
       least = figure_in(across, "from the rest by ", " m/s or more")
       expect figure_in(within, "from each other by about ", ",") <= least
       expect least.units <= gap < least.units + 10
@@ -292,8 +289,7 @@ test "each forecast's label, wherever it's drawn, can only be read as its own" (
   outlook = Outlook(Ensemble { times: ensemble.times, forecasts }, [], 15)
   for index, panel in drawn_panels(outlook) {
     ranked = outlook.panels[index].plot.ranking.map(entry => entry.forecast.name)
-    central = panel.words_in("caption")[2].trim_prefix("Most central: ")
-    expect readings_of(central, names) == [ranked[0]]
+    expect readings_of(panel.caption().central, names) == [ranked[0]]
 
     labels = panel.shapes.filter(shape => {
       shape.group == "entry" and shape.tag == "text" and not shape.class.ends_with("end")
@@ -321,11 +317,11 @@ test "each forecast's label, wherever it's drawn, can only be read as its own" (
 
 test "the headings give the forecasts, the stories, their times and the limit" (seed: u8) {
   outlook = any_outlook(seed)
-  sections = read_sections(draw(outlook, "m/s"))
+  page = read_page(draw(outlook, "m/s"))
   (ensemble, stories) = (outlook.ensemble, outlook.panels.size)
   forecasts = ensemble.forecasts.size.with_noun("wind forecast", "wind forecasts")
   day = "Thursday 1 January 1970"
-  expect sections[0].words_in("header") == [
+  expect page.header.words_in("header") == [
     if stories == 1 {
       "{forecasts}, with no distinct groups"
     } else {
@@ -334,25 +330,14 @@ test "the headings give the forecasts, the stories, their times and the limit" (
     "From {day} at {clock_time(ensemble.start())} to {day} at {clock_time(ensemble.end())}",
   ]
 
-  expect sections[1].words_in("risks") == [
+  expect page.risks.words_in("risks") == [
     if outlook.risks.is_empty() { "No performances" } else { "Performances" },
     "Forecasts over the limit of {plainly(outlook.wind_limit)} m/s",
   ]
 }
 
-// Returns the shapes in each performance's row, which starts with its name.
-fn rows_in(page: [Section]) -> List<List<Shape>> {
-  var rows = List<List<Shape>>()
-  for shape in page.flat_map(section => section.shapes) {
-    if shape.words.starts_with("Show ") { rows.push([]) }
-    if shape.group is "when" | "tally" | "advice" { rows[rows.size - 1].push(shape) }
-  }
-
-  rows
-}
-
 fn drawn_rows(outlook: Outlook) -> List<List<Shape>> {
-  rows = rows_in(read_sections(draw(outlook, "m/s")))
+  rows = read_page(draw(outlook, "m/s")).rows()
   expect rows.map(row => row[0].words) == outlook.risks.map(risk => risk.performance.name)
   rows
 }
@@ -390,7 +375,7 @@ test "each performance has its count, and only looks clear if it's covered and c
 
 test "a count's bar has each panel's share, end to end, in that panel's color" (seed: u8) {
   outlook = any_outlook(seed)
-  headings = drawn_panels(outlook).map(panel => panel.words_in("caption")[0])
+  headings = drawn_panels(outlook).map(panel => panel.caption().heading)
   for index, row in drawn_rows(outlook) {
     var bars = row.filter(shape => shape.class.starts_with("tinted")), left = layout.figures_left
     for panel, over in outlook.risks[index].over_by_panel {
@@ -444,9 +429,8 @@ test "each hole is marked in every panel, and in the legend if there is one" (se
     expect_curves(panel, "polygon", "hole", outlines)
   }
 
-  sections = read_sections(draw(outlook, "m/s"))
-  expect sections[sections.size - 1].shapes.count(shape => shape.class == "hole")
-    == min(holes.size, 1)
+  page = read_page(draw(outlook, "m/s"))
+  expect page.legend.shapes.count(shape => shape.class == "hole") == min(holes.size, 1)
 }
 
 // Reads a time in January 1970, such as "Sat 3 Jan, 18:00". With no day, a reader takes it for the
@@ -530,23 +514,23 @@ test "suggestions change no present row or panel, and are in the legend if there
   expect drawn_panels(after).map(panel => panel.shapes)
     == drawn_panels(before).map(panel => panel.shapes)
 
-  (old_page, new_page) = (read_sections(draw(before, "m/s")), read_sections(draw(after, "m/s")))
-  [old_rows, rows] = [old_page[1], new_page[1]].map(section => {
+  (old_page, new_page) = (read_page(draw(before, "m/s")), read_page(draw(after, "m/s")))
+  [old_rows, rows] = [old_page.risks, new_page.risks].map(section => {
     section.shapes
       .filter(shape => shape.group != "advice")
       .map(shape => (shape.class, shape.words, shape.points().map(point => point.0)))
   }) else panic("there are two")
 
   expect rows == old_rows
-  expect new_page[new_page.size - 1].shapes.count(shape => shape.class == "suggested")
-    == min(new_page[1].shapes_of("rect", "suggested").size, 1)
+  expect new_page.legend.shapes.count(shape => shape.class == "suggested")
+    == min(new_page.risks.shapes_of("rect", "suggested").size, 1)
 }
 
 // Words on the left could be any width, so each has to have its line to itself.
 test "no words overlap among the performances, or leave their block" (seed: u16) {
   plan = any_plan(seed)
   picture = draw(plan.outlook(plan.changeover), "m/s", is_brief: each(false, true))
-  (sheet, risks) = (read_style_sheet(picture), read_sections(picture)[1])
+  (sheet, risks) = (read_style_sheet(picture), read_page(picture).risks)
   for column in [margin, layout.figures_left] {
     var bottom = 0.0
     for text in risks.shapes.filter(shape => shape.tag == "text" and shape.number("x") == column) {
@@ -564,18 +548,18 @@ test "no words overlap among the performances, or leave their block" (seed: u16)
 }
 
 // Returns a plan's full page and its brief one, both with suggestions.
-fn full_and_brief(seed: Int) -> (List<Section>, List<Section>) {
+fn full_and_brief(seed: Int) -> (Page, Page) {
   plan = any_plan(seed)
   outlook = plan.outlook(plan.changeover)
-  (read_sections(draw(outlook, "m/s")), read_sections(draw(outlook, "m/s", is_brief: true)))
+  (read_page(draw(outlook, "m/s")), read_page(draw(outlook, "m/s", is_brief: true)))
 }
 
 // Whether a row gives a bare count of 0, as in "0 of 50".
 fn says_clear(row: [Shape]) -> Bool { row.any(shape => shape.words.starts_with("0 of ")) }
 
 // Returns where each row's name is, and then the bottom of their block.
-fn row_edges(page: [Section]) -> List<F64> {
-  rows_in(page).map(row => row[0].number("y")) + [page[1].bottom - page[1].top]
+fn row_edges(page: Page) -> List<F64> {
+  page.rows().map(row => row[0].number("y")) + [page.risks.bottom - page.risks.top]
 }
 
 // Returns the shape with its heights measured from `top`, so that a row that has moved is equal.
@@ -589,7 +573,7 @@ fn Shape.measured_from(self, top: F64) -> Shape {
 
 test "a brief chart has just the rows that aren't clear, as they were, and closed up" (seed: u16) {
   (full, brief) = full_and_brief(seed)
-  (full_rows, rows) = (rows_in(full), rows_in(brief))
+  (full_rows, rows) = (full.rows(), brief.rows())
   (full_edges, edges) = (row_edges(full), row_edges(brief))
   kept = List.filled_by(full_rows.size, at => at).filter(at => not says_clear(full_rows[at]))
   expect rows.size == kept.size
@@ -612,7 +596,7 @@ test "each performance has a row, or is counted in just one line under the headi
   (plan, (full, brief)) = (any_plan(seed), full_and_brief(seed))
   shows = plan.festival.performances
   outside = shows.count(show => show.end < plan.hours.from or plan.hours.to < show.start)
-  for (page, clear) in [(full, 0), (brief, rows_in(full).count(row => says_clear(row)))] {
+  for (page, clear) in [(full, 0), (brief, full.rows().count(row => says_clear(row)))] {
     var lines = List<Text>()
     if clear == 1 { lines.push("1 clear performance is not listed") }
     if clear > 1 { lines.push("{clear} clear performances are not listed") }
@@ -624,10 +608,10 @@ test "each performance has a row, or is counted in just one line under the headi
       lines.push("{outside} other performances are outside the chosen hours")
     }
 
-    words = page[1].words_in("risks")
-    expect words[0] == if outside == shows.size { "No performances" } else { "Performances" }
-    expect words[1] == "Forecasts over the limit of 15 m/s" and words[2..] == lines
-    expect rows_in(page).size + clear + outside == shows.size
+    heading = if outside == shows.size { "No performances" } else { "Performances" }
+    headings: List<Text> = [heading, "Forecasts over the limit of 15 m/s"]
+    expect page.risks.words_in("risks") == headings + lines
+    expect page.rows().size + clear + outside == shows.size
   }
 }
 
@@ -661,11 +645,11 @@ test "the header gives just the hours that were chosen, and so which performance
   seed: u16,
 ) {
   plan = any_plan(seed)
-  page = read_sections(draw(plan.outlook(none), "m/s"))
-  hours = hours_in(page[0])
+  page = read_page(draw(plan.outlook(none), "m/s"))
+  hours = hours_in(page.header)
   expect hours == plan.hours
-  expect page[0].shapes.size == if hours == (Hours {}) { 2 } else { 3 }
-  expect rows_in(page).map(row => row[0].words)
+  expect page.header.shapes.size == if hours == (Hours {}) { 2 } else { 3 }
+  expect page.rows().map(row => row[0].words)
     == plan.festival.performances
       .filter(show => hours.from <= show.end and show.start <= hours.to)
       .map(show => show.name)
@@ -673,20 +657,21 @@ test "the header gives just the hours that were chosen, and so which performance
 
 test "a brief chart has the same header, panels and legend" (seed: u16) {
   (full, brief) = full_and_brief(seed)
-  expect brief.size == full.size
-  for index, section in brief {
-    if section.class == "risks" { continue }
-    expect section.class == full[index].class and section.shapes == full[index].shapes
-    expect section.bottom - section.top == full[index].bottom - full[index].top
-  }
+  [full_blocks, brief_blocks] = [full, brief].map(page => {
+    page.sections()
+      .filter(section => section.class != "risks")
+      .map(section => (section.class, section.shapes, section.bottom - section.top))
+  }) else panic("there are two")
+
+  expect brief_blocks == full_blocks
 }
 
 test "a brief chart never counts a performance as clear unless it's wholly covered" {
   calm = at_times([0, 60, 300], [[1, 1, 1]])
   shows = [show(-30, 30), show(0, 60), show(100, 200), show(400, 500)]
-  risks = read_sections(draw(Outlook(calm, shows, 15), "m/s", is_brief: true))[1]
-  expect risks.words_in("risks")[2..] == ["1 clear performance is not listed"]
-  expect risks.words_in("tally") == [
+  page = read_page(draw(Outlook(calm, shows, 15), "m/s", is_brief: true))
+  expect page.heading_lines() == ["Performances", "1 clear performance is not listed"]
+  expect page.risks.words_in("tally") == [
     "unknown: only partly forecast",
     "unknown: hole in the readings",
     "unknown: outside the forecast",
@@ -695,7 +680,7 @@ test "a brief chart never counts a performance as clear unless it's wholly cover
 
 test "the brief charts that are read back drop rows beside every kind that stays" {
   pages = List
-    .filled_by(256, seed => full_and_brief(seed).1[1])
+    .filled_by(256, seed => full_and_brief(seed).1.risks)
     .map(risks => risks.shapes.map(shape => shape.words).join("\n"))
   shortened = pages.filter(words => words.contains("not listed"))
   expect pages.size - shortened.size >= 10
@@ -721,7 +706,7 @@ test "every mark has a style, and can be seen" {
   picture = chart_with_every_mark()
   sheet = read_style_sheet(picture)
   expect picture.contains(".paper \{ fill: #fff }")
-  for shape in read_sections(picture).flat_map(section => section.shapes) {
+  for shape in read_page(picture).shapes() {
     expect shape.class.words().all(class => sheet.has_class(class))
     look = sheet.look_of(shape)
     expect match shape.tag {
@@ -743,8 +728,7 @@ fn expect_all_unlike(picture: Str, section: Section, classes: [Str]) {
 
 test "marks that mean different things look different" {
   picture = chart_with_every_mark()
-  sections = read_sections(picture)
-  (risks, panels) = (sections[1], sections[2..sections.size - 1])
+  Page { risks, panels, legend, .. } = read_page(picture)
   expect_all_unlike(picture, risks, ["clear", "unknown", "at-risk", "danger", "suggested"])
   expect_all_unlike(picture, risks, ["muted", "strong", "strong danger", "move"])
   for index, panel in panels {
@@ -753,15 +737,13 @@ test "marks that mean different things look different" {
     expect_all_unlike(picture, panel, ["band", "whiskers", "performance", "hole"])
   }
 
-  legend = sections[sections.size - 1]
   expect_all_unlike(picture, legend, ["band", "whiskers", "performance", "hole", "suggested"])
 }
 
 test "each group has a color of its own, in its panel and in the counts" {
   picture = chart_with_every_mark()
   sheet = read_style_sheet(picture)
-  sections = read_sections(picture)
-  (risks, panels) = (sections[1], sections[2..sections.size - 1])
+  Page { risks, panels, .. } = read_page(picture)
   colors = panels.map(panel => sheet.look_of(panel.mark("central")).stroke)
   expect colors.size == 10
   for index, color in colors {
@@ -774,8 +756,8 @@ test "each group has a color of its own, in its panel and in the counts" {
 // The tests above show what each class of shape stands for in a panel.
 test "the legend says truly what each of a panel's marks is, and a suggested slot's" {
   picture = chart_with_every_mark()
-  (sheet, sections) = (read_style_sheet(picture), read_sections(picture))
-  (panel, legend) = (sections[2], sections[sections.size - 1])
+  (sheet, page) = (read_style_sheet(picture), read_page(picture))
+  (panel, legend) = (page.panels[0], page.legend)
   meanings: List<(Text, Text)> = [
     ("central", "most central forecast"),
     ("band", "central half"),
@@ -789,7 +771,7 @@ test "the legend says truly what each of a panel's marks is, and a suggested slo
 
   expect legend.words_in(legend.class).size == meanings.size + 1
   expect sheet.look_of(legend.sample_beside("suggested slot"))
-    == sheet.look_of(sections[1].mark("suggested"))
+    == sheet.look_of(page.risks.mark("suggested"))
   for (class, words) in meanings {
     (mark, sample) = (panel.mark(class), legend.sample_beside(words))
     expect sheet.look_of(sample) == sheet.look_of(mark)
@@ -848,11 +830,11 @@ test "no words crowd others or are hidden, whatever the names and the unit" (see
 test "however wide the words, each name keeps its end and each caption all its words" (seed: u16) {
   (outlook, unit) = wordy_chart(seed)
   names = outlook.ensemble.forecasts.map(forecast => forecast.name)
-  (page, plain_page) = (read_sections(draw(outlook, unit)), read_sections(draw(outlook, "m/s")))
-  for index, section in page {
+  plain_sections = read_page(draw(outlook, "m/s")).sections()
+  for index, section in read_page(draw(outlook, unit)).sections() {
     for group in ["risks", "caption"] {
       expect section.words_in(group).join("").replace(" ", "")
-        == plain_page[index].words_in(group).join("").replace("m/s", unit).replace(" ", "")
+        == plain_sections[index].words_in(group).join("").replace("m/s", unit).replace(" ", "")
     }
 
     for label in section.shapes {

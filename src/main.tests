@@ -3,7 +3,7 @@ import server/scenarios { CommandResult, check_all_or_nothing, read_file, run_co
 import ./helpers/fixtures { any_festival, clock_time }
 import ./helpers/legibility { illegible_words }
 import ./helpers/looks { read_style_sheet }
-import ./helpers/picture { Section, read_sections }
+import ./helpers/picture { HeaderTimes, Page, Section, read_page }
 import ./wind { Minute }
 
 const forecasts_csv = """
@@ -243,8 +243,8 @@ fn saved_picture(wind: Str, shows: Str, options: Str = "", limit: Int = 15) -> T
   picture
 }
 
-fn saved_chart(wind: Str, shows: Str, options: Str = "") -> List<Section> {
-  read_sections(saved_picture(wind, shows, options))
+fn saved_chart(wind: Str, shows: Str, options: Str = "") -> Page {
+  read_page(saved_picture(wind, shows, options))
 }
 
 // Its first step is just 180 minutes, and its third is 181.
@@ -268,17 +268,8 @@ const shows_around_hole = """
   Ferry,2027-07-17 16:01,2027-07-17 17:00
   """
 
-// Returns the look of each performance's slot, with its count.
-fn verdicts(chart: [Section]) -> List<(Text, Text)> {
-  slots = chart[1].shapes.filter(
-    shape => shape.group == "when" and shape.tag == "rect" and shape.class != "danger"
-  )
-  counts = chart[1].words_in("tally")
-  List.filled_by(slots.size, index => (slots[index].class, counts[index]))
-}
-
 test "a performance in a hole between the readings isn't clear" with scenarios {
-  expect verdicts(saved_chart(wind_with_hole, shows_around_hole)) == [
+  expect saved_chart(wind_with_hole, shows_around_hole).verdicts() == [
     ("clear", "0 of 3"),
     ("clear", "0 of 3"),
     ("unknown", "unknown: hole in the readings"),
@@ -289,7 +280,7 @@ test "a performance in a hole between the readings isn't clear" with scenarios {
 }
 
 test "a step that --max-step allows isn't a hole" with scenarios {
-  expect verdicts(saved_chart(wind_with_hole, shows_around_hole, "--max-step 181")) == [
+  expect saved_chart(wind_with_hole, shows_around_hole, "--max-step 181").verdicts() == [
     ("clear", "0 of 3"),
     ("clear", "0 of 3"),
     ("clear", "0 of 3"),
@@ -301,14 +292,13 @@ test "a step that --max-step allows isn't a hole" with scenarios {
 
 // The time axis is 770 wide from 280, for the eight hours from 09:00.
 test "a hole is marked in the panel and the legend, unless --max-step allows it" with scenarios {
-  [_, _, panel, legend] = saved_chart(wind_with_hole, shows_around_hole) else panic("one panel")
-  expect panel.shapes_of("polygon", "hole").map(hole => hole.attributes["points"])
+  chart = saved_chart(wind_with_hole, shows_around_hole)
+  expect chart.only_panel().shapes_of("polygon", "hole").map(hole => hole.attributes["points"])
     == ["665,34 955.4,34 955.4,434 665,434"]
-  expect legend.shapes.any(shape => shape.words == "hole in the readings")
+  expect chart.legend.shapes.any(shape => shape.words == "hole in the readings")
 
-  for section in saved_chart(wind_with_hole, shows_around_hole, "--max-step 181") {
-    expect section.shapes.all(shape => shape.class != "hole" and not shape.words.contains("hole"))
-  }
+  allowed = saved_chart(wind_with_hole, shows_around_hole, "--max-step 181")
+  expect allowed.shapes().all(shape => shape.class != "hole" and not shape.words.contains("hole"))
 }
 
 test "forecasts whose names end alike get different labels" with scenarios {
@@ -319,10 +309,10 @@ test "forecasts whose names end alike get different labels" with scenarios {
     2027-07-17 13:00,4,5,6,7,8
 
     """
-  panel = saved_chart(wind, performances_csv)[2]
+  panel = saved_chart(wind, performances_csv).only_panel()
   expect panel.words_in("entry").filter(words => words.contains("member"))
     == ["…le_member_03", "#2 …member_02", "#4 …member_01", "#1 …member_01", "#5 …member_02"]
-  expect panel.words_in("caption").has("Most central: …ble_member_03")
+  expect panel.caption().central == "…ble_member_03"
 }
 
 const wind_in_two_groups = """
@@ -339,19 +329,20 @@ const shows_past_the_end = """
   """
 
 test "groups that differ by 2.996 aren't said to differ by 3.00 or more" with scenarios {
-  [_, _, first, second, _] =
-    saved_chart(wind_in_two_groups, shows_past_the_end) else panic("two panels")
+  [first, second] =
+    saved_chart(wind_in_two_groups, shows_past_the_end).panels else panic("two panels")
   for panel in [first, second] {
-    expect panel.words_in("caption")[8..]
+    expect panel.caption().differences
       == ["from each other by about 0.00,", "from the rest by 2.99 m/s or more"]
   }
 }
 
 test "a saved chart tells its groups apart, and an unknown slot from a clear one" with scenarios {
   picture = saved_picture(wind_in_two_groups, shows_past_the_end)
-  (sheet, sections) = (read_style_sheet(picture), read_sections(picture))
-  [_, risks, first, second, _] = sections else panic("two panels")
-  expect verdicts(sections) == [("clear", "0 of 10"), ("unknown", "unknown: only partly forecast")]
+  (sheet, chart) = (read_style_sheet(picture), read_page(picture))
+  [first, second] = chart.panels else panic("two panels")
+  risks = chart.risks
+  expect chart.verdicts() == [("clear", "0 of 10"), ("unknown", "unknown: only partly forecast")]
   expect sheet.look_of(risks.mark("clear")).is_unlike(sheet.look_of(risks.mark("unknown")))
   expect sheet.look_of(first.mark("central")).is_unlike(sheet.look_of(second.mark("central")))
   expect [first, second].all(panel => sheet.look_of(panel.mark("limit")).has_line())
@@ -359,7 +350,7 @@ test "a saved chart tells its groups apart, and an unknown slot from a clear one
 
 test "the legend's thick line is the most central, and its dotted one the average" with scenarios {
   picture = saved_picture(wind_in_two_groups, shows_past_the_end)
-  (sheet, legend) = (read_style_sheet(picture), read_sections(picture)[4])
+  (sheet, legend) = (read_style_sheet(picture), read_page(picture).legend)
   lines = legend.shapes.filter(shape => shape.tag == "polyline").map(line => sheet.look_of(line))
   central = sheet.look_of(legend.sample_beside("most central forecast"))
   average = sheet.look_of(legend.sample_beside("average of all forecasts"))
@@ -396,59 +387,55 @@ const shows_day_and_night = """
 // The options for these times on 17 July.
 fn between(from: Str, to: Str) -> Text { "--from '2027-07-17 {from}' --to '2027-07-17 {to}'" }
 
-fn names_in(chart: [Section]) -> List<Text> {
-  chart[1].shapes
-    .filter(shape => shape.group == "when" and shape.class == "strong")
-    .map(name => name.words)
-}
-
 // Returns a panel's central forecast, and the names in its ranking.
 fn story_of(panel: Section) -> (Text, Text) {
   names = panel.words_in("entry").filter(words => words[0] is 'a' | 'b')
-  (panel.words_in("caption")[2].trim_prefix("Most central: "), names.sorted().join(" "))
+  (panel.caption().central, names.sorted().join(" "))
 }
 
 test "the hours show the day's two stories, and count from readings that aren't drawn"
     with scenarios {
-  expect saved_chart(wind_day_and_night, shows_day_and_night).size == 4
+  expect saved_chart(wind_day_and_night, shows_day_and_night).panels.size == 1
 
   chart = saved_chart(wind_day_and_night, shows_day_and_night, between("10:30", "17:30"))
-  [header, risks, first, second, _] = chart else panic("two panels")
-  expect header.words_in("header")[1]
+  [first, second] = chart.panels else panic("two panels")
+  expect chart.header_times().drawn
     == "From Saturday 17 July 2027 at 10:00 to Saturday 17 July 2027 at 18:00"
   expect story_of(first) == ("a3", "a1 a2 a3 a4 a5")
     and story_of(second) == ("b3", "b1 b2 b3 b4 b5")
-  expect chart.all(section => section.shapes.all(shape => shape.class != "hole"))
-  expect names_in(chart) == ["Choir", "Brass", "Marathon"]
-  expect risks.words_in("tally") == ["5 of 10", "5 of 10", "3 of 10"]
-  expect risks.shapes.filter(shape => shape.class.starts_with("tinted")).map(bar => bar.tooltip)
+  expect chart.shapes().all(shape => shape.class != "hole")
+  expect chart.names() == ["Choir", "Brass", "Marathon"]
+  expect chart.risks.words_in("tally") == ["5 of 10", "5 of 10", "3 of 10"]
+  expect chart.risks.shapes
+      .filter(shape => shape.class.starts_with("tinted"))
+      .map(bar => bar.tooltip)
     == ["Group A: 5 of 5", "Group B: 5 of 5", "Group A: 2 of 5", "Group B: 1 of 5"]
-  expect risks.words_in("risks").has("3 other performances are outside the chosen hours")
+  expect chart.risks.words_in("risks").has("3 other performances are outside the chosen hours")
 }
 
 test "without --to, the hours run on past the forecasts" with scenarios {
   chart = saved_chart(wind_day_and_night, shows_day_and_night, "--from '2027-07-17 22:00'")
-  [header, risks, panel, _] = chart else panic("one panel")
-  expect header.words_in("header")[1]
+  panel = chart.only_panel()
+  expect chart.header_times().drawn
     == "From Saturday 17 July 2027 at 22:00 to Sunday 18 July 2027 at 06:00"
   expect story_of(panel).0 == "b3"
   expect panel.shapes_of("polygon", "hole").map(hole => hole.attributes["points"])
     == ["472.5,34 1050,34 1050,434 472.5,434"]
-  expect names_in(chart) == ["Marathon", "Ferry", "Breakfast"]
-  expect risks.words_in("tally") == ["3 of 10", "4 of 10", "unknown: outside the forecast"]
-  expect risks.words_in("risks").has("3 other performances are outside the chosen hours")
+  expect chart.names() == ["Marathon", "Ferry", "Breakfast"]
+  expect chart.risks.words_in("tally") == ["3 of 10", "4 of 10", "unknown: outside the forecast"]
+  expect chart.risks.words_in("risks").has("3 other performances are outside the chosen hours")
 }
 
 test "without --from, the hours begin before the forecasts" with scenarios {
   chart = saved_chart(wind_day_and_night, shows_day_and_night, "--to ' 2027-07-17T23:00:00'")
-  expect names_in(chart) == ["Dawn", "Choir", "Brass", "Marathon", "Ferry"]
-  expect chart[1].words_in("risks").has("1 other performance is outside the chosen hours")
+  expect chart.names() == ["Dawn", "Choir", "Brass", "Marathon", "Ferry"]
+  expect chart.risks.words_in("risks").has("1 other performance is outside the chosen hours")
 }
 
 test "hours inside a hole draw the hole, even with no performances" with scenarios {
   chart = saved_chart(wind_with_hole, shows_around_hole, between("13:10", "13:20"))
-  expect chart[2].shapes_of("polygon", "hole").size == 1
-  expect chart[1].words_in("risks") == [
+  expect chart.only_panel().shapes_of("polygon", "hole").size == 1
+  expect chart.risks.words_in("risks") == [
     "No performances",
     "Forecasts over the limit of 15 m/s",
     "6 other performances are outside the chosen hours",
@@ -531,21 +518,12 @@ const shows_in_the_afternoon = """
   Ferry,2027-07-17 20:05,2027-07-17 21:00
   """
 
-// Returns the words in the performances' rows, without their present times.
-fn plan_in(chart: [Section]) -> List<Text> {
-  chart[1].shapes
-    .filter(
-      shape => shape.tag == "text" and shape.group != "risks" and shape.class != "small muted"
-    )
-    .map(shape => shape.words)
-}
-
 // The time axis is 770 wide from 280, for the eight hours from 12:00.
 test "the highest count gets the calmest slot, and each slot is marked" with scenarios {
   options = "{between("12:00", "20:00")} --suggest"
   chart = saved_chart(wind_in_the_afternoon, shows_in_the_afternoon, options)
-  [_, risks, _, legend] = chart else panic("one panel")
-  expect plan_in(chart) == [
+  expect chart.panels.size == 1
+  expect chart.row_words() == [
     "Choir",
     "0 of 3",
     "Brass",
@@ -556,16 +534,18 @@ test "the highest count gets the calmest slot, and each slot is marked" with sce
     "move to Sat 17 Jul, 18:30 to 19:30: 0 of 3",
   ]
 
-  expect verdicts(chart).map(verdict => verdict.0) == ["clear", "at-risk", "at-risk"]
-  expect risks.shapes_of("rect", "suggested").map(slot => (slot.number("x"), slot.number("width")))
+  expect chart.verdicts().map(verdict => verdict.0) == ["clear", "at-risk", "at-risk"]
+  expect chart.risks.shapes_of("rect", "suggested")
+      .map(slot => (slot.number("x"), slot.number("width")))
     == [(713.1, 96.3), (905.6, 96.3)]
-  expect legend.sample_beside("suggested slot").class == "suggested"
-  expect risks.words_in("risks").has("1 other performance is outside the chosen hours")
+  expect chart.legend.sample_beside("suggested slot").class == "suggested"
+  expect chart.risks.words_in("risks").has("1 other performance is outside the chosen hours")
 }
 
 test "with no changeover, a slot may start as another performance ends" with scenarios {
   options = "{between("12:00", "20:00")} --suggest --changeover 0"
-  expect saved_chart(wind_in_the_afternoon, shows_in_the_afternoon, options)[1].words_in("advice")
+  expect saved_chart(wind_in_the_afternoon, shows_in_the_afternoon, options).risks
+      .words_in("advice")
     == ["move to Sat 17 Jul, 13:30 to 14:30: 0 of 3", "move to Sat 17 Jul, 18:30 to 19:30: 0 of 3"]
 }
 
@@ -573,7 +553,7 @@ test "the changeover is 15 minutes unless it's given" with scenarios {
   (end, slot) = each(("13:15", "13:30 to 14:30"), ("13:16", "16:30 to 17:30"))
   shows = shows_in_the_afternoon.replace("13:30", end)
   chart = saved_chart(wind_in_the_afternoon, shows, "{between("12:00", "20:00")} --suggest")
-  expect chart[1].words_in("advice")[0].contains(slot)
+  expect chart.risks.words_in("advice")[0].contains(slot)
 }
 
 test "an unlisted performance rules out a slot, and the earlier of two as near wins"
@@ -601,7 +581,7 @@ test "an unlisted performance rules out a slot, and the earlier of two as near w
     Choir,2027-07-17 11:30,2027-07-17 12:30
     Orchard,2027-07-17 17:30,2027-07-17 18:30
     """
-  expect plan_in(saved_chart(wind, shows, "{between("10:30", "22:00")} --suggest")) == [
+  expect saved_chart(wind, shows, "{between("10:30", "22:00")} --suggest").row_words() == [
     "Choir",
     "1 of 3",
     "move to Sat 17 Jul, 12:30 to 13:30: 0 of 3",
@@ -628,11 +608,11 @@ test "a slot in a hole or outside the forecasts is never suggested" with scenari
     Tides,2027-07-17 16:00,2027-07-17 16:30
     """
   chart = saved_chart(wind, shows, "{between("09:00", "21:00")} --suggest")
-  expect chart[0].words_in("header")[1]
+  expect chart.header_times().drawn
     == "From Saturday 17 July 2027 at 10:00 to Saturday 17 July 2027 at 18:00"
-  expect plan_in(chart)
+  expect chart.row_words()
     == ["Choir", "1 of 3", "no calmer slot", "Tides", "unknown: hole in the readings"]
-  for shape in chart.flat_map(section => section.shapes) {
+  for shape in chart.shapes() {
     expect shape.class != "suggested" and shape.words != "suggested slot"
   }
 }
@@ -676,45 +656,41 @@ const shows_for_the_meeting = """
   Ferry,2027-07-17 18:30,2027-07-17 19:30
   """
 
-fn meeting_chart(options: Str, limit: Int = 15) -> List<Section> {
-  read_sections(saved_picture(wind_for_the_meeting, shows_for_the_meeting, options, limit))
-}
-
-// Returns the heading above the performances, and then the lines under it.
-fn heading_in(chart: [Section]) -> List<Text> {
-  chart[1].words_in("risks").filter(words => not words.starts_with("Forecasts over the limit"))
+fn meeting_chart(options: Str, limit: Int = 15) -> Page {
+  read_page(saved_picture(wind_for_the_meeting, shows_for_the_meeting, options, limit))
 }
 
 test "--brief counts the clear performances in one line, and still shades them" with scenarios {
   chart = meeting_chart("--brief")
-  expect heading_in(chart) == ["Performances", "3 clear performances are not listed"]
-  expect plan_in(chart) == ["Tides", "2 of 3", "Ferry", "1 of 3"]
-  expect chart[2].shapes_of("rect", "performance").size == 5
+  expect chart.heading_lines() == ["Performances", "3 clear performances are not listed"]
+  expect chart.row_words() == ["Tides", "2 of 3", "Ferry", "1 of 3"]
+  expect chart.only_panel().shapes_of("rect", "performance").size == 5
 }
 
 test "without --brief, every performance has a row, above the same panel" with scenarios {
   (full, brief) = (meeting_chart(""), meeting_chart("--brief"))
-  expect heading_in(full) == ["Performances"]
-  expect names_in(full) == ["Choir", "Brass", "Tides", "Orchard", "Ferry"]
-  expect full[3].bottom > brief[3].bottom and full[2].shapes == brief[2].shapes
+  expect full.heading_lines() == ["Performances"]
+  expect full.names() == ["Choir", "Brass", "Tides", "Orchard", "Ferry"]
+  expect full.legend.bottom > brief.legend.bottom
+  expect full.only_panel().shapes == brief.only_panel().shapes
 }
 
 test "the heading stays if --brief leaves no row" with scenarios {
   chart = meeting_chart("--brief", limit: 20)
-  expect heading_in(chart) == ["Performances", "5 clear performances are not listed"]
-  expect plan_in(chart) == []
+  expect chart.heading_lines() == ["Performances", "5 clear performances are not listed"]
+  expect chart.row_words() == []
 }
 
 test "--brief changes nothing if no performance is clear" with scenarios {
   chart = meeting_chart("--brief", limit: 4)
-  expect heading_in(chart) == ["Performances"] and chart == meeting_chart("", limit: 4)
-  expect chart[1].words_in("tally") == ["3 of 3", "3 of 3", "3 of 3", "3 of 3", "3 of 3"]
+  expect chart.heading_lines() == ["Performances"] and chart == meeting_chart("", limit: 4)
+  expect chart.risks.words_in("tally") == ["3 of 3", "3 of 3", "3 of 3", "3 of 3", "3 of 3"]
 }
 
 test "a clear performance outside the hours is only counted as outside them" with scenarios {
   chart = meeting_chart("--brief {between("14:30", "20:00")}")
-  expect names_in(chart) == ["Tides", "Ferry"]
-  expect heading_in(chart) == [
+  expect chart.names() == ["Tides", "Ferry"]
+  expect chart.heading_lines() == [
     "Performances",
     "1 clear performance is not listed",
     "2 other performances are outside the chosen hours",
@@ -723,8 +699,8 @@ test "a clear performance outside the hours is only counted as outside them" wit
 
 test "a suggested slot keeps away from performances that have no row" with scenarios {
   chart = meeting_chart("--brief {between("10:00", "20:00")} --suggest")
-  expect heading_in(chart) == ["Performances", "3 clear performances are not listed"]
-  expect plan_in(chart) == [
+  expect chart.heading_lines() == ["Performances", "3 clear performances are not listed"]
+  expect chart.row_words() == [
     "Tides",
     "2 of 3",
     "move to Sat 17 Jul, 11:45 to 12:45: 0 of 3",
@@ -736,18 +712,18 @@ test "a suggested slot keeps away from performances that have no row" with scena
 
 test "a brief chart of no performances has no line under its heading" with scenarios {
   chart = saved_chart(wind_for_the_meeting, "name,start,end\n", "--brief")
-  expect heading_in(chart) == ["No performances"]
+  expect chart.heading_lines() == ["No performances"]
 }
 
 test "--brief keeps the row of a performance in a hole, unless --max-step allows it"
     with scenarios {
   chart = saved_chart(wind_with_hole, shows_around_hole, "--brief")
-  expect heading_in(chart) == ["Performances", "2 clear performances are not listed"]
-  expect plan_in(chart)[..2] == ["Tides", "unknown: hole in the readings"]
+  expect chart.heading_lines() == ["Performances", "2 clear performances are not listed"]
+  expect chart.row_words()[..2] == ["Tides", "unknown: hole in the readings"]
 
   allowed = saved_chart(wind_with_hole, shows_around_hole, "--brief --max-step 181")
-  expect heading_in(allowed) == ["Performances", "3 clear performances are not listed"]
-  expect names_in(allowed) == ["Orchard", "Parade", "Ferry"]
+  expect allowed.heading_lines() == ["Performances", "3 clear performances are not listed"]
+  expect allowed.names() == ["Orchard", "Parade", "Ferry"]
 }
 
 test "--brief is in the help, and takes no value" with scenarios {
@@ -798,30 +774,34 @@ const shows_after_noon = """
 
 test "the header gives the chosen hours, below those that are drawn" with scenarios {
   chart = saved_chart(wind_after_noon, shows_after_noon, "{between("14:00", "17:00")} --brief")
-  expect chart[0].words_in("header")[1..] == [
-    "From Saturday 17 July 2027 at 12:00 to Saturday 17 July 2027 at 18:00",
-    "Chosen hours: from Saturday 17 July 2027 at 14:00 to Saturday 17 July 2027 at 17:00",
+  expect chart.header_times() == HeaderTimes {
+    drawn: "From Saturday 17 July 2027 at 12:00 to Saturday 17 July 2027 at 18:00",
+    chosen: "Chosen hours: from Saturday 17 July 2027 at 14:00 to Saturday 17 July 2027 at 17:00",
+  }
+
+  expect chart.row_words() == []
+  expect chart.heading_lines() == [
+    "Performances",
+    "1 clear performance is not listed",
+    "1 other performance is outside the chosen hours",
   ]
-  expect plan_in(chart) == []
-  expect heading_in(chart)[1..]
-    == ["1 clear performance is not listed", "1 other performance is outside the chosen hours"]
 }
 
 test "with --to alone, the header says what the hours run up to" with scenarios {
   chart = saved_chart(wind_after_noon, shows_after_noon, "--to '2027-07-17 15:15'")
-  expect chart[0].words_in("header")[1..] == [
-    "From Saturday 17 July 2027 at 12:00 to Saturday 17 July 2027 at 18:00",
-    "Chosen hours: up to Saturday 17 July 2027 at 15:15",
-  ]
-  expect plan_in(chart) == ["Brass", "1 of 1"]
-  expect heading_in(chart)[1..] == ["1 other performance is outside the chosen hours"]
+  expect chart.header_times() == HeaderTimes {
+    drawn: "From Saturday 17 July 2027 at 12:00 to Saturday 17 July 2027 at 18:00",
+    chosen: "Chosen hours: up to Saturday 17 July 2027 at 15:15",
+  }
+
+  expect chart.row_words() == ["Brass", "1 of 1"]
+  expect chart.heading_lines()
+    == ["Performances", "1 other performance is outside the chosen hours"]
 }
 
 test "the chosen hours are as they were given, however far beyond the forecasts" with scenarios {
   options = "--from '0001-01-01 00:00' --to '9999-12-31 23:59'"
-  [_, _, chosen] = saved_chart(wind_after_noon, shows_after_noon, options)[0].words_in("header")
-    else panic("the header has three lines")
-  expect chosen
+  expect saved_chart(wind_after_noon, shows_after_noon, options).header_times().chosen
     == "Chosen hours: from Monday 1 January 0001 at 00:00 to Friday 31 December 9999 at 23:59"
 }
 
@@ -845,7 +825,7 @@ test "a column for the mean is refused, and doesn't become the central line" wit
 test "forecasts with no last line end get a warning, and the same chart" with scenarios {
   wind = "time,m1,m2,m3\n2027-07-17 10:00,5,5,5\n2027-07-17 11:00,5,5,1"
   whole = saved_picture("{wind}\n", choir_alone)
-  expect plan_in(read_sections(whole)) == ["Choir", "0 of 3"]
+  expect read_page(whole).row_words() == ["Choir", "0 of 3"]
   with_tool(() => {
     write_file("wind.csv", wind)
     write_file("shows.csv", choir_alone)
@@ -864,9 +844,9 @@ test "whole files get no warning, with quoted cells and 'mean' early in a name" 
   shows = "name,start,end,stage\n\"Choir, Junior\",2027-07-17 10:30,2027-07-17 11:00,\"\"\"\"\n"
     + "Brass,2027-07-17 11:30,2027-07-17 12:00,\"\"\"\""
   chart = saved_chart(wind, shows)
-  expect chart[0].words_in("header").size == 2
-  expect plan_in(chart) == ["Choir, Junior", "0 of 3", "Brass", "1 of 3"]
-  expect chart[2].words_in("caption").has("Most central: mean_wind_02")
+  expect chart.header_times().chosen is none
+  expect chart.row_words() == ["Choir, Junior", "0 of 3", "Brass", "1 of 3"]
+  expect chart.only_panel().caption().central == "mean_wind_02"
 }
 
 // Nothing shows that a file was cut between its rows, or in what follows the last.
@@ -915,18 +895,22 @@ test "long names in capitals keep clear of their scores" with scenarios {
   wind = five_members("ECMWF_MEMBER_", ["5,6,7,8,9", "5,6,7,8,9", "5,6,7,8,9"])
   picture = saved_picture(wind, choir_alone)
   expect illegible_words(picture) == []
-  expect read_sections(picture)[2].words_in("entry").map(words => words.last_bytes(5)).join(" ")
+  expect read_page(picture)
+      .only_panel()
+      .words_in("entry")
+      .map(words => words.last_bytes(5))
+      .join(" ")
     == "1 67% ER_03 2 50% ER_02 3 50% ER_04 4 0% ER_01 5 0% ER_05"
 }
 
 test "a stray's name, the word 'stray' and its score keep clear of each other" with scenarios {
   wind = five_members("ECMWF_ENS_MEMBER_", ["5,5,5,5,5", "5,5,5,5,20", "5,5,5,5,5"])
   picture = saved_picture(wind, choir_alone)
-  chart = read_sections(picture)
+  chart = read_page(picture)
   expect illegible_words(picture) == []
-  expect chart[2].words_in("entry").map(words => words.last_bytes(5)).join(" ")
+  expect chart.only_panel().words_in("entry").map(words => words.last_bytes(5)).join(" ")
     == "1 100% ER_01 2 100% ER_02 3 100% ER_03 4 100% ER_04 5 50% stray ER_05"
-  expect plan_in(chart) == ["Choir", "1 of 5"]
+  expect chart.row_words() == ["Choir", "1 of 5"]
 }
 
 test "two strays that peak an hour apart don't have their names overlap" with scenarios {
@@ -938,8 +922,8 @@ test "two strays that peak an hour apart don't have their names overlap" with sc
 test "a caption can be read to its end, with the unit spelled out" with scenarios {
   picture = saved_picture(wind_in_two_groups, shows_past_the_end, "--unit 'kilometres per hour'")
   expect illegible_words(picture) == []
-  expect read_sections(picture)[2]
-    .words_in("caption")
+  expect read_page(picture).panels[0]
+    .caption().differences
     .join(" ")
     .ends_with("from the rest by 2.99 kilometres per hour or more")
 }

@@ -1,7 +1,7 @@
 // Finds the words on a chart that can't be read, for the other tests. It measures them by the
 // chart's own style sheet, and shares no widths with the code that lays them out.
 import ./looks { StyleSheet, read_style_sheet }
-import ./picture { Shape, read_sections }
+import ./picture { Shape, read_page }
 
 // Helvetica's widths from the space to the tilde, in thousandths of the font's size.
 const regular_widths = """
@@ -86,7 +86,7 @@ fn Bounds.is_under(self, mark: Shape) -> Bool {
 pub fn illegible_words(picture: Str) -> List<Text> {
   sheet = read_style_sheet(picture)
   var faults = List<Text>()
-  for section in read_sections(picture) {
+  for section in read_page(picture).sections() {
     var drawn = List<(Text, Bounds)>()
     for shape in section.shapes {
       if shape.tag != "text" {

@@ -28,7 +28,7 @@ fn attributes_of(tag: Str) -> Map<Text, Text> {
 
 data OpenGroup { class: Text = "", tooltip: Text = "" }
 
-pub fn read_sections(svg: Str) -> List<Section> {
+fn read_sections(svg: Str) -> List<Section> {
   var sections = List<Section>(), open: List<OpenGroup> = [OpenGroup {}], page_height = 0.0
   for piece in svg.split('<') {
     (tag, some(words)) = piece.cut('>') else continue
@@ -65,6 +65,113 @@ pub fn read_sections(svg: Str) -> List<Section> {
   }
 
   sections
+}
+
+// The blocks of a chart, from the top down. `risks` has the performances' rows.
+pub data Page { header: Section, risks: Section, panels: List<Section>, legend: Section }
+
+pub fn read_page(svg: Str) -> Page {
+  var panels = read_sections(svg)
+  (header, risks) = (panels.remove(0), panels.remove(0))
+  legend = panels.pop() else panic("there's no legend")
+  expect header.class == "header" and risks.class == "risks" and legend.class.starts_with("legend")
+  expect panels.size > 0 and panels.all(panel => panel.class.starts_with("panel"))
+  Page { header, risks, panels, legend }
+}
+
+pub fn Page.sections(self) -> List<Section> { [@header, @risks] + @panels + [@legend] }
+
+pub fn Page.shapes(self) -> List<Shape> { @sections().flat_map(section => section.shapes) }
+
+pub fn Page.only_panel(self) -> Section {
+  [panel] = @panels else panic("there are {@panels.size} panels")
+  panel
+}
+
+// The header's lines below the headline: the times that are drawn, and any hours that were chosen.
+pub data HeaderTimes { drawn: Text, chosen: Text? }
+
+pub fn Page.header_times(self) -> HeaderTimes {
+  match @header.words_in("header") {
+    [_, drawn] => HeaderTimes { drawn, chosen: none }
+    [_, drawn, chosen] => HeaderTimes { drawn, chosen }
+    else => panic("a header has two or three lines")
+  }
+}
+
+// Returns the heading above the performances, and then the lines under it.
+pub fn Page.heading_lines(self) -> List<Text> {
+  @risks.words_in("risks").filter(words => not words.starts_with("Forecasts over the limit"))
+}
+
+// Returns the name in each performance's row.
+pub fn Page.names(self) -> List<Text> {
+  @risks.shapes
+    .filter(shape => shape.group == "when" and shape.class == "strong")
+    .map(name => name.words)
+}
+
+// Returns the look of each performance's box, with its count.
+pub fn Page.verdicts(self) -> List<(Text, Text)> {
+  boxes = @risks.shapes.filter(
+    shape => shape.group == "when" and shape.tag == "rect" and shape.class != "danger"
+  )
+  counts = @risks.words_in("tally")
+  List.filled_by(boxes.size, index => (boxes[index].class, counts[index]))
+}
+
+// Returns the words in the performances' rows, without their present times.
+pub fn Page.row_words(self) -> List<Text> {
+  @risks.shapes
+    .filter(
+      shape => shape.tag == "text" and shape.group != "risks" and shape.class != "small muted"
+    )
+    .map(shape => shape.words)
+}
+
+// Returns the shapes in each performance's row, which starts with a name such as "Show 1".
+pub fn Page.rows(self) -> List<List<Shape>> {
+  var rows = List<List<Shape>>()
+  for shape in @shapes() {
+    if shape.words.starts_with("Show ") { rows.push([]) }
+    if shape.group is "when" | "tally" | "advice" { rows[rows.size - 1].push(shape) }
+  }
+
+  rows
+}
+
+// A panel's caption. Each list has the lines under one of its leads, which are in bold.
+pub data Caption {
+  heading: Text,
+  share: Text,
+  central: Text,            // The label after "Most central: ".
+  peak: List<Text>,         // Under that label.
+  peak_range: List<Text>,   // Under "The peaks range".
+  differences: List<Text>,  // Under "The curves differ", which a lone panel doesn't have.
+}
+
+pub fn Section.caption(self) -> Caption {
+  var shapes = @shapes.filter(shape => shape.group == "caption")
+  (heading, share) = (shapes.remove(0).words, shapes.remove(0).words)
+  var leads = List<Text>(), lines = Map<Text, List<Text>>()
+  for shape in shapes {
+    if shape.class == "strong" {
+      leads.push(shape.words)
+    } else {
+      lines.get_or_insert(leads[leads.size - 1], []).push(shape.words)
+    }
+  }
+
+  expect leads == lines.keys()
+  expect leads[1..] is ["The peaks range"] | ["The peaks range", "The curves differ"]
+  Caption {
+    heading,
+    share,
+    central: leads[0].strip_prefix("Most central: ") else panic("'{leads[0]}' comes first"),
+    peak: lines[leads[0]],
+    peak_range: lines["The peaks range"],
+    differences: lines.get("The curves differ") else [],
+  }
 }
 
 pub fn Section.shapes_of(self, tag: Str, class: Str) -> List<Shape> {
