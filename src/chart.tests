@@ -1,14 +1,13 @@
 import random
-import time
 import ./box_plot { Span }
 import ./helpers/fixtures {
-  any_festival, any_plan, at_times, clock_time, hourly, similar_names, steady,
+  any_festival, any_plan, at_times, clock_time, hourly, show, similar_names, steady,
 }
 import ./helpers/legibility { illegible_words }
 import ./limit { Coverage, Performance }
 import ./helpers/looks { contrast, faint, plain, read_style_sheet, white }
 import ./outlook { Panel, Separation }
-import ./helpers/picture { Page, Section, Shape, is_near, read_page }
+import ./helpers/picture { Page, Section, Shape, is_near, minute_of_day, read_page }
 import ./wind { Ensemble, Forecast, Speed, Thousandths }
 
 fn chart_of(ensemble: Ensemble, performances: [Performance] = []) -> Text {
@@ -32,8 +31,6 @@ test "each group has a panel, up to the most that there can be" {
   expect picture.count("class='panel ") == groups
   expect picture.contains(".group{groups - 1} ")
 }
-
-fn show(start: Int, end: Int) -> Performance { Performance { name: "Show", start, end } }
 
 test "a performance's count takes in every group, and the strays" {
   picture = chart_of(steady([12, 13, 14, 15, 16, 60, 61, 62, 63, 64, 80]), [show(0, 60)])
@@ -66,13 +63,7 @@ test "a panel gives the range of its peaks, and names a stray at its crest" {
   expect picture.contains("x='1020' y='48'>f4<")
 }
 
-// The tests below read generated charts back, and compare them with the outlook's proved figures.
-fn any_outlook(seed: Int) -> Outlook {
-  festival = any_festival(seed)
-  Outlook(festival.ensemble, festival.performances, festival.wind_limit, festival.max_step)
-}
-
-// Returns the readings on each side of each hole in that outlook.
+// Returns the readings on each side of each hole in that festival.
 fn expected_holes(seed: Int) -> List<(Minute, Minute)> {
   festival = any_festival(seed)
   times = festival.ensemble.times
@@ -112,7 +103,7 @@ fn expect_curves(panel: Section, tag: Str, class: Str, curves: List<Curve>) {
 }
 
 test "each panel has its own group's lines and bands, where its axes say" (seed: u8) {
-  outlook = any_outlook(seed)
+  outlook = any_festival(seed).outlook()
   Ensemble { times, forecasts } = copy outlook.ensemble
   (start, end, wind_limit) = (F64(times[0]), F64(times[times.size - 1]), F64(outlook.wind_limit))
   average = List.filled_by(times.size, step => {
@@ -133,7 +124,7 @@ test "each panel has its own group's lines and bands, where its axes say" (seed:
 }
 
 test "the panels share even axes, which have room for the limit and every forecast" (seed: u8) {
-  outlook = any_outlook(seed)
+  outlook = any_festival(seed).outlook()
   panels = drawn_panels(outlook)
   (minutes, speeds) = panels[0].scales()
   expect panels.all(panel => panel.scales() == (minutes, speeds))
@@ -147,7 +138,7 @@ test "the panels share even axes, which have room for the limit and every foreca
 }
 
 test "nothing is drawn off the page, or reaches into another block" (seed: u8) {
-  for section in read_page(draw(any_outlook(seed), "m/s")).sections() {
+  for section in read_page(draw(any_festival(seed).outlook(), "m/s")).sections() {
     for (x, y) in section.shapes.flat_map(shape => shape.points()) {
       expect 0.0 <= x <= page_width and 0.0 <= y <= section.bottom - section.top
     }
@@ -158,7 +149,7 @@ test "nothing is drawn off the page, or reaches into another block" (seed: u8) {
 fn plainly(speed: Speed) -> Text { "{F64(speed)}" }
 
 test "each caption is about its own panel" (seed: u8) {
-  outlook = any_outlook(seed)
+  outlook = any_festival(seed).outlook()
   for index, drawn in drawn_panels(outlook) {
     Panel { group, plot, separation, .. } = copy outlook.panels[index]
     central = plot.ranking[0].forecast
@@ -227,7 +218,7 @@ test "a caption's 'or more' is true, and never looks less than the difference wi
 }
 
 test "each ranking lists its own group in order, and marks its central half and strays" (seed: u8) {
-  outlook = any_outlook(seed)
+  outlook = any_festival(seed).outlook()
   for index, drawn in drawn_panels(outlook) {
     plot = outlook.panels[index].plot
     (times, count) = (outlook.ensemble.times, plot.ranking.size)
@@ -255,7 +246,7 @@ test "each ranking lists its own group in order, and marks its central half and 
 }
 
 test "a ranking's bars are as long as its scores, with the central half in one column" (seed: u8) {
-  outlook = any_outlook(seed)
+  outlook = any_festival(seed).outlook()
   for index, drawn in drawn_panels(outlook) {
     ranking = outlook.panels[index].plot.ranking
     bars = drawn.shapes.filter(shape => shape.group == "entry" and shape.tag == "rect")
@@ -316,7 +307,7 @@ test "each forecast's label, wherever it's drawn, can only be read as its own" (
 }
 
 test "the headings give the forecasts, the stories, their times and the limit" (seed: u8) {
-  outlook = any_outlook(seed)
+  outlook = any_festival(seed).outlook()
   page = read_page(draw(outlook, "m/s"))
   (ensemble, stories) = (outlook.ensemble, outlook.panels.size)
   forecasts = ensemble.forecasts.size.with_noun("wind forecast", "wind forecasts")
@@ -343,7 +334,7 @@ fn drawn_rows(outlook: Outlook) -> List<List<Shape>> {
 }
 
 test "each performance has its count, and only looks clear if it's covered and calm" (seed: u8) {
-  outlook = any_outlook(seed)
+  outlook = any_festival(seed).outlook()
   (times, total) = (outlook.ensemble.times, outlook.ensemble.forecasts.size)
   (first, last, holes) = (times[0], times[times.size - 1], expected_holes(seed))
   for index, row in drawn_rows(outlook) {
@@ -374,7 +365,7 @@ test "each performance has its count, and only looks clear if it's covered and c
 }
 
 test "a count's bar has each panel's share, end to end, in that panel's color" (seed: u8) {
-  outlook = any_outlook(seed)
+  outlook = any_festival(seed).outlook()
   headings = drawn_panels(outlook).map(panel => panel.caption().heading)
   for index, row in drawn_rows(outlook) {
     var bars = row.filter(shape => shape.class.starts_with("tinted")), left = layout.figures_left
@@ -394,7 +385,7 @@ test "a count's bar has each panel's share, end to end, in that panel's color" (
 }
 
 test "a performance is marked at its times, in its row and in every panel" (seed: u8) {
-  outlook = any_outlook(seed)
+  outlook = any_festival(seed).outlook()
   (first, last) = (outlook.ensemble.start(), outlook.ensemble.end())
   rows = drawn_rows(outlook)
   for index, risk in outlook.risks {
@@ -418,7 +409,7 @@ test "a performance is marked at its times, in its row and in every panel" (seed
 }
 
 test "each hole is marked in every panel, and in the legend if there is one" (seed: u8) {
-  (outlook, holes) = (any_outlook(seed), expected_holes(seed))
+  (outlook, holes) = (any_festival(seed).outlook(), expected_holes(seed))
   for panel in drawn_panels(outlook) {
     ticks = panel.scales().1.ticks
     top = ticks[ticks.size - 1].0
@@ -445,11 +436,6 @@ fn read_time(words: Str, previous: Int) -> Int {
   (date - 1) * 24 * 60 + minute_of_day(clock)
 }
 
-fn minute_of_day(clock: Str) -> Int {
-  shown = time.TimeOfDay.parse(clock) else panic("'{clock}' isn't a time of day")
-  shown.hour * 60 + shown.minute
-}
-
 type WithinTwoWeeks = Int where 1 <= it <= 14 * 24 * 60
 
 test "a row's words give just when its performance starts and ends, however long it is" (
@@ -465,7 +451,7 @@ test "a row's words give just when its performance starts and ends, however long
 }
 
 test "the charts that are read back have every kind of panel and count" {
-  outlooks = List.filled_by(256, seed => any_outlook(seed))
+  outlooks = List.filled_by(256, seed => any_festival(seed).outlook())
   later_panels = outlooks.flat_map(outlook => copy outlook.panels[1..])
   expect outlooks.any(outlook => outlook.ensemble.forecasts.size == 1)
   expect outlooks.count(outlook => outlook.panels.size >= 3) >= 10
@@ -485,7 +471,7 @@ test "the charts that are read back have every kind of panel and count" {
 
 test "each row gives its own advice, and marks its slot on the panels' time axis" (seed: u16) {
   plan = any_plan(seed)
-  outlook = plan.outlook(plan.changeover)
+  outlook = plan.outlook()
   (minutes, _) = drawn_panels(outlook)[0].scales()
   for index, row in drawn_rows(outlook) {
     added = row.filter(shape => shape.group == "advice")
@@ -510,7 +496,7 @@ test "suggestions change no present row or panel, and are in the legend if there
   seed: u16,
 ) {
   plan = any_plan(seed)
-  (before, after) = (plan.outlook(none), plan.outlook(plan.changeover))
+  (before, after) = (plan.festival.outlook(plan.hours), plan.outlook())
   expect drawn_panels(after).map(panel => panel.shapes)
     == drawn_panels(before).map(panel => panel.shapes)
 
@@ -529,7 +515,7 @@ test "suggestions change no present row or panel, and are in the legend if there
 // Words on the left could be any width, so each has to have its line to itself.
 test "no words overlap among the performances, or leave their block" (seed: u16) {
   plan = any_plan(seed)
-  picture = draw(plan.outlook(plan.changeover), "m/s", is_brief: each(false, true))
+  picture = draw(plan.outlook(), "m/s", is_brief: each(false, true))
   (sheet, risks) = (read_style_sheet(picture), read_page(picture).risks)
   for column in [margin, layout.figures_left] {
     var bottom = 0.0
@@ -550,7 +536,7 @@ test "no words overlap among the performances, or leave their block" (seed: u16)
 // Returns a plan's full page and its brief one, both with suggestions.
 fn full_and_brief(seed: Int) -> (Page, Page) {
   plan = any_plan(seed)
-  outlook = plan.outlook(plan.changeover)
+  outlook = plan.outlook()
   (read_page(draw(outlook, "m/s")), read_page(draw(outlook, "m/s", is_brief: true)))
 }
 
@@ -645,7 +631,7 @@ test "the header gives just the hours that were chosen, and so which performance
   seed: u16,
 ) {
   plan = any_plan(seed)
-  page = read_page(draw(plan.outlook(none), "m/s"))
+  page = read_page(draw(plan.festival.outlook(plan.hours), "m/s"))
   hours = hours_in(page.header)
   expect hours == plan.hours
   expect page.header.shapes.size == if hours == (Hours {}) { 2 } else { 3 }
@@ -819,7 +805,7 @@ fn wordy_chart(seed: Int) -> (Outlook, Text) {
   plan.festival.wind_limit = Thousandths.units(10 * scale)
   for edit show in plan.festival.performances { show.name = any_words(edit rng) }
   unit = List.filled_by(1 + rng.below(3), _ => any_words(edit rng)).join(" ")
-  (plan.outlook(plan.changeover), unit)
+  (plan.outlook(), unit)
 }
 
 test "no words crowd others or are hidden, whatever the names and the unit" (seed: u16) {

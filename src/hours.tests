@@ -1,4 +1,4 @@
-import ./helpers/fixtures { at_times }
+import ./helpers/fixtures { at_times, show }
 
 // Each speed is a tenth of its time, so that a row's place can be told from either.
 fn rows_at(times: List<Minute>) -> Ensemble { at_times(times, [times.map(time => time / 10)]) }
@@ -27,7 +27,6 @@ test "hours that only touch the forecasts don't overlap them" {
 test "a performance that only touches the hours shares a moment with them" {
   (start, length) = (each(0..=8), each(1..=8))
   minutes = List.filled_by(length + 1, offset => start + offset)
-  show = Performance { name: "Show", start, end: start + length }
-  expect Hours { from: 3, to: 5 }.share_a_moment_with(show)
+  expect Hours { from: 3, to: 5 }.share_a_moment_with(show(start, start + length))
     == minutes.any(minute => 3 <= minute <= 5)
 }

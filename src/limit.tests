@@ -1,6 +1,4 @@
-import ./helpers/fixtures { at_times, hourly }
-
-fn show(start: Minute, end: Minute) -> Performance { Performance { name: "Show", start, end } }
+import ./helpers/fixtures { at_times, hourly, show }
 
 // The wind rises from 0 to 20 in the first hour, and falls back in the second.
 fn gust_exceeds(start: Minute, end: Minute, limit: Speed) -> Bool {

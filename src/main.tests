@@ -1,29 +1,22 @@
 // These tests run the real main on a simulated machine.
 import server/scenarios { CommandResult, check_all_or_nothing, read_file, run_command, write_file }
+import ./helpers/command { Run, between, option_problem, run_on }
 import ./helpers/fixtures { any_festival, clock_time }
 import ./helpers/legibility { illegible_words }
 import ./helpers/looks { read_style_sheet }
 import ./helpers/picture { HeaderTimes, Page, Section, read_page }
+import ./helpers/samples {
+  choir_alone, choir_in_the_gust, shows_around_hole, shows_day_and_night, shows_past_the_end,
+  wind_day_and_night, wind_in_two_groups, wind_with_hole, wind_with_one_gust,
+}
 import ./wind { Minute }
 
-const forecasts_csv = """
-  time,low,middle,high
-  2027-07-17 12:00,1,2,3
-  2027-07-17 13:00,4,12,20
-  2027-07-17 14:00,1,2,3
-
-  """
-
-const performances_csv = "name,start,end\nChoir,2027-07-17 12:30,2027-07-17 13:30\n"
-
-fn with_tool(scene: fn()) {
-  scenarios.run(
-    main,
-    autostart: false,
-    files: [("wind.csv", forecasts_csv), ("shows.csv", performances_csv), ("empty.csv", "")],
-    scene,
-  )
+// Only this module can name main, so every test of the command starts here.
+pub fn with_files(wind: [u8], shows: [u8], scene: fn()) {
+  scenarios.run(main, autostart: false, files: [("wind.csv", wind), ("shows.csv", shows)], scene)
 }
+
+fn with_tool(scene: fn()) { with_files(wind_with_one_gust, choir_in_the_gust, scene) }
 
 test "the chart is printed" with scenarios {
   with_tool(() => {
@@ -37,6 +30,7 @@ test "the chart is printed" with scenarios {
 
 test "a bad or missing file is named" with scenarios {
   with_tool(() => {
+    write_file("empty.csv", "")
     expect run_command("wind.csv empty.csv -l 15")
       == CommandResult { exit_code: 1, stderr: "windbox: empty.csv: it's empty\n" }
     expect run_command("x shows.csv -l 15")
@@ -52,15 +46,8 @@ test "999 isn't read as a wind, though 99.9 is" with scenarios {
     2027-07-17 14:00,5,999,5
 
     """
-  with_tool(() => {
-    write_file("wind.csv", wind)
-    expect run_command("wind.csv shows.csv --limit 15 --out chart.svg") == CommandResult {
-      exit_code: 1,
-      stderr: "windbox: wind.csv: line 4: m2 has '999', not a speed from 0 to 998.999\n",
-    }
-
-    expect read_file("chart.svg") is none
-  })
+  expect run_on(wind, choir_in_the_gust).refusal(1)
+    == "windbox: wind.csv: line 4: m2 has '999', not a speed from 0 to 998.999\n"
 }
 
 test "a limit can be higher than any reading" with scenarios {
@@ -100,7 +87,8 @@ test "--out never replaces an input" with scenarios {
   with_tool(() => {
     expect run_command("wind.csv shows.csv -l 15 -o {out}")
       == CommandResult { exit_code: 2, stderr: "windbox: --out is one of the inputs\n" }
-    expect read_file("wind.csv") == forecasts_csv and read_file("shows.csv") == performances_csv
+    expect read_file("wind.csv") == wind_with_one_gust
+      and read_file("shows.csv") == choir_in_the_gust
   })
 }
 
@@ -114,20 +102,13 @@ const storms = embed "../test/storms/"
 // forecast and difference from the rest.
 fn storm_summary(file: Str) -> List<Text> {
   (_, wind) = storms.first_where(((name, _)) => name == file) else panic("the file is there")
-  shows = "name,start,end\nHeadliner,2027-07-17 15:00,2027-07-17 16:00\n"
-  var summary = List<Text>()
-  scenarios.run(main, autostart: false, files: [("shows.csv", shows)], () => {
-    write_file("wind.csv", wind)
-    expect run_command("wind.csv shows.csv --limit 15 --out chart.svg") == CommandResult {}
-    picture = read_file("chart.svg") else panic("the chart was saved")
-    for piece in picture.split('>') {
-      words = piece.cut('<').0.cut(',').0
-      is_count = words.cut_text(" of ").1?.to_int() is not none and words[0].is_digit()
-      if is_count or words.starts_with("Most central: ") or words.starts_with("from the rest") {
-        summary.push(words)
-      }
-    }
-  })
+  page = run_on(wind, "name,start,end\nHeadliner,2027-07-17 15:00,2027-07-17 16:00\n").page()
+  var summary = page.risks.words_in("tally")
+  for caption in page.panels.map(panel => panel.caption()) {
+    summary.push(caption.share.cut(',').0)
+    summary.push("Most central: {caption.central}")
+    summary.extend(caption.differences.last_items(1))
+  }
 
   summary
 }
@@ -218,58 +199,15 @@ test "the chart is of just what the files and options say" (seed: u8) with scena
     shows.add("{written(show.end)},{show.name},{written(show.start)}\n")
   }
 
-  outlook =
-    Outlook(festival.ensemble, festival.performances, festival.wind_limit, festival.max_step)
-  with_tool(() => {
-    write_file("wind.csv", wind)
-    write_file("shows.csv", shows)
+  with_files(wind, shows, () => {
     options = "--limit {festival.wind_limit} --unit mph --max-step {festival.max_step}"
     expect run_command("wind.csv shows.csv {options}")
-      == CommandResult { stdout: chart.draw(outlook, "mph") }
+      == CommandResult { stdout: chart.draw(festival.outlook(), "mph") }
   })
 }
-
-// Runs the command on these files, and returns the picture that it saves.
-fn saved_picture(wind: Str, shows: Str, options: Str = "", limit: Int = 15) -> Text {
-  var picture = ""
-  with_tool(() => {
-    write_file("wind.csv", wind)
-    write_file("shows.csv", shows)
-    expect run_command("wind.csv shows.csv --limit {limit} --out chart.svg {options}")
-      == CommandResult {}
-    picture = read_file("chart.svg") else panic("the chart was saved")
-  })
-
-  picture
-}
-
-fn saved_chart(wind: Str, shows: Str, options: Str = "") -> Page {
-  read_page(saved_picture(wind, shows, options))
-}
-
-// Its first step is just 180 minutes, and its third is 181.
-const wind_with_hole = """
-  time,m1,m2,m3
-  2027-07-17 09:00,5,6,4
-  2027-07-17 12:00,5,6,5
-  2027-07-17 13:00,6,7,5
-  2027-07-17 16:01,6,17,8
-  2027-07-17 17:00,5,12,7
-
-  """
-
-const shows_around_hole = """
-  name,start,end
-  Choir,2027-07-17 10:00,2027-07-17 11:00
-  Brass,2027-07-17 12:00,2027-07-17 13:00
-  Tides,2027-07-17 14:00,2027-07-17 15:00
-  Orchard,2027-07-17 15:30,2027-07-17 16:30
-  Parade,2027-07-17 15:50,2027-07-17 18:00
-  Ferry,2027-07-17 16:01,2027-07-17 17:00
-  """
 
 test "a performance in a hole between the readings isn't clear" with scenarios {
-  expect saved_chart(wind_with_hole, shows_around_hole).verdicts() == [
+  expect run_on(wind_with_hole, shows_around_hole).page().verdicts() == [
     ("clear", "0 of 3"),
     ("clear", "0 of 3"),
     ("unknown", "unknown: hole in the readings"),
@@ -280,7 +218,7 @@ test "a performance in a hole between the readings isn't clear" with scenarios {
 }
 
 test "a step that --max-step allows isn't a hole" with scenarios {
-  expect saved_chart(wind_with_hole, shows_around_hole, "--max-step 181").verdicts() == [
+  expect run_on(wind_with_hole, shows_around_hole, "--max-step 181").page().verdicts() == [
     ("clear", "0 of 3"),
     ("clear", "0 of 3"),
     ("clear", "0 of 3"),
@@ -292,12 +230,12 @@ test "a step that --max-step allows isn't a hole" with scenarios {
 
 // The time axis is 770 wide from 280, for the eight hours from 09:00.
 test "a hole is marked in the panel and the legend, unless --max-step allows it" with scenarios {
-  chart = saved_chart(wind_with_hole, shows_around_hole)
+  chart = run_on(wind_with_hole, shows_around_hole).page()
   expect chart.only_panel().shapes_of("polygon", "hole").map(hole => hole.attributes["points"])
     == ["665,34 955.4,34 955.4,434 665,434"]
   expect chart.legend.shapes.any(shape => shape.words == "hole in the readings")
 
-  allowed = saved_chart(wind_with_hole, shows_around_hole, "--max-step 181")
+  allowed = run_on(wind_with_hole, shows_around_hole, "--max-step 181").page()
   expect allowed.shapes().all(shape => shape.class != "hole" and not shape.words.contains("hole"))
 }
 
@@ -309,28 +247,15 @@ test "forecasts whose names end alike get different labels" with scenarios {
     2027-07-17 13:00,4,5,6,7,8
 
     """
-  panel = saved_chart(wind, performances_csv).only_panel()
+  panel = run_on(wind, choir_in_the_gust).page().only_panel()
   expect panel.words_in("entry").filter(words => words.contains("member"))
     == ["…le_member_03", "#2 …member_02", "#4 …member_01", "#1 …member_01", "#5 …member_02"]
   expect panel.caption().central == "…ble_member_03"
 }
 
-const wind_in_two_groups = """
-  time,low1,low2,low3,low4,low5,high1,high2,high3,high4,high5
-  2027-07-17 12:00,1,1,1,1,1,3.996,3.996,3.996,3.996,3.996
-  2027-07-17 13:00,1,1,1,1,1,3.996,3.996,3.996,3.996,3.996
-
-  """
-
-const shows_past_the_end = """
-  name,start,end
-  Brass,2027-07-17 12:00,2027-07-17 12:30
-  Tides,2027-07-17 12:45,2027-07-17 14:00
-  """
-
 test "groups that differ by 2.996 aren't said to differ by 3.00 or more" with scenarios {
   [first, second] =
-    saved_chart(wind_in_two_groups, shows_past_the_end).panels else panic("two panels")
+    run_on(wind_in_two_groups, shows_past_the_end).page().panels else panic("two panels")
   for panel in [first, second] {
     expect panel.caption().differences
       == ["from each other by about 0.00,", "from the rest by 2.99 m/s or more"]
@@ -338,7 +263,7 @@ test "groups that differ by 2.996 aren't said to differ by 3.00 or more" with sc
 }
 
 test "a saved chart tells its groups apart, and an unknown slot from a clear one" with scenarios {
-  picture = saved_picture(wind_in_two_groups, shows_past_the_end)
+  picture = run_on(wind_in_two_groups, shows_past_the_end).picture()
   (sheet, chart) = (read_style_sheet(picture), read_page(picture))
   [first, second] = chart.panels else panic("two panels")
   risks = chart.risks
@@ -349,7 +274,7 @@ test "a saved chart tells its groups apart, and an unknown slot from a clear one
 }
 
 test "the legend's thick line is the most central, and its dotted one the average" with scenarios {
-  picture = saved_picture(wind_in_two_groups, shows_past_the_end)
+  picture = run_on(wind_in_two_groups, shows_past_the_end).picture()
   (sheet, legend) = (read_style_sheet(picture), read_page(picture).legend)
   lines = legend.shapes.filter(shape => shape.tag == "polyline").map(line => sheet.look_of(line))
   central = sheet.look_of(legend.sample_beside("most central forecast"))
@@ -359,34 +284,6 @@ test "the legend's thick line is the most central, and its dotted one the averag
   expect lines.filter(line => line.pattern is :dotted) == [average]
 }
 
-// The day has two plain stories, which the night hides.
-const wind_day_and_night = """
-  time,a1,a2,a3,a4,a5,b1,b2,b3,b4,b5
-  2027-07-17 10:00,5,5,5,5,5,5,5,5,5,5
-  2027-07-17 12:00,16,17,18,19,20,5,5,5,5,5
-  2027-07-17 14:00,5,5,5,5,5,5,5,5,5,5
-  2027-07-17 16:00,5,5,5,5,5,16,17,18,19,20
-  2027-07-17 18:00,5,5,5,5,5,5,5,5,5,5
-  2027-07-17 20:00,5,5,5,5,5,5,5,5,5,5
-  2027-07-17 22:00,4,20,5,12,18,6,4,19,9,13
-  2027-07-18 00:00,6,22,14,4,9,20,5,12,24,4
-  2027-07-18 06:00,28,5,12,24,4,6,26,14,20,4
-
-  """
-
-const shows_day_and_night = """
-  name,start,end
-  Dawn,2027-07-17 08:00,2027-07-17 09:00
-  Choir,2027-07-17 11:30,2027-07-17 12:30
-  Brass,2027-07-17 15:30,2027-07-17 16:30
-  Marathon,2027-07-17 17:00,2027-07-17 22:00
-  Ferry,2027-07-17 23:00,2027-07-17 23:45
-  Breakfast,2027-07-18 08:00,2027-07-18 09:00
-  """
-
-// The options for these times on 17 July.
-fn between(from: Str, to: Str) -> Text { "--from '2027-07-17 {from}' --to '2027-07-17 {to}'" }
-
 // Returns a panel's central forecast, and the names in its ranking.
 fn story_of(panel: Section) -> (Text, Text) {
   names = panel.words_in("entry").filter(words => words[0] is 'a' | 'b')
@@ -395,9 +292,9 @@ fn story_of(panel: Section) -> (Text, Text) {
 
 test "the hours show the day's two stories, and count from readings that aren't drawn"
     with scenarios {
-  expect saved_chart(wind_day_and_night, shows_day_and_night).panels.size == 1
+  expect run_on(wind_day_and_night, shows_day_and_night).page().panels.size == 1
 
-  chart = saved_chart(wind_day_and_night, shows_day_and_night, between("10:30", "17:30"))
+  chart = run_on(wind_day_and_night, shows_day_and_night, between("10:30", "17:30")).page()
   [first, second] = chart.panels else panic("two panels")
   expect chart.header_times().drawn
     == "From Saturday 17 July 2027 at 10:00 to Saturday 17 July 2027 at 18:00"
@@ -414,7 +311,7 @@ test "the hours show the day's two stories, and count from readings that aren't 
 }
 
 test "without --to, the hours run on past the forecasts" with scenarios {
-  chart = saved_chart(wind_day_and_night, shows_day_and_night, "--from '2027-07-17 22:00'")
+  chart = run_on(wind_day_and_night, shows_day_and_night, "--from '2027-07-17 22:00'").page()
   panel = chart.only_panel()
   expect chart.header_times().drawn
     == "From Saturday 17 July 2027 at 22:00 to Sunday 18 July 2027 at 06:00"
@@ -427,30 +324,19 @@ test "without --to, the hours run on past the forecasts" with scenarios {
 }
 
 test "without --from, the hours begin before the forecasts" with scenarios {
-  chart = saved_chart(wind_day_and_night, shows_day_and_night, "--to ' 2027-07-17T23:00:00'")
+  chart = run_on(wind_day_and_night, shows_day_and_night, "--to ' 2027-07-17T23:00:00'").page()
   expect chart.names() == ["Dawn", "Choir", "Brass", "Marathon", "Ferry"]
   expect chart.risks.words_in("risks").has("1 other performance is outside the chosen hours")
 }
 
 test "hours inside a hole draw the hole, even with no performances" with scenarios {
-  chart = saved_chart(wind_with_hole, shows_around_hole, between("13:10", "13:20"))
+  chart = run_on(wind_with_hole, shows_around_hole, between("13:10", "13:20")).page()
   expect chart.only_panel().shapes_of("polygon", "hole").size == 1
   expect chart.risks.words_in("risks") == [
     "No performances",
     "Forecasts over the limit of 15 m/s",
     "6 other performances are outside the chosen hours",
   ]
-}
-
-// The command exits with 2 and writes nothing, and its message has these words.
-fn expect_refusal(options: Str, words: Str) {
-  with_tool(() => {
-    write_file("wind.csv", wind_day_and_night)
-    write_file("shows.csv", shows_day_and_night)
-    result = run_command("wind.csv shows.csv --limit 15 --out chart.svg {options}")
-    expect result.exit_code == 2 and result.stdout == "" and result.stderr.contains(words)
-    expect read_file("chart.svg") is none
-  })
 }
 
 test "the hours have to be times, in order" with scenarios {
@@ -463,10 +349,11 @@ test "the hours have to be times, in order" with scenarios {
     "2027-07-17 12:00:30",
     "2027-02-30 12:00",
   ] {
-    expect_refusal("{option} '{bad}'", "{option} isn't a local time")
+    expect option_problem("{option} '{bad}'").contains("{option} isn't a local time")
   }
 
-  expect_refusal(between("12:00", each("12:00", "11:59")), "--from has to be before --to")
+  expect option_problem(between("12:00", each("12:00", "11:59")))
+    .contains("--from has to be before --to")
 }
 
 test "the hours have to share more than a moment with the forecasts" with scenarios {
@@ -477,19 +364,16 @@ test "the hours have to share more than a moment with the forecasts" with scenar
     between("08:00", "09:00"),
   )
 
-  expect_refusal(options, "which run from 2027-07-17 10:00 to 2027-07-18 06:00")
+  expect option_problem(options).contains("which run from 2027-07-17 10:00 to 2027-07-18 06:00")
 }
 
 test "a mistake outside the hours is still refused" with scenarios {
-  (file, text) = each(
-    ("wind.csv", "{forecasts_csv}2027-07-20 12:00,1,999,3"),
-    ("shows.csv", "{performances_csv}Late,2027-07-20 12:00,2027-07-20 11:00"),
+  (wind, shows) = each(
+    ("{wind_with_one_gust}2027-07-20 12:00,1,999,3", "{choir_in_the_gust}"),
+    ("{wind_with_one_gust}", "{choir_in_the_gust}Late,2027-07-20 12:00,2027-07-20 11:00"),
   )
 
-  with_tool(() => {
-    write_file(file, text)
-    expect run_command("wind.csv shows.csv -l 15 {between("12:00", "13:00")}").exit_code == 1
-  })
+  expect run_on(wind, shows, between("12:00", "13:00")).refusal(1).contains(": line ")
 }
 
 const wind_in_the_afternoon = """
@@ -521,7 +405,7 @@ const shows_in_the_afternoon = """
 // The time axis is 770 wide from 280, for the eight hours from 12:00.
 test "the highest count gets the calmest slot, and each slot is marked" with scenarios {
   options = "{between("12:00", "20:00")} --suggest"
-  chart = saved_chart(wind_in_the_afternoon, shows_in_the_afternoon, options)
+  chart = run_on(wind_in_the_afternoon, shows_in_the_afternoon, options).page()
   expect chart.panels.size == 1
   expect chart.row_words() == [
     "Choir",
@@ -544,7 +428,8 @@ test "the highest count gets the calmest slot, and each slot is marked" with sce
 
 test "with no changeover, a slot may start as another performance ends" with scenarios {
   options = "{between("12:00", "20:00")} --suggest --changeover 0"
-  expect saved_chart(wind_in_the_afternoon, shows_in_the_afternoon, options).risks
+  expect run_on(wind_in_the_afternoon, shows_in_the_afternoon, options)
+      .page().risks
       .words_in("advice")
     == ["move to Sat 17 Jul, 13:30 to 14:30: 0 of 3", "move to Sat 17 Jul, 18:30 to 19:30: 0 of 3"]
 }
@@ -552,7 +437,7 @@ test "with no changeover, a slot may start as another performance ends" with sce
 test "the changeover is 15 minutes unless it's given" with scenarios {
   (end, slot) = each(("13:15", "13:30 to 14:30"), ("13:16", "16:30 to 17:30"))
   shows = shows_in_the_afternoon.replace("13:30", end)
-  chart = saved_chart(wind_in_the_afternoon, shows, "{between("12:00", "20:00")} --suggest")
+  chart = run_on(wind_in_the_afternoon, shows, "{between("12:00", "20:00")} --suggest").page()
   expect chart.risks.words_in("advice")[0].contains(slot)
 }
 
@@ -581,7 +466,7 @@ test "an unlisted performance rules out a slot, and the earlier of two as near w
     Choir,2027-07-17 11:30,2027-07-17 12:30
     Orchard,2027-07-17 17:30,2027-07-17 18:30
     """
-  expect saved_chart(wind, shows, "{between("10:30", "22:00")} --suggest").row_words() == [
+  expect run_on(wind, shows, "{between("10:30", "22:00")} --suggest").page().row_words() == [
     "Choir",
     "1 of 3",
     "move to Sat 17 Jul, 12:30 to 13:30: 0 of 3",
@@ -607,7 +492,7 @@ test "a slot in a hole or outside the forecasts is never suggested" with scenari
     Choir,2027-07-17 10:30,2027-07-17 11:30
     Tides,2027-07-17 16:00,2027-07-17 16:30
     """
-  chart = saved_chart(wind, shows, "{between("09:00", "21:00")} --suggest")
+  chart = run_on(wind, shows, "{between("09:00", "21:00")} --suggest").page()
   expect chart.header_times().drawn
     == "From Saturday 17 July 2027 at 10:00 to Saturday 17 July 2027 at 18:00"
   expect chart.row_words()
@@ -618,15 +503,16 @@ test "a slot in a hole or outside the forecasts is never suggested" with scenari
 }
 
 test "--suggest needs both hours" with scenarios {
-  expect_refusal("--from '2027-07-17 12:00' --suggest", "--to")
-  expect_refusal(each("--to '2027-07-17 12:00' --suggest", "--suggest"), "--from")
+  expect option_problem("--from '2027-07-17 12:00' --suggest").contains("--to")
+  expect option_problem(each("--to '2027-07-17 12:00' --suggest", "--suggest")).contains("--from")
 }
 
 test "--changeover needs --suggest, and has to be a whole number from 0" with scenarios {
   hours = between("12:00", "20:00")
-  expect_refusal("{hours} --changeover {each(0, 15)}", "--changeover needs --suggest")
+  expect option_problem("{hours} --changeover {each(0, 15)}")
+    .contains("--changeover needs --suggest")
   for minutes in ["-1", "1.5", "15m", ""] {
-    expect_refusal("{hours} --suggest --changeover {minutes}", "--changeover")
+    expect option_problem("{hours} --suggest --changeover {minutes}").contains("--changeover")
   }
 }
 
@@ -657,7 +543,7 @@ const shows_for_the_meeting = """
   """
 
 fn meeting_chart(options: Str, limit: Int = 15) -> Page {
-  read_page(saved_picture(wind_for_the_meeting, shows_for_the_meeting, options, limit))
+  run_on(wind_for_the_meeting, shows_for_the_meeting, options, limit).page()
 }
 
 test "--brief counts the clear performances in one line, and still shades them" with scenarios {
@@ -711,38 +597,24 @@ test "a suggested slot keeps away from performances that have no row" with scena
 }
 
 test "a brief chart of no performances has no line under its heading" with scenarios {
-  chart = saved_chart(wind_for_the_meeting, "name,start,end\n", "--brief")
+  chart = run_on(wind_for_the_meeting, "name,start,end\n", "--brief").page()
   expect chart.heading_lines() == ["No performances"]
 }
 
 test "--brief keeps the row of a performance in a hole, unless --max-step allows it"
     with scenarios {
-  chart = saved_chart(wind_with_hole, shows_around_hole, "--brief")
+  chart = run_on(wind_with_hole, shows_around_hole, "--brief").page()
   expect chart.heading_lines() == ["Performances", "2 clear performances are not listed"]
   expect chart.row_words()[..2] == ["Tides", "unknown: hole in the readings"]
 
-  allowed = saved_chart(wind_with_hole, shows_around_hole, "--brief --max-step 181")
+  allowed = run_on(wind_with_hole, shows_around_hole, "--brief --max-step 181").page()
   expect allowed.heading_lines() == ["Performances", "3 clear performances are not listed"]
   expect allowed.names() == ["Orchard", "Parade", "Ferry"]
 }
 
 test "--brief is in the help, and takes no value" with scenarios {
   with_tool(() => { expect run_command("--help").stdout.contains("--brief") })
-  expect_refusal("--brief={each("yes", "true", "false")}", "--brief")
-}
-
-// The command exits with 1 and writes nothing. Returns its message.
-fn file_problem(wind: Str, shows: Str, options: Str = "") -> Text {
-  var message = ""
-  with_tool(() => {
-    write_file("wind.csv", wind)
-    write_file("shows.csv", shows)
-    result = run_command("wind.csv shows.csv --limit 15 --out chart.svg {options}")
-    expect result.exit_code == 1 and result.stdout == "" and read_file("chart.svg") is none
-    message = result.stderr
-  })
-
-  message
+  expect option_problem("--brief={each("yes", "true", "false")}").contains("--brief")
 }
 
 test "ditto marks in a schedule are refused, and don't swallow a performance" with scenarios {
@@ -754,7 +626,7 @@ test "ditto marks in a schedule are refused, and don't swallow a performance" wi
     Brass,2027-07-17 11:30,2027-07-17 12:00,"
 
     """
-  message = file_problem(wind, shows, "--brief")
+  message = run_on(wind, shows, "--brief").refusal(1)
   expect message.starts_with("windbox: shows.csv: line 3: ") and message.contains("stray quote")
 }
 
@@ -773,7 +645,7 @@ const shows_after_noon = """
   """
 
 test "the header gives the chosen hours, below those that are drawn" with scenarios {
-  chart = saved_chart(wind_after_noon, shows_after_noon, "{between("14:00", "17:00")} --brief")
+  chart = run_on(wind_after_noon, shows_after_noon, "{between("14:00", "17:00")} --brief").page()
   expect chart.header_times() == HeaderTimes {
     drawn: "From Saturday 17 July 2027 at 12:00 to Saturday 17 July 2027 at 18:00",
     chosen: "Chosen hours: from Saturday 17 July 2027 at 14:00 to Saturday 17 July 2027 at 17:00",
@@ -788,7 +660,7 @@ test "the header gives the chosen hours, below those that are drawn" with scenar
 }
 
 test "with --to alone, the header says what the hours run up to" with scenarios {
-  chart = saved_chart(wind_after_noon, shows_after_noon, "--to '2027-07-17 15:15'")
+  chart = run_on(wind_after_noon, shows_after_noon, "--to '2027-07-17 15:15'").page()
   expect chart.header_times() == HeaderTimes {
     drawn: "From Saturday 17 July 2027 at 12:00 to Saturday 17 July 2027 at 18:00",
     chosen: "Chosen hours: up to Saturday 17 July 2027 at 15:15",
@@ -801,11 +673,9 @@ test "with --to alone, the header says what the hours run up to" with scenarios 
 
 test "the chosen hours are as they were given, however far beyond the forecasts" with scenarios {
   options = "--from '0001-01-01 00:00' --to '9999-12-31 23:59'"
-  expect saved_chart(wind_after_noon, shows_after_noon, options).header_times().chosen
+  expect run_on(wind_after_noon, shows_after_noon, options).page().header_times().chosen
     == "Chosen hours: from Monday 1 January 0001 at 00:00 to Friday 31 December 9999 at 23:59"
 }
-
-const choir_alone = "name,start,end\nChoir,2027-07-17 10:30,2027-07-17 11:00\n"
 
 test "a column for the mean is refused, and doesn't become the central line" with scenarios {
   wind = """
@@ -817,25 +687,18 @@ test "a column for the mean is refused, and doesn't become the central line" wit
     2027-07-17 14:00,5,5,5,5
 
     """
-  expect file_problem(wind, choir_alone)
+  expect run_on(wind, choir_alone).refusal(1)
     == "windbox: wind.csv: line 1: 'ENS_Mean' is named like "
       + "an average. Remove that column, or rename it if it's a real forecast\n"
 }
 
 test "forecasts with no last line end get a warning, and the same chart" with scenarios {
   wind = "time,m1,m2,m3\n2027-07-17 10:00,5,5,5\n2027-07-17 11:00,5,5,1"
-  whole = saved_picture("{wind}\n", choir_alone)
+  whole = run_on("{wind}\n", choir_alone).picture()
   expect read_page(whole).row_words() == ["Choir", "0 of 3"]
-  with_tool(() => {
-    write_file("wind.csv", wind)
-    write_file("shows.csv", choir_alone)
-    expect run_command("wind.csv shows.csv --limit 15 --out chart.svg") == CommandResult {
-      stderr: "windbox: wind.csv: line 3: warning: the last row has no line end, so the file may "
-        + "be cut short\n",
-    }
-
-    expect read_file("chart.svg") == whole
-  })
+  warning = "line 3: warning: the last row has no line end, so the file may be cut short"
+  expect run_on(wind, choir_alone)
+    == Run { ending: CommandResult { stderr: "windbox: wind.csv: {warning}\n" }, saved: whole }
 }
 
 test "whole files get no warning, with quoted cells and 'mean' early in a name" with scenarios {
@@ -843,7 +706,7 @@ test "whole files get no warning, with quoted cells and 'mean' early in a name" 
     + "2027-07-17 11:00,5,6,7\r\n2027-07-17 12:00,5,6,20\r\n"
   shows = "name,start,end,stage\n\"Choir, Junior\",2027-07-17 10:30,2027-07-17 11:00,\"\"\"\"\n"
     + "Brass,2027-07-17 11:30,2027-07-17 12:00,\"\"\"\""
-  chart = saved_chart(wind, shows)
+  chart = run_on(wind, shows).page()
   expect chart.header_times().chosen is none
   expect chart.row_words() == ["Choir, Junior", "0 of 3", "Brass", "1 of 3"]
   expect chart.only_panel().caption().central == "mean_wind_02"
@@ -893,7 +756,7 @@ fn five_members(prefix: Str, rows: [Str]) -> Text {
 
 test "long names in capitals keep clear of their scores" with scenarios {
   wind = five_members("ECMWF_MEMBER_", ["5,6,7,8,9", "5,6,7,8,9", "5,6,7,8,9"])
-  picture = saved_picture(wind, choir_alone)
+  picture = run_on(wind, choir_alone).picture()
   expect illegible_words(picture) == []
   expect read_page(picture)
       .only_panel()
@@ -905,7 +768,7 @@ test "long names in capitals keep clear of their scores" with scenarios {
 
 test "a stray's name, the word 'stray' and its score keep clear of each other" with scenarios {
   wind = five_members("ECMWF_ENS_MEMBER_", ["5,5,5,5,5", "5,5,5,5,20", "5,5,5,5,5"])
-  picture = saved_picture(wind, choir_alone)
+  picture = run_on(wind, choir_alone).picture()
   chart = read_page(picture)
   expect illegible_words(picture) == []
   expect chart.only_panel().words_in("entry").map(words => words.last_bytes(5)).join(" ")
@@ -916,11 +779,11 @@ test "a stray's name, the word 'stray' and its score keep clear of each other" w
 test "two strays that peak an hour apart don't have their names overlap" with scenarios {
   var rows = List.filled(13, "5,5,5,5,5"[..])
   (rows[4], rows[5]) = ("5,5,5,20,5", "5,5,5,5,20")
-  expect illegible_words(saved_picture(five_members("ECMWF_ENS_", rows), choir_alone)) == []
+  expect illegible_words(run_on(five_members("ECMWF_ENS_", rows), choir_alone).picture()) == []
 }
 
 test "a caption can be read to its end, with the unit spelled out" with scenarios {
-  picture = saved_picture(wind_in_two_groups, shows_past_the_end, "--unit 'kilometres per hour'")
+  picture = run_on(wind_in_two_groups, shows_past_the_end, "--unit 'kilometres per hour'").picture()
   expect illegible_words(picture) == []
   expect read_page(picture).panels[0]
     .caption().differences
@@ -930,5 +793,5 @@ test "a caption can be read to its end, with the unit spelled out" with scenario
 
 test "a performance's name in capitals isn't hidden by its slot" with scenarios {
   shows = "name,start,end\nWOMAD WORLD DRUMMERS WARM-UP,2027-07-17 12:00,2027-07-17 12:30\n"
-  expect illegible_words(saved_picture(forecasts_csv, shows)) == []
+  expect illegible_words(run_on(wind_with_one_gust, shows).picture()) == []
 }

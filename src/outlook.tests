@@ -1,20 +1,19 @@
 import random
 import ./slots { Slot }
 import ./helpers/fixtures {
-  Plan, any_plan, Festival, SmallSpeed, any_festival, doubtful_storm, hourly, loose_stories, steady,
+  Plan, any_plan, Festival, SmallSpeed, any_festival, doubtful_storm, hourly, loose_stories, show,
+  steady,
 }
 
-const show = Performance { name: "Show", start: 0, end: 60 }
-
 test "a stray counts toward the number over the limit" {
-  outlook = Outlook(steady([3, 4, 5, 6, 30]), [show], 15)
+  outlook = Outlook(steady([3, 4, 5, 6, 30]), [show(0, 60)], 15)
   expect outlook.panels[0].plot.strays.size == 1 and outlook.panels[0].separation is none
   expect outlook.risks
-    == [Risk { performance: show, coverage: :whole, over: 1, over_by_panel: [1] }]
+    == [Risk { performance: show(0, 60), coverage: :whole, over: 1, over_by_panel: [1] }]
 }
 
 test "the largest group comes first, and each is ranked by itself" {
-  outlook = Outlook(steady([1, 2, 3, 4, 5, 21, 22, 23, 24, 25, 26, 27]), [show], 22)
+  outlook = Outlook(steady([1, 2, 3, 4, 5, 21, 22, 23, 24, 25, 26, 27]), [show(0, 60)], 22)
   expect outlook.panels.map(panel => panel.plot.central().name) == ["f8", "f2"]
   expect outlook.panels[1].separation == Separation { spread: 2, gap: :at_least(16) }
   expect outlook.risks[0].over_by_panel == [5, 0]
@@ -24,7 +23,7 @@ test "groups that are split by their peaks keep the order of their columns in a 
   calm: List<List<Int>> = List.filled(5, [0, 0, 0, 0])
   storms: List<List<Int>> = [[0, 9, 0, 0], [0, 8, 0, 0], [0, 0, 9, 0], [0, 0, 8, 0], [0, 4, 4, 0]]
   curves = each(calm + storms, storms + calm)
-  outlook = Outlook(hourly(curves), [show], 15)
+  outlook = Outlook(hourly(curves), [show(0, 60)], 15)
   expect outlook.panels.all(panel => panel.separation?.gap is some(:on_average(_)))
   expect outlook.panels.flat_map(panel => panel.group.forecasts) == outlook.ensemble.forecasts
 }
@@ -41,7 +40,7 @@ test "the panels share out the forecasts, and the counts" (
   curves =
     bunches.flat_map(bunch => List.filled(bunch.copies, bunch.speeds.map(speed => Int(speed))))
   ensemble = hourly(curves)
-  outlook = Outlook(ensemble, [show], Speed(wind_limit))
+  outlook = Outlook(ensemble, [show(0, 60)], Speed(wind_limit))
   ranked = outlook.panels.flat_map(panel => panel.plot.ranking.map(entry => entry.forecast.name))
   expect ranked.sorted() == ensemble.forecasts.map(forecast => forecast.name).sorted()
 
@@ -82,10 +81,8 @@ test "the largest panel comes first, and each says how its own forecasts differ"
 
 test "holes change no count, group or ranking" (seed: u8) {
   festival = any_festival(seed)
-  [all_holes, no_holes] = [1, 24 * 60].map(max_step => {
-    Outlook(festival.ensemble, festival.performances, festival.wind_limit, max_step)
-  }) else panic("there are two")
-
+  all_holes = Festival { ..festival, max_step: 1 }.outlook()
+  no_holes = Festival { ..festival, max_step: 24 * 60 }.outlook()
   expect all_holes.panels == no_holes.panels
   expect all_holes.risks.map(risk => (risk.over, risk.over_by_panel))
     == no_holes.risks.map(risk => (risk.over, risk.over_by_panel))
@@ -113,12 +110,12 @@ test "the hours draw what a file of just their rows would, and count from the wh
   var rng = random.new(seed)
   festival = any_festival(seed)
   hours = festival.any_hours(edit rng)
-  Festival { ensemble, performances, wind_limit, max_step } = festival
-  outlook = Outlook(ensemble, performances, wind_limit, max_step, hours)
+  Festival { ensemble, performances, wind_limit, max_step } = copy festival
+  outlook = festival.outlook(hours)
   expect Outlook { ..outlook, risks: [], left_out: 0 }
     == Outlook { ..Outlook(cut_by_hand(ensemble, hours), [], wind_limit, max_step), hours }
 
-  listed = Outlook(ensemble, performances, wind_limit, max_step).risks
+  listed = festival.outlook().risks
     .filter(risk => not (risk.performance.end < hours.from or risk.performance.start > hours.to))
   expect outlook.risks.map(risk => (risk.performance, risk.coverage, risk.over))
     == listed.map(risk => (risk.performance, risk.coverage, risk.over))
@@ -196,18 +193,17 @@ fn Plan.expected_advice(self) -> List<Advice> {
 
 test "the suggestions are a slow model's, and change nothing else" (seed: u16) {
   plan = any_plan(seed)
-  outlook = plan.outlook(plan.changeover)
+  outlook = plan.outlook()
   expect outlook.risks.map(risk => risk.advice) == plan.expected_advice()
-  expect plan.outlook(none)
+  expect plan.festival.outlook(plan.hours)
     == Outlook { ..outlook, risks: outlook.risks.map(risk => Risk { ..risk, advice: :not_sought }) }
 }
 
 test "whichever suggestions are taken, a new chart of the schedule bears them out" (seed: u16) {
   plan = any_plan(seed)
-  Festival { ensemble, performances, wind_limit, max_step } = copy plan.festival
-  moves = plan.outlook(plan.changeover).risks.filter(risk => risk.advice is :move(_))
+  moves = plan.outlook().risks.filter(risk => risk.advice is :move(_))
   for choice in 0..2.pow(moves.size) {
-    var kept = copy performances, taken = List<Slot>()
+    var kept = copy plan.festival.performances, taken = List<Slot>()
     for index, risk in moves {
       if choice / 2.pow(index) % 2 == 1 and risk.advice is :move(slot) {
         kept.remove(kept.find(risk.performance) else panic("it's in the schedule"))
@@ -216,7 +212,7 @@ test "whichever suggestions are taken, a new chart of the schedule bears them ou
     }
 
     schedule = taken.map(slot => slot.moved) + kept
-    risks = Outlook(ensemble, schedule, wind_limit, max_step).risks
+    risks = Festival { ..plan.festival, performances: schedule }.outlook().risks
     for index, slot in taken {
       expect risks[index].coverage is :whole and risks[index].over == slot.over
       (start, end) = (slot.moved.start - plan.changeover, slot.moved.end + plan.changeover)
@@ -226,7 +222,7 @@ test "whichever suggestions are taken, a new chart of the schedule bears them ou
 }
 
 test "the generated plans have every kind of advice" {
-  outlooks = List.filled_by(256, seed => any_plan(seed).outlook(any_plan(seed).changeover))
+  outlooks = List.filled_by(256, seed => any_plan(seed).outlook())
   risks = outlooks.flat_map(outlook => outlook.risks)
   expect outlooks.count(outlook => outlook.risks.count(risk => risk.advice is :move(_)) >= 2) >= 10
   expect outlooks.count(outlook => outlook.left_out > 0) >= 10

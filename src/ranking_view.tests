@@ -1,11 +1,11 @@
+import ./chart
 import ./helpers/fixtures { steady }
+import ./helpers/picture { read_page }
+import ./outlook { Outlook }
 
-// Returns the text of the entries, without the markup or the two lines of heading.
 fn entries_of(speeds: List<Int>) -> Text {
-  ensemble = steady(speeds)
-  block = draw(BoxPlot(ensemble), ensemble.forecasts)
-  texts = block.shapes.text().split('>').map(piece => Text(piece.cut('<').0.trim()))
-  texts.filter(text => not text.is_empty())[2..].join(" ")
+  picture = chart.draw(Outlook(steady(speeds), [], 15), "m/s")
+  read_page(picture).only_panel().words_in("entry").join(" ")
 }
 
 test "each forecast is listed with its place and its score" {

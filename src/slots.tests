@@ -1,7 +1,5 @@
-import ./helpers/fixtures { at_times, hourly }
+import ./helpers/fixtures { at_times, hourly, show }
 import ./wind { Minute }
-
-fn show(start: Minute, end: Minute) -> Performance { Performance { name: "Show", start, end } }
 
 fn planner(ensemble: Ensemble, hours: Hours = Hours {}, changeover: Changeover = 15) -> Planner {
   Planner { ensemble, wind_limit: 15, max_step: 180, hours, changeover }

@@ -22,6 +22,8 @@ pub fn hourly(curves: List<List<Int>>) -> Ensemble {
 // Each forecast keeps one speed.
 pub fn steady(speeds: List<Int>) -> Ensemble { hourly(speeds.map(speed => List.filled(2, speed))) }
 
+pub fn show(start: Minute, end: Minute) -> Performance { Performance { name: "Show", start, end } }
+
 // With so few speeds, generated curves often touch and cross.
 pub type SmallSpeed = Int where 0 <= it <= 9
 pub type SmallCurves = List<[SmallSpeed; 4]> where 1 <= it.size <= 16
@@ -68,6 +70,10 @@ pub data Festival {
   max_step: MaxStep,
 }
 
+pub fn Festival.outlook(self, hours: Hours = Hours {}, changeover: Changeover? = none) -> Outlook {
+  Outlook(@ensemble, @performances, @wind_limit, @max_step, hours, changeover)
+}
+
 // Forecasts at uneven times on the first day of 1970, with performances that may run past either
 // end of them, in order of their starts. About half have holes.
 pub fn any_festival(seed: Int) -> Festival {
@@ -112,13 +118,13 @@ fn gusty_festival(edit rng: random.Rng) -> Festival {
   var performances = List<Performance>()
   for index in 0..2 + rng.below(5) {
     start = grid * rng.below(times[times.size - 1] / grid + 3)
-    show = Performance {
+    performance = Performance {
       name: "Show {index}",
       start,
       end: start + grid * (1 + rng.below(45 / grid)),
     }
 
-    for _ in 0..if rng.below(12) == 0 { 2 } else { 1 } { performances.push(show) }
+    for _ in 0..if rng.below(12) == 0 { 2 } else { 1 } { performances.push(performance) }
   }
 
   Festival {
@@ -133,7 +139,7 @@ fn gusty_festival(edit rng: random.Rng) -> Festival {
 // at any time nearby.
 pub fn Festival.any_hours(self, edit rng: random.Rng) -> Hours {
   (start, end) = (@ensemble.start(), @ensemble.end())
-  marks = @ensemble.times + @performances.flat_map(show => [show.start, show.end])
+  marks = @ensemble.times + @performances.flat_map(act => [act.start, act.end])
   loop {
     [from, to] = [Int.min_value(), Int.max_value()].map(open => match rng.below(5) {
       0 => open
@@ -157,10 +163,8 @@ pub fn any_plan(seed: Int) -> Plan {
   }
 }
 
-pub fn Plan.outlook(self, changeover: Changeover?) -> Outlook {
-  Festival { ensemble, performances, wind_limit, max_step } = copy @festival
-  Outlook(ensemble, performances, wind_limit, max_step, @hours, changeover)
-}
+// It has suggestions.
+pub fn Plan.outlook(self) -> Outlook { @festival.outlook(@hours, @changeover) }
 
 // Different names, of lengths on both sides of a label's. Many end alike, some are the whole end of
 // another, and some have wide characters.

@@ -1,4 +1,5 @@
 // Reads a chart back from its SVG, for the other tests. It calls none of the code that draws one.
+import time
 
 pub data Shape {
   tag: Text,
@@ -220,12 +221,14 @@ pub fn Scale.place(self, value: F64) -> F64 {
   from + (value - first) / (last - first) * (to - from)
 }
 
-// A label is a time on the first day of 1970, or the name of that day.
-fn minute_of(label: Str) -> F64 {
-  if label == "1 Jan" { 0.0 } else { 60.0 * number(label[..2]) + number(label[3..]) }
+// Reads a time such as 14:30.
+pub fn minute_of_day(clock: Str) -> Int {
+  shown = time.TimeOfDay.parse(clock) else panic("'{clock}' isn't a time of day")
+  shown.hour * 60 + shown.minute
 }
 
-// Returns a panel's axes of minutes and of speeds, going by the label after each grid line.
+// Returns a panel's axes of minutes and of speeds, going by the label after each grid line. The
+// times have to be on the first day of 1970.
 pub fn Section.scales(self) -> (Scale, Scale) {
   var minutes = Scale { ticks: [] }, speeds = Scale { ticks: [] }
   for at, line in @shapes {
@@ -233,7 +236,8 @@ pub fn Section.scales(self) -> (Scale, Scale) {
     (label, ends) = (@shapes[at + 1], line.points())
     if ends[0].0 == ends[1].0 {
       expect label.number("x") == ends[0].0
-      minutes.ticks.push((minute_of(label.words), ends[0].0))
+      minute = if label.words == "1 Jan" { 0 } else { minute_of_day(label.words) }
+      minutes.ticks.push((F64(minute), ends[0].0))
     } else {
       expect (label.number("y") - ends[0].1).abs() < 5.0
       speeds.ticks.push((number(label.words), ends[0].1))
