@@ -1,18 +1,18 @@
 import random
 import ./box_plot { Span }
+import ./helpers/charts {
+  Curve, chart_of, curve, drawn_panels, drawn_rows, expect_curves, expected_holes, page_of, plainly,
+  readings_of,
+}
 import ./helpers/fixtures {
   any_festival, any_plan, at_times, clock_time, hourly, show, similar_names, steady,
 }
 import ./helpers/legibility { illegible_words }
-import ./limit { Coverage, Performance }
 import ./helpers/looks { contrast, faint, plain, read_style_sheet, white }
-import ./outlook { Panel, Separation }
 import ./helpers/picture { Page, Section, Shape, is_near, minute_of_day, read_page }
+import ./limit { Coverage, Performance }
+import ./outlook { Panel, Separation }
 import ./wind { Ensemble, Forecast, Speed, Thousandths }
-
-fn chart_of(ensemble: Ensemble, performances: [Performance] = []) -> Text {
-  draw(Outlook(ensemble, performances, 15), "m/s")
-}
 
 // The plot is from 280 to 1050 across. Its 0 is at 434, and each unit of speed is 20 higher.
 test "each line and band is drawn where its speeds are" {
@@ -63,43 +63,8 @@ test "a panel gives the range of its peaks, and names a stray at its crest" {
   expect picture.contains("x='1020' y='48'>f4<")
 }
 
-// Returns the readings on each side of each hole in that festival.
-fn expected_holes(seed: Int) -> List<(Minute, Minute)> {
-  festival = any_festival(seed)
-  times = festival.ensemble.times
-  List
-    .filled_by(times.size - 1, step => (times[step], times[step + 1]))
-    .filter(((before, after)) => after - before > festival.max_step)
-}
-
-fn drawn_panels(outlook: Outlook) -> List<Section> {
-  panels = read_page(draw(outlook, "m/s")).panels
-  expect panels.size == outlook.panels.size
-  panels
-}
-
-// A curve's minutes and speeds.
-type Curve = List<(F64, F64)>
-
-fn curve(times: [Minute], speeds: [Speed]) -> Curve {
-  List.filled_by(times.size, step => (F64(times[step]), F64(speeds[step])))
-}
-
 fn outline(times: [Minute], spans: [Span]) -> Curve {
   curve(times, spans.map(span => span.high)) + curve(times, spans.map(span => span.low)).reversed()
-}
-
-// The panel has just these shapes of that kind, when they're read by its own axes.
-fn expect_curves(panel: Section, tag: Str, class: Str, curves: List<Curve>) {
-  (minutes, speeds) = panel.scales()
-  shapes = panel.shapes_of(tag, class)
-  expect shapes.map(shape => shape.points().size) == curves.map(points => points.size)
-  for index, shape in shapes {
-    for at, (x, y) in shape.points() {
-      (minute, speed) = curves[index][at]
-      expect is_near(x, minutes.place(minute)) and is_near(y, speeds.place(speed))
-    }
-  }
 }
 
 test "each panel has its own group's lines and bands, where its axes say" (seed: u8) {
@@ -138,15 +103,12 @@ test "the panels share even axes, which have room for the limit and every foreca
 }
 
 test "nothing is drawn off the page, or reaches into another block" (seed: u8) {
-  for section in read_page(draw(any_festival(seed).outlook(), "m/s")).sections() {
+  for section in page_of(any_festival(seed).outlook()).sections() {
     for (x, y) in section.shapes.flat_map(shape => shape.points()) {
       expect 0.0 <= x <= page_width and 0.0 <= y <= section.bottom - section.top
     }
   }
 }
-
-// Returns a speed as a caption should give it, with no zeros after its last digit.
-fn plainly(speed: Speed) -> Text { "{F64(speed)}" }
 
 test "each caption is about its own panel" (seed: u8) {
   outlook = any_festival(seed).outlook()
@@ -259,16 +221,6 @@ test "a ranking's bars are as long as its scores, with the central half in one c
   }
 }
 
-// Returns the names that a reader with the file could take a label for.
-fn readings_of(label: Str, names: [Text]) -> List<Text> {
-  if names.has(label) { return [label] }
-  (number, some(ending)) = label.cut_text("…") else return []
-  names.filter(name => {
-    place = names.find(name) else panic("it's one of them")
-    name.ends_with(ending) and (number == "" or number == "#{place + 1} ")
-  })
-}
-
 test "each forecast's label, wherever it's drawn, can only be read as its own" (seed: u8) {
   var rng = random.new(seed)
   ensemble = any_festival(seed).ensemble
@@ -308,7 +260,7 @@ test "each forecast's label, wherever it's drawn, can only be read as its own" (
 
 test "the headings give the forecasts, the stories, their times and the limit" (seed: u8) {
   outlook = any_festival(seed).outlook()
-  page = read_page(draw(outlook, "m/s"))
+  page = page_of(outlook)
   (ensemble, stories) = (outlook.ensemble, outlook.panels.size)
   forecasts = ensemble.forecasts.size.with_noun("wind forecast", "wind forecasts")
   day = "Thursday 1 January 1970"
@@ -325,12 +277,6 @@ test "the headings give the forecasts, the stories, their times and the limit" (
     if outlook.risks.is_empty() { "No performances" } else { "Performances" },
     "Forecasts over the limit of {plainly(outlook.wind_limit)} m/s",
   ]
-}
-
-fn drawn_rows(outlook: Outlook) -> List<List<Shape>> {
-  rows = read_page(draw(outlook, "m/s")).rows()
-  expect rows.map(row => row[0].words) == outlook.risks.map(risk => risk.performance.name)
-  rows
 }
 
 test "each performance has its count, and only looks clear if it's covered and calm" (seed: u8) {
@@ -420,7 +366,7 @@ test "each hole is marked in every panel, and in the legend if there is one" (se
     expect_curves(panel, "polygon", "hole", outlines)
   }
 
-  page = read_page(draw(outlook, "m/s"))
+  page = page_of(outlook)
   expect page.legend.shapes.count(shape => shape.class == "hole") == min(holes.size, 1)
 }
 
@@ -500,7 +446,7 @@ test "suggestions change no present row or panel, and are in the legend if there
   expect drawn_panels(after).map(panel => panel.shapes)
     == drawn_panels(before).map(panel => panel.shapes)
 
-  (old_page, new_page) = (read_page(draw(before, "m/s")), read_page(draw(after, "m/s")))
+  (old_page, new_page) = (page_of(before), page_of(after))
   [old_rows, rows] = [old_page.risks, new_page.risks].map(section => {
     section.shapes
       .filter(shape => shape.group != "advice")
@@ -537,7 +483,7 @@ test "no words overlap among the performances, or leave their block" (seed: u16)
 fn full_and_brief(seed: Int) -> (Page, Page) {
   plan = any_plan(seed)
   outlook = plan.outlook()
-  (read_page(draw(outlook, "m/s")), read_page(draw(outlook, "m/s", is_brief: true)))
+  (page_of(outlook), page_of(outlook, is_brief: true))
 }
 
 // Whether a row gives a bare count of 0, as in "0 of 50".
@@ -631,7 +577,7 @@ test "the header gives just the hours that were chosen, and so which performance
   seed: u16,
 ) {
   plan = any_plan(seed)
-  page = read_page(draw(plan.festival.outlook(plan.hours), "m/s"))
+  page = page_of(plan.festival.outlook(plan.hours))
   hours = hours_in(page.header)
   expect hours == plan.hours
   expect page.header.shapes.size == if hours == (Hours {}) { 2 } else { 3 }
@@ -655,7 +601,7 @@ test "a brief chart has the same header, panels and legend" (seed: u16) {
 test "a brief chart never counts a performance as clear unless it's wholly covered" {
   calm = at_times([0, 60, 300], [[1, 1, 1]])
   shows = [show(-30, 30), show(0, 60), show(100, 200), show(400, 500)]
-  page = read_page(draw(Outlook(calm, shows, 15), "m/s", is_brief: true))
+  page = page_of(Outlook(calm, shows, 15), is_brief: true)
   expect page.heading_lines() == ["Performances", "1 clear performance is not listed"]
   expect page.risks.words_in("tally") == [
     "unknown: only partly forecast",
@@ -816,7 +762,7 @@ test "no words crowd others or are hidden, whatever the names and the unit" (see
 test "however wide the words, each name keeps its end and each caption all its words" (seed: u16) {
   (outlook, unit) = wordy_chart(seed)
   names = outlook.ensemble.forecasts.map(forecast => forecast.name)
-  plain_sections = read_page(draw(outlook, "m/s")).sections()
+  plain_sections = page_of(outlook).sections()
   for index, section in read_page(draw(outlook, unit)).sections() {
     for group in ["risks", "caption"] {
       expect section.words_in(group).join("").replace(" ", "")

@@ -9,7 +9,6 @@ import ./helpers/samples {
   choir_alone, choir_in_the_gust, shows_around_hole, shows_day_and_night, shows_past_the_end,
   wind_day_and_night, wind_in_two_groups, wind_with_hole, wind_with_one_gust,
 }
-import ./wind { Minute }
 
 // Only this module can name main, so every test of the command starts here.
 pub fn with_files(wind: [u8], shows: [u8], scene: fn()) {
@@ -230,10 +229,10 @@ test "a step that --max-step allows isn't a hole" with scenarios {
 
 // The time axis is 770 wide from 280, for the eight hours from 09:00.
 test "a hole is marked in the panel and the legend, unless --max-step allows it" with scenarios {
-  chart = run_on(wind_with_hole, shows_around_hole).page()
-  expect chart.only_panel().shapes_of("polygon", "hole").map(hole => hole.attributes["points"])
+  page = run_on(wind_with_hole, shows_around_hole).page()
+  expect page.only_panel().shapes_of("polygon", "hole").map(hole => hole.attributes["points"])
     == ["665,34 955.4,34 955.4,434 665,434"]
-  expect chart.legend.shapes.any(shape => shape.words == "hole in the readings")
+  expect page.legend.shapes.any(shape => shape.words == "hole in the readings")
 
   allowed = run_on(wind_with_hole, shows_around_hole, "--max-step 181").page()
   expect allowed.shapes().all(shape => shape.class != "hole" and not shape.words.contains("hole"))
@@ -264,10 +263,10 @@ test "groups that differ by 2.996 aren't said to differ by 3.00 or more" with sc
 
 test "a saved chart tells its groups apart, and an unknown slot from a clear one" with scenarios {
   picture = run_on(wind_in_two_groups, shows_past_the_end).picture()
-  (sheet, chart) = (read_style_sheet(picture), read_page(picture))
-  [first, second] = chart.panels else panic("two panels")
-  risks = chart.risks
-  expect chart.verdicts() == [("clear", "0 of 10"), ("unknown", "unknown: only partly forecast")]
+  (sheet, page) = (read_style_sheet(picture), read_page(picture))
+  [first, second] = page.panels else panic("two panels")
+  risks = page.risks
+  expect page.verdicts() == [("clear", "0 of 10"), ("unknown", "unknown: only partly forecast")]
   expect sheet.look_of(risks.mark("clear")).is_unlike(sheet.look_of(risks.mark("unknown")))
   expect sheet.look_of(first.mark("central")).is_unlike(sheet.look_of(second.mark("central")))
   expect [first, second].all(panel => sheet.look_of(panel.mark("limit")).has_line())
@@ -294,45 +293,45 @@ test "the hours show the day's two stories, and count from readings that aren't 
     with scenarios {
   expect run_on(wind_day_and_night, shows_day_and_night).page().panels.size == 1
 
-  chart = run_on(wind_day_and_night, shows_day_and_night, between("10:30", "17:30")).page()
-  [first, second] = chart.panels else panic("two panels")
-  expect chart.header_times().drawn
+  page = run_on(wind_day_and_night, shows_day_and_night, between("10:30", "17:30")).page()
+  [first, second] = page.panels else panic("two panels")
+  expect page.header_times().drawn
     == "From Saturday 17 July 2027 at 10:00 to Saturday 17 July 2027 at 18:00"
   expect story_of(first) == ("a3", "a1 a2 a3 a4 a5")
     and story_of(second) == ("b3", "b1 b2 b3 b4 b5")
-  expect chart.shapes().all(shape => shape.class != "hole")
-  expect chart.names() == ["Choir", "Brass", "Marathon"]
-  expect chart.risks.words_in("tally") == ["5 of 10", "5 of 10", "3 of 10"]
-  expect chart.risks.shapes
+  expect page.shapes().all(shape => shape.class != "hole")
+  expect page.names() == ["Choir", "Brass", "Marathon"]
+  expect page.risks.words_in("tally") == ["5 of 10", "5 of 10", "3 of 10"]
+  expect page.risks.shapes
       .filter(shape => shape.class.starts_with("tinted"))
       .map(bar => bar.tooltip)
     == ["Group A: 5 of 5", "Group B: 5 of 5", "Group A: 2 of 5", "Group B: 1 of 5"]
-  expect chart.risks.words_in("risks").has("3 other performances are outside the chosen hours")
+  expect page.risks.words_in("risks").has("3 other performances are outside the chosen hours")
 }
 
 test "without --to, the hours run on past the forecasts" with scenarios {
-  chart = run_on(wind_day_and_night, shows_day_and_night, "--from '2027-07-17 22:00'").page()
-  panel = chart.only_panel()
-  expect chart.header_times().drawn
+  page = run_on(wind_day_and_night, shows_day_and_night, "--from '2027-07-17 22:00'").page()
+  panel = page.only_panel()
+  expect page.header_times().drawn
     == "From Saturday 17 July 2027 at 22:00 to Sunday 18 July 2027 at 06:00"
   expect story_of(panel).0 == "b3"
   expect panel.shapes_of("polygon", "hole").map(hole => hole.attributes["points"])
     == ["472.5,34 1050,34 1050,434 472.5,434"]
-  expect chart.names() == ["Marathon", "Ferry", "Breakfast"]
-  expect chart.risks.words_in("tally") == ["3 of 10", "4 of 10", "unknown: outside the forecast"]
-  expect chart.risks.words_in("risks").has("3 other performances are outside the chosen hours")
+  expect page.names() == ["Marathon", "Ferry", "Breakfast"]
+  expect page.risks.words_in("tally") == ["3 of 10", "4 of 10", "unknown: outside the forecast"]
+  expect page.risks.words_in("risks").has("3 other performances are outside the chosen hours")
 }
 
 test "without --from, the hours begin before the forecasts" with scenarios {
-  chart = run_on(wind_day_and_night, shows_day_and_night, "--to ' 2027-07-17T23:00:00'").page()
-  expect chart.names() == ["Dawn", "Choir", "Brass", "Marathon", "Ferry"]
-  expect chart.risks.words_in("risks").has("1 other performance is outside the chosen hours")
+  page = run_on(wind_day_and_night, shows_day_and_night, "--to ' 2027-07-17T23:00:00'").page()
+  expect page.names() == ["Dawn", "Choir", "Brass", "Marathon", "Ferry"]
+  expect page.risks.words_in("risks").has("1 other performance is outside the chosen hours")
 }
 
 test "hours inside a hole draw the hole, even with no performances" with scenarios {
-  chart = run_on(wind_with_hole, shows_around_hole, between("13:10", "13:20")).page()
-  expect chart.only_panel().shapes_of("polygon", "hole").size == 1
-  expect chart.risks.words_in("risks") == [
+  page = run_on(wind_with_hole, shows_around_hole, between("13:10", "13:20")).page()
+  expect page.only_panel().shapes_of("polygon", "hole").size == 1
+  expect page.risks.words_in("risks") == [
     "No performances",
     "Forecasts over the limit of 15 m/s",
     "6 other performances are outside the chosen hours",
@@ -405,9 +404,9 @@ const shows_in_the_afternoon = """
 // The time axis is 770 wide from 280, for the eight hours from 12:00.
 test "the highest count gets the calmest slot, and each slot is marked" with scenarios {
   options = "{between("12:00", "20:00")} --suggest"
-  chart = run_on(wind_in_the_afternoon, shows_in_the_afternoon, options).page()
-  expect chart.panels.size == 1
-  expect chart.row_words() == [
+  page = run_on(wind_in_the_afternoon, shows_in_the_afternoon, options).page()
+  expect page.panels.size == 1
+  expect page.row_words() == [
     "Choir",
     "0 of 3",
     "Brass",
@@ -418,12 +417,12 @@ test "the highest count gets the calmest slot, and each slot is marked" with sce
     "move to Sat 17 Jul, 18:30 to 19:30: 0 of 3",
   ]
 
-  expect chart.verdicts().map(verdict => verdict.0) == ["clear", "at-risk", "at-risk"]
-  expect chart.risks.shapes_of("rect", "suggested")
+  expect page.verdicts().map(verdict => verdict.0) == ["clear", "at-risk", "at-risk"]
+  expect page.risks.shapes_of("rect", "suggested")
       .map(slot => (slot.number("x"), slot.number("width")))
     == [(713.1, 96.3), (905.6, 96.3)]
-  expect chart.legend.sample_beside("suggested slot").class == "suggested"
-  expect chart.risks.words_in("risks").has("1 other performance is outside the chosen hours")
+  expect page.legend.sample_beside("suggested slot").class == "suggested"
+  expect page.risks.words_in("risks").has("1 other performance is outside the chosen hours")
 }
 
 test "with no changeover, a slot may start as another performance ends" with scenarios {
@@ -437,8 +436,8 @@ test "with no changeover, a slot may start as another performance ends" with sce
 test "the changeover is 15 minutes unless it's given" with scenarios {
   (end, slot) = each(("13:15", "13:30 to 14:30"), ("13:16", "16:30 to 17:30"))
   shows = shows_in_the_afternoon.replace("13:30", end)
-  chart = run_on(wind_in_the_afternoon, shows, "{between("12:00", "20:00")} --suggest").page()
-  expect chart.risks.words_in("advice")[0].contains(slot)
+  page = run_on(wind_in_the_afternoon, shows, "{between("12:00", "20:00")} --suggest").page()
+  expect page.risks.words_in("advice")[0].contains(slot)
 }
 
 test "an unlisted performance rules out a slot, and the earlier of two as near wins"
@@ -492,12 +491,12 @@ test "a slot in a hole or outside the forecasts is never suggested" with scenari
     Choir,2027-07-17 10:30,2027-07-17 11:30
     Tides,2027-07-17 16:00,2027-07-17 16:30
     """
-  chart = run_on(wind, shows, "{between("09:00", "21:00")} --suggest").page()
-  expect chart.header_times().drawn
+  page = run_on(wind, shows, "{between("09:00", "21:00")} --suggest").page()
+  expect page.header_times().drawn
     == "From Saturday 17 July 2027 at 10:00 to Saturday 17 July 2027 at 18:00"
-  expect chart.row_words()
+  expect page.row_words()
     == ["Choir", "1 of 3", "no calmer slot", "Tides", "unknown: hole in the readings"]
-  for shape in chart.shapes() {
+  for shape in page.shapes() {
     expect shape.class != "suggested" and shape.words != "suggested slot"
   }
 }
@@ -547,10 +546,10 @@ fn meeting_chart(options: Str, limit: Int = 15) -> Page {
 }
 
 test "--brief counts the clear performances in one line, and still shades them" with scenarios {
-  chart = meeting_chart("--brief")
-  expect chart.heading_lines() == ["Performances", "3 clear performances are not listed"]
-  expect chart.row_words() == ["Tides", "2 of 3", "Ferry", "1 of 3"]
-  expect chart.only_panel().shapes_of("rect", "performance").size == 5
+  page = meeting_chart("--brief")
+  expect page.heading_lines() == ["Performances", "3 clear performances are not listed"]
+  expect page.row_words() == ["Tides", "2 of 3", "Ferry", "1 of 3"]
+  expect page.only_panel().shapes_of("rect", "performance").size == 5
 }
 
 test "without --brief, every performance has a row, above the same panel" with scenarios {
@@ -562,21 +561,21 @@ test "without --brief, every performance has a row, above the same panel" with s
 }
 
 test "the heading stays if --brief leaves no row" with scenarios {
-  chart = meeting_chart("--brief", limit: 20)
-  expect chart.heading_lines() == ["Performances", "5 clear performances are not listed"]
-  expect chart.row_words() == []
+  page = meeting_chart("--brief", limit: 20)
+  expect page.heading_lines() == ["Performances", "5 clear performances are not listed"]
+  expect page.row_words() == []
 }
 
 test "--brief changes nothing if no performance is clear" with scenarios {
-  chart = meeting_chart("--brief", limit: 4)
-  expect chart.heading_lines() == ["Performances"] and chart == meeting_chart("", limit: 4)
-  expect chart.risks.words_in("tally") == ["3 of 3", "3 of 3", "3 of 3", "3 of 3", "3 of 3"]
+  page = meeting_chart("--brief", limit: 4)
+  expect page.heading_lines() == ["Performances"] and page == meeting_chart("", limit: 4)
+  expect page.risks.words_in("tally") == ["3 of 3", "3 of 3", "3 of 3", "3 of 3", "3 of 3"]
 }
 
 test "a clear performance outside the hours is only counted as outside them" with scenarios {
-  chart = meeting_chart("--brief {between("14:30", "20:00")}")
-  expect chart.names() == ["Tides", "Ferry"]
-  expect chart.heading_lines() == [
+  page = meeting_chart("--brief {between("14:30", "20:00")}")
+  expect page.names() == ["Tides", "Ferry"]
+  expect page.heading_lines() == [
     "Performances",
     "1 clear performance is not listed",
     "2 other performances are outside the chosen hours",
@@ -584,9 +583,9 @@ test "a clear performance outside the hours is only counted as outside them" wit
 }
 
 test "a suggested slot keeps away from performances that have no row" with scenarios {
-  chart = meeting_chart("--brief {between("10:00", "20:00")} --suggest")
-  expect chart.heading_lines() == ["Performances", "3 clear performances are not listed"]
-  expect chart.row_words() == [
+  page = meeting_chart("--brief {between("10:00", "20:00")} --suggest")
+  expect page.heading_lines() == ["Performances", "3 clear performances are not listed"]
+  expect page.row_words() == [
     "Tides",
     "2 of 3",
     "move to Sat 17 Jul, 11:45 to 12:45: 0 of 3",
@@ -597,15 +596,15 @@ test "a suggested slot keeps away from performances that have no row" with scena
 }
 
 test "a brief chart of no performances has no line under its heading" with scenarios {
-  chart = run_on(wind_for_the_meeting, "name,start,end\n", "--brief").page()
-  expect chart.heading_lines() == ["No performances"]
+  page = run_on(wind_for_the_meeting, "name,start,end\n", "--brief").page()
+  expect page.heading_lines() == ["No performances"]
 }
 
 test "--brief keeps the row of a performance in a hole, unless --max-step allows it"
     with scenarios {
-  chart = run_on(wind_with_hole, shows_around_hole, "--brief").page()
-  expect chart.heading_lines() == ["Performances", "2 clear performances are not listed"]
-  expect chart.row_words()[..2] == ["Tides", "unknown: hole in the readings"]
+  page = run_on(wind_with_hole, shows_around_hole, "--brief").page()
+  expect page.heading_lines() == ["Performances", "2 clear performances are not listed"]
+  expect page.row_words()[..2] == ["Tides", "unknown: hole in the readings"]
 
   allowed = run_on(wind_with_hole, shows_around_hole, "--brief --max-step 181").page()
   expect allowed.heading_lines() == ["Performances", "3 clear performances are not listed"]
@@ -645,14 +644,14 @@ const shows_after_noon = """
   """
 
 test "the header gives the chosen hours, below those that are drawn" with scenarios {
-  chart = run_on(wind_after_noon, shows_after_noon, "{between("14:00", "17:00")} --brief").page()
-  expect chart.header_times() == HeaderTimes {
+  page = run_on(wind_after_noon, shows_after_noon, "{between("14:00", "17:00")} --brief").page()
+  expect page.header_times() == HeaderTimes {
     drawn: "From Saturday 17 July 2027 at 12:00 to Saturday 17 July 2027 at 18:00",
     chosen: "Chosen hours: from Saturday 17 July 2027 at 14:00 to Saturday 17 July 2027 at 17:00",
   }
 
-  expect chart.row_words() == []
-  expect chart.heading_lines() == [
+  expect page.row_words() == []
+  expect page.heading_lines() == [
     "Performances",
     "1 clear performance is not listed",
     "1 other performance is outside the chosen hours",
@@ -660,15 +659,14 @@ test "the header gives the chosen hours, below those that are drawn" with scenar
 }
 
 test "with --to alone, the header says what the hours run up to" with scenarios {
-  chart = run_on(wind_after_noon, shows_after_noon, "--to '2027-07-17 15:15'").page()
-  expect chart.header_times() == HeaderTimes {
+  page = run_on(wind_after_noon, shows_after_noon, "--to '2027-07-17 15:15'").page()
+  expect page.header_times() == HeaderTimes {
     drawn: "From Saturday 17 July 2027 at 12:00 to Saturday 17 July 2027 at 18:00",
     chosen: "Chosen hours: up to Saturday 17 July 2027 at 15:15",
   }
 
-  expect chart.row_words() == ["Brass", "1 of 1"]
-  expect chart.heading_lines()
-    == ["Performances", "1 other performance is outside the chosen hours"]
+  expect page.row_words() == ["Brass", "1 of 1"]
+  expect page.heading_lines() == ["Performances", "1 other performance is outside the chosen hours"]
 }
 
 test "the chosen hours are as they were given, however far beyond the forecasts" with scenarios {
@@ -706,10 +704,10 @@ test "whole files get no warning, with quoted cells and 'mean' early in a name" 
     + "2027-07-17 11:00,5,6,7\r\n2027-07-17 12:00,5,6,20\r\n"
   shows = "name,start,end,stage\n\"Choir, Junior\",2027-07-17 10:30,2027-07-17 11:00,\"\"\"\"\n"
     + "Brass,2027-07-17 11:30,2027-07-17 12:00,\"\"\"\""
-  chart = run_on(wind, shows).page()
-  expect chart.header_times().chosen is none
-  expect chart.row_words() == ["Choir, Junior", "0 of 3", "Brass", "1 of 3"]
-  expect chart.only_panel().caption().central == "mean_wind_02"
+  page = run_on(wind, shows).page()
+  expect page.header_times().chosen is none
+  expect page.row_words() == ["Choir, Junior", "0 of 3", "Brass", "1 of 3"]
+  expect page.only_panel().caption().central == "mean_wind_02"
 }
 
 // Nothing shows that a file was cut between its rows, or in what follows the last.
@@ -769,11 +767,11 @@ test "long names in capitals keep clear of their scores" with scenarios {
 test "a stray's name, the word 'stray' and its score keep clear of each other" with scenarios {
   wind = five_members("ECMWF_ENS_MEMBER_", ["5,5,5,5,5", "5,5,5,5,20", "5,5,5,5,5"])
   picture = run_on(wind, choir_alone).picture()
-  chart = read_page(picture)
+  page = read_page(picture)
   expect illegible_words(picture) == []
-  expect chart.only_panel().words_in("entry").map(words => words.last_bytes(5)).join(" ")
+  expect page.only_panel().words_in("entry").map(words => words.last_bytes(5)).join(" ")
     == "1 100% ER_01 2 100% ER_02 3 100% ER_03 4 100% ER_04 5 50% stray ER_05"
-  expect chart.row_words() == ["Choir", "1 of 5"]
+  expect page.row_words() == ["Choir", "1 of 5"]
 }
 
 test "two strays that peak an hour apart don't have their names overlap" with scenarios {

@@ -1,11 +1,9 @@
-import ./chart
+import ./helpers/charts { page_of }
 import ./helpers/fixtures { steady }
-import ./helpers/picture { read_page }
 import ./outlook { Outlook }
 
 fn entries_of(speeds: List<Int>) -> Text {
-  picture = chart.draw(Outlook(steady(speeds), [], 15), "m/s")
-  read_page(picture).only_panel().words_in("entry").join(" ")
+  page_of(Outlook(steady(speeds), [], 15)).only_panel().words_in("entry").join(" ")
 }
 
 test "each forecast is listed with its place and its score" {
