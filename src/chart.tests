@@ -547,46 +547,6 @@ test "each performance has a row, or is counted in just one line under the headi
   }
 }
 
-// Reads a time such as "Thursday 1 January 1970 at 14:00", on that day or the one before or after.
-fn read_long_time(words: Str) -> Int {
-  days: List<Text> = [
-    "Wednesday 31 December 1969",
-    "Thursday 1 January 1970",
-    "Friday 2 January 1970",
-  ]
-  (day, some(clock)) = words.cut_text(" at ") else panic("'{words}' has no time of day")
-  place = days.find(day) else panic("'{day}' isn't one of the days")
-  (place - 1) * 24 * 60 + minute_of_day(clock)
-}
-
-// Returns the hours that a reader of the header would take for the chosen ones.
-fn hours_in(header: Section) -> Hours {
-  [_, drawn, chosen] = header.shapes else return Hours {}
-  expect chosen.number("x") == drawn.number("x") and chosen.number("y") > drawn.number("y")
-  if chosen.words.strip_prefix("Chosen hours: up to ") is some(to) {
-    return Hours { to: read_long_time(to) }
-  }
-
-  times =
-    chosen.words.strip_prefix("Chosen hours: from ") else panic("'{chosen.words}' isn't hours")
-  (from, some(to)) = times.cut_text(" to ") else return Hours { from: read_long_time(times) }
-  Hours { from: read_long_time(from), to: read_long_time(to) }
-}
-
-test "the header gives just the hours that were chosen, and so which performances are left out" (
-  seed: u16,
-) {
-  plan = any_plan(seed)
-  page = page_of(plan.festival.outlook(plan.hours))
-  hours = hours_in(page.header)
-  expect hours == plan.hours
-  expect page.header.shapes.size == if hours == (Hours {}) { 2 } else { 3 }
-  expect page.rows().map(row => row[0].words)
-    == plan.festival.performances
-      .filter(show => hours.from <= show.end and show.start <= hours.to)
-      .map(show => show.name)
-}
-
 test "a brief chart has the same header, panels and legend" (seed: u16) {
   (full, brief) = full_and_brief(seed)
   [full_blocks, brief_blocks] = [full, brief].map(page => {

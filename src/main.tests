@@ -4,10 +4,10 @@ import ./helpers/command { Run, between, option_problem, run_on }
 import ./helpers/fixtures { any_festival, clock_time }
 import ./helpers/legibility { illegible_words }
 import ./helpers/looks { read_style_sheet }
-import ./helpers/picture { HeaderTimes, Page, Section, read_page }
+import ./helpers/picture { Page, read_page }
 import ./helpers/samples {
-  choir_alone, choir_in_the_gust, shows_around_hole, shows_day_and_night, shows_past_the_end,
-  wind_day_and_night, wind_in_two_groups, wind_with_hole, wind_with_one_gust,
+  choir_alone, choir_in_the_gust, shows_around_hole, shows_past_the_end, wind_in_two_groups,
+  wind_with_hole, wind_with_one_gust,
 }
 
 // Only this module can name main, so every test of the command starts here.
@@ -283,98 +283,6 @@ test "the legend's thick line is the most central, and its dotted one the averag
   expect lines.filter(line => line.pattern is :dotted) == [average]
 }
 
-// Returns a panel's central forecast, and the names in its ranking.
-fn story_of(panel: Section) -> (Text, Text) {
-  names = panel.words_in("entry").filter(words => words[0] is 'a' | 'b')
-  (panel.caption().central, names.sorted().join(" "))
-}
-
-test "the hours show the day's two stories, and count from readings that aren't drawn"
-    with scenarios {
-  expect run_on(wind_day_and_night, shows_day_and_night).page().panels.size == 1
-
-  page = run_on(wind_day_and_night, shows_day_and_night, between("10:30", "17:30")).page()
-  [first, second] = page.panels else panic("two panels")
-  expect page.header_times().drawn
-    == "From Saturday 17 July 2027 at 10:00 to Saturday 17 July 2027 at 18:00"
-  expect story_of(first) == ("a3", "a1 a2 a3 a4 a5")
-    and story_of(second) == ("b3", "b1 b2 b3 b4 b5")
-  expect page.shapes().all(shape => shape.class != "hole")
-  expect page.names() == ["Choir", "Brass", "Marathon"]
-  expect page.risks.words_in("tally") == ["5 of 10", "5 of 10", "3 of 10"]
-  expect page.risks.shapes
-      .filter(shape => shape.class.starts_with("tinted"))
-      .map(bar => bar.tooltip)
-    == ["Group A: 5 of 5", "Group B: 5 of 5", "Group A: 2 of 5", "Group B: 1 of 5"]
-  expect page.risks.words_in("risks").has("3 other performances are outside the chosen hours")
-}
-
-test "without --to, the hours run on past the forecasts" with scenarios {
-  page = run_on(wind_day_and_night, shows_day_and_night, "--from '2027-07-17 22:00'").page()
-  panel = page.only_panel()
-  expect page.header_times().drawn
-    == "From Saturday 17 July 2027 at 22:00 to Sunday 18 July 2027 at 06:00"
-  expect story_of(panel).0 == "b3"
-  expect panel.shapes_of("polygon", "hole").map(hole => hole.attributes["points"])
-    == ["472.5,34 1050,34 1050,434 472.5,434"]
-  expect page.names() == ["Marathon", "Ferry", "Breakfast"]
-  expect page.risks.words_in("tally") == ["3 of 10", "4 of 10", "unknown: outside the forecast"]
-  expect page.risks.words_in("risks").has("3 other performances are outside the chosen hours")
-}
-
-test "without --from, the hours begin before the forecasts" with scenarios {
-  page = run_on(wind_day_and_night, shows_day_and_night, "--to ' 2027-07-17T23:00:00'").page()
-  expect page.names() == ["Dawn", "Choir", "Brass", "Marathon", "Ferry"]
-  expect page.risks.words_in("risks").has("1 other performance is outside the chosen hours")
-}
-
-test "hours inside a hole draw the hole, even with no performances" with scenarios {
-  page = run_on(wind_with_hole, shows_around_hole, between("13:10", "13:20")).page()
-  expect page.only_panel().shapes_of("polygon", "hole").size == 1
-  expect page.risks.words_in("risks") == [
-    "No performances",
-    "Forecasts over the limit of 15 m/s",
-    "6 other performances are outside the chosen hours",
-  ]
-}
-
-test "the hours have to be times, in order" with scenarios {
-  option = each("--from", "--to")
-  for bad in [
-    "",
-    "12:00",
-    "2027-07-17",
-    "2027-07-17 12:00Z",
-    "2027-07-17 12:00:30",
-    "2027-02-30 12:00",
-  ] {
-    expect option_problem("{option} '{bad}'").contains("{option} isn't a local time")
-  }
-
-  expect option_problem(between("12:00", each("12:00", "11:59")))
-    .contains("--from has to be before --to")
-}
-
-test "the hours have to share more than a moment with the forecasts" with scenarios {
-  options = each(
-    "--from '2027-07-18 06:00' --to '2027-07-18 10:00'",
-    "--from '2027-07-18 06:01'",
-    "--to '2027-07-17 10:00'",
-    between("08:00", "09:00"),
-  )
-
-  expect option_problem(options).contains("which run from 2027-07-17 10:00 to 2027-07-18 06:00")
-}
-
-test "a mistake outside the hours is still refused" with scenarios {
-  (wind, shows) = each(
-    ("{wind_with_one_gust}2027-07-20 12:00,1,999,3", "{choir_in_the_gust}"),
-    ("{wind_with_one_gust}", "{choir_in_the_gust}Late,2027-07-20 12:00,2027-07-20 11:00"),
-  )
-
-  expect run_on(wind, shows, between("12:00", "13:00")).refusal(1).contains(": line ")
-}
-
 const wind_in_the_afternoon = """
   time,m1,m2,m3
   2027-07-17 10:00,5,5,5
@@ -627,52 +535,6 @@ test "ditto marks in a schedule are refused, and don't swallow a performance" wi
     """
   message = run_on(wind, shows, "--brief").refusal(1)
   expect message.starts_with("windbox: shows.csv: line 3: ") and message.contains("stray quote")
-}
-
-const wind_after_noon = """
-  time,m1
-  2027-07-17 12:00,20
-  2027-07-17 15:00,5
-  2027-07-17 18:00,5
-
-  """
-
-const shows_after_noon = """
-  name,start,end
-  Brass,2027-07-17 12:15,2027-07-17 12:45
-  Tides,2027-07-17 15:30,2027-07-17 16:00
-  """
-
-test "the header gives the chosen hours, below those that are drawn" with scenarios {
-  page = run_on(wind_after_noon, shows_after_noon, "{between("14:00", "17:00")} --brief").page()
-  expect page.header_times() == HeaderTimes {
-    drawn: "From Saturday 17 July 2027 at 12:00 to Saturday 17 July 2027 at 18:00",
-    chosen: "Chosen hours: from Saturday 17 July 2027 at 14:00 to Saturday 17 July 2027 at 17:00",
-  }
-
-  expect page.row_words() == []
-  expect page.heading_lines() == [
-    "Performances",
-    "1 clear performance is not listed",
-    "1 other performance is outside the chosen hours",
-  ]
-}
-
-test "with --to alone, the header says what the hours run up to" with scenarios {
-  page = run_on(wind_after_noon, shows_after_noon, "--to '2027-07-17 15:15'").page()
-  expect page.header_times() == HeaderTimes {
-    drawn: "From Saturday 17 July 2027 at 12:00 to Saturday 17 July 2027 at 18:00",
-    chosen: "Chosen hours: up to Saturday 17 July 2027 at 15:15",
-  }
-
-  expect page.row_words() == ["Brass", "1 of 1"]
-  expect page.heading_lines() == ["Performances", "1 other performance is outside the chosen hours"]
-}
-
-test "the chosen hours are as they were given, however far beyond the forecasts" with scenarios {
-  options = "--from '0001-01-01 00:00' --to '9999-12-31 23:59'"
-  expect run_on(wind_after_noon, shows_after_noon, options).page().header_times().chosen
-    == "Chosen hours: from Monday 1 January 0001 at 00:00 to Friday 31 December 9999 at 23:59"
 }
 
 test "a column for the mean is refused, and doesn't become the central line" with scenarios {

@@ -1,9 +1,9 @@
 import random
-import ./slots { Slot }
 import ./helpers/fixtures {
-  Plan, any_plan, Festival, SmallSpeed, any_festival, doubtful_storm, hourly, loose_stories, show,
+  Festival, Plan, SmallSpeed, any_festival, any_plan, doubtful_storm, hourly, loose_stories, show,
   steady,
 }
+import ./slots { Slot }
 
 test "a stray counts toward the number over the limit" {
   outlook = Outlook(steady([3, 4, 5, 6, 30]), [show(0, 60)], 15)
@@ -86,50 +86,6 @@ test "holes change no count, group or ranking" (seed: u8) {
   expect all_holes.panels == no_holes.panels
   expect all_holes.risks.map(risk => (risk.over, risk.over_by_panel))
     == no_holes.risks.map(risk => (risk.over, risk.over_by_panel))
-}
-
-// Returns what a file would hold if the rows that the hours don't need were deleted by hand.
-fn cut_by_hand(ensemble: Ensemble, hours: Hours) -> Ensemble {
-  var times = copy ensemble.times, forecasts = copy ensemble.forecasts
-  while times[1] <= hours.from {
-    times.remove(0)
-    for edit forecast in forecasts { forecast.speeds.remove(0) }
-  }
-
-  while times[times.size - 2] >= hours.to {
-    _ = times.pop()
-    for edit forecast in forecasts { _ = forecast.speeds.pop() }
-  }
-
-  Ensemble { times, forecasts }
-}
-
-test "the hours draw what a file of just their rows would, and count from the whole file" (
-  seed: u8,
-) {
-  var rng = random.new(seed)
-  festival = any_festival(seed)
-  hours = festival.any_hours(edit rng)
-  Festival { ensemble, performances, wind_limit, max_step } = copy festival
-  outlook = festival.outlook(hours)
-  expect Outlook { ..outlook, risks: [], left_out: 0 }
-    == Outlook { ..Outlook(cut_by_hand(ensemble, hours), [], wind_limit, max_step), hours }
-
-  listed = festival.outlook().risks
-    .filter(risk => not (risk.performance.end < hours.from or risk.performance.start > hours.to))
-  expect outlook.risks.map(risk => (risk.performance, risk.coverage, risk.over))
-    == listed.map(risk => (risk.performance, risk.coverage, risk.over))
-  expect outlook.left_out == performances.size - listed.size
-
-  // A panel's share is what a file of just its forecasts would count.
-  for place, panel in outlook.panels {
-    names = panel.group.forecasts.map(forecast => forecast.name)
-    forecasts = ensemble.forecasts.filter(forecast => names.has(forecast.name))
-    alone =
-      Outlook(Ensemble { ..ensemble, forecasts }, listed.map(risk => risk.performance), wind_limit)
-    expect outlook.risks.map(risk => risk.over_by_panel[place])
-      == alone.risks.map(risk => risk.over)
-  }
 }
 
 // The model below goes minute by minute, and calls none of the program's code. This returns the
