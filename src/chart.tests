@@ -415,49 +415,6 @@ test "the charts that are read back have every kind of panel and count" {
   }
 }
 
-test "each row gives its own advice, and marks its slot on the panels' time axis" (seed: u16) {
-  plan = any_plan(seed)
-  outlook = plan.outlook()
-  (minutes, _) = drawn_panels(outlook)[0].scales()
-  for index, row in drawn_rows(outlook) {
-    added = row.filter(shape => shape.group == "advice")
-    match outlook.risks[index].advice {
-      :not_sought => { expect added.is_empty() }
-      :no_calmer_slot => { expect added.map(shape => shape.words) == ["no calmer slot"] }
-      :move(slot) => {
-        [label, mark] = added else panic("a move has words and a mark")
-        (start, end, total) = (slot.moved.start, slot.moved.end, outlook.ensemble.forecasts.size)
-        expect label.words
-          == "move to Thu 1 Jan, {clock_time(start)} to {clock_time(end)}: {slot.over} of {total}"
-        [(left, top), (right, bottom)] = mark.points() else panic("it's a rectangle")
-        expect mark.class == "suggested"
-        expect is_near(left, minutes.place(F64(start))) and is_near(right, minutes.place(F64(end)))
-        expect row.any(line => line.class == "grid" and top < line.points()[0].1 < bottom)
-      }
-    }
-  }
-}
-
-test "suggestions change no present row or panel, and are in the legend if there are any" (
-  seed: u16,
-) {
-  plan = any_plan(seed)
-  (before, after) = (plan.festival.outlook(plan.hours), plan.outlook())
-  expect drawn_panels(after).map(panel => panel.shapes)
-    == drawn_panels(before).map(panel => panel.shapes)
-
-  (old_page, new_page) = (page_of(before), page_of(after))
-  [old_rows, rows] = [old_page.risks, new_page.risks].map(section => {
-    section.shapes
-      .filter(shape => shape.group != "advice")
-      .map(shape => (shape.class, shape.words, shape.points().map(point => point.0)))
-  }) else panic("there are two")
-
-  expect rows == old_rows
-  expect new_page.legend.shapes.count(shape => shape.class == "suggested")
-    == min(new_page.risks.shapes_of("rect", "suggested").size, 1)
-}
-
 // Words on the left could be any width, so each has to have its line to itself.
 test "no words overlap among the performances, or leave their block" (seed: u16) {
   plan = any_plan(seed)

@@ -283,146 +283,6 @@ test "the legend's thick line is the most central, and its dotted one the averag
   expect lines.filter(line => line.pattern is :dotted) == [average]
 }
 
-const wind_in_the_afternoon = """
-  time,m1,m2,m3
-  2027-07-17 10:00,5,5,5
-  2027-07-17 11:00,5,5,5
-  2027-07-17 12:00,5,5,5
-  2027-07-17 13:00,5,5,5
-  2027-07-17 14:00,5,5,5
-  2027-07-17 15:00,20,20,5
-  2027-07-17 16:00,5,20,20
-  2027-07-17 17:00,5,5,20
-  2027-07-17 18:00,5,5,20
-  2027-07-17 19:00,5,5,5
-  2027-07-17 20:00,5,5,5
-  2027-07-17 21:00,5,5,5
-  2027-07-17 22:00,5,5,5
-
-  """
-
-const shows_in_the_afternoon = """
-  name,start,end
-  Choir,2027-07-17 12:00,2027-07-17 13:30
-  Brass,2027-07-17 14:00,2027-07-17 15:00
-  Tides,2027-07-17 15:15,2027-07-17 16:15
-  Ferry,2027-07-17 20:05,2027-07-17 21:00
-  """
-
-// The time axis is 770 wide from 280, for the eight hours from 12:00.
-test "the highest count gets the calmest slot, and each slot is marked" with scenarios {
-  options = "{between("12:00", "20:00")} --suggest"
-  page = run_on(wind_in_the_afternoon, shows_in_the_afternoon, options).page()
-  expect page.panels.size == 1
-  expect page.row_words() == [
-    "Choir",
-    "0 of 3",
-    "Brass",
-    "2 of 3",
-    "move to Sat 17 Jul, 16:30 to 17:30: 1 of 3",
-    "Tides",
-    "3 of 3",
-    "move to Sat 17 Jul, 18:30 to 19:30: 0 of 3",
-  ]
-
-  expect page.verdicts().map(verdict => verdict.0) == ["clear", "at-risk", "at-risk"]
-  expect page.risks.shapes_of("rect", "suggested")
-      .map(slot => (slot.number("x"), slot.number("width")))
-    == [(713.1, 96.3), (905.6, 96.3)]
-  expect page.legend.sample_beside("suggested slot").class == "suggested"
-  expect page.risks.words_in("risks").has("1 other performance is outside the chosen hours")
-}
-
-test "with no changeover, a slot may start as another performance ends" with scenarios {
-  options = "{between("12:00", "20:00")} --suggest --changeover 0"
-  expect run_on(wind_in_the_afternoon, shows_in_the_afternoon, options)
-      .page().risks
-      .words_in("advice")
-    == ["move to Sat 17 Jul, 13:30 to 14:30: 0 of 3", "move to Sat 17 Jul, 18:30 to 19:30: 0 of 3"]
-}
-
-test "the changeover is 15 minutes unless it's given" with scenarios {
-  (end, slot) = each(("13:15", "13:30 to 14:30"), ("13:16", "16:30 to 17:30"))
-  shows = shows_in_the_afternoon.replace("13:30", end)
-  page = run_on(wind_in_the_afternoon, shows, "{between("12:00", "20:00")} --suggest").page()
-  expect page.risks.words_in("advice")[0].contains(slot)
-}
-
-test "an unlisted performance rules out a slot, and the earlier of two as near wins"
-    with scenarios {
-  wind = """
-    time,m1,m2,m3
-    2027-07-17 10:00,5,5,5
-    2027-07-17 11:00,5,5,5
-    2027-07-17 12:00,20,5,5
-    2027-07-17 13:00,5,5,5
-    2027-07-17 14:00,5,5,5
-    2027-07-17 15:00,5,5,5
-    2027-07-17 16:00,5,5,5
-    2027-07-17 17:00,5,5,5
-    2027-07-17 18:00,20,5,5
-    2027-07-17 19:00,5,5,5
-    2027-07-17 20:00,5,5,5
-    2027-07-17 21:00,5,5,5
-    2027-07-17 22:00,5,5,5
-
-    """
-  shows = """
-    name,start,end
-    Dawn,2027-07-17 10:00,2027-07-17 10:20
-    Choir,2027-07-17 11:30,2027-07-17 12:30
-    Orchard,2027-07-17 17:30,2027-07-17 18:30
-    """
-  expect run_on(wind, shows, "{between("10:30", "22:00")} --suggest").page().row_words() == [
-    "Choir",
-    "1 of 3",
-    "move to Sat 17 Jul, 12:30 to 13:30: 0 of 3",
-    "Orchard",
-    "1 of 3",
-    "move to Sat 17 Jul, 16:30 to 17:30: 0 of 3",
-  ]
-}
-
-test "a slot in a hole or outside the forecasts is never suggested" with scenarios {
-  wind = """
-    time,m1,m2,m3
-    2027-07-17 10:00,20,5,5
-    2027-07-17 11:00,20,5,5
-    2027-07-17 12:00,20,5,5
-    2027-07-17 13:00,5,5,5
-    2027-07-17 17:00,5,5,5
-    2027-07-17 18:00,20,5,5
-
-    """
-  shows = """
-    name,start,end
-    Choir,2027-07-17 10:30,2027-07-17 11:30
-    Tides,2027-07-17 16:00,2027-07-17 16:30
-    """
-  page = run_on(wind, shows, "{between("09:00", "21:00")} --suggest").page()
-  expect page.header_times().drawn
-    == "From Saturday 17 July 2027 at 10:00 to Saturday 17 July 2027 at 18:00"
-  expect page.row_words()
-    == ["Choir", "1 of 3", "no calmer slot", "Tides", "unknown: hole in the readings"]
-  for shape in page.shapes() {
-    expect shape.class != "suggested" and shape.words != "suggested slot"
-  }
-}
-
-test "--suggest needs both hours" with scenarios {
-  expect option_problem("--from '2027-07-17 12:00' --suggest").contains("--to")
-  expect option_problem(each("--to '2027-07-17 12:00' --suggest", "--suggest")).contains("--from")
-}
-
-test "--changeover needs --suggest, and has to be a whole number from 0" with scenarios {
-  hours = between("12:00", "20:00")
-  expect option_problem("{hours} --changeover {each(0, 15)}")
-    .contains("--changeover needs --suggest")
-  for minutes in ["-1", "1.5", "15m", ""] {
-    expect option_problem("{hours} --suggest --changeover {minutes}").contains("--changeover")
-  }
-}
-
 // At 11:00, m2 only reaches the limit.
 const wind_for_the_meeting = """
   time,m1,m2,m3

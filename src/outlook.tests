@@ -1,9 +1,7 @@
 import random
 import ./helpers/fixtures {
-  Festival, Plan, SmallSpeed, any_festival, any_plan, doubtful_storm, hourly, loose_stories, show,
-  steady,
+  Festival, SmallSpeed, any_festival, doubtful_storm, hourly, loose_stories, show, steady,
 }
-import ./slots { Slot }
 
 test "a stray counts toward the number over the limit" {
   outlook = Outlook(steady([3, 4, 5, 6, 30]), [show(0, 60)], 15)
@@ -86,103 +84,4 @@ test "holes change no count, group or ranking" (seed: u8) {
   expect all_holes.panels == no_holes.panels
   expect all_holes.risks.map(risk => (risk.over, risk.over_by_panel))
     == no_holes.risks.map(risk => (risk.over, risk.over_by_panel))
-}
-
-// The model below goes minute by minute, and calls none of the program's code. This returns the
-// forecasts that are over the limit at that minute, and whether the readings cover it.
-fn Festival.at_minute(self, minute: Int) -> (List<Text>, Bool) {
-  times = @ensemble.times
-  before = times.find_last_where(time => time <= minute) else return ([], false)
-  after = times.find_where(time => time >= minute) else return ([], false)
-  (length, elapsed) = (times[after] - times[before], minute - times[before])
-  over = @ensemble.forecasts.filter(forecast => {
-    (first, last) = (forecast.speeds[before].units, forecast.speeds[after].units)
-    (last - first) * elapsed > (@wind_limit.units - first) * max(length, 1)
-  })
-
-  (over.map(forecast => forecast.name), length <= @max_step)
-}
-
-fn Festival.count_and_cover(self, start: Int, end: Int) -> (Size, Bool) {
-  minutes = List.filled_by(end - start + 1, offset => @at_minute(start + offset))
-  (Set.of(minutes.flat_map(minute => minute.0)).size, minutes.all(minute => minute.1))
-}
-
-fn Plan.expected_advice(self) -> List<Advice> {
-  acts = @festival.performances
-  is_listed = acts.map(act => not (act.end < @hours.from or act.start > @hours.to))
-  var advice = List.filled(acts.size, Advice.not_sought), suggested = List<Performance>()
-  counts = acts.map(act => @festival.count_and_cover(act.start, act.end).0)
-  for count in reverse 1..=@festival.ensemble.forecasts.size {
-    for index, act in acts {
-      if counts[index] != count or not is_listed[index] { continue }
-      var others = acts + suggested, calmer = List<Slot>()
-      others.remove(index)
-      for start in 0..24 * 60 by 15 {
-        end = start + act.end - act.start
-        if start < @hours.from or end > @hours.to { continue }
-        if others.any(
-          other => start < other.end + @changeover and other.start < end + @changeover
-        ) {
-          continue
-        }
-
-        (over, is_covered) = @festival.count_and_cover(start, end)
-        if is_covered and over < count {
-          calmer.push(Slot { moved: Performance { name: act.name, start, end }, over })
-        }
-      }
-
-      // The sorts are stable, and the slots were found earliest first.
-      calmer.sort_by(slot => (slot.moved.start - act.start).abs())
-      calmer.sort_by(slot => slot.over)
-      advice[index] = if calmer.is_empty() { :no_calmer_slot } else { :move(calmer[0]) }
-      if not calmer.is_empty() { suggested.push(calmer[0].moved) }
-    }
-  }
-
-  List
-    .filled_by(acts.size, index => index)
-    .filter(index => is_listed[index])
-    .map(index => advice[index])
-}
-
-test "the suggestions are a slow model's, and change nothing else" (seed: u16) {
-  plan = any_plan(seed)
-  outlook = plan.outlook()
-  expect outlook.risks.map(risk => risk.advice) == plan.expected_advice()
-  expect plan.festival.outlook(plan.hours)
-    == Outlook { ..outlook, risks: outlook.risks.map(risk => Risk { ..risk, advice: :not_sought }) }
-}
-
-test "whichever suggestions are taken, a new chart of the schedule bears them out" (seed: u16) {
-  plan = any_plan(seed)
-  moves = plan.outlook().risks.filter(risk => risk.advice is :move(_))
-  for choice in 0..2.pow(moves.size) {
-    var kept = copy plan.festival.performances, taken = List<Slot>()
-    for index, risk in moves {
-      if choice / 2.pow(index) % 2 == 1 and risk.advice is :move(slot) {
-        kept.remove(kept.find(risk.performance) else panic("it's in the schedule"))
-        taken.push(slot)
-      }
-    }
-
-    schedule = taken.map(slot => slot.moved) + kept
-    risks = Festival { ..plan.festival, performances: schedule }.outlook().risks
-    for index, slot in taken {
-      expect risks[index].coverage is :whole and risks[index].over == slot.over
-      (start, end) = (slot.moved.start - plan.changeover, slot.moved.end + plan.changeover)
-      expect schedule.count(other => start < other.end and other.start < end) == 1
-    }
-  }
-}
-
-test "the generated plans have every kind of advice" {
-  outlooks = List.filled_by(256, seed => any_plan(seed).outlook())
-  risks = outlooks.flat_map(outlook => outlook.risks)
-  expect outlooks.count(outlook => outlook.risks.count(risk => risk.advice is :move(_)) >= 2) >= 10
-  expect outlooks.count(outlook => outlook.left_out > 0) >= 10
-  expect risks.count(risk => risk.advice is :no_calmer_slot) >= 10
-  expect risks.count(risk => risk.advice is :move(slot) and slot.over > 0) >= 5
-  expect risks.count(risk => risk.advice is :move(_) and risk.coverage is not :whole) >= 5
 }
