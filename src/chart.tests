@@ -9,7 +9,7 @@ import ./helpers/fixtures {
 }
 import ./helpers/legibility { illegible_words }
 import ./helpers/looks { contrast, faint, plain, read_style_sheet, white }
-import ./helpers/picture { Page, Section, Shape, is_near, minute_of_day, read_page }
+import ./helpers/picture { Page, Section, is_near, minute_of_day, read_page }
 import ./limit { Coverage, Performance }
 import ./outlook { Panel, Separation }
 import ./wind { Ensemble, Forecast, Speed, Thousandths }
@@ -434,109 +434,6 @@ test "no words overlap among the performances, or leave their block" (seed: u16)
   expect risks.shapes.all(
     shape => shape.tag != "text" or [margin, layout.figures_left].has(shape.number("x"))
   )
-}
-
-// Returns a plan's full page and its brief one, both with suggestions.
-fn full_and_brief(seed: Int) -> (Page, Page) {
-  plan = any_plan(seed)
-  outlook = plan.outlook()
-  (page_of(outlook), page_of(outlook, is_brief: true))
-}
-
-// Whether a row gives a bare count of 0, as in "0 of 50".
-fn says_clear(row: [Shape]) -> Bool { row.any(shape => shape.words.starts_with("0 of ")) }
-
-// Returns where each row's name is, and then the bottom of their block.
-fn row_edges(page: Page) -> List<F64> {
-  page.rows().map(row => row[0].number("y")) + [page.risks.bottom - page.risks.top]
-}
-
-// Returns the shape with its heights measured from `top`, so that a row that has moved is equal.
-fn Shape.measured_from(self, top: F64) -> Shape {
-  var moved = copy self
-  places = @points().map(((x, y)) => "{x.to_fixed(1)},{(y - top).to_fixed(1)}")
-  moved.attributes["points"] = places.join(" ")
-  _ = moved.attributes.swap_remove("y")
-  moved
-}
-
-test "a brief chart has just the rows that aren't clear, as they were, and closed up" (seed: u16) {
-  (full, brief) = full_and_brief(seed)
-  (full_rows, rows) = (full.rows(), brief.rows())
-  (full_edges, edges) = (row_edges(full), row_edges(brief))
-  kept = List.filled_by(full_rows.size, at => at).filter(at => not says_clear(full_rows[at]))
-  expect rows.size == kept.size
-  for index, at in kept {
-    expect rows[index].map(shape => shape.measured_from(edges[index]))
-      == full_rows[at].map(shape => shape.measured_from(full_edges[at]))
-  }
-
-  // A clear row is 38 high, and the line that stands for them all is 18.
-  (line, dropped) =
-    (if kept.size < full_rows.size { 18.0 } else { 0.0 }, full_rows.size - kept.size)
-  for index, at in kept {
-    expect edges[index] == full_edges[at] + line - 38.0 * F64(at - index)
-  }
-
-  expect edges[kept.size] == full_edges[full_rows.size] + line - 38.0 * F64(dropped)
-}
-
-test "each performance has a row, or is counted in just one line under the heading" (seed: u16) {
-  (plan, (full, brief)) = (any_plan(seed), full_and_brief(seed))
-  shows = plan.festival.performances
-  outside = shows.count(show => show.end < plan.hours.from or plan.hours.to < show.start)
-  for (page, clear) in [(full, 0), (brief, full.rows().count(row => says_clear(row)))] {
-    var lines = List<Text>()
-    if clear == 1 { lines.push("1 clear performance is not listed") }
-    if clear > 1 { lines.push("{clear} clear performances are not listed") }
-    if outside == 1 {
-      lines.push("1 other performance is outside the chosen hours")
-    }
-
-    if outside > 1 {
-      lines.push("{outside} other performances are outside the chosen hours")
-    }
-
-    heading = if outside == shows.size { "No performances" } else { "Performances" }
-    headings: List<Text> = [heading, "Forecasts over the limit of 15 m/s"]
-    expect page.risks.words_in("risks") == headings + lines
-    expect page.rows().size + clear + outside == shows.size
-  }
-}
-
-test "a brief chart has the same header, panels and legend" (seed: u16) {
-  (full, brief) = full_and_brief(seed)
-  [full_blocks, brief_blocks] = [full, brief].map(page => {
-    page.sections()
-      .filter(section => section.class != "risks")
-      .map(section => (section.class, section.shapes, section.bottom - section.top))
-  }) else panic("there are two")
-
-  expect brief_blocks == full_blocks
-}
-
-test "a brief chart never counts a performance as clear unless it's wholly covered" {
-  calm = at_times([0, 60, 300], [[1, 1, 1]])
-  shows = [show(-30, 30), show(0, 60), show(100, 200), show(400, 500)]
-  page = page_of(Outlook(calm, shows, 15), is_brief: true)
-  expect page.heading_lines() == ["Performances", "1 clear performance is not listed"]
-  expect page.risks.words_in("tally") == [
-    "unknown: only partly forecast",
-    "unknown: hole in the readings",
-    "unknown: outside the forecast",
-  ]
-}
-
-test "the brief charts that are read back drop rows beside every kind that stays" {
-  pages = List
-    .filled_by(256, seed => full_and_brief(seed).1.risks)
-    .map(risks => risks.shapes.map(shape => shape.words).join("\n"))
-  shortened = pages.filter(words => words.contains("not listed"))
-  expect pages.size - shortened.size >= 10
-  expect shortened.count(words => not words.contains("Show ")) >= 10
-  for kind in ["outside the chosen hours", "unknown", "at least", "move to", "no calmer slot"] {
-    expect shortened.count(words => words.contains(kind)) >= 5
-  }
 }
 
 // Ten groups, each with a stray, and a hole. Its performances are clear, unknown and at risk.

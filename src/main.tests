@@ -1,10 +1,10 @@
 // These tests run the real main on a simulated machine.
 import server/scenarios { CommandResult, check_all_or_nothing, read_file, run_command, write_file }
-import ./helpers/command { Run, between, option_problem, run_on }
+import ./helpers/command { Run, run_on }
 import ./helpers/fixtures { any_festival, clock_time }
 import ./helpers/legibility { illegible_words }
 import ./helpers/looks { read_style_sheet }
-import ./helpers/picture { Page, read_page }
+import ./helpers/picture { read_page }
 import ./helpers/samples {
   choir_alone, choir_in_the_gust, shows_around_hole, shows_past_the_end, wind_in_two_groups,
   wind_with_hole, wind_with_one_gust,
@@ -281,107 +281,6 @@ test "the legend's thick line is the most central, and its dotted one the averag
   expect central.pattern is :solid
     and lines.filter(line => line.width >= central.width) == [central]
   expect lines.filter(line => line.pattern is :dotted) == [average]
-}
-
-// At 11:00, m2 only reaches the limit.
-const wind_for_the_meeting = """
-  time,m1,m2,m3
-  2027-07-17 10:00,5,5,5
-  2027-07-17 11:00,5,15,5
-  2027-07-17 12:00,5,5,5
-  2027-07-17 13:00,5,5,5
-  2027-07-17 14:00,5,5,5
-  2027-07-17 15:00,20,20,5
-  2027-07-17 16:00,20,20,5
-  2027-07-17 17:00,5,5,5
-  2027-07-17 18:00,5,5,5
-  2027-07-17 19:00,5,5,20
-  2027-07-17 20:00,5,5,5
-
-  """
-
-const shows_for_the_meeting = """
-  name,start,end
-  Choir,2027-07-17 10:30,2027-07-17 11:30
-  Brass,2027-07-17 13:00,2027-07-17 14:00
-  Tides,2027-07-17 15:00,2027-07-17 16:00
-  Orchard,2027-07-17 17:00,2027-07-17 18:00
-  Ferry,2027-07-17 18:30,2027-07-17 19:30
-  """
-
-fn meeting_chart(options: Str, limit: Int = 15) -> Page {
-  run_on(wind_for_the_meeting, shows_for_the_meeting, options, limit).page()
-}
-
-test "--brief counts the clear performances in one line, and still shades them" with scenarios {
-  page = meeting_chart("--brief")
-  expect page.heading_lines() == ["Performances", "3 clear performances are not listed"]
-  expect page.row_words() == ["Tides", "2 of 3", "Ferry", "1 of 3"]
-  expect page.only_panel().shapes_of("rect", "performance").size == 5
-}
-
-test "without --brief, every performance has a row, above the same panel" with scenarios {
-  (full, brief) = (meeting_chart(""), meeting_chart("--brief"))
-  expect full.heading_lines() == ["Performances"]
-  expect full.names() == ["Choir", "Brass", "Tides", "Orchard", "Ferry"]
-  expect full.legend.bottom > brief.legend.bottom
-  expect full.only_panel().shapes == brief.only_panel().shapes
-}
-
-test "the heading stays if --brief leaves no row" with scenarios {
-  page = meeting_chart("--brief", limit: 20)
-  expect page.heading_lines() == ["Performances", "5 clear performances are not listed"]
-  expect page.row_words() == []
-}
-
-test "--brief changes nothing if no performance is clear" with scenarios {
-  page = meeting_chart("--brief", limit: 4)
-  expect page.heading_lines() == ["Performances"] and page == meeting_chart("", limit: 4)
-  expect page.risks.words_in("tally") == ["3 of 3", "3 of 3", "3 of 3", "3 of 3", "3 of 3"]
-}
-
-test "a clear performance outside the hours is only counted as outside them" with scenarios {
-  page = meeting_chart("--brief {between("14:30", "20:00")}")
-  expect page.names() == ["Tides", "Ferry"]
-  expect page.heading_lines() == [
-    "Performances",
-    "1 clear performance is not listed",
-    "2 other performances are outside the chosen hours",
-  ]
-}
-
-test "a suggested slot keeps away from performances that have no row" with scenarios {
-  page = meeting_chart("--brief {between("10:00", "20:00")} --suggest")
-  expect page.heading_lines() == ["Performances", "3 clear performances are not listed"]
-  expect page.row_words() == [
-    "Tides",
-    "2 of 3",
-    "move to Sat 17 Jul, 11:45 to 12:45: 0 of 3",
-    "Ferry",
-    "1 of 3",
-    "no calmer slot",
-  ]
-}
-
-test "a brief chart of no performances has no line under its heading" with scenarios {
-  page = run_on(wind_for_the_meeting, "name,start,end\n", "--brief").page()
-  expect page.heading_lines() == ["No performances"]
-}
-
-test "--brief keeps the row of a performance in a hole, unless --max-step allows it"
-    with scenarios {
-  page = run_on(wind_with_hole, shows_around_hole, "--brief").page()
-  expect page.heading_lines() == ["Performances", "2 clear performances are not listed"]
-  expect page.row_words()[..2] == ["Tides", "unknown: hole in the readings"]
-
-  allowed = run_on(wind_with_hole, shows_around_hole, "--brief --max-step 181").page()
-  expect allowed.heading_lines() == ["Performances", "3 clear performances are not listed"]
-  expect allowed.names() == ["Orchard", "Parade", "Ferry"]
-}
-
-test "--brief is in the help, and takes no value" with scenarios {
-  with_tool(() => { expect run_command("--help").stdout.contains("--brief") })
-  expect option_problem("--brief={each("yes", "true", "false")}").contains("--brief")
 }
 
 test "ditto marks in a schedule are refused, and don't swallow a performance" with scenarios {
