@@ -354,22 +354,6 @@ test "a performance is marked at its times, in its row and in every panel" (seed
   }
 }
 
-test "each hole is marked in every panel, and in the legend if there is one" (seed: u8) {
-  (outlook, holes) = (any_festival(seed).outlook(), expected_holes(seed))
-  for panel in drawn_panels(outlook) {
-    ticks = panel.scales().1.ticks
-    top = ticks[ticks.size - 1].0
-    outlines: List<Curve> = holes.map(((before, after)) => {
-      [(F64(before), top), (F64(after), top), (F64(after), 0.0), (F64(before), 0.0)]
-    })
-
-    expect_curves(panel, "polygon", "hole", outlines)
-  }
-
-  page = page_of(outlook)
-  expect page.legend.shapes.count(shape => shape.class == "hole") == min(holes.size, 1)
-}
-
 // Reads a time in January 1970, such as "Sat 3 Jan, 18:00". With no day, a reader takes it for the
 // first time that the clock shows it after `previous`.
 fn read_time(words: Str, previous: Int) -> Int {

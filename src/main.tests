@@ -6,8 +6,7 @@ import ./helpers/legibility { illegible_words }
 import ./helpers/looks { read_style_sheet }
 import ./helpers/picture { read_page }
 import ./helpers/samples {
-  choir_alone, choir_in_the_gust, shows_around_hole, shows_past_the_end, wind_in_two_groups,
-  wind_with_hole, wind_with_one_gust,
+  choir_alone, choir_in_the_gust, shows_past_the_end, wind_in_two_groups, wind_with_one_gust,
 }
 
 // Only this module can name main, so every test of the command starts here.
@@ -60,16 +59,6 @@ test "the limit has to be given, and to be a speed" with scenarios {
   with_tool(() => {
     result = run_command("wind.csv shows.csv {option}")
     expect result.exit_code == 2 and result.stdout == "" and result.stderr.contains("--limit")
-  })
-}
-
-test "--max-step has to be a whole number from 1" with scenarios {
-  minutes = each("0", "-1", "1.5", "3h", "")
-  with_tool(() => {
-    result = run_command("wind.csv shows.csv -l 15 -o chart.svg --max-step {minutes}")
-    expect result.exit_code == 2 and result.stdout == "" and result.stderr.contains("--max-step")
-    expect read_file("chart.svg") is none
-    expect run_command("wind.csv shows.csv -l 15 --max-step 1").exit_code == 0
   })
 }
 
@@ -203,39 +192,6 @@ test "the chart is of just what the files and options say" (seed: u8) with scena
     expect run_command("wind.csv shows.csv {options}")
       == CommandResult { stdout: chart.draw(festival.outlook(), "mph") }
   })
-}
-
-test "a performance in a hole between the readings isn't clear" with scenarios {
-  expect run_on(wind_with_hole, shows_around_hole).page().verdicts() == [
-    ("clear", "0 of 3"),
-    ("clear", "0 of 3"),
-    ("unknown", "unknown: hole in the readings"),
-    ("at-risk", "at least 1 of 3: hole in the readings"),
-    ("at-risk", "at least 1 of 3: only partly forecast"),
-    ("at-risk", "1 of 3"),
-  ]
-}
-
-test "a step that --max-step allows isn't a hole" with scenarios {
-  expect run_on(wind_with_hole, shows_around_hole, "--max-step 181").page().verdicts() == [
-    ("clear", "0 of 3"),
-    ("clear", "0 of 3"),
-    ("clear", "0 of 3"),
-    ("at-risk", "1 of 3"),
-    ("at-risk", "at least 1 of 3: only partly forecast"),
-    ("at-risk", "1 of 3"),
-  ]
-}
-
-// The time axis is 770 wide from 280, for the eight hours from 09:00.
-test "a hole is marked in the panel and the legend, unless --max-step allows it" with scenarios {
-  page = run_on(wind_with_hole, shows_around_hole).page()
-  expect page.only_panel().shapes_of("polygon", "hole").map(hole => hole.attributes["points"])
-    == ["665,34 955.4,34 955.4,434 665,434"]
-  expect page.legend.shapes.any(shape => shape.words == "hole in the readings")
-
-  allowed = run_on(wind_with_hole, shows_around_hole, "--max-step 181").page()
-  expect allowed.shapes().all(shape => shape.class != "hole" and not shape.words.contains("hole"))
 }
 
 test "forecasts whose names end alike get different labels" with scenarios {

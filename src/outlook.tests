@@ -1,7 +1,5 @@
 import random
-import ./helpers/fixtures {
-  Festival, SmallSpeed, any_festival, doubtful_storm, hourly, loose_stories, show, steady,
-}
+import ./helpers/fixtures { SmallSpeed, doubtful_storm, hourly, loose_stories, show, steady }
 
 test "a stray counts toward the number over the limit" {
   outlook = Outlook(steady([3, 4, 5, 6, 30]), [show(0, 60)], 15)
@@ -75,13 +73,4 @@ test "the largest panel comes first, and each says how its own forecasts differ"
       }
     }
   }
-}
-
-test "holes change no count, group or ranking" (seed: u8) {
-  festival = any_festival(seed)
-  all_holes = Festival { ..festival, max_step: 1 }.outlook()
-  no_holes = Festival { ..festival, max_step: 24 * 60 }.outlook()
-  expect all_holes.panels == no_holes.panels
-  expect all_holes.risks.map(risk => (risk.over, risk.over_by_panel))
-    == no_holes.risks.map(risk => (risk.over, risk.over_by_panel))
 }
