@@ -1,5 +1,7 @@
 import random
+import server/scenarios
 import ./distance { Distance }
+import ./helpers/command { run_on }
 import ./helpers/fixtures { doubtful_storm, hourly, loose_stories, steady }
 import ./wind { Ensemble }
 
@@ -242,4 +244,88 @@ test "peaks that leave out no whole number never split the forecasts" (seed: u8)
 
     expect real_split(ensemble).basis is :curves
   }
+}
+
+const storm_files = embed "../test/storms/"
+
+// Charts one of the files in test/storms, and returns its count and then each panel's size, central
+// forecast and difference from the rest.
+fn storm_summary(file: Str) -> List<Text> {
+  (_, wind) = storm_files.first_where(((name, _)) => name == file) else panic("the file is there")
+  page = run_on(wind, "name,start,end\nHeadliner,2027-07-17 15:00,2027-07-17 16:00\n").page()
+  var summary = page.risks.words_in("tally")
+  for caption in page.panels.map(panel => panel.caption()) {
+    summary.push(caption.share.cut(',').0)
+    summary.push("Most central: {caption.central}")
+    summary.extend(caption.differences.last_items(1))
+  }
+
+  summary
+}
+
+test "a storm that may miss has its own panel" with scenarios {
+  expect storm_summary("may_miss.csv") == [
+    "3 of 10",
+    "5 of 10",
+    "Most central: calm3",
+    "from the rest by about 6.78 m/s",
+    "5 of 10",
+    "Most central: storm3",
+    "from the rest by about 6.78 m/s",
+  ]
+  expect storm_summary("may_miss_fifty.csv") == [
+    "13 of 50",
+    "30 of 50",
+    "Most central: calm29",
+    "from the rest by about 4.57 m/s",
+    "20 of 50",
+    "Most central: storm12",
+    "from the rest by about 4.57 m/s",
+  ]
+}
+
+test "the step up to the storms has to be more than their peaks differ" with scenarios {
+  expect storm_summary("step_equals_spread.csv") == ["2 of 10", "10 of 10", "Most central: calm1"]
+  expect storm_summary("step_just_wider.csv") == [
+    "2 of 10",
+    "5 of 10",
+    "Most central: calm1",
+    "from the rest by about 5.56 m/s",
+    "5 of 10",
+    "Most central: storm3",
+    "from the rest by about 5.56 m/s",
+  ]
+}
+
+test "the step between peaks has to be more than 1" with scenarios {
+  expect storm_summary("step_just_over_one.csv") == [
+    "0 of 10",
+    "5 of 10",
+    "Most central: calm1",
+    "from the rest by about 0.53 m/s",
+    "5 of 10",
+    "Most central: breeze1",
+    "from the rest by about 0.53 m/s",
+  ]
+
+  // Its peaks are 6, 7 and 8.
+  summary = storm_summary("calm_whole_numbers.csv")
+  expect summary[..2] == ["0 of 50", "50 of 50"] and summary.size == 3
+}
+
+test "storms that are too scattered or too few share the calm panel" with scenarios {
+  expect storm_summary(each("scattered_hours.csv", "four_storms.csv"))
+    == ["2 of 10", "10 of 10", "Most central: calm3"]
+}
+
+test "groups that are found by their curves give their closest pair" with scenarios {
+  expect storm_summary("early_and_late.csv") == [
+    "0 of 10",
+    "5 of 10",
+    "Most central: early3",
+    "from the rest by 8.51 m/s or more",
+    "5 of 10",
+    "Most central: late3",
+    "from the rest by 8.51 m/s or more",
+  ]
 }

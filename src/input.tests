@@ -1,5 +1,8 @@
 import random
+import server/scenarios
+import ./helpers/command { run_on }
 import ./helpers/fixtures { clock_time }
+import ./helpers/samples { choir_alone, choir_in_the_gust }
 
 fn ensemble_problem(text: Str) -> Text {
   _ = parse_ensemble(text) catch e { return e.message }
@@ -159,6 +162,18 @@ test "a reading is refused just when it rounds up to 999 or more, wherever it is
   }
 }
 
+test "999 isn't read as a wind, though 99.9 is" with scenarios {
+  wind = """
+    time,m1,m2,m3
+    2027-07-17 12:00,5,5,5
+    2027-07-17 13:00,99.9,5,5
+    2027-07-17 14:00,5,999,5
+
+    """
+  expect run_on(wind, choir_in_the_gust).refusal(1)
+    == "windbox: wind.csv: line 4: m2 has '999', not a speed from 0 to 998.999\n"
+}
+
 // What someone may write in a cell. The first five stay within their line, and the rest don't.
 const notes: List<Text> = [
   "Main",
@@ -198,6 +213,19 @@ fn with_notes(rows: [Text], edit rng: random.Rng) -> NotedFile {
 
 fn expect_stray_quote(message: Str, line: Int) {
   expect message.starts_with("line {line}: ") and message.contains("stray quote")
+}
+
+test "ditto marks in a schedule are refused, and don't swallow a performance" with scenarios {
+  wind = "time,m1\n2027-07-17 10:00,5\n2027-07-17 11:00,5\n2027-07-17 12:00,20\n"
+  shows = """
+    name,start,end,stage
+    Opening,2027-07-17 10:00,2027-07-17 10:15,Main
+    Choir,2027-07-17 10:30,2027-07-17 11:00,"
+    Brass,2027-07-17 11:30,2027-07-17 12:00,"
+
+    """
+  message = run_on(wind, shows, "--brief").refusal(1)
+  expect message.starts_with("windbox: shows.csv: line 3: ") and message.contains("stray quote")
 }
 
 test "each filled line is one performance, or the first cell to leave its line is refused" (
@@ -266,4 +294,19 @@ test "a forecast is refused just when its name ends as an average's does, in any
     expect ensemble_problem(text).cut_text(" is named like an average").0
       == if is_refused { "line 1: '{name}'" } else { "accepted" }
   }
+}
+
+test "a column for the mean is refused, and doesn't become the central line" with scenarios {
+  wind = """
+    time,a,b,c,ENS_Mean
+    2027-07-17 10:00,5,5,5,5
+    2027-07-17 11:00,20,5,5,10
+    2027-07-17 12:00,5,20,5,10
+    2027-07-17 13:00,5,5,20,10
+    2027-07-17 14:00,5,5,5,5
+
+    """
+  expect run_on(wind, choir_alone).refusal(1)
+    == "windbox: wind.csv: line 1: 'ENS_Mean' is named like "
+      + "an average. Remove that column, or rename it if it's a real forecast\n"
 }
