@@ -1,4 +1,6 @@
-import ./helpers/fixtures { at_times, steady }
+import ./helpers/charts { drawn_panels }
+import ./helpers/fixtures { any_festival, at_times, steady }
+import ./helpers/picture { is_near }
 
 fn time_labels(start: Minute, end: Minute) -> List<Text> {
   Axes(at_times([start, end], [[1, 1]]), 5).time_ticks().map(minute => tick_label(minute))
@@ -23,4 +25,18 @@ test "time ticks fall on round times" {
 
 test "any length of time has a few ticks" (a: Minute, b: Minute) {
   if a != b { expect 2 <= time_labels(min(a, b), max(a, b)).size <= 13 }
+}
+
+test "the panels share even axes, which have room for the limit and every forecast" (seed: u8) {
+  outlook = any_festival(seed).outlook()
+  panels = drawn_panels(outlook)
+  (minutes, speeds) = panels[0].scales()
+  expect panels.all(panel => panel.scales() == (minutes, speeds))
+  for scale in [minutes, speeds] {
+    expect scale.ticks.all(((value, place)) => is_near(place, scale.place(value)))
+  }
+
+  top = speeds.ticks[speeds.ticks.size - 1].0
+  expect speeds.ticks[0].0 == 0.0 and F64(outlook.wind_limit) < top
+  expect outlook.ensemble.forecasts.all(forecast => forecast.speeds.all(speed => F64(speed) < top))
 }

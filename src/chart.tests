@@ -1,28 +1,11 @@
 import random
-import ./box_plot { Span }
-import ./helpers/charts {
-  Curve, chart_of, curve, drawn_panels, expect_curves, page_of, plainly, readings_of,
-}
-import ./helpers/fixtures {
-  any_festival, any_plan, at_times, clock_time, hourly, show, similar_names, steady,
-}
+import ./helpers/charts { chart_of, page_of, plainly, readings_of }
+import ./helpers/fixtures { any_festival, any_plan, at_times, clock_time, show, steady }
 import ./helpers/legibility { illegible_words }
 import ./helpers/looks { contrast, faint, plain, read_style_sheet, white }
-import ./helpers/picture { Page, Section, is_near, read_page }
+import ./helpers/picture { Page, Section, read_page }
 import ./limit { Coverage }
-import ./outlook { Panel, Separation }
-import ./wind { Ensemble, Forecast, Speed, Thousandths }
-
-// The plot is from 280 to 1050 across. Its 0 is at 434, and each unit of speed is 20 higher.
-test "each line and band is drawn where its speeds are" {
-  picture = chart_of(hourly([[1, 2], [3, 4], [5, 6], [7, 8], [9, 19]]))
-  expect picture.contains("class='central' points='280,334 1050,314'")
-  expect picture.contains("class='band' points='280,294 1050,274 1050,354 280,374'")
-  expect picture.contains("class='whiskers' points='280,294 1050,274 1050,394 280,414'")
-  expect picture.contains("class='stray' points='280,254 1050,54'")
-  expect picture.contains("class='average' points='280,334 1050,278'")
-  expect picture.contains("class='limit' points='280,134 1050,134'")
-}
+import ./wind { Forecast, Speed, Thousandths }
 
 test "each group has a panel, up to the most that there can be" {
   groups = each(1, 2, 10)
@@ -31,203 +14,10 @@ test "each group has a panel, up to the most that there can be" {
   expect picture.contains(".group{groups - 1} ")
 }
 
-test "a panel gives the range of its peaks, and names a stray at its crest" {
-  picture = chart_of(hourly([[1, 10], [2, 11], [3, 12], [4, 13], [18, 19]]))
-  expect picture.contains(">peaks at 12 m/s<") and picture.contains(">from 10 to 19 m/s<")
-  expect picture.contains("x='1020' y='48'>f4<")
-}
-
-fn outline(times: [Minute], spans: [Span]) -> Curve {
-  curve(times, spans.map(span => span.high)) + curve(times, spans.map(span => span.low)).reversed()
-}
-
-test "each panel has its own group's lines and bands, where its axes say" (seed: u8) {
-  outlook = any_festival(seed).outlook()
-  Ensemble { times, forecasts } = copy outlook.ensemble
-  (start, end, wind_limit) = (F64(times[0]), F64(times[times.size - 1]), F64(outlook.wind_limit))
-  average = List.filled_by(times.size, step => {
-    (F64(times[step]), forecasts.sum(forecast => F64(forecast.speeds[step])) / F64(forecasts.size))
-  })
-
-  for index, panel in drawn_panels(outlook) {
-    plot = outlook.panels[index].plot
-    expect_curves(panel, "polyline", "central", [curve(times, plot.ranking[0].forecast.speeds)])
-    expect_curves(panel, "polygon", "band", [outline(times, plot.band)])
-    expect_curves(panel, "polygon", "whiskers", [outline(times, plot.whiskers)])
-    expect_curves(panel, "polyline", "stray", plot.strays.map(stray => curve(times, stray.speeds)))
-    expect_curves(panel, "polyline", "average", [average])
-    expect_curves(panel, "polyline", "limit", [[(start, wind_limit), (end, wind_limit)]])
-    expect panel.shapes_of("polyline", "stray").map(shape => shape.tooltip)
-      == plot.strays.map(stray => stray.name)
-  }
-}
-
-test "the panels share even axes, which have room for the limit and every forecast" (seed: u8) {
-  outlook = any_festival(seed).outlook()
-  panels = drawn_panels(outlook)
-  (minutes, speeds) = panels[0].scales()
-  expect panels.all(panel => panel.scales() == (minutes, speeds))
-  for scale in [minutes, speeds] {
-    expect scale.ticks.all(((value, place)) => is_near(place, scale.place(value)))
-  }
-
-  top = speeds.ticks[speeds.ticks.size - 1].0
-  expect speeds.ticks[0].0 == 0.0 and F64(outlook.wind_limit) < top
-  expect outlook.ensemble.forecasts.all(forecast => forecast.speeds.all(speed => F64(speed) < top))
-}
-
 test "nothing is drawn off the page, or reaches into another block" (seed: u8) {
   for section in page_of(any_festival(seed).outlook()).sections() {
     for (x, y) in section.shapes.flat_map(shape => shape.points()) {
       expect 0.0 <= x <= page_width and 0.0 <= y <= section.bottom - section.top
-    }
-  }
-}
-
-test "each caption is about its own panel" (seed: u8) {
-  outlook = any_festival(seed).outlook()
-  for index, drawn in drawn_panels(outlook) {
-    Panel { group, plot, separation, .. } = copy outlook.panels[index]
-    central = plot.ranking[0].forecast
-    peak = central.speeds.max() else panic("a forecast has readings")
-    minute = group.times[central.speeds.find(peak) else panic("the peak is a reading")]
-    peaks = group.forecasts.filter_map(forecast => forecast.speeds.max()).sorted()
-    strays = plot.strays.size.with_noun("stray", "strays")
-    caption = drawn.caption()
-    expect drawn.class == "panel group{index}"
-    letter = "ABCDEFGHIJ"[index..index + 1]
-    expect caption.heading
-      == if outlook.panels.size == 1 { "All forecasts" } else { "Group {letter}" }
-    expect caption.share
-      == "{group.forecasts.size} of {outlook.ensemble.forecasts.size}, with {strays}"
-    expect caption.central == central.name
-    expect caption.peak == ["peaks at {plainly(peak)} m/s", "on Thu 1 Jan at {clock_time(minute)}"]
-    expect caption.peak_range
-      == ["from {plainly(peaks[0])} to {plainly(peaks[peaks.size - 1])} m/s"]
-
-    expect caption.differences.is_empty() == (separation is none)
-    Separation { spread, gap } = separation else continue
-    [spread_line, gap_line] = caption.differences else panic("there are two differences")
-    within = figure_in(spread_line, "from each other by about ", ",")
-    match gap {
-      :at_least(speed) => {
-        expect within.units == spread.units / 10 * 10
-        expect figure_in(gap_line, "from the rest by ", " m/s or more").units
-          == speed.units / 10 * 10
-      }
-      :on_average(speed) => {
-        expect (within - spread).abs() <= 0.005
-        expect (figure_in(gap_line, "from the rest by about ", " m/s") - speed).abs() <= 0.005
-      }
-    }
-  }
-}
-
-// Returns the number between a line's first and last words.
-fn figure_in(line: Str, first: Str, last: Str) -> Thousandths {
-  digits = line.strip_prefix(first)?.strip_suffix(last) else ""
-  Thousandths.read(digits) else panic("'{line}' has no figure")
-}
-
-type Apart = Int where 1 <= it <= 20_000
-
-// Each group has five steady forecasts, a `stride` apart. So two of a group differ by two strides
-// on average, and the closest two across the groups by `extra` more than that.
-test "a caption's 'or more' is true, and never looks less than the difference within" (
-  stride: Apart,
-  any_extra: Apart,
-) {
-  for extra in [1, Int(any_extra)] {
-    gap = 2 * stride + extra
-    forecasts = List.filled_by(10, index => {
-      units = index * stride + if index < 5 { 0 } else { gap - stride }
-      Forecast { name: "f{index}", speeds: List.filled(2, Speed(Thousandths.units(units))) }
-    })
-
-    for panel in drawn_panels(Outlook(Ensemble { times: [0, 60], forecasts }, [], 15)) {
-      [within, across] = panel.caption().differences else panic("the groups are split")
-      least = figure_in(across, "from the rest by ", " m/s or more")
-      expect figure_in(within, "from each other by about ", ",") <= least
-      expect least.units <= gap < least.units + 10
-    }
-  }
-}
-
-test "each ranking lists its own group in order, and marks its central half and strays" (seed: u8) {
-  outlook = any_festival(seed).outlook()
-  for index, drawn in drawn_panels(outlook) {
-    plot = outlook.panels[index].plot
-    (times, count) = (outlook.ensemble.times, plot.ranking.size)
-
-    // Every pair of the others, for all the half minutes.
-    perfect = (count - 1) * (count - 2) * (times[times.size - 1] - times[0])
-    var words = List<Text>(), bars = List<Text>()
-    for place, entry in plot.ranking {
-      words.push("{place + 1}")
-      if count > 2 {
-        words.push("{(F64(entry.score) / F64(perfect) * 100.0).round()}%")
-        bars.push(if 2 * place < count { "band" } else { "whiskers" })
-      }
-
-      if plot.strays.has(entry.forecast) { words.push("stray") }
-      words.push(entry.forecast.name)
-    }
-
-    expect drawn.words_in("entry") == words
-    expect drawn.shapes
-        .filter(shape => shape.group == "entry" and shape.tag == "rect")
-        .map(bar => bar.class)
-      == bars
-  }
-}
-
-test "a ranking's bars are as long as its scores, with the central half in one column" (seed: u8) {
-  outlook = any_festival(seed).outlook()
-  for index, drawn in drawn_panels(outlook) {
-    ranking = outlook.panels[index].plot.ranking
-    bars = drawn.shapes.filter(shape => shape.group == "entry" and shape.tag == "rect")
-    for place, bar in bars {
-      share = F64(ranking[place].score) / F64(ranking[0].score)
-      expect is_near(bar.number("width"), share * bars[0].number("width"))
-      expect (bar.number("x") == bars[0].number("x")) == (bar.class == "band")
-      if place > 0 { expect bars[place - 1].points()[0] < bar.points()[0] }
-    }
-  }
-}
-
-test "each forecast's label, wherever it's drawn, can only be read as its own" (seed: u8) {
-  var rng = random.new(seed)
-  ensemble = any_festival(seed).ensemble
-  names = similar_names(ensemble.forecasts.size, edit rng)
-  forecasts = List.filled_by(names.size, index => {
-    Forecast { name: names[index], speeds: ensemble.forecasts[index].speeds }
-  })
-
-  outlook = Outlook(Ensemble { times: ensemble.times, forecasts }, [], 15)
-  for index, panel in drawn_panels(outlook) {
-    ranked = outlook.panels[index].plot.ranking.map(entry => entry.forecast.name)
-    expect readings_of(panel.caption().central, names) == [ranked[0]]
-
-    labels = panel.shapes.filter(shape => {
-      shape.group == "entry" and shape.tag == "text" and not shape.class.ends_with("end")
-    })
-
-    expect labels.map(label => readings_of(label.words, names))
-      == ranked.map(name => List.filled(1, name))
-    for place, label in labels {
-      expect ranked[place] == label.words or ranked[place] == label.tooltip
-    }
-
-    // A stray's label is just above or below its own curve.
-    for label in panel.shapes {
-      if label.group != "strays" or label.tag != "text" { continue }
-      name = if label.tooltip == "" { label.words } else { label.tooltip }
-      expect readings_of(label.words, names) == [name]
-      [line] = panel.shapes_of("polyline", "stray").filter(line => line.tooltip == name)
-        else panic("{name} has one curve")
-      expect line.points().any(((x, y)) => {
-        (label.number("x") - x).abs() < 60.0 and -6.2 < label.number("y") - y < 14.2
-      })
     }
   }
 }

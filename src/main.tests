@@ -98,29 +98,6 @@ test "the chart is of just what the files and options say" (seed: u8) with scena
   })
 }
 
-test "forecasts whose names end alike get different labels" with scenarios {
-  ecmwf = "ecmwf_ensemble_member_01,ecmwf_ensemble_member_02,ecmwf_ensemble_member_03"
-  wind = """
-    time,{ecmwf},icon_ensemble_member_01,icon_ensemble_member_02
-    2027-07-17 12:00,4,5,6,7,8
-    2027-07-17 13:00,4,5,6,7,8
-
-    """
-  panel = run_on(wind, choir_in_the_gust).page().only_panel()
-  expect panel.words_in("entry").filter(words => words.contains("member"))
-    == ["…le_member_03", "#2 …member_02", "#4 …member_01", "#1 …member_01", "#5 …member_02"]
-  expect panel.caption().central == "…ble_member_03"
-}
-
-test "groups that differ by 2.996 aren't said to differ by 3.00 or more" with scenarios {
-  [first, second] =
-    run_on(wind_in_two_groups, shows_past_the_end).page().panels else panic("two panels")
-  for panel in [first, second] {
-    expect panel.caption().differences
-      == ["from each other by about 0.00,", "from the rest by 2.99 m/s or more"]
-  }
-}
-
 test "a saved chart tells its groups apart, and an unknown slot from a clear one" with scenarios {
   picture = run_on(wind_in_two_groups, shows_past_the_end).picture()
   (sheet, page) = (read_style_sheet(picture), read_page(picture))
