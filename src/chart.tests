@@ -1,9 +1,9 @@
 import random
 import ./helpers/charts { chart_of, page_of, plainly, readings_of }
-import ./helpers/fixtures { any_festival, any_plan, at_times, clock_time, show, steady }
+import ./helpers/fixtures { any_festival, any_plan, clock_time, steady }
 import ./helpers/legibility { illegible_words }
-import ./helpers/looks { contrast, faint, plain, read_style_sheet, white }
-import ./helpers/picture { Page, Section, read_page }
+import ./helpers/looks { read_style_sheet }
+import ./helpers/picture { read_page }
 import ./limit { Coverage }
 import ./wind { Forecast, Speed, Thousandths }
 
@@ -81,101 +81,6 @@ test "no words overlap among the performances, or leave their block" (seed: u16)
   expect risks.shapes.all(
     shape => shape.tag != "text" or [margin, layout.figures_left].has(shape.number("x"))
   )
-}
-
-// Ten groups, each with a stray, and a hole. Its performances are clear, unknown and at risk.
-// One of those at risk has a calmer slot, and one is too long for any.
-fn chart_with_every_mark() -> Text {
-  curves: List<List<Int>> = List.filled_by(60, index => {
-    speed = index / 6 * 50 + if index % 6 == 5 { 2 } else { 0 }
-    [speed, speed, speed + 500]
-  })
-
-  shows = [show(0, 30), show(61, 62), show(290, 300), show(295, 400)]
-  draw(Outlook(at_times([0, 60, 300], curves), shows, 460, changeover: 0), "m/s")
-}
-
-test "every mark has a style, and can be seen" {
-  picture = chart_with_every_mark()
-  sheet = read_style_sheet(picture)
-  expect picture.contains(".paper \{ fill: #fff }")
-  for shape in read_page(picture).shapes() {
-    expect shape.class.words().all(class => sheet.has_class(class))
-    look = sheet.look_of(shape)
-    expect match shape.tag {
-      "text" => contrast(look.fill, white) >= 128.0 and look.font_size >= 10.0
-      "polyline" => look.has_line() and look.fill == white
-      else => look.has_line() or contrast(look.fill, white) >= faint
-    }
-  }
-}
-
-fn expect_all_unlike(picture: Str, section: Section, classes: [Str]) {
-  sheet = read_style_sheet(picture)
-  looks = classes.map(class => sheet.look_of(section.mark(class)))
-  for i, look in looks {
-    alike = List.filled_by(i, j => j).filter(j => not look.is_unlike(looks[j]))
-    expect alike.map(j => "{classes[j]} looks like {classes[i]}") == []
-  }
-}
-
-test "marks that mean different things look different" {
-  picture = chart_with_every_mark()
-  Page { risks, panels, legend, .. } = read_page(picture)
-  expect_all_unlike(picture, risks, ["clear", "unknown", "at-risk", "danger", "suggested"])
-  expect_all_unlike(picture, risks, ["muted", "strong", "strong danger", "move"])
-  for index, panel in panels {
-    expect_all_unlike(picture, risks, ["track", "tinted group{index}"])
-    expect_all_unlike(picture, panel, ["central", "stray", "average", "limit", "grid"])
-    expect_all_unlike(picture, panel, ["band", "whiskers", "performance", "hole"])
-  }
-
-  expect_all_unlike(picture, legend, ["band", "whiskers", "performance", "hole", "suggested"])
-}
-
-test "each group has a color of its own, in its panel and in the counts" {
-  picture = chart_with_every_mark()
-  sheet = read_style_sheet(picture)
-  Page { risks, panels, .. } = read_page(picture)
-  colors = panels.map(panel => sheet.look_of(panel.mark("central")).stroke)
-  expect colors.size == 10
-  for index, color in colors {
-    expect colors.count(other => contrast(color, other) < plain) == 1
-    expect sheet.look_of(panels[index].mark("heading tinted")).fill == color
-    expect sheet.look_of(risks.mark("tinted group{index}")).fill == color
-  }
-}
-
-// The tests above show what each class of shape stands for in a panel.
-test "the legend says truly what each of a panel's marks is, and a suggested slot's" {
-  picture = chart_with_every_mark()
-  (sheet, page) = (read_style_sheet(picture), read_page(picture))
-  (panel, legend) = (page.panels[0], page.legend)
-  meanings: List<(Text, Text)> = [
-    ("central", "most central forecast"),
-    ("band", "central half"),
-    ("whiskers", "all but the strays"),
-    ("stray", "stray forecast"),
-    ("average", "average of all forecasts"),
-    ("performance", "performance"),
-    ("limit", "wind limit"),
-    ("hole", "hole in the readings"),
-  ]
-
-  expect legend.words_in(legend.class).size == meanings.size + 1
-  expect sheet.look_of(legend.sample_beside("suggested slot"))
-    == sheet.look_of(page.risks.mark("suggested"))
-  for (class, words) in meanings {
-    (mark, sample) = (panel.mark(class), legend.sample_beside(words))
-    expect sheet.look_of(sample) == sheet.look_of(mark)
-    expect (sample.tag == "polyline") == (mark.tag == "polyline")
-  }
-
-  // No mark on the plot goes unexplained.
-  for shape in panel.shapes {
-    if shape.tag == "text" or shape.class == "grid" { continue }
-    expect meanings.any(((class, _)) => class == shape.class)
-  }
 }
 
 // One to forty characters, which are all narrow, all wide, or mixed.

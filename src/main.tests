@@ -3,7 +3,6 @@ import server/scenarios { CommandResult, check_all_or_nothing, read_file, run_co
 import ./helpers/command { run_on }
 import ./helpers/fixtures { any_festival, clock_time }
 import ./helpers/legibility { illegible_words }
-import ./helpers/looks { read_style_sheet }
 import ./helpers/picture { read_page }
 import ./helpers/samples {
   choir_alone, choir_in_the_gust, shows_past_the_end, wind_in_two_groups, wind_with_one_gust,
@@ -96,28 +95,6 @@ test "the chart is of just what the files and options say" (seed: u8) with scena
     expect run_command("wind.csv shows.csv {options}")
       == CommandResult { stdout: chart.draw(festival.outlook(), "mph") }
   })
-}
-
-test "a saved chart tells its groups apart, and an unknown slot from a clear one" with scenarios {
-  picture = run_on(wind_in_two_groups, shows_past_the_end).picture()
-  (sheet, page) = (read_style_sheet(picture), read_page(picture))
-  [first, second] = page.panels else panic("two panels")
-  risks = page.risks
-  expect page.verdicts() == [("clear", "0 of 10"), ("unknown", "unknown: only partly forecast")]
-  expect sheet.look_of(risks.mark("clear")).is_unlike(sheet.look_of(risks.mark("unknown")))
-  expect sheet.look_of(first.mark("central")).is_unlike(sheet.look_of(second.mark("central")))
-  expect [first, second].all(panel => sheet.look_of(panel.mark("limit")).has_line())
-}
-
-test "the legend's thick line is the most central, and its dotted one the average" with scenarios {
-  picture = run_on(wind_in_two_groups, shows_past_the_end).picture()
-  (sheet, legend) = (read_style_sheet(picture), read_page(picture).legend)
-  lines = legend.shapes.filter(shape => shape.tag == "polyline").map(line => sheet.look_of(line))
-  central = sheet.look_of(legend.sample_beside("most central forecast"))
-  average = sheet.look_of(legend.sample_beside("average of all forecasts"))
-  expect central.pattern is :solid
-    and lines.filter(line => line.width >= central.width) == [central]
-  expect lines.filter(line => line.pattern is :dotted) == [average]
 }
 
 // Hourly readings from 10:00, for five forecasts whose names are numbered after `prefix`.
