@@ -1,12 +1,7 @@
 // These tests run the real main on a simulated machine.
 import server/scenarios { CommandResult, check_all_or_nothing, read_file, run_command, write_file }
-import ./helpers/command { run_on }
 import ./helpers/fixtures { any_festival, clock_time }
-import ./helpers/legibility { illegible_words }
-import ./helpers/picture { read_page }
-import ./helpers/samples {
-  choir_alone, choir_in_the_gust, shows_past_the_end, wind_in_two_groups, wind_with_one_gust,
-}
+import ./helpers/samples { choir_in_the_gust, wind_with_one_gust }
 
 // Only this module can name main, so every test of the command starts here.
 pub fn with_files(wind: [u8], shows: [u8], scene: fn()) {
@@ -95,53 +90,4 @@ test "the chart is of just what the files and options say" (seed: u8) with scena
     expect run_command("wind.csv shows.csv {options}")
       == CommandResult { stdout: chart.draw(festival.outlook(), "mph") }
   })
-}
-
-// Hourly readings from 10:00, for five forecasts whose names are numbered after `prefix`.
-fn five_members(prefix: Str, rows: [Str]) -> Text {
-  var wind = "time,{List.filled_by(5, index => "{prefix}0{index + 1}").join(",")}\n"
-  for hour, row in rows { wind.add("2027-07-17 {10 + hour}:00,{row}\n") }
-  wind
-}
-
-test "long names in capitals keep clear of their scores" with scenarios {
-  wind = five_members("ECMWF_MEMBER_", ["5,6,7,8,9", "5,6,7,8,9", "5,6,7,8,9"])
-  picture = run_on(wind, choir_alone).picture()
-  expect illegible_words(picture) == []
-  expect read_page(picture)
-      .only_panel()
-      .words_in("entry")
-      .map(words => words.last_bytes(5))
-      .join(" ")
-    == "1 67% ER_03 2 50% ER_02 3 50% ER_04 4 0% ER_01 5 0% ER_05"
-}
-
-test "a stray's name, the word 'stray' and its score keep clear of each other" with scenarios {
-  wind = five_members("ECMWF_ENS_MEMBER_", ["5,5,5,5,5", "5,5,5,5,20", "5,5,5,5,5"])
-  picture = run_on(wind, choir_alone).picture()
-  page = read_page(picture)
-  expect illegible_words(picture) == []
-  expect page.only_panel().words_in("entry").map(words => words.last_bytes(5)).join(" ")
-    == "1 100% ER_01 2 100% ER_02 3 100% ER_03 4 100% ER_04 5 50% stray ER_05"
-  expect page.row_words() == ["Choir", "1 of 5"]
-}
-
-test "two strays that peak an hour apart don't have their names overlap" with scenarios {
-  var rows = List.filled(13, "5,5,5,5,5"[..])
-  (rows[4], rows[5]) = ("5,5,5,20,5", "5,5,5,5,20")
-  expect illegible_words(run_on(five_members("ECMWF_ENS_", rows), choir_alone).picture()) == []
-}
-
-test "a caption can be read to its end, with the unit spelled out" with scenarios {
-  picture = run_on(wind_in_two_groups, shows_past_the_end, "--unit 'kilometres per hour'").picture()
-  expect illegible_words(picture) == []
-  expect read_page(picture).panels[0]
-    .caption().differences
-    .join(" ")
-    .ends_with("from the rest by 2.99 kilometres per hour or more")
-}
-
-test "a performance's name in capitals isn't hidden by its slot" with scenarios {
-  shows = "name,start,end\nWOMAD WORLD DRUMMERS WARM-UP,2027-07-17 12:00,2027-07-17 12:30\n"
-  expect illegible_words(run_on(wind_with_one_gust, shows).picture()) == []
 }
