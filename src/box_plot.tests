@@ -16,6 +16,13 @@ test "the central line keeps the height of a storm whose timing varies" {
   expect plot.central().speeds == [2, 9, 20, 9, 2]
 }
 
+test "a forecast with a lone squall may be the central line" {
+  var curves = [5, 6, 7, 8, 9].map(speed => List.filled(10, speed))
+  curves[2][4] = 25
+  plot = BoxPlot(hourly(curves))
+  expect plot.central().name == "f2" and plot.strays.is_empty()
+}
+
 test "a stray is more than one and a half widths outside the band, on either side" {
   expect stray_names(steady([7, 10, 11, 12, 15])) == []
   expect stray_names(steady([6, 10, 11, 12, 16])) == ["f0", "f4"]

@@ -3,6 +3,7 @@ import server/scenarios
 import ./distance { Distance }
 import ./helpers/command { run_on }
 import ./helpers/fixtures { doubtful_storm, hourly, loose_stories, steady }
+import ./helpers/samples { choir_alone }
 import ./wind { Ensemble }
 
 fn real_split(ensemble: Ensemble) -> Split {
@@ -328,4 +329,15 @@ test "groups that are found by their curves give their closest pair" with scenar
     "Most central: late3",
     "from the rest by 8.51 m/s or more",
   ]
+}
+
+test "three stories get a panel each, largest first, and a stray joins the nearest" with scenarios {
+  names = List.filled_by(19, index => "m{index + 1}")
+  speeds = "1,1,1,1,1,10,10,10,10,10,10,10,20,20,20,20,20,20,27"
+  wind = "time,{names.join(",")}\n2027-07-17 10:00,{speeds}\n2027-07-17 11:00,{speeds}\n"
+  page = run_on(wind, choir_alone).page()
+  expect page.panels.map(panel => panel.words_in("entry").filter(words => names.has(words)))
+    == [names[5..12], names[12..], names[..5]]
+  expect page.panels.flat_map(panel => panel.words_in("strays")) == ["m19"]
+  expect page.row_words() == ["Choir", "7 of 19"]
 }

@@ -20,6 +20,11 @@ test "a time with a zone, with seconds or with no date is refused" {
   expect parse_minute(text) is none
 }
 
+test "a file with a time zone is refused by its line, and nothing is written" with scenarios {
+  wind = "time,m1,m2,m3\n2027-07-17 10:00,4,5,6\n2027-07-17T11:00Z,4,10,16\n"
+  expect run_on(wind, choir_alone).refusal(1).starts_with("windbox: wind.csv: line 3: ")
+}
+
 test "a speed is exact to three places, and rounds up beyond them" {
   expect parse_speed("0.1") == 0.1
   expect parse_speed("15.0000001") == 15.001

@@ -1,3 +1,5 @@
+import server/scenarios
+import ./helpers/command { run_on }
 import ./helpers/fixtures { hourly, show }
 
 // The wind rises from 0 to 20 in the first hour, and falls back in the second.
@@ -9,6 +11,24 @@ fn gust_exceeds(start: Minute, end: Minute, limit: Speed) -> Bool {
 test "reaching the limit isn't exceeding it" {
   expect not gust_exceeds(0, 120, 20)
   expect gust_exceeds(0, 120, 19.999)
+}
+
+test "15.0001 is over a limit of 15, even for a performance that's partly forecast" with scenarios {
+  wind = """
+    time,m1,m2,m3
+    2027-07-17T10:00,5,5,5
+    2027-07-17T11:00,15,15.0001,5
+    2027-07-17T12:00,5,5,5
+
+    """
+  shows = """
+    End,Stage,Name,Start
+    2027-07-17 11:00,Main,Choir,2027-07-17 10:30
+    2027-07-18 10:00,Field,Market,2027-07-17 10:00
+    """
+  page = run_on(wind, shows).page()
+  expect page.row_words() == ["Market", "at least 1 of 3: only partly forecast", "Choir", "1 of 3"]
+  expect page.risks.words_in("when").has("Sat 17 Jul, 10:00 to Sun 18 Jul, 10:00")
 }
 
 test "a performance between two readings goes by the line between them" {

@@ -1,7 +1,7 @@
 // These tests run the real main on a simulated machine.
 import server/scenarios { CommandResult, check_all_or_nothing, read_file, run_command, write_file }
 import ./helpers/fixtures { any_festival, clock_time }
-import ./helpers/samples { choir_in_the_gust, wind_with_one_gust }
+import ./helpers/samples { choir_alone, choir_in_the_gust, wind_with_one_gust }
 
 // Only this module can name main, so every test of the command starts here.
 pub fn with_files(wind: [u8], shows: [u8], scene: fn()) {
@@ -17,6 +17,17 @@ test "the chart is printed" with scenarios {
     expect result.stdout.starts_with("<svg ") and result.stdout.ends_with("</svg>\n")
     expect result.stdout.contains(">Most central: middle<")
     expect result.stdout.contains(">peaks at 12 knots<")
+  })
+}
+
+const three_forecasts: [u8] = embed "../test/pictures/three_forecasts.svg"
+
+// A change to how charts look has to replace that file, so look at the new one first.
+test "a small chart is printed just as it was, byte for byte" with scenarios {
+  wind = "time,m1,m2,m3\n2027-07-17 10:00,4,5,6\n2027-07-17 11:00,4,10,16\n"
+  with_files(wind, choir_alone, () => {
+    expect run_command("wind.csv shows.csv --limit 15")
+      == CommandResult { stdout: three_forecasts.utf8_lossy() }
   })
 }
 
@@ -48,12 +59,21 @@ test "--out saves what would have been printed" with scenarios {
   with_tool(() => {
     expect run_command("wind.csv shows.csv -l 15 -o chart.svg") == CommandResult {}
     expect read_file("chart.svg") == run_command("wind.csv shows.csv -l 15").stdout
-    expect run_command("wind.csv shows.csv -l 15 -o nowhere/chart.svg").exit_code == 3
+  })
+}
+
+test "--out makes no folder" with scenarios {
+  with_tool(() => {
+    result = run_command("wind.csv shows.csv -l 15 -o missing/chart.svg")
+    expect result.exit_code == 3 and result.stdout == "" and result.stderr.contains("missing")
+
+    // If the folder had been made, it would be refused as a folder.
+    expect run_command("missing shows.csv -l 15").stderr.contains("no such file or folder")
   })
 }
 
 test "--out never replaces an input" with scenarios {
-  out = each("wind.csv", "./shows.csv")
+  out = each("wind.csv", "shows.csv", "./shows.csv")
   with_tool(() => {
     expect run_command("wind.csv shows.csv -l 15 -o {out}")
       == CommandResult { exit_code: 2, stderr: "windbox: --out is one of the inputs\n" }

@@ -213,6 +213,26 @@ test "the highest count gets the calmest slot, and each slot is marked" with sce
   expect page.risks.words_in("risks").has("1 other performance is outside the chosen hours")
 }
 
+test "a calmer slot has fewer forecasts over the limit, however strong their wind" with scenarios {
+  wind = """
+    time,m1,m2
+    2027-07-17 10:00,30,5
+    2027-07-17 11:00,30,5
+    2027-07-17 12:00,15.1,15.1
+    2027-07-17 13:00,15.1,15.1
+
+    """
+  shows = "name,start,end\nBrass,2027-07-17 12:00,2027-07-17 13:00\n"
+  expect run_on(wind, shows, "{between("10:00", "13:00")} --suggest").page().row_words()
+    == ["Brass", "2 of 2", "move to Sat 17 Jul, 10:45 to 11:45: 1 of 2"]
+}
+
+test "an all-day entry blocks the other performances' suggestions" with scenarios {
+  shows = "{shows_competing_for_slots}\nMarket,2027-07-17 10:00,2027-07-17 22:00"
+  page = run_on(wind_with_staggered_storms, shows, "{between("12:00", "20:00")} --suggest").page()
+  expect page.risks.words_in("advice") == ["no calmer slot", "no calmer slot", "no calmer slot"]
+}
+
 test "with no changeover, a slot may start as another performance ends" with scenarios {
   options = "{between("12:00", "20:00")} --suggest --changeover 0"
   expect run_on(wind_with_staggered_storms, shows_competing_for_slots, options)

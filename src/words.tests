@@ -57,6 +57,12 @@ test "a caption can be read to its end, with the unit spelled out" with scenario
     .ends_with("from the rest by 2.99 kilometres per hour or more")
 }
 
+test "the limit's heading wraps around a long unit" with scenarios {
+  page = run_on(wind_with_one_gust, choir_alone, "--unit 'kilometres per hour'").page()
+  expect page.risks.words_in("risks")
+    == ["Performances", "Forecasts over the limit of 15 kilometres per", "hour"]
+}
+
 test "a performance's name in capitals isn't hidden by its slot" with scenarios {
   shows = "name,start,end\nWOMAD WORLD DRUMMERS WARM-UP,2027-07-17 12:00,2027-07-17 12:30\n"
   expect illegible_words(run_on(wind_with_one_gust, shows).picture()) == []
