@@ -5,6 +5,7 @@ import ./wind { Ensemble, Forecast, Minute }
 // They include both ends. A side that's left open is beyond any time.
 pub data Hours { from: Int = Int.min_value(), to: Int = Int.max_value() } where from < to
 
+// A performance is *within* the hours if this is true, and *outside* them if it isn't.
 pub fn Hours.share_a_moment_with(self, performance: Performance) -> Bool {
   claim result == (max(@from, performance.start) <= min(@to, performance.end))
 

@@ -103,21 +103,21 @@ test "the hours draw what a file of just their rows would, and count from the wh
   hours = festival.any_hours(edit rng)
   Festival { ensemble, performances, wind_limit, max_step } = copy festival
   outlook = festival.outlook(hours)
-  expect Outlook { ..outlook, risks: [], left_out: 0 }
+  expect Outlook { ..outlook, risks: [], outside: 0 }
     == Outlook { ..Outlook(cut_by_hand(ensemble, hours), [], wind_limit, max_step), hours }
 
-  listed = festival.outlook().risks
+  within = festival.outlook().risks
     .filter(risk => not (risk.performance.end < hours.from or risk.performance.start > hours.to))
   expect outlook.risks.map(risk => (risk.performance, risk.coverage, risk.over))
-    == listed.map(risk => (risk.performance, risk.coverage, risk.over))
-  expect outlook.left_out == performances.size - listed.size
+    == within.map(risk => (risk.performance, risk.coverage, risk.over))
+  expect outlook.outside == performances.size - within.size
 
   // A panel's share is what a file of just its forecasts would count.
   for place, panel in outlook.panels {
     names = panel.group.forecasts.map(forecast => forecast.name)
     forecasts = ensemble.forecasts.filter(forecast => names.has(forecast.name))
     alone =
-      Outlook(Ensemble { ..ensemble, forecasts }, listed.map(risk => risk.performance), wind_limit)
+      Outlook(Ensemble { ..ensemble, forecasts }, within.map(risk => risk.performance), wind_limit)
     expect outlook.risks.map(risk => risk.over_by_panel[place])
       == alone.risks.map(risk => risk.over)
   }
@@ -257,7 +257,7 @@ fn hours_in(header: Section) -> Hours {
   Hours { from: read_long_time(from), to: read_long_time(to) }
 }
 
-test "the header gives just the hours that were chosen, and so which performances are left out" (
+test "the header gives just the hours that were chosen, and so which performances are outside" (
   seed: u16,
 ) {
   plan = any_plan(seed)

@@ -33,8 +33,8 @@ pub data Outlook {
   wind_limit: Speed,
   holes: List<Hole>,
   panels: List<Panel>,
-  risks: List<Risk>,
-  left_out: Size,  // How many performances are outside the hours.
+  risks: List<Risk>,  // One for each performance that's within the hours.
+  outside: Size,      // How many performances are outside them.
 }
 
 // Calmer slots are only sought if a changeover is given.
@@ -50,8 +50,8 @@ pub fn Outlook.new(
   claim result.ensemble == hours.cut(ensemble) and result.wind_limit == wind_limit
   claim result.hours == hours
 
-  // With no hours chosen, nothing is left out.
-  claim if hours == (Hours {}) { result.ensemble == ensemble and result.left_out == 0 }
+  // With no hours chosen, nothing is outside them.
+  claim if hours == (Hours {}) { result.ensemble == ensemble and result.outside == 0 }
 
   // Every forecast is in exactly one panel, and the panels hold nothing else.
   claim share_out(result.panels, result.ensemble)
@@ -70,10 +70,10 @@ pub fn Outlook.new(
   // readings nor `max_step` can change them.
   claim result.panels == panels_of(result.ensemble)
 
-  // Just the performances that share a moment with the hours are listed, and the rest are counted.
+  // Just the performances within the hours get a risk each, and those outside are counted.
   claim result.risks.map(risk => risk.performance)
     == performances.filter(performance => hours.share_a_moment_with(performance))
-  claim result.risks.size + result.left_out == performances.size
+  claim result.risks.size + result.outside == performances.size
 
   // Each has a count, which is of all the forecasts and all their readings, whatever is drawn.
   claim every risk in result.risks {
@@ -142,16 +142,16 @@ pub fn Outlook.new(
   prove groups == groups_of(panels)
   prove grouping.is_partition(groups, ensemble.forecasts.size)
 
-  listed = performances.filter(performance => hours.share_a_moment_with(performance))
-  unlisted = performances.filter(performance => not hours.share_a_moment_with(performance))
+  within = performances.filter(performance => hours.share_a_moment_with(performance))
+  outside = performances.filter(performance => not hours.share_a_moment_with(performance))
   advice = if changeover is some(minutes) {
-    Planner { ensemble, wind_limit, max_step, hours, changeover: minutes }.advise(listed, unlisted)
+    Planner { ensemble, wind_limit, max_step, hours, changeover: minutes }.advise(within, outside)
   } else {
-    List.filled(listed.size, Advice.not_sought)
+    List.filled(within.size, Advice.not_sought)
   }
 
-  risks = List.filled_by(listed.size, index => {
-    Risk { ..risk_of(ensemble, groups, listed[index], wind_limit, max_step), advice: advice[index] }
+  risks = List.filled_by(within.size, index => {
+    Risk { ..risk_of(ensemble, groups, within[index], wind_limit, max_step), advice: advice[index] }
   })
 
   Outlook {
@@ -161,7 +161,7 @@ pub fn Outlook.new(
     holes: limit.holes(drawn.times, max_step),
     panels,
     risks,
-    left_out: performances.size - listed.size,
+    outside: performances.size - within.size,
   }
 }
 

@@ -33,8 +33,8 @@ fn rows_of(risks: [Risk], is_brief: Bool) -> List<Risk> {
   risks.filter(risk => not (is_brief and status_of(risk) is :clear))
 }
 
-// The lines under the heading, which count the performances that have no row.
-fn unlisted_lines(clear: Size, outside: Size) -> List<Text> {
+// They count the performances that have no row. "Listed" only ever means that one has a row.
+fn lines_under_heading(clear: Size, outside: Size) -> List<Text> {
   var lines = List<Text>()
   if clear > 0 {
     lines.push("{clear.with_noun("clear performance is", "clear performances are")} not listed")
@@ -63,9 +63,9 @@ pub fn draw(outlook: Outlook, axes: Axes, unit: Str, is_brief: Bool) -> Block {
   }
 
   // The rows and the two numbers under the heading add up to all the performances.
-  claim any unlisted_lines(clear, outside) returned _ {
+  claim any lines_under_heading(clear, outside) returned _ {
     clear == outlook.risks.count(risk => is_brief and is_clear(risk))
-      and outside == outlook.left_out
+      and outside == outlook.outside
       and slot.calls.size + clear == outlook.risks.size
   }
 
@@ -79,7 +79,7 @@ pub fn draw(outlook: Outlook, axes: Axes, unit: Str, is_brief: Bool) -> Block {
 
   rows = rows_of(outlook.risks, is_brief)
   var top = first_row_top
-  for line in unlisted_lines(outlook.risks.size - rows.size, outlook.left_out) {
+  for line in lines_under_heading(outlook.risks.size - rows.size, outlook.outside) {
     shapes.push(svg.text("muted", margin, top + 4.0, line))
     top += line_height
   }

@@ -57,14 +57,14 @@ pub spec fn Planner.is_calmer_slot(self, slot: Slot, present: Performance) -> Bo
 pub spec fn Planner.is_sound(
   self,
   advice: [Advice],
-  listed: [Performance],
-  unlisted: [Performance],
+  within: [Performance],
+  outside: [Performance],
 ) -> Bool {
-  advice.size == listed.size and every i, performance in listed {
+  advice.size == within.size and every i, performance in within {
     if advice[i] is :move(slot) {
       @is_calmer_slot(slot, performance)
-        and @is_free(slot.moved, unlisted)
-        and every j, other in listed {
+        and @is_free(slot.moved, outside)
+        and every j, other in within {
           if i != j {
             keeps_changeover(slot.moved, other, @changeover)
               and if advice[j] is :move(rival) {
@@ -83,71 +83,72 @@ spec fn Planner.avoids(self, moved: Performance, advice: [Advice]) -> Bool {
   }
 }
 
-// Whether each calmer time for a listed performance is too near another one, or a suggested slot.
+// Whether each calmer time for `within[index]` is too near another performance, or a suggested
+// slot.
 spec fn Planner.is_stuck(
   self,
   index: Int,
   advice: [Advice],
-  listed: [Performance],
-  unlisted: [Performance],
+  within: [Performance],
+  outside: [Performance],
 ) -> Bool {
-  0 <= index < listed.size and every rival: Performance {
-    if @allows(listed[index], rival)
-        and @is_free(rival, unlisted)
-        and (every j, other in listed { j == index or keeps_changeover(rival, other, @changeover) })
+  0 <= index < within.size and every rival: Performance {
+    if @allows(within[index], rival)
+        and @is_free(rival, outside)
+        and (every j, other in within { j == index or keeps_changeover(rival, other, @changeover) })
         and @avoids(rival, advice) {
       number_over(@ensemble, rival, @wind_limit)
-        >= number_over(@ensemble, listed[index], @wind_limit)
+        >= number_over(@ensemble, within[index], @wind_limit)
     }
   }
 }
 
-// Returns advice for each listed performance. The unlisted ones stay where they are.
-pub fn Planner.advise(self, listed: [Performance], unlisted: [Performance]) -> List<Advice> {
-  claim @is_sound(result, listed, unlisted)
+// Returns advice for each performance within the hours. Those outside them stay where they are.
+pub fn Planner.advise(self, within: [Performance], outside: [Performance]) -> List<Advice> {
+  claim @is_sound(result, within, outside)
 
   // Every performance at risk gets advice, and is only told that there's no calmer slot if that's
   // so.
-  claim every i, performance in listed {
+  claim every i, performance in within {
     (result[i] is :not_sought) == (number_over(@ensemble, performance, @wind_limit) == 0)
   }
 
   claim every i, given in result {
-    if given is :no_calmer_slot { @is_stuck(i, result, listed, unlisted) }
+    if given is :no_calmer_slot { @is_stuck(i, result, within, outside) }
   }
 
-  counts = listed.map(performance => count_over(@ensemble, performance, @wind_limit))
-  queue = everyone(listed.size).sorted_by(index => -counts[index])
-  var advice = List.filled(listed.size, Advice.not_sought), taken = copy unlisted
-  prove every i in 0..listed.size { queue.count_of(i) == 1 }
-  prove every i in 0..listed.size { queue.has(i) }
+  counts = within.map(performance => count_over(@ensemble, performance, @wind_limit))
+  queue = everyone(within.size).sorted_by(index => -counts[index])
+  var advice = List.filled(within.size, Advice.not_sought), taken = copy outside
+  prove every i in 0..within.size { queue.count_of(i) == 1 }
+  prove every i in 0..within.size { queue.has(i) }
   prove every a, x in queue {
     every b, y in queue { a == b or x != y }
   }
 
   for turn, index in queue {
-    invariant advice.size == listed.size
+    invariant advice.size == within.size
     invariant every place, i in queue {
       (advice[i] is :not_sought) == (place >= turn or counts[i] == 0)
     }
 
     invariant every other in taken {
-      unlisted.has(other) or any given in advice { given is :move(slot) and slot.moved == other }
+      outside.has(other) or any given in advice { given is :move(slot) and slot.moved == other }
     }
 
     invariant every i, given in advice {
-      if given is :no_calmer_slot { @is_stuck(i, advice, listed, unlisted) }
+      if given is :no_calmer_slot { @is_stuck(i, advice, within, outside) }
     }
 
-    invariant @is_sound(advice, listed, unlisted)
-    invariant every other in unlisted { taken.has(other) }
+    invariant @is_sound(advice, within, outside)
+    invariant every other in outside { taken.has(other) }
     invariant every given in advice {
       if given is :move(slot) { taken.has(slot.moved) }
     }
 
     if counts[index] == 0 { continue }
-    others = listed[..index] + listed[index + 1..] + copy taken
-    if @best_slot(listed[index], others) is some(slot) and slot.over < counts[index] {
+    others = within[..index] + within[index + 1..] + copy taken
+    if @best_slot(within[index], others) is some(slot) and slot.over < counts[index] {
       taken.push(slot.moved)
       advice[index] = :move(slot)
     } else {

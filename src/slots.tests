@@ -72,12 +72,12 @@ fn Festival.count_and_cover(self, start: Int, end: Int) -> (Size, Bool) {
 
 fn Plan.expected_advice(self) -> List<Advice> {
   acts = @festival.performances
-  is_listed = acts.map(act => not (act.end < @hours.from or act.start > @hours.to))
+  is_within = acts.map(act => not (act.end < @hours.from or act.start > @hours.to))
   var advice = List.filled(acts.size, Advice.not_sought), suggested = List<Performance>()
   counts = acts.map(act => @festival.count_and_cover(act.start, act.end).0)
   for count in reverse 1..=@festival.ensemble.forecasts.size {
     for index, act in acts {
-      if counts[index] != count or not is_listed[index] { continue }
+      if counts[index] != count or not is_within[index] { continue }
       var others = acts + suggested, calmer = List<Slot>()
       others.remove(index)
       for start in 0..24 * 60 by 15 {
@@ -105,7 +105,7 @@ fn Plan.expected_advice(self) -> List<Advice> {
 
   List
     .filled_by(acts.size, index => index)
-    .filter(index => is_listed[index])
+    .filter(index => is_within[index])
     .map(index => advice[index])
 }
 
@@ -143,7 +143,7 @@ test "the generated plans have every kind of advice" {
   outlooks = List.filled_by(256, seed => any_plan(seed).outlook())
   risks = outlooks.flat_map(outlook => outlook.risks)
   expect outlooks.count(outlook => outlook.risks.count(risk => risk.advice is :move(_)) >= 2) >= 10
-  expect outlooks.count(outlook => outlook.left_out > 0) >= 10
+  expect outlooks.count(outlook => outlook.outside > 0) >= 10
   expect risks.count(risk => risk.advice is :no_calmer_slot) >= 10
   expect risks.count(risk => risk.advice is :move(slot) and slot.over > 0) >= 5
   expect risks.count(risk => risk.advice is :move(_) and risk.coverage is not :whole) >= 5
@@ -248,7 +248,7 @@ test "the changeover is 15 minutes unless it's given" with scenarios {
   expect page.risks.words_in("advice")[0].contains(slot)
 }
 
-test "an unlisted performance rules out a slot, and the earlier of two as near wins"
+test "a performance outside the hours rules out a slot, and the earlier of two as near wins"
     with scenarios {
   wind = """
     time,m1,m2,m3
