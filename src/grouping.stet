@@ -1,6 +1,7 @@
 // Splits forecasts that tell different stories. Clustering proposes a few ways to split them, and
 // `are_distinct` decides whether any is good enough. If none is, their peaks may still split them.
 import ./distance { Distances }
+import ./indexes { all_indexes }
 import ./wind { Speed }
 
 // Forecasts, by their positions in the ensemble.
@@ -21,7 +22,7 @@ pub fn split(distances: Distances, peaks: [Speed]) -> Split {
   claim is_partition(result.groups, distances.rows.size)
   claim are_large_enough(result.groups, distances.rows.size)
   claim differ_more_on_average(result.groups, distances)
-  claim if result.basis is :curves { differ_more_than_within(result.groups, distances) }
+  claim if result.basis is :curves { differ_more_by_closest_pair(result.groups, distances) }
 
   groups = split_by_curves(distances)
   if groups.size == 1 and split_by_peaks(distances, peaks) is some(sides) {
@@ -34,10 +35,10 @@ pub fn split(distances: Distances, peaks: [Speed]) -> Split {
 fn split_by_curves(distances: Distances) -> List<Members> {
   claim is_partition(result, distances.rows.size)
   claim are_large_enough(result, distances.rows.size)
-  claim differ_more_than_within(result, distances)
+  claim differ_more_by_closest_pair(result, distances)
   claim differ_more_on_average(result, distances)
 
-  var best: List<Members> = [everyone(distances.rows.size)]
+  var best: List<Members> = [all_indexes(distances.rows.size)]
   for cores in propose_cores(distances) {
     groups = gather_around(cores, distances)
     if groups.size > best.size and are_distinct(groups, distances) { best = groups }
@@ -59,7 +60,7 @@ fn split_by_peaks(distances: Distances, peaks: [Speed]) -> List<Members>? {
 
   claim if result is some(sides) { are_large_enough(sides, distances.rows.size) }
 
-  order = everyone(peaks.size).sorted_by(index => peaks[index])
+  order = all_indexes(peaks.size).sorted_by(index => peaks[index])
   rising = order.map(index => peaks[index].units)
   cut = try widest_step(rising)
   step = rising[cut] - rising[cut - 1]
@@ -125,14 +126,17 @@ spec fn are_cores(cores: [Members], count: Int) -> Bool {
     }
 }
 
-// Any two forecasts from different groups differ more than two from either group do on average.
-pub spec fn differ_more_than_within(groups: [Members], distances: Distances) -> Bool {
+// Even the closest two forecasts from different groups differ more than two from either group do on
+// average.
+pub spec fn differ_more_by_closest_pair(groups: [Members], distances: Distances) -> Bool {
   every i, group in groups {
-    every j, other in groups { i == j or stands_apart(group, other, distances) }
+    every j, other in groups {
+      i == j or stands_apart_by_closest_pair(group, other, distances)
+    }
   }
 }
 
-spec fn stands_apart(group: Members, other: Members, distances: Distances) -> Bool {
+spec fn stands_apart_by_closest_pair(group: Members, other: Members, distances: Distances) -> Bool {
   if not distances.covers(group) or not distances.covers(other) { return false }
   pairs = group.size * (group.size - 1)
   within = group.sum(a => group.sum(b => Int(distances.rows[a][b])))
@@ -160,21 +164,21 @@ pub spec fn stands_apart_on_average(group: Members, other: Members, distances: D
 
 fn are_distinct(groups: [Members], distances: Distances) -> Bool {
   proved require every group in groups { distances.covers(group) }
-  claim if result { differ_more_than_within(groups, distances) }
+  claim if result { differ_more_by_closest_pair(groups, distances) }
   claim if result { differ_more_on_average(groups, distances) }
 
   for i, group in groups {
     for j, other in groups {
-      if i != j and not is_apart(group, other, distances) { return false }
+      if i != j and not is_apart_by_closest_pair(group, other, distances) { return false }
     }
   }
 
   true
 }
 
-fn is_apart(group: Members, other: Members, distances: Distances) -> Bool {
+fn is_apart_by_closest_pair(group: Members, other: Members, distances: Distances) -> Bool {
   proved require distances.covers(group) and distances.covers(other)
-  claim if result { stands_apart(group, other, distances) }
+  claim if result { stands_apart_by_closest_pair(group, other, distances) }
   claim if result { stands_apart_on_average(group, other, distances) }
 
   (gap, spread) = (distances.gap(group, other), distances.spread(group))
@@ -202,13 +206,6 @@ fn is_apart_on_average(group: Members, other: Members, distances: Distances) -> 
 
   (across, within) = (distances.total(group, other), distances.total(group, group))
   i128(across) * (group.size - 1) > i128(within) * other.size
-}
-
-pub fn everyone(count: Size) -> Members {
-  claim result.size == count and every place, index in result { index == place }
-  claim every index in 0..count { result.count_of(index) == 1 }
-
-  List.filled_by(count, index => Size(index))
 }
 
 // Makes a group of each core, and adds each remaining forecast to the group of its nearest core.
@@ -281,7 +278,7 @@ fn Clusters.new(distances: Distances) -> Clusters {
   claim is_partition(result.members, distances.rows.size)
 
   Clusters {
-    members: everyone(distances.rows.size).map(index => List.filled(1, index)),
+    members: all_indexes(distances.rows.size).map(index => List.filled(1, index)),
     totals: distances.rows.map(row => row.map(distance => Int(distance))),
   }
 }

@@ -5,6 +5,7 @@ import ./box_plot { BoxPlot, is_ranking_of }
 import ./distance { Distances, root_mean_square }
 import ./grouping { Basis, Members }
 import ./hours { Hours }
+import ./indexes { all_indexes }
 import ./limit { Coverage, Hole, MaxStep, Performance, count_over, exceeds, goes_over, number_over }
 import ./slots { Advice, Changeover, Planner }
 import ./wind { Ensemble, Forecast, Minute, Speed, Thousandths }
@@ -236,7 +237,7 @@ fn panels_of(ensemble: Ensemble) -> List<Panel> {
   prove groups.size == 1
     or every members in groups { grouping.is_enough(members.size, ensemble.forecasts.size) }
   proof panels_share_out(panels, groups, ensemble)
-  proof panels_stand_apart(panels, groups, ensemble, distances)
+  proof panels_stand_apart_on_average(panels, groups, ensemble, distances)
   panels
 }
 
@@ -263,7 +264,7 @@ fn panel_of(ensemble: Ensemble, members: Members, basis: Basis, distances: Dista
 fn separation_of(members: Members, basis: Basis, distances: Distances) -> Separation? {
   proved require distances.covers(members)
 
-  outsiders = grouping.everyone(distances.rows.size).filter(index => not members.has(index))
+  outsiders = all_indexes(distances.rows.size).filter(index => not members.has(index))
   if outsiders.is_empty() { return none }
   Separation {
     spread: Thousandths.units(distances.spread(members)),

@@ -87,7 +87,7 @@ fn caption(outlook: Outlook, index: Size, unit: Str) -> Block {
 data Fact { lead: Text, lines: List<Text> }
 
 // The most central forecast may have one of the weaker storms, so the range of peaks follows it.
-fn facts(panel: Panel, everyone: [Forecast], unit: Str) -> List<Fact> {
+fn facts(panel: Panel, all_forecasts: [Forecast], unit: Str) -> List<Fact> {
   central = panel.plot.central()
   peak_time = format_time("%a %-d %b at %R", panel.group.times[central.peak_step()])
   peaks = panel.group.forecasts.map(forecast => forecast.peak()).sorted()
@@ -96,7 +96,7 @@ fn facts(panel: Panel, everyone: [Forecast], unit: Str) -> List<Fact> {
   room = Room { font: :strong, width: caption_width - Font.strong.width(lead), max_columns: 14 }
   var found: List<Fact> = [
     Fact {
-      lead: lead + forecast_label(central.name, everyone, room),
+      lead: lead + forecast_label(central.name, all_forecasts, room),
       lines: ["peaks at {speed_label(central.peak())} {unit}", "on {peak_time}"],
     },
     Fact { lead: "The peaks range", lines: ["from {lowest} to {highest} {unit}"] },
@@ -187,14 +187,14 @@ fn NameTag.is_clear_of(self, other: NameTag) -> Bool {
 
 // A stray's name is left off if another is in the way. The ranking still has it. The names come
 // after all the curves, so that none is drawn over one.
-fn stray_curves(strays: [Forecast], everyone: [Forecast], band: [Span], frame: Frame) -> Html {
+fn stray_curves(strays: [Forecast], all_forecasts: [Forecast], band: [Span], frame: Frame) -> Html {
   var shapes = strays.map(stray => {
     svg.with_tooltip(stray.name, svg.polyline("stray", frame.points(stray.speeds)))
   })
 
   var taken = List<NameTag>()
   for stray in strays {
-    label = forecast_label(stray.name, everyone, stray_name_room)
+    label = forecast_label(stray.name, all_forecasts, stray_name_room)
     half_width = max(30.0, stray_name_room.font.width(label) / 2.0 + font.gap)
     tag = NameTag { spot: name_spot(stray.speeds, band, frame, half_width), half_width }
     if taken.all(other => tag.is_clear_of(other)) {

@@ -12,8 +12,8 @@ const row_height = 15.0
 const gutter = 12.0
 const column_width = (figures_width - gutter) / 2.0
 
-// `everyone` has all of the file's forecasts, which the labels have to tell apart.
-pub fn draw(plot: BoxPlot, everyone: [Forecast]) -> Block {
+// `all_forecasts` has all of the file's forecasts, which the labels have to tell apart.
+pub fn draw(plot: BoxPlot, all_forecasts: [Forecast]) -> Block {
   var shapes: List<Html> = [
     svg.text("strong", figures_left, 26.0, "Most central first"),
     svg.text("small muted", figures_left, 41.0, "How often each lies between a pair of the others"),
@@ -23,7 +23,9 @@ pub fn draw(plot: BoxPlot, everyone: [Forecast]) -> Block {
   rows = central_half(plot.ranking.size)
   for place in 0..plot.ranking.size {
     left = figures_left + F64(place / rows) * (column_width + gutter)
-    shapes.push(entry(plot, everyone, place, left, first_row_top + F64(place % rows) * row_height))
+    shapes.push(
+      entry(plot, all_forecasts, place, left, first_row_top + F64(place % rows) * row_height)
+    )
   }
 
   Block { height: first_row_top + F64(rows + 1) * row_height, shapes: svg.group("ranking", shapes) }
@@ -35,7 +37,7 @@ fn width_for_places(count: Size) -> F64 {
 }
 
 // The score and the word "stray" are placed from the right, and the name gets the room that's left.
-fn entry(plot: BoxPlot, everyone: [Forecast], place: Size, left: F64, top: F64) -> Html {
+fn entry(plot: BoxPlot, all_forecasts: [Forecast], place: Size, left: F64, top: F64) -> Html {
   scored = plot.ranking[place]
   is_stray = plot.strays.has(scored.forecast)
   (number_width, baseline) = (width_for_places(plot.ranking.size), top + 10.5)
@@ -74,7 +76,7 @@ fn entry(plot: BoxPlot, everyone: [Forecast], place: Size, left: F64, top: F64) 
     max_columns: if is_stray { 9 } else { 13 },
   }
 
-  label = forecast_label(name, everyone, room)
+  label = forecast_label(name, all_forecasts, room)
   shapes.push(svg.shortened(room.font.class, x, baseline, name, label))
   svg.group("entry", shapes)
 }

@@ -12,10 +12,10 @@ const row_height = 38.0
 const line_height = 18.0
 const name_room = Room { font: :strong, width: plot_left - margin - font.gap, max_columns: 28 }
 
-table Status | slot_class: Str | text_class: Str {
-  clear      | "clear"         | "muted"
-  at_risk    | "at-risk"       | "strong danger"
-  unknown    | "unknown"       | "strong"
+table Status | box_class: Str | text_class: Str {
+  clear      | "clear"        | "muted"
+  at_risk    | "at-risk"      | "strong danger"
+  unknown    | "unknown"      | "strong"
 }
 
 // The forecasts cover all of the performance, and none of them is over the limit.
@@ -50,23 +50,23 @@ fn lines_under_heading(clear: Size, outside: Size) -> List<Text> {
 
 pub fn draw(outlook: Outlook, axes: Axes, unit: Str, is_brief: Bool) -> Block {
   // Each row is one of the outlook's, with the same figures, and a brief chart has no clear one.
-  claim before slot(risk) {
+  claim before present_time(risk) {
     outlook.risks.has(risk) and not (is_brief and is_clear(risk))
   }
 
   // A full chart has a row for every performance in the hours.
-  claim every risk in outlook.risks { is_brief or slot(risk) called }
+  claim every risk in outlook.risks { is_brief or present_time(risk) called }
 
   // No performance that may be in danger goes without a row.
   claim every risk in outlook.risks {
-    if risk.over > 0 or risk.coverage is not :whole { slot(risk) called }
+    if risk.over > 0 or risk.coverage is not :whole { present_time(risk) called }
   }
 
   // The rows and the two numbers under the heading add up to all the performances.
   claim any lines_under_heading(clear, outside) returned _ {
     clear == outlook.risks.count(risk => is_brief and is_clear(risk))
       and outside == outlook.outside
-      and slot.calls.size + clear == outlook.risks.size
+      and present_time.calls.size + clear == outlook.risks.size
   }
 
   limit = "{speed_label(outlook.wind_limit)} {unit}"
@@ -86,10 +86,10 @@ pub fn draw(outlook: Outlook, axes: Axes, unit: Str, is_brief: Bool) -> Block {
 
   top = max(top, first_row_top + F64(limit_lines.size - 1) * line_height)
   for index, risk in rows {
-    invariant slot.calls.size == index
-    invariant every earlier in 0..index { slot(rows[earlier]) called }
+    invariant present_time.calls.size == index
+    invariant every earlier in 0..index { present_time(rows[earlier]) called }
 
-    shapes.push(slot(risk, outlook.ensemble.forecasts.size, axes, top))
+    shapes.push(present_time(risk, outlook.ensemble.forecasts.size, axes, top))
     shapes.push(tally(risk, outlook, top))
     if advice(risk, outlook.ensemble.forecasts.size, axes, top) is some(added) {
       shapes.push(added)
@@ -102,9 +102,9 @@ pub fn draw(outlook: Outlook, axes: Axes, unit: Str, is_brief: Bool) -> Block {
   Block { height: top + 8.0, shapes: svg.group("risks", shapes) }
 }
 
-// The performance's name and times, and its place on the time axis, which fills with its count.
-fn slot(risk: Risk, total: Size, axes: Axes, top: F64) -> Html {
-  // Its slot is drawn as clear just when it is, and as at risk just when a forecast is over.
+// The performance's name and times, and a box on the time axis, which fills with its count.
+fn present_time(risk: Risk, total: Size, axes: Axes, top: F64) -> Html {
+  // Its box is drawn as clear just when it is, and as at risk just when a forecast is over.
   claim (any svg.rect(class, _) returned _ { class == "clear" }) == is_clear(risk)
   claim (any svg.rect(class, _) returned _ { class == "at-risk" }) == (risk.over > 0)
 
@@ -115,7 +115,7 @@ fn slot(risk: Risk, total: Size, axes: Axes, top: F64) -> Html {
     svg.name("strong", margin, top + 13.0, performance.name, name_room),
     svg.text("small muted", margin, top + 27.0, period_label(performance.start, performance.end)),
     svg.horizontal("grid", plot_left, plot_right, top + 16.0),
-    svg.rect(status_of(risk).slot_class, area),
+    svg.rect(status_of(risk).box_class, area),
     svg.rect("danger", Area { ..area, top: area.bottom() - level, height: level }),
   ]
 
@@ -135,7 +135,7 @@ fn advice(risk: Risk, total: Size, axes: Axes, top: F64) -> Html? {
         y,
         "move to {period_label(moved.start, moved.end)}: {over} of {total}",
       ),
-      // It's lower than the present slot, so that both show where they overlap.
+      // It's lower than the present time's box, so that both show where they overlap.
       svg.rect("suggested", layout.performance_area(axes, moved, top + 9.0, 14.0)),
     ]
   }

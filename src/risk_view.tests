@@ -43,10 +43,10 @@ test "each performance has its count, and only looks clear if it's covered and c
       ("unknown", if within > 0 { "unknown: {reason}" } else { "unknown: outside the forecast" })
     }
 
-    [slot, level] = row.filter(shape => shape.group == "when" and shape.tag == "rect")
-      else panic("a row has a slot and a level")
-    expect slot.class == look and level.class == "danger"
-    expect is_near(level.number("height"), slot.number("height") * F64(over) / F64(total))
+    [box, level] = row.filter(shape => shape.group == "when" and shape.tag == "rect")
+      else panic("a row has a box and a level")
+    expect box.class == look and level.class == "danger"
+    expect is_near(level.number("height"), box.number("height") * F64(over) / F64(total))
     expect row
         .filter(shape => shape.group == "tally" and shape.tag == "text")
         .map(text => text.words)
@@ -85,13 +85,13 @@ test "a performance is marked at its times, in its row and in every panel" (seed
     expect rows[index][1].words == "{day}, {clock_time(start)} to {clock_time(end)}"
   }
 
-  slots = rows.filter_map(row => row.filter(shape => shape.tag == "rect").first())
+  boxes = rows.filter_map(row => row.filter(shape => shape.tag == "rect").first())
   for panel in drawn_panels(outlook) {
     (minutes, _) = panel.scales()
     marks = panel.shapes_of("rect", "performance")
     expect marks.size == outlook.risks.size
     for index, risk in outlook.risks {
-      for corners in [slots[index].points(), marks[index].points()] {
+      for corners in [boxes[index].points(), marks[index].points()] {
         expect is_near(corners[0].0, minutes.place(F64(risk.performance.start.clamp(first, last))))
         expect is_near(corners[1].0, minutes.place(F64(risk.performance.end.clamp(first, last))))
       }

@@ -1,6 +1,6 @@
 // Looks for calmer slots for the performances that are at risk, as if all were on one stage.
-import ./grouping { everyone }
 import ./hours { Hours }
+import ./indexes { all_indexes }
 import ./limit { MaxStep, Performance, count_over, coverage, number_over }
 import ./wind { Ensemble, Speed }
 
@@ -118,7 +118,7 @@ pub fn Planner.advise(self, within: [Performance], outside: [Performance]) -> Li
   }
 
   counts = within.map(performance => count_over(@ensemble, performance, @wind_limit))
-  queue = everyone(within.size).sorted_by(index => -counts[index])
+  queue = all_indexes(within.size).sorted_by(index => -counts[index])
   var advice = List.filled(within.size, Advice.not_sought), taken = copy outside
   prove every i in 0..within.size { queue.count_of(i) == 1 }
   prove every i in 0..within.size { queue.has(i) }

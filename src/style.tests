@@ -71,7 +71,7 @@ test "each group has a color of its own, in its panel and in the counts" {
   }
 }
 
-test "a saved chart tells its groups apart, and an unknown slot from a clear one" with scenarios {
+test "a saved chart tells its groups apart, and an unknown box from a clear one" with scenarios {
   picture = run_on(wind_in_two_groups, shows_past_the_end).picture()
   (sheet, page) = (read_style_sheet(picture), read_page(picture))
   [first, second] = page.panels else panic("two panels")

@@ -63,7 +63,7 @@ test "the limit's heading wraps around a long unit" with scenarios {
     == ["Performances", "Forecasts over the limit of 15 kilometres per", "hour"]
 }
 
-test "a performance's name in capitals isn't hidden by its slot" with scenarios {
+test "a performance's name in capitals isn't hidden by its box" with scenarios {
   shows = "name,start,end\nWOMAD WORLD DRUMMERS WARM-UP,2027-07-17 12:00,2027-07-17 12:30\n"
   expect illegible_words(run_on(wind_with_one_gust, shows).picture()) == []
 }

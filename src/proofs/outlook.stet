@@ -108,7 +108,7 @@ proof fn count_by_groups(groups: [Members], ensemble: Ensemble, is_over: fn(Fore
   }
 }
 
-proof fn panels_stand_apart(
+proof fn panels_stand_apart_on_average(
   panels: [Panel],
   groups: [Members],
   ensemble: Ensemble,
@@ -133,11 +133,11 @@ proof fn panels_stand_apart(
       }
     }
   } by {
-    pair_stands_apart(group, other, ensemble, distances)
+    groups_stand_apart_on_average(group, other, ensemble, distances)
   }
 }
 
-proof fn pair_stands_apart(
+proof fn groups_stand_apart_on_average(
   group: Members,
   other: Members,
   ensemble: Ensemble,
