@@ -1,6 +1,6 @@
+import ./coverage { Coverage }
 import ./helpers/charts { chart_of, page_of, plainly }
 import ./helpers/fixtures { any_festival, clock_time, steady }
-import ./limit { Coverage }
 
 test "each group has a panel, up to the most that there can be" {
   groups = each(1, 2, 10)

@@ -6,8 +6,6 @@ import ./helpers/fixtures { Festival, any_festival, at_times, hourly, show }
 import ./helpers/samples {
   choir_in_the_gust, shows_around_hole, wind_with_hole, wind_with_one_gust,
 }
-import ./limit { Coverage, coverage, default_max_step }
-import ./wind { Minute }
 
 test "a performance is wholly covered only if every minute of it is" {
   (start, length) = (each(-2, -1, 0, 1, 59, 60, 61), each(1, 59, 60, 61, 99))
@@ -20,7 +18,7 @@ test "a performance is wholly covered only if every minute of it is" {
     :whole
   }
 
-  expect coverage(hourly([[1, 1]]), show(start, start + length), default_max_step) == expected
+  expect coverage_of(hourly([[1, 1]]), show(start, start + length), default_max_step) == expected
 }
 
 test "a hole is strictly between two readings that are more than the longest step apart" {
@@ -30,7 +28,7 @@ test "a hole is strictly between two readings that are more than the longest ste
 
   // The length of the step that each minute is strictly inside, or 0 if it has a reading.
   steps = [0, 0, 2, 0, 4, 4, 4, 0, 3, 3, 0]
-  found = coverage(ensemble, show(start, start + length), max_step)
+  found = coverage_of(ensemble, show(start, start + length), max_step)
   if start < 0 or start + length > 10 {
     expect found == if start > 10 { :missing } else { :partial }
   } else {

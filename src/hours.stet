@@ -1,5 +1,5 @@
 // The hours that are being planned, which choose the readings and performances to show.
-import ./limit { Performance }
+import ./performance { Performance }
 import ./wind { Ensemble, Forecast, Minute }
 
 // They include both ends. A side that's left open is beyond any time.

@@ -1,7 +1,7 @@
 // Reads the CSV files. Anything doubtful is refused, since a guess could hide a storm.
 import csv
 import time
-import ./limit { Performance }
+import ./performance { Performance }
 import ./wind { Ensemble, Forecast, Minute, Speed, Thousandths }
 
 // What's wrong with a file, in words for the person who made it.

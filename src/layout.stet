@@ -2,7 +2,7 @@
 // on the right.
 import markup
 import ./axes { Axes }
-import ./limit { Performance }
+import ./performance { Performance }
 import ./svg { Area }
 import ./wind { Minute }
 

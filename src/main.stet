@@ -4,9 +4,9 @@ import io
 import system
 import ./axes { format_time }
 import ./chart
+import ./coverage { MaxStep, default_max_step }
 import ./hours { Hours }
 import ./input
-import ./limit { MaxStep, default_max_step }
 import ./outlook { Outlook }
 import ./slots { Changeover, default_changeover }
 import ./wind { Ensemble, Minute, Speed }

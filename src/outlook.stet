@@ -2,11 +2,13 @@
 part proofs/outlook
 
 import ./box_plot { BoxPlot, is_ranking_of }
+import ./coverage { Coverage, Hole, MaxStep, coverage_of, default_max_step, is_forecast }
 import ./distance { Distances, root_mean_square }
 import ./grouping { Basis, Members }
 import ./hours { Hours }
 import ./indexes { all_indexes }
-import ./limit { Coverage, Hole, MaxStep, Performance, count_over, exceeds, goes_over, number_over }
+import ./limit { count_over, exceeds, goes_over, number_over }
+import ./performance { Performance }
 import ./slots { Advice, Changeover, Planner }
 import ./wind { Ensemble, Forecast, Minute, Speed, Thousandths }
 
@@ -43,7 +45,7 @@ pub fn Outlook.new(
   ensemble: Ensemble,
   performances: [Performance],
   wind_limit: Speed,
-  max_step: MaxStep = limit.default_max_step,
+  max_step: MaxStep = default_max_step,
   hours: Hours = Hours {},
   changeover: Changeover? = none,
 ) -> Outlook {
@@ -89,13 +91,13 @@ pub fn Outlook.new(
 
   // A count says whether it's for the whole performance.
   claim every risk in result.risks {
-    risk.coverage == limit.coverage(ensemble, risk.performance, max_step)
+    risk.coverage == coverage_of(ensemble, risk.performance, max_step)
   }
 
   // A performance never counts as wholly covered if the readings leave out any minute of it.
   claim every risk in result.risks {
     every minute in risk.performance.start..=risk.performance.end {
-      if risk.coverage is :whole { limit.is_forecast(ensemble.times, minute, max_step) }
+      if risk.coverage is :whole { is_forecast(ensemble.times, minute, max_step) }
     }
   }
 
@@ -159,7 +161,7 @@ pub fn Outlook.new(
     ensemble: drawn,
     hours,
     wind_limit,
-    holes: limit.holes(drawn.times, max_step),
+    holes: coverage.holes(drawn.times, max_step),
     panels,
     risks,
     outside: performances.size - within.size,
@@ -286,13 +288,13 @@ fn risk_of(
   claim result.performance == performance
   claim result.over == number_over(ensemble, performance, wind_limit)
   claim result.is_shared_among(groups, ensemble, wind_limit)
-  claim result.coverage == limit.coverage(ensemble, performance, max_step)
+  claim result.coverage == coverage_of(ensemble, performance, max_step)
   claim if result.coverage is :missing { result.over == 0 }
 
   proof shares_add_up(groups, ensemble, performance, wind_limit)
   Risk {
     performance,
-    coverage: limit.coverage(ensemble, performance, max_step),
+    coverage: coverage_of(ensemble, performance, max_step),
     over: count_over(ensemble, performance, wind_limit),
     over_by_panel: groups.map(members => share_of(members, ensemble, performance, wind_limit)),
   }

@@ -2,10 +2,10 @@
 import markup
 import ./axes { Axes, format_time, speed_label, tick_label }
 import ./box_plot { Span }
+import ./coverage { Hole }
 import ./font { Font, Room }
 import ./label { forecast_label }
 import ./layout { Block, margin, plot_left, plot_right, time_x }
-import ./limit { Hole }
 import ./outlook { Gap, Outlook, Panel, Separation }
 import ./ranking_view
 import ./svg { Point }

@@ -2,7 +2,7 @@
 import ./helpers/charts { chart_of, drawn_panels, drawn_rows, expected_holes }
 import ./helpers/fixtures { any_festival, clock_time, show, steady }
 import ./helpers/picture { is_near, minute_of_day }
-import ./limit { Performance }
+import ./performance { Performance }
 
 test "a performance's count takes in every group, and the strays" {
   picture = chart_of(steady([12, 13, 14, 15, 16, 60, 61, 62, 63, 64, 80]), [show(0, 60)])

@@ -1,7 +1,9 @@
 // Looks for calmer slots for the performances that are at risk, as if all were on one stage.
+import ./coverage { MaxStep, coverage_of }
 import ./hours { Hours }
 import ./indexes { all_indexes }
-import ./limit { MaxStep, Performance, count_over, coverage, number_over }
+import ./limit { count_over, number_over }
+import ./performance { Performance }
 import ./wind { Ensemble, Speed }
 
 const quarter_hour = 15
@@ -38,7 +40,7 @@ spec fn Planner.allows(self, performance: Performance, moved: Performance) -> Bo
     and moved.start.floor_mod(15) == 0
     and @hours.from <= moved.start
     and moved.end <= @hours.to
-    and coverage(@ensemble, moved, @max_step) is :whole
+    and coverage_of(@ensemble, moved, @max_step) is :whole
 }
 
 spec fn Planner.is_free(self, moved: Performance, others: [Performance]) -> Bool {
@@ -204,7 +206,7 @@ fn Planner.best_slot(self, performance: Performance, others: [Performance]) -> S
     start = quarter * quarter_hour
     moved = Performance { name: performance.name, start, end: start + length }
     if others.any(other => minutes_between(moved, other) < @changeover) { continue }
-    if coverage(@ensemble, moved, @max_step) is not :whole { continue }
+    if coverage_of(@ensemble, moved, @max_step) is not :whole { continue }
     slot = Slot { over: count_over(@ensemble, moved, @wind_limit), moved }
     if best is some(leader) and leader.rank(performance) < slot.rank(performance) { continue }
     best = slot

@@ -1,7 +1,7 @@
 // Draws charts and reads them back, for the tests that compare them with an outlook's figures.
 import ../chart
-import ../limit { Performance }
 import ../outlook { Outlook }
+import ../performance { Performance }
 import ../wind { Ensemble, Minute, Speed }
 import ./fixtures { any_festival }
 import ./picture { Page, Section, Shape, is_near, read_page }

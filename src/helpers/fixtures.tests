@@ -1,8 +1,9 @@
 // Forecasts for the other tests.
 import random
+import ../coverage { MaxStep }
 import ../hours { Hours }
-import ../limit { MaxStep, Performance }
 import ../outlook { Outlook }
+import ../performance { Performance }
 import ../slots { Changeover }
 import ../wind { Ensemble, Forecast, Minute, Speed, Thousandths }
 
