@@ -2,7 +2,7 @@
 import server/scenarios { run_command }
 import ./helpers/charts { page_of }
 import ./helpers/command { between, option_problem, run_on }
-import ./helpers/fixtures { any_plan, at_times, show }
+import ./helpers/fixtures { any_plan, at_times, ends_of, show }
 import ./helpers/picture { Page, Shape }
 import ./helpers/samples { shows_around_hole, wind_with_hole }
 import ./main { with_files }
@@ -169,7 +169,8 @@ test "a brief chart has just the rows that aren't clear, as they were, and close
 test "each performance has a row, or is counted in just one line under the heading" (seed: u16) {
   (plan, (full, brief)) = (any_plan(seed), full_and_brief(seed))
   shows = plan.festival.performances
-  outside = shows.count(show => show.end < plan.hours.from or plan.hours.to < show.start)
+  (from, to) = ends_of(plan.hours)
+  outside = shows.count(show => show.end < from or to < show.start)
   for (page, clear) in [(full, 0), (brief, full.rows().count(row => says_clear(row)))] {
     var lines = List<Text>()
     if clear == 1 { lines.push("1 clear performance is not listed") }

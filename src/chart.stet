@@ -63,9 +63,8 @@ fn header(outlook: Outlook) -> Block {
   Block { height: y + 18.0, shapes: svg.group("header", shapes) }
 }
 
-// A side that's left open isn't a Minute, since it's beyond any time.
 fn chosen_period(hours: Hours) -> Text? {
-  match (Minute.of(hours.from), Minute.of(hours.to)) {
+  match (hours.from, hours.to) {
     (some(from), some(to)) => "from {long_time(from)} to {long_time(to)}"
     (some(from), none) => "from {long_time(from)}"
     (none, some(to)) => "up to {long_time(to)}"

@@ -2,27 +2,43 @@
 import ./performance { Performance }
 import ./wind { Ensemble, Forecast, Minute }
 
-// They include both ends. A side that's left open is beyond any time.
-pub data Hours { from: Int = Int.min_value(), to: Int = Int.max_value() } where from < to
+// They include both ends. A side that's none is left open.
+pub data Hours { from: Minute? = none, to: Minute? = none } where are_in_order(from, to)
+
+pub fn are_in_order(from: Minute?, to: Minute?) -> Bool {
+  if from is some(first) and to is some(last) { first < last } else { true }
+}
+
+// Returns the part of a period that's within the hours. It runs backward if there's no such part.
+pub fn Hours.clip(self, start: Minute, end: Minute) -> (Minute, Minute) {
+  (max(@from else start, start), min(@to else end, end))
+}
 
 // A performance is *within* the hours if this is true, and *outside* them if it isn't.
 pub fn Hours.share_a_moment_with(self, performance: Performance) -> Bool {
-  claim result == (max(@from, performance.start) <= min(@to, performance.end))
+  spec is_too_early = @from is some(from) and performance.end < from
+  spec is_too_late = @to is some(to) and to < performance.start
+  claim result == not (is_too_early or is_too_late)
 
-  @from <= performance.end and performance.start <= @to
+  (first, last) = @clip(performance.start, performance.end)
+  first <= last
 }
 
 // Whether they share more than one moment with the forecasts, so that there's a curve to draw.
 pub fn Hours.overlap(self, ensemble: Ensemble) -> Bool {
-  claim result == (max(@from, ensemble.start()) < min(@to, ensemble.end()))
+  spec is_too_early = @from is some(from) and ensemble.end() <= from
+  spec is_too_late = @to is some(to) and to <= ensemble.start()
+  claim result == not (is_too_early or is_too_late)
 
-  @from < ensemble.end() and ensemble.start() < @to
+  (first, last) = @clip(ensemble.start(), ensemble.end())
+  first < last
 }
 
 // A reading is left out if a later one is at or before the hours, or an earlier one at or after.
 pub spec fn Hours.need_reading(self, times: [Minute], step: Int) -> Bool {
   every other, time in times {
-    not (other > step and time <= @from) and not (other < step and time >= @to)
+    not (other > step and @from is some(from) and time <= from)
+      and not (other < step and @to is some(to) and time >= to)
   }
 }
 
@@ -47,8 +63,9 @@ pub fn Hours.cut(self, ensemble: Ensemble) -> Ensemble {
       }
   }
 
-  first = ensemble.times.find_last_where(time => time <= @from) else 0
-  last = ensemble.times.find_where(time => time >= @to) else (ensemble.times.size - 1)
+  first = ensemble.times.find_last_where(time => @from is some(from) and time <= from) else 0
+  last =
+    ensemble.times.find_where(time => @to is some(to) and time >= to) else (ensemble.times.size - 1)
   Ensemble {
     times: ensemble.times[first..last + 1],
     forecasts: ensemble.forecasts.map(forecast => {

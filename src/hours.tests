@@ -3,7 +3,7 @@ import random
 import server/scenarios
 import ./helpers/charts { page_of }
 import ./helpers/command { between, option_problem, run_on }
-import ./helpers/fixtures { Festival, any_festival, any_plan, at_times, show }
+import ./helpers/fixtures { Festival, any_festival, any_plan, at_times, ends_of, show }
 import ./helpers/picture { HeaderTimes, Section, minute_of_day }
 import ./helpers/samples {
   choir_in_the_gust, shows_around_hole, shows_day_and_night, wind_day_and_night, wind_with_hole,
@@ -82,12 +82,13 @@ test "a mistake outside the hours is still refused" with scenarios {
 // Returns what a file would hold if the rows that the hours don't need were deleted by hand.
 fn cut_by_hand(ensemble: Ensemble, hours: Hours) -> Ensemble {
   var times = copy ensemble.times, forecasts = copy ensemble.forecasts
-  while times[1] <= hours.from {
+  (from, to) = ends_of(hours)
+  while times[1] <= from {
     times.remove(0)
     for edit forecast in forecasts { forecast.speeds.remove(0) }
   }
 
-  while times[times.size - 2] >= hours.to {
+  while times[times.size - 2] >= to {
     _ = times.pop()
     for edit forecast in forecasts { _ = forecast.speeds.pop() }
   }
@@ -106,8 +107,9 @@ test "the hours draw what a file of just their rows would, and count from the wh
   expect Outlook { ..outlook, risks: [], outside: 0 }
     == Outlook { ..Outlook(cut_by_hand(ensemble, hours), [], wind_limit, max_step), hours }
 
+  (from, to) = ends_of(hours)
   within = festival.outlook().risks
-    .filter(risk => not (risk.performance.end < hours.from or risk.performance.start > hours.to))
+    .filter(risk => not (risk.performance.end < from or risk.performance.start > to))
   expect outlook.risks.map(risk => (risk.performance, risk.coverage, risk.over))
     == within.map(risk => (risk.performance, risk.coverage, risk.over))
   expect outlook.outside == performances.size - within.size
@@ -265,8 +267,9 @@ test "the header gives just the hours that were chosen, and so which performance
   hours = hours_in(page.header)
   expect hours == plan.hours
   expect page.header.shapes.size == if hours == (Hours {}) { 2 } else { 3 }
+  (from, to) = ends_of(hours)
   expect page.rows().map(row => row[0].words)
     == plan.festival.performances
-      .filter(show => hours.from <= show.end and show.start <= hours.to)
+      .filter(show => from <= show.end and show.start <= to)
       .map(show => show.name)
 }

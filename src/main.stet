@@ -5,7 +5,7 @@ import system
 import ./axes { format_time }
 import ./chart
 import ./coverage { MaxStep, default_max_step }
-import ./hours { Hours }
+import ./hours { Hours, are_in_order }
 import ./input
 import ./outlook { Outlook }
 import ./slots { Changeover, default_changeover }
@@ -56,16 +56,17 @@ fn load_forecasts(file: cli.File) -> Ensemble {
   loaded.ensemble
 }
 
-fn time_option(name: Str, text: Str) -> Minute {
-  input.parse_minute(text.trim())
+fn time_option(name: Str, given: Text?) -> Minute? {
+  text = try given
+  minute = input.parse_minute(text.trim())
     else fail Failure.bad_option("{name} isn't a local time like 2027-07-17 14:30")
+
+  minute
 }
 
 fn Options.hours(self) -> Hours {
-  open = Hours {}
-  from: Int = if @from is some(text) { time_option("--from", text) } else { open.from }
-  to: Int = if @to is some(text) { time_option("--to", text) } else { open.to }
-  if from >= to { fail Failure.bad_option("--from has to be before --to") }
+  (from, to) = (time_option("--from", @from), time_option("--to", @to))
+  if not are_in_order(from, to) { fail Failure.bad_option("--from has to be before --to") }
   Hours { from, to }
 }
 

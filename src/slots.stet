@@ -38,8 +38,8 @@ spec fn Planner.allows(self, performance: Performance, moved: Performance) -> Bo
   moved.name == performance.name
     and moved.end - moved.start == performance.end - performance.start
     and moved.start.floor_mod(15) == 0
-    and @hours.from <= moved.start
-    and moved.end <= @hours.to
+    and (if @hours.from is some(from) { from <= moved.start })
+    and (if @hours.to is some(to) { moved.end <= to })
     and coverage_of(@ensemble, moved, @max_step) is :whole
 }
 
@@ -191,8 +191,7 @@ fn Planner.best_slot(self, performance: Performance, others: [Performance]) -> S
   }
 
   length = performance.end - performance.start
-  earliest = max(@hours.from, @ensemble.start())
-  latest = min(@hours.to, @ensemble.end())
+  (earliest, latest) = @hours.clip(@ensemble.start(), @ensemble.end())
   var best: Slot? = none
   for quarter in earliest.ceil_div(quarter_hour)..(latest - length).floor_div(quarter_hour) + 1 {
     invariant every rival: Performance {

@@ -2,7 +2,7 @@
 import server/scenarios
 import ./helpers/charts { drawn_panels, drawn_rows, page_of }
 import ./helpers/command { between, option_problem, run_on }
-import ./helpers/fixtures { Festival, Plan, any_plan, at_times, clock_time, hourly, show }
+import ./helpers/fixtures { Festival, Plan, any_plan, at_times, clock_time, ends_of, hourly, show }
 import ./helpers/picture { is_near }
 import ./outlook { Outlook, Risk }
 import ./wind { Minute }
@@ -72,7 +72,8 @@ fn Festival.count_and_cover(self, start: Int, end: Int) -> (Size, Bool) {
 
 fn Plan.expected_advice(self) -> List<Advice> {
   acts = @festival.performances
-  is_within = acts.map(act => not (act.end < @hours.from or act.start > @hours.to))
+  (from, to) = ends_of(@hours)
+  is_within = acts.map(act => not (act.end < from or act.start > to))
   var advice = List.filled(acts.size, Advice.not_sought), suggested = List<Performance>()
   counts = acts.map(act => @festival.count_and_cover(act.start, act.end).0)
   for count in reverse 1..=@festival.ensemble.forecasts.size {
@@ -82,7 +83,7 @@ fn Plan.expected_advice(self) -> List<Advice> {
       others.remove(index)
       for start in 0..24 * 60 by 15 {
         end = start + act.end - act.start
-        if start < @hours.from or end > @hours.to { continue }
+        if start < from or end > to { continue }
         if others.any(
           other => start < other.end + @changeover and other.start < end + @changeover
         ) {

@@ -142,14 +142,20 @@ pub fn Festival.any_hours(self, edit rng: random.Rng) -> Hours {
   (start, end) = (@ensemble.start(), @ensemble.end())
   marks = @ensemble.times + @performances.flat_map(act => [act.start, act.end])
   loop {
-    [from, to] = [Int.min_value(), Int.max_value()].map(open => match rng.below(5) {
-      0 => open
-      1 | 2 => Int(marks[rng.below(marks.size)])
-      else => start - 60 + rng.below(end - start + 120)
-    }) else panic("there are two")
+    sides: List<Minute?> = List.filled_by(2, _ => match rng.below(5) {
+      0 => none
+      1 | 2 => marks[rng.below(marks.size)]
+      else => Minute(start - 60 + rng.below(end - start + 120))
+    })
 
-    if max(from, start) < min(to, end) { return Hours { from, to } }
+    [from, to] = sides else panic("there are two")
+    if max(from else start, start) < min(to else end, end) { return Hours { from, to } }
   }
+}
+
+// Returns both ends for a model to compare with, where an open side is beyond any time.
+pub fn ends_of(hours: Hours) -> (Int, Int) {
+  (hours.from else Int.min_value(), hours.to else Int.max_value())
 }
 
 pub data Plan { festival: Festival, hours: Hours, changeover: Changeover }
