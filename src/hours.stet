@@ -24,6 +24,23 @@ pub fn Hours.share_a_moment_with(self, performance: Performance) -> Bool {
   first <= last
 }
 
+// The performances, divided by the hours. Each list keeps their order.
+pub data Schedule { within: List<Performance>, outside: List<Performance> }
+
+pub fn Hours.divide(self, performances: [Performance]) -> Schedule {
+  claim result.within == performances.filter(performance => @share_a_moment_with(performance))
+  claim result.outside == performances.filter(performance => not @share_a_moment_with(performance))
+  claim result.within.size + result.outside.size == performances.size
+
+  var schedule = Schedule { within: [], outside: [] }
+  for performance in performances {
+    edit side = if @share_a_moment_with(performance) { schedule.within } else { schedule.outside }
+    side.push(performance)
+  }
+
+  schedule
+}
+
 // Whether they share more than one moment with the forecasts, so that there's a curve to draw.
 pub fn Hours.overlap(self, ensemble: Ensemble) -> Bool {
   spec is_too_early = @from is some(from) and ensemble.end() <= from

@@ -8,7 +8,7 @@ import ./coverage { MaxStep, default_max_step }
 import ./hours { Hours, are_in_order }
 import ./input
 import ./outlook { Outlook }
-import ./slots { Changeover, default_changeover }
+import ./slots { Changeover, Suggestions, default_changeover }
 import ./wind { Ensemble, Minute, Speed }
 
 // Draws box plots of whole wind forecasts, as an SVG picture.
@@ -70,22 +70,21 @@ fn Options.hours(self) -> Hours {
   Hours { from, to }
 }
 
-// Returns none if no slots are to be suggested.
-fn Options.slot_changeover(self) -> Changeover? {
+fn Options.suggestions(self) -> Suggestions {
   if not @suggest {
     if @changeover is not none { fail Failure.bad_option("--changeover needs --suggest") }
-    return none
+    return :off
   }
 
   if @from is none or @to is none {
     fail Failure.bad_option("--suggest needs both --from and --to")
   }
 
-  @changeover else default_changeover
+  :on(@changeover else default_changeover)
 }
 
 fn run(options: Options) {
-  (hours, changeover) = (options.hours(), options.slot_changeover())
+  (hours, suggestions) = (options.hours(), options.suggestions())
   ensemble = load_forecasts(options.forecasts)
   performances = load(options.performances, input.parse_performances)
   if not hours.overlap(ensemble) {
@@ -95,7 +94,7 @@ fn run(options: Options) {
     )
   }
 
-  outlook = Outlook(ensemble, performances, options.limit, options.max_step, hours, changeover)
+  outlook = Outlook(ensemble, performances, options.limit, options.max_step, hours, suggestions)
   picture = chart.draw(outlook, options.unit, is_brief: options.brief)
   write(picture, options) catch io.Error(e) { fail Failure.write_failed("{e.unquoted()}") }
 }

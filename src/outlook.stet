@@ -5,11 +5,11 @@ import ./box_plot { BoxPlot, is_ranking_of }
 import ./coverage { Coverage, Hole, MaxStep, coverage_of, default_max_step, is_forecast }
 import ./distance { Distances, root_mean_square }
 import ./grouping { Basis, Members }
-import ./hours { Hours }
+import ./hours { Hours, Schedule }
 import ./indexes { all_indexes }
 import ./limit { count_over, exceeds, goes_over, number_over }
 import ./performance { Performance }
-import ./slots { Advice, Changeover, Planner }
+import ./slots { Advice, Changeover, Planner, Suggestions }
 import ./wind { Ensemble, Forecast, Minute, Speed, Thousandths }
 
 // How much a group's forecasts differ from those outside it, by the standard that split them.
@@ -27,7 +27,7 @@ pub data Risk {
   coverage: Coverage,
   over: Size,
   over_by_panel: List<Size>,
-  advice: Advice = :not_sought,
+  advice: Advice,
 }
 
 pub data Outlook {
@@ -40,14 +40,13 @@ pub data Outlook {
   outside: Size,      // How many performances are outside them.
 }
 
-// Calmer slots are only sought if a changeover is given.
 pub fn Outlook.new(
   ensemble: Ensemble,
   performances: [Performance],
   wind_limit: Speed,
   max_step: MaxStep = default_max_step,
   hours: Hours = Hours {},
-  changeover: Changeover? = none,
+  suggestions: Suggestions = :off,
 ) -> Outlook {
   require hours.overlap(ensemble)
   claim result.ensemble == hours.cut(ensemble) and result.wind_limit == wind_limit
@@ -74,8 +73,8 @@ pub fn Outlook.new(
   claim result.panels == panels_of(result.ensemble)
 
   // Just the performances within the hours get a risk each, and those outside are counted.
-  claim result.risks.map(risk => risk.performance)
-    == performances.filter(performance => hours.share_a_moment_with(performance))
+  spec schedule = hours.divide(performances)
+  claim result.risks.map(risk => risk.performance) == schedule.within
   claim result.risks.size + result.outside == performances.size
 
   // Each has a count, which is of all the forecasts and all their readings, whatever is drawn.
@@ -107,32 +106,28 @@ pub fn Outlook.new(
   }
 
   // The advice is the planner's, from the whole file and the whole schedule.
-  claim if changeover is some(minutes) {
-    result.risks.map(risk => risk.advice)
-      == Planner { ensemble, wind_limit, max_step, hours, changeover: minutes }.advise(
-        performances.filter(performance => hours.share_a_moment_with(performance)),
-        performances.filter(performance => not hours.share_a_moment_with(performance)),
-      )
+  spec planner = match suggestions {
+    :off => none
+    :on(changeover) => Planner { ensemble, wind_limit, max_step, hours, changeover }
+  }
+
+  claim if planner is some(adviser) {
+    result.risks.map(risk => risk.advice) == adviser.advise(schedule.within, schedule.outside)
   }
 
   // A suggested slot has its performance's length, starts on a quarter hour, is within the hours
   // and wholly covered, and has just the count that it gives, which is lower.
   claim every risk in result.risks {
     if risk.advice is :move(slot) {
-      changeover is some(minutes)
-        and Planner { ensemble, wind_limit, max_step, hours, changeover: minutes }.is_calmer_slot(
-          slot, risk.performance,
-        )
+      planner is some(adviser) and adviser.is_calmer_slot(slot, risk.performance)
     }
   }
 
   // Whichever of the suggestions are taken, the stage is free for each one.
   claim every i, risk in result.risks {
-    if changeover is some(minutes) and risk.advice is :move(slot) {
+    if suggestions is :on(minutes) and risk.advice is :move(slot) {
       (every j, other in result.risks { i == j or other.leaves_stage_free(slot.moved, minutes) })
-        and every other in performances {
-          hours.share_a_moment_with(other) or slots.keeps_changeover(slot.moved, other, minutes)
-        }
+        and every other in schedule.outside { slots.keeps_changeover(slot.moved, other, minutes) }
     }
   }
 
@@ -145,16 +140,15 @@ pub fn Outlook.new(
   prove groups == groups_of(panels)
   prove grouping.is_partition(groups, ensemble.forecasts.size)
 
-  within = performances.filter(performance => hours.share_a_moment_with(performance))
-  outside = performances.filter(performance => not hours.share_a_moment_with(performance))
-  advice = if changeover is some(minutes) {
-    Planner { ensemble, wind_limit, max_step, hours, changeover: minutes }.advise(within, outside)
-  } else {
-    List.filled(within.size, Advice.not_sought)
+  Schedule { within, outside } = hours.divide(performances)
+  advice = match suggestions {
+    :off => List.filled(within.size, Advice.not_sought)
+    :on(changeover) =>
+      Planner { ensemble, wind_limit, max_step, hours, changeover }.advise(within, outside)
   }
 
   risks = List.filled_by(within.size, index => {
-    Risk { ..risk_of(ensemble, groups, within[index], wind_limit, max_step), advice: advice[index] }
+    risk_of(within[index], advice[index], ensemble, groups, wind_limit, max_step)
   })
 
   Outlook {
@@ -164,7 +158,7 @@ pub fn Outlook.new(
     holes: coverage.holes(drawn.times, max_step),
     panels,
     risks,
-    outside: performances.size - within.size,
+    outside: outside.size,
   }
 }
 
@@ -278,14 +272,15 @@ fn separation_of(members: Members, basis: Basis, distances: Distances) -> Separa
 }
 
 fn risk_of(
+  performance: Performance,
+  advice: Advice,
   ensemble: Ensemble,
   groups: [Members],
-  performance: Performance,
   wind_limit: Speed,
   max_step: MaxStep,
 ) -> Risk {
   proved require grouping.is_partition(groups, ensemble.forecasts.size)
-  claim result.performance == performance
+  claim result.performance == performance and result.advice == advice
   claim result.over == number_over(ensemble, performance, wind_limit)
   claim result.is_shared_among(groups, ensemble, wind_limit)
   claim result.coverage == coverage_of(ensemble, performance, max_step)
@@ -297,6 +292,7 @@ fn risk_of(
     coverage: coverage_of(ensemble, performance, max_step),
     over: count_over(ensemble, performance, wind_limit),
     over_by_panel: groups.map(members => share_of(members, ensemble, performance, wind_limit)),
+    advice,
   }
 }
 

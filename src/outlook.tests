@@ -4,8 +4,15 @@ import ./helpers/fixtures { SmallSpeed, doubtful_storm, hourly, loose_stories, s
 test "a stray counts toward the number over the limit" {
   outlook = Outlook(steady([3, 4, 5, 6, 30]), [show(0, 60)], 15)
   expect outlook.panels[0].plot.strays.size == 1 and outlook.panels[0].separation is none
-  expect outlook.risks
-    == [Risk { performance: show(0, 60), coverage: :whole, over: 1, over_by_panel: [1] }]
+  expect outlook.risks == [
+    Risk {
+      performance: show(0, 60),
+      coverage: :whole,
+      over: 1,
+      over_by_panel: [1],
+      advice: :not_sought,
+    },
+  ]
 }
 
 test "the largest group comes first, and each is ranked by itself" {

@@ -13,6 +13,9 @@ pub type Changeover = Int where it >= 0
 
 pub const default_changeover = 15
 
+// Whether calmer slots are sought.
+pub type Suggestions = off | on(Changeover)
+
 // A performance at another time, and how many forecasts are over the limit then.
 pub data Slot { moved: Performance, over: Size }
 

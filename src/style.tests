@@ -17,7 +17,7 @@ fn chart_with_every_mark() -> Text {
   })
 
   shows = [show(0, 30), show(61, 62), show(290, 300), show(295, 400)]
-  chart.draw(Outlook(at_times([0, 60, 300], curves), shows, 460, changeover: 0), "m/s")
+  chart.draw(Outlook(at_times([0, 60, 300], curves), shows, 460, suggestions: :on(0)), "m/s")
 }
 
 test "every mark has a style, and can be seen" {

@@ -4,7 +4,7 @@ import ../coverage { MaxStep }
 import ../hours { Hours }
 import ../outlook { Outlook }
 import ../performance { Performance }
-import ../slots { Changeover }
+import ../slots { Changeover, Suggestions }
 import ../wind { Ensemble, Forecast, Minute, Speed, Thousandths }
 
 // The forecasts are named f0, f1 and so on.
@@ -71,8 +71,8 @@ pub data Festival {
   max_step: MaxStep,
 }
 
-pub fn Festival.outlook(self, hours: Hours = Hours {}, changeover: Changeover? = none) -> Outlook {
-  Outlook(@ensemble, @performances, @wind_limit, @max_step, hours, changeover)
+pub fn Festival.outlook(self, hours: Hours = Hours {}, suggestions: Suggestions = :off) -> Outlook {
+  Outlook(@ensemble, @performances, @wind_limit, @max_step, hours, suggestions)
 }
 
 // Forecasts at uneven times on the first day of 1970, with performances that may run past either
@@ -171,7 +171,7 @@ pub fn any_plan(seed: Int) -> Plan {
 }
 
 // It has suggestions.
-pub fn Plan.outlook(self) -> Outlook { @festival.outlook(@hours, @changeover) }
+pub fn Plan.outlook(self) -> Outlook { @festival.outlook(@hours, :on(@changeover)) }
 
 // Different names, of lengths on both sides of a label's. Many end alike, some are the whole end of
 // another, and some have wide characters.
