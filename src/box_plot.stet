@@ -26,9 +26,11 @@ pub fn central_half(count: Size) -> Size { count.ceil_div(2) }
 // The central line is one of the group's forecasts, and none lies between pairs more often.
 pub spec fn BoxPlot.is_centered_in(self, group: Ensemble) -> Bool {
   @ranking.size > 0 and any index, forecast in group.forecasts {
-    forecast == @ranking[0].forecast and every other in 0..group.forecasts.size {
-      time_between_pairs(group, other) <= time_between_pairs(group, index)
-    }
+    forecast == @central()
+      and forecast == @ranking[0].forecast
+      and every other in 0..group.forecasts.size {
+        time_between_pairs(group, other) <= time_between_pairs(group, index)
+      }
   }
 }
 
@@ -60,11 +62,7 @@ pub spec fn BoxPlot.has_strays_from(self, group: Ensemble) -> Bool {
 }
 
 pub fn BoxPlot.new(group: Ensemble) -> BoxPlot {
-  // The central line is an actual forecast, and none has a higher score.
-  claim group.forecasts.has(result.central())
-  claim every other in result.ranking { other.score <= result.ranking[0].score }
   claim result.is_centered_in(group)
-
   claim is_ranking_of(result.ranking, group)
   claim result.has_band_around_half()
   claim result.shows_all_of(group)

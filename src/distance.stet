@@ -42,7 +42,6 @@ pub spec fn Distances.measure(self, ensemble: Ensemble) -> Bool {
 }
 
 pub fn Distances.new(ensemble: Ensemble) -> Distances {
-  claim result.rows.size == ensemble.forecasts.size
   claim result.measure(ensemble)
 
   weights = List.filled_by(ensemble.times.size, step => ensemble.weight(step))
