@@ -50,14 +50,14 @@ fn headline(outlook: Outlook) -> Text {
 fn header(outlook: Outlook) -> Block {
   (from, to) = (long_time(outlook.ensemble.start()), long_time(outlook.ensemble.end()))
   var shapes: List<Html> = [
-    svg.text("title", margin, 46.0, headline(outlook)),
-    svg.text("muted", margin, 70.0, "From {from} to {to}"),
+    svg.text(:title, margin, 46.0, headline(outlook)),
+    svg.text(:muted, margin, 70.0, "From {from} to {to}"),
   ]
 
   var y = 70.0
   if chosen_period(outlook.hours) is some(period) {
     y += 18.0
-    shapes.push(svg.text("muted", margin, y, "Chosen hours: {period}"))
+    shapes.push(svg.text(:muted, margin, y, "Chosen hours: {period}"))
   }
 
   Block { height: y + 18.0, shapes: svg.group("header", shapes) }
@@ -114,7 +114,7 @@ fn legend(outlook: Outlook) -> Block {
       }
     )
 
-    shapes.push(svg.text("muted", left + 38.0, middle + 4.0, mark.meaning))
+    shapes.push(svg.text(:muted, left + 38.0, middle + 4.0, mark.meaning))
   }
 
   Block {

@@ -5,12 +5,23 @@ import unicode/wrapping
 // The least room between two pieces of text on a line. It's a little more than a space.
 pub const gap = 4.0
 
-// These are the sizes and weights in style.html.
-pub table Font | class: Str     | size: F64 | is_bold: Bool {
-  plain        | ""             | 13.0      | false
-  strong       | "strong"       | 13.0      | true
-  small        | "small"        | 11.0      | false
-  small_strong | "small strong" | 11.0      | true
+// Every way that words are drawn. They're measured by the same row that gives their class, and a
+// test checks that style.html gives each class this size and weight.
+pub table TextStyle | class: Str           | size: F64 | is_bold: Bool {
+  title             | "title"              | 26.0      | true
+  heading           | "heading"            | 17.0      | true
+  tinted_heading    | "heading tinted"     | 17.0      | true
+  muted             | "muted"              | 13.0      | false
+  move              | "move"               | 13.0      | false
+  strong            | "strong"             | 13.0      | true
+  danger            | "strong danger"      | 13.0      | true
+  small             | "small"              | 11.0      | false
+  small_strong      | "small strong"       | 11.0      | true
+  small_end         | "small end"          | 11.0      | false
+  note              | "small muted"        | 11.0      | false
+  note_end          | "small muted end"    | 11.0      | false
+  note_middle       | "small muted middle" | 11.0      | false
+  small_with_halo   | "small middle halo"  | 11.0      | false
 }
 
 // Most of Helvetica's widths are whole eighteenths of its size, and the rest are rounded up here.
@@ -71,7 +82,7 @@ fn eighteenths(grapheme: Str, widths: Map<Char, Int>) -> Int {
   if unicode.display_width(grapheme) < 2 { 18 } else { 23 }
 }
 
-pub fn Font.width(self, words: Str) -> F64 {
+pub fn TextStyle.width(self, words: Str) -> F64 {
   var total = 0
   for grapheme in unicode.graphemes(words) {
     total += eighteenths(grapheme, if @is_bold { bold_widths } else { regular_widths })
@@ -81,7 +92,7 @@ pub fn Font.width(self, words: Str) -> F64 {
 }
 
 // Returns how many of the graphemes fit in `width`, counting from the first.
-fn Font.count_fitting(self, graphemes: [Str], width: F64) -> Size {
+fn TextStyle.count_fitting(self, graphemes: [Str], width: F64) -> Size {
   var used = 0.0
   for count, grapheme in graphemes {
     used += @width(grapheme)
@@ -92,7 +103,7 @@ fn Font.count_fitting(self, graphemes: [Str], width: F64) -> Size {
 }
 
 // Breaks the words into lines at their spaces, and within any word that's wider than a line.
-pub fn Font.wrap(self, words: Str, width: F64) -> List<Text> {
+pub fn TextStyle.wrap(self, words: Str, width: F64) -> List<Text> {
   var lines = List<Text>()
   for row in wrapping.at_spaces(words, width, word => @width(word)) {
     graphemes = unicode.graphemes(row).list()
@@ -108,22 +119,22 @@ pub fn Font.wrap(self, words: Str, width: F64) -> List<Text> {
 }
 
 // The space for a name of the user's, which has to fit both its columns and its width.
-pub data Room { font: Font, width: F64, max_columns: Int = Int.max_value() }
+pub data Room { style: TextStyle, width: F64, max_columns: Int = Int.max_value() }
 
 // Returns the name, or as much of its start as fits and an ellipsis.
 pub fn Room.keep_start(self, name: Str) -> Text {
   short = unicode.truncate(name, @max_columns)
-  if @font.width(short) <= @width { return short }
+  if @style.width(short) <= @width { return short }
   graphemes = unicode.graphemes(short).list()
-  count = @font.count_fitting(graphemes, @width - @font.width("…"))
+  count = @style.count_fitting(graphemes, @width - @style.width("…"))
   "{graphemes.first_items(count).join("")}…"
 }
 
 // Returns the name, or an ellipsis and as much of its end as fits.
 pub fn Room.keep_end(self, name: Str) -> Text {
   short = unicode.truncate_start(name, @max_columns)
-  if @font.width(short) <= @width { return short }
+  if @style.width(short) <= @width { return short }
   graphemes = unicode.graphemes(short).list()
-  count = @font.count_fitting(graphemes.reversed(), @width - @font.width("…"))
+  count = @style.count_fitting(graphemes.reversed(), @width - @style.width("…"))
   "…{graphemes.last_items(count).join("")}"
 }

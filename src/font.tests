@@ -1,19 +1,19 @@
 import ./helpers/legibility { helvetica_width }
 
 test "no character of ASCII is taken as narrower than it is, or much wider" {
-  (font, words) = (each(Font.all), "{Char(u8(each(32..127)))}")
-  exact = helvetica_width(words, if font.is_bold { "bold" } else { "normal" }, font.size)
-  expect exact - 0.02 <= font.width(words) <= exact + font.size / 18.0
+  (style, words) = (each(TextStyle.all), "{Char(u8(each(32..127)))}")
+  exact = helvetica_width(words, if style.is_bold { "bold" } else { "normal" }, style.size)
+  expect exact - 0.02 <= style.width(words) <= exact + style.size / 18.0
 }
 
 test "an accent adds no width, unless it's wider than its letter" {
-  expect Font.small.width(each("Müller Café", "Mu\u{308}ller Cafe\u{301}"))
-    == Font.small.width("Muller Cafe")
-  expect Font.small.width("î") > Font.small.width("i")
+  expect TextStyle.small.width(each("Müller Café", "Mu\u{308}ller Cafe\u{301}"))
+    == TextStyle.small.width("Muller Cafe")
+  expect TextStyle.small.width("î") > TextStyle.small.width("i")
 }
 
 test "a name is cut to its columns, and then to its width" {
-  room = Room { font: :small, width: 45.0, max_columns: 6 }
+  room = Room { style: :small, width: 45.0, max_columns: 6 }
   expect room.keep_end("little") == "little" and room.keep_end("littler") == "…ttler"
   expect room.keep_end("WWWW1") == "…WW1"
   expect room.keep_start("little") == "little" and room.keep_start("littler") == "littl…"
@@ -21,11 +21,11 @@ test "a name is cut to its columns, and then to its width" {
 }
 
 test "control characters take room, since each is drawn as a replacement character" {
-  room = Room { font: :small, width: 45.0, max_columns: 6 }
+  room = Room { style: :small, width: 45.0, max_columns: 6 }
   expect room.keep_end("{"\u{1}".repeat(50)}7") == "…\u{1}\u{1}7"
 }
 
 test "words wrap at their spaces, and a word is only broken if it has to be" {
-  expect Font.plain.wrap("12 kilometres per hour", 80.0) == ["12 kilometres", "per hour"]
-  expect Font.plain.wrap("12 WWWWWWWW", 80.0) == ["12", "WWWWWW", "WW"]
+  expect TextStyle.muted.wrap("12 kilometres per hour", 80.0) == ["12 kilometres", "per hour"]
+  expect TextStyle.muted.wrap("12 WWWWWWWW", 80.0) == ["12", "WWWWWW", "WW"]
 }

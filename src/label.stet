@@ -14,12 +14,12 @@ pub fn forecast_label(name: Str, all_forecasts: [Forecast], room: Room) -> Text 
 
   index = all_forecasts.find_where(forecast => forecast.name == name) else panic("it's in the file")
   number = "#{index + 1} "
-  width = room.width - room.font.width(number)
+  width = room.width - room.style.width(number)
   columns = unicode.display_width(unicode.truncate_start(name, room.max_columns)) - number.size
 
   // A label that's the very name of another forecast is cut shorter.
   for max_columns in reverse 1..=columns {
-    label = number + Room { font: room.font, width, max_columns }.keep_end(name)
+    label = number + Room { style: room.style, width, max_columns }.keep_end(name)
     if not all_forecasts.any(forecast => forecast.name == label) { return label }
   }
 

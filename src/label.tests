@@ -11,7 +11,7 @@ import ./wind { Ensemble }
 fn labels(names: List<Text>, max_columns: Int) -> List<Text> {
   all_forecasts = names.map(name => Forecast { name, speeds: [] })
   names.map(name => forecast_label(name, all_forecasts, Room {
-    font: :small,
+    style: :small,
     width: 1000.0,
     max_columns,
   }))
@@ -57,7 +57,7 @@ test "a label only changes if its ending is shared, and then takes no more room"
 
 test "an ending that's shared once it's cut to its width is numbered, within that width" {
   all_forecasts = ["AWWWW1", "BWWWW1", "CWWWW2"].map(name => Forecast { name, speeds: [] })
-  room = Room { font: :small, width: 50.0, max_columns: 9 }
+  room = Room { style: :small, width: 50.0, max_columns: 9 }
   expect all_forecasts.map(forecast => forecast_label(forecast.name, all_forecasts, room))
     == ["#1 …W1", "#2 …W1", "…WWW2"]
 }

@@ -3,7 +3,7 @@ import markup
 import ./axes { Axes, format_time, speed_label, tick_label }
 import ./box_plot { Span }
 import ./coverage { Hole }
-import ./font { Font, Room }
+import ./font { TextStyle, Room }
 import ./label { forecast_label }
 import ./layout { Block, margin, plot_left, plot_right, time_x }
 import ./outlook { Gap, Outlook, Panel, Separation }
@@ -13,12 +13,13 @@ import ./wind { Ensemble, Forecast, Minute, Speed, Thousandths }
 
 const plot_top = 34.0
 const line_height = 19.0
+const lead_style = TextStyle.strong
 
 // This stops short of the widest label on the speed axis.
 const caption_width = plot_left - margin - 40.0
 
 // This stops short of the widest heading, which is nearly level with the speed axis's unit.
-const unit_room = Room { font: :small, width: 132.0 }
+const unit_room = Room { style: :note_end, width: 132.0 }
 
 type Hundredths = Decimal(2)
 
@@ -67,17 +68,20 @@ fn caption(outlook: Outlook, index: Size, unit: Str) -> Block {
   share = "{panel.group.forecasts.size} of {outlook.ensemble.forecasts.size}"
   strays = panel.plot.strays.size.with_noun("stray", "strays")
   var shapes: List<Html> = [
-    svg.text("heading tinted", margin, plot_top, layout.panel_name(index, outlook.panels.size)),
-    svg.text("muted", margin, plot_top + line_height, "{share}, with {strays}"),
+    svg.text(:tinted_heading, margin, plot_top, layout.panel_name(index, outlook.panels.size)),
+    svg.text(:muted, margin, plot_top + line_height, "{share}, with {strays}"),
   ]
 
   var y = plot_top + line_height
   for fact in facts(panel, outlook.ensemble.forecasts, unit) {
     y += 1.7 * line_height
-    shapes.push(svg.text("strong", margin, y, fact.lead))
-    for line in fact.lines.flat_map(line => Font.plain.wrap(line, caption_width)) {
-      y += line_height
-      shapes.push(svg.text("muted", margin, y, line))
+    shapes.push(svg.text(lead_style, margin, y, fact.lead))
+    for line in fact.lines {
+      start = Point { x: margin, y: y + line_height }
+      for shape in svg.wrapped(:muted, start, caption_width, line_height, line) {
+        y += line_height
+        shapes.push(shape)
+      }
     }
   }
 
@@ -93,7 +97,7 @@ fn facts(panel: Panel, all_forecasts: [Forecast], unit: Str) -> List<Fact> {
   peaks = panel.group.forecasts.map(forecast => forecast.peak()).sorted()
   (lowest, highest) = (speed_label(peaks[0]), speed_label(peaks[peaks.size - 1]))
   lead = "Most central: "
-  room = Room { font: :strong, width: caption_width - Font.strong.width(lead), max_columns: 14 }
+  room = Room { style: lead_style, width: caption_width - lead_style.width(lead), max_columns: 14 }
   var found: List<Fact> = [
     Fact {
       lead: lead + forecast_label(central.name, all_forecasts, room),
@@ -143,17 +147,17 @@ fn backdrop(outlook: Outlook, frame: Frame, unit: Str) -> Html {
 
   for hole in outlook.holes { shapes.push(hole_mark(hole, frame)) }
 
-  shapes.push(svg.name("small muted end", plot_left - 8.0, plot_top - 13.0, unit, unit_room))
+  shapes.push(svg.name(unit_room, plot_left - 8.0, plot_top - 13.0, unit))
   for speed in frame.axes.speed_ticks() {
     y = frame.y(speed)
     shapes.push(svg.horizontal("grid", plot_left, plot_right, y))
-    shapes.push(svg.text("small muted end", plot_left - 8.0, y + 4.0, speed_label(speed)))
+    shapes.push(svg.text(:note_end, plot_left - 8.0, y + 4.0, speed_label(speed)))
   }
 
   for minute in frame.axes.time_ticks() {
     x = time_x(frame.axes, minute)
     shapes.push(svg.vertical("grid", x, plot_top, frame.bottom()))
-    shapes.push(svg.text("small muted middle", x, frame.bottom() + 18.0, tick_label(minute)))
+    shapes.push(svg.text(:note_middle, x, frame.bottom() + 18.0, tick_label(minute)))
   }
 
   svg.group("backdrop", shapes)
@@ -174,7 +178,7 @@ fn average(ensemble: Ensemble) -> List<Speed> {
   })
 }
 
-const stray_name_room = Room { font: :small, width: 110.0, max_columns: 10 }
+const stray_name_room = Room { style: :small_with_halo, width: 110.0, max_columns: 10 }
 
 // The place that a stray's name takes. `spot` is the middle of its baseline.
 data NameTag { spot: Point, half_width: F64 }
@@ -195,10 +199,10 @@ fn stray_curves(strays: [Forecast], all_forecasts: [Forecast], band: [Span], fra
   var taken = List<NameTag>()
   for stray in strays {
     label = forecast_label(stray.name, all_forecasts, stray_name_room)
-    half_width = max(30.0, stray_name_room.font.width(label) / 2.0 + font.gap)
+    half_width = max(30.0, stray_name_room.style.width(label) / 2.0 + font.gap)
     tag = NameTag { spot: name_spot(stray.speeds, band, frame, half_width), half_width }
     if taken.all(other => tag.is_clear_of(other)) {
-      shapes.push(svg.shortened("small middle halo", tag.spot.x, tag.spot.y, stray.name, label))
+      shapes.push(svg.shortened(stray_name_room.style, tag.spot.x, tag.spot.y, stray.name, label))
       taken.push(tag)
     }
   }

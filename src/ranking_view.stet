@@ -1,7 +1,7 @@
 // Draws a group's ranking beside its panel, in two columns.
 import markup
 import ./box_plot { BoxPlot, central_half }
-import ./font { Font, Room, gap }
+import ./font { TextStyle, Room, gap }
 import ./label { forecast_label }
 import ./layout { Block, figures_left, figures_width }
 import ./svg { Area }
@@ -9,14 +9,16 @@ import ./wind { Forecast }
 
 const first_row_top = 50.0
 const row_height = 15.0
+const figure_style = TextStyle.note_end  // For the places and the scores.
+const stray_style = TextStyle.small_end
 const gutter = 12.0
 const column_width = (figures_width - gutter) / 2.0
 
 // `all_forecasts` has all of the file's forecasts, which the labels have to tell apart.
 pub fn draw(plot: BoxPlot, all_forecasts: [Forecast]) -> Block {
   var shapes: List<Html> = [
-    svg.text("strong", figures_left, 26.0, "Most central first"),
-    svg.text("small muted", figures_left, 41.0, "How often each lies between a pair of the others"),
+    svg.text(:strong, figures_left, 26.0, "Most central first"),
+    svg.text(:note, figures_left, 41.0, "How often each lies between a pair of the others"),
   ]
 
   // This many rows puts the central half in the first column.
@@ -33,7 +35,7 @@ pub fn draw(plot: BoxPlot, all_forecasts: [Forecast]) -> Block {
 
 // A place may reach into the gutter on its left, and only the thousands need more than that.
 fn width_for_places(count: Size) -> F64 {
-  max(20.0, gap - gutter + Font.small.width("{count}") + 5.0)
+  max(20.0, gap - gutter + figure_style.width("{count}") + 5.0)
 }
 
 // The score and the word "stray" are placed from the right, and the name gets the room that's left.
@@ -43,7 +45,7 @@ fn entry(plot: BoxPlot, all_forecasts: [Forecast], place: Size, left: F64, top: 
   (number_width, baseline) = (width_for_places(plot.ranking.size), top + 10.5)
   var right = left + column_width
   var shapes: List<Html> = [
-    svg.text("small muted end", left + number_width - 5.0, baseline, "{place + 1}"),
+    svg.text(figure_style, left + number_width - 5.0, baseline, "{place + 1}"),
   ]
 
   // With one or two forecasts there are no pairs of others, and so no scores.
@@ -60,23 +62,23 @@ fn entry(plot: BoxPlot, all_forecasts: [Forecast], place: Size, left: F64, top: 
     shapes.push(
       svg.rect(if place < central_half(plot.ranking.size) { "band" } else { "whiskers" }, bar)
     )
-    shapes.push(svg.text("small muted end", right, baseline, percent))
-    right -= Font.small.width(percent) + gap
+    shapes.push(svg.text(figure_style, right, baseline, percent))
+    right -= figure_style.width(percent) + gap
   }
 
   if is_stray {
-    shapes.push(svg.text("small end", right, baseline, "stray"))
-    right -= Font.small.width("stray") + gap
+    shapes.push(svg.text(stray_style, right, baseline, "stray"))
+    right -= stray_style.width("stray") + gap
   }
 
   (name, x) = (scored.forecast.name, left + number_width + 3.0)
   room = Room {
-    font: if place == 0 or is_stray { :small_strong } else { :small },
+    style: if place == 0 or is_stray { :small_strong } else { :small },
     width: right - x,
     max_columns: if is_stray { 9 } else { 13 },
   }
 
   label = forecast_label(name, all_forecasts, room)
-  shapes.push(svg.shortened(room.font.class, x, baseline, name, label))
+  shapes.push(svg.shortened(room.style, x, baseline, name, label))
   svg.group("entry", shapes)
 }

@@ -1,21 +1,21 @@
 // Draws a row for each performance, with the number of forecasts that exceed the limit during it.
 import markup
 import ./axes { Axes, period_label, speed_label }
-import ./font { Font, Room }
+import ./font { TextStyle, Room }
 import ./layout { Block, figures_left, figures_width, margin, plot_left, plot_right }
 import ./outlook { Outlook, Risk }
 import ./slots { Slot }
-import ./svg { Area }
+import ./svg { Area, Point }
 
 const first_row_top = 44.0
 const row_height = 38.0
 const line_height = 18.0
-const name_room = Room { font: :strong, width: plot_left - margin - font.gap, max_columns: 28 }
+const name_room = Room { style: :strong, width: plot_left - margin - font.gap, max_columns: 28 }
 
-table Status | box_class: Str | text_class: Str {
-  clear      | "clear"        | "muted"
-  at_risk    | "at-risk"      | "strong danger"
-  unknown    | "unknown"      | "strong"
+table Status | box_class: Str | text_style: TextStyle {
+  clear      | "clear"        | :muted
+  at_risk    | "at-risk"      | :danger
+  unknown    | "unknown"      | :strong
 }
 
 // The forecasts cover all of the performance, and none of them is over the limit.
@@ -71,16 +71,20 @@ pub fn draw(outlook: Outlook, axes: Axes, unit: Str, is_brief: Bool) -> Block {
 
   limit = "{speed_label(outlook.wind_limit)} {unit}"
   heading = if outlook.risks.is_empty() { "No performances" } else { "Performances" }
-  var shapes: List<Html> = [svg.text("heading", margin, 30.0, heading)]
-  limit_lines = Font.strong.wrap("Forecasts over the limit of {limit}", figures_width)
-  for index, line in limit_lines {
-    shapes.push(svg.text("strong", figures_left, 30.0 + F64(index) * line_height, line))
-  }
+  var shapes: List<Html> = [svg.text(:heading, margin, 30.0, heading)]
+  limit_lines = svg.wrapped(
+    :strong,
+    Point { x: figures_left, y: 30.0 },
+    figures_width,
+    line_height,
+    "Forecasts over the limit of {limit}",
+  )
+  shapes.extend(limit_lines)
 
   rows = rows_of(outlook.risks, is_brief)
   var top = first_row_top
   for line in lines_under_heading(outlook.risks.size - rows.size, outlook.outside) {
-    shapes.push(svg.text("muted", margin, top + 4.0, line))
+    shapes.push(svg.text(:muted, margin, top + 4.0, line))
     top += line_height
   }
 
@@ -112,8 +116,8 @@ fn present_time(risk: Risk, total: Size, axes: Axes, top: F64) -> Html {
   area = layout.performance_area(axes, performance, top + 2.0, 28.0)
   level = area.height * F64(risk.over) / F64(total)
   shapes = [
-    svg.name("strong", margin, top + 13.0, performance.name, name_room),
-    svg.text("small muted", margin, top + 27.0, period_label(performance.start, performance.end)),
+    svg.name(name_room, margin, top + 13.0, performance.name),
+    svg.text(:note, margin, top + 27.0, period_label(performance.start, performance.end)),
     svg.horizontal("grid", plot_left, plot_right, top + 16.0),
     svg.rect(status_of(risk).box_class, area),
     svg.rect("danger", Area { ..area, top: area.bottom() - level, height: level }),
@@ -127,10 +131,10 @@ fn advice(risk: Risk, total: Size, axes: Axes, top: F64) -> Html? {
   y = top + 44.0
   shapes: List<Html> = match risk.advice {
     :not_sought => return none
-    :no_calmer_slot => [svg.text("muted", margin, y, "no calmer slot")]
+    :no_calmer_slot => [svg.text(:muted, margin, y, "no calmer slot")]
     :move(Slot { moved, over }) => [
       svg.text(
-        "move",
+        :move,
         margin,
         y,
         "move to {period_label(moved.start, moved.end)}: {over} of {total}",
@@ -156,7 +160,7 @@ fn tally(risk: Risk, outlook: Outlook, top: F64) -> Html {
 
   total = outlook.ensemble.forecasts.size
   var shapes: List<Html> = [
-    svg.text(status_of(risk).text_class, figures_left, top + 13.0, verdict(risk, total)),
+    svg.text(status_of(risk).text_style, figures_left, top + 13.0, verdict(risk, total)),
   ]
   var bar = Area { left: figures_left, top: top + 19.0, width: figures_width, height: 8.0 }
   if risk.coverage is :whole { shapes.push(svg.rect("track", bar)) }

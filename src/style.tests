@@ -1,6 +1,7 @@
 // How each mark looks by style.html, and what the legend says of it.
 import server/scenarios
 import ./chart
+import ./font { TextStyle }
 import ./helpers/command { run_on }
 import ./helpers/fixtures { at_times, show }
 import ./helpers/looks { contrast, faint, plain, read_style_sheet, white }
@@ -32,6 +33,17 @@ test "every mark has a style, and can be seen" {
       "polyline" => look.has_line() and look.fill == white
       else => look.has_line() or contrast(look.fill, white) >= faint
     }
+  }
+}
+
+test "words are drawn in the size and weight that they're measured in" {
+  picture = chart_with_every_mark()
+  sheet = read_style_sheet(picture)
+  texts = read_page(picture).shapes().filter(shape => shape.tag == "text")
+  for style in TextStyle.all {
+    text = texts.first_where(shape => shape.class == style.class) else panic("{style} isn't drawn")
+    expect sheet.look_of(text).font_size == style.size
+    expect sheet.value(text, "font-weight") == if style.is_bold { "bold" } else { "normal" }
   }
 }
 

@@ -1,6 +1,6 @@
 // The few shapes that the chart is made of. Their looks are in style.html, by class.
 import markup
-import ./font { Room }
+import ./font { Room, TextStyle }
 
 pub data Point { x: F64, y: F64 }
 pub data Area { left: F64, top: F64, width: F64, height: F64 }
@@ -15,18 +15,33 @@ fn point_list(points: [Point]) -> Text {
   points.map(point => "{tenths(point.x)},{tenths(point.y)}").join(" ")
 }
 
-pub fn text(class: Str, x: F64, y: F64, words: Str) -> Html {
-  "<text class='{class}' x='{tenths(x)}' y='{tenths(y)}'>{words}</text>\n"
+pub fn text(style: TextStyle, x: F64, y: F64, words: Str) -> Html {
+  "<text class='{style.class}' x='{tenths(x)}' y='{tenths(y)}'>{words}</text>\n"
+}
+
+// Draws the words within `width`, and returns a shape for each line. The first starts at `start`.
+pub fn wrapped(
+  style: TextStyle,
+  start: Point,
+  width: F64,
+  line_height: F64,
+  words: Str,
+) -> List<Html> {
+  lines = style.wrap(words, width)
+  List.filled_by(
+    lines.size,
+    index => text(style, start.x, start.y + F64(index) * line_height, lines[index]),
+  )
 }
 
 // Draws a name of the user's. One that's too long is cut short, and has a tooltip with all of it.
-pub fn name(class: Str, x: F64, y: F64, words: Str, room: Room) -> Html {
-  shortened(class, x, y, words, room.keep_start(words))
+pub fn name(room: Room, x: F64, y: F64, words: Str) -> Html {
+  shortened(room.style, x, y, words, room.keep_start(words))
 }
 
 // Draws `shown` in place of `words`, which become its tooltip if the two differ.
-pub fn shortened(class: Str, x: F64, y: F64, words: Str, shown: Str) -> Html {
-  label = text(class, x, y, shown)
+pub fn shortened(style: TextStyle, x: F64, y: F64, words: Str, shown: Str) -> Html {
+  label = text(style, x, y, shown)
   if shown == words { label } else { with_tooltip(words, label) }
 }
 
