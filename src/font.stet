@@ -92,7 +92,7 @@ pub fn TextStyle.width(self, words: Str) -> F64 {
 }
 
 // Returns how many of the graphemes fit in `width`, counting from the first.
-fn TextStyle.count_fitting(self, graphemes: [Str], width: F64) -> Size {
+pub fn TextStyle.count_fitting(self, graphemes: [Str], width: F64) -> Size {
   var used = 0.0
   for count, grapheme in graphemes {
     used += @width(grapheme)
@@ -116,25 +116,4 @@ pub fn TextStyle.wrap(self, words: Str, width: F64) -> List<Text> {
   }
 
   lines
-}
-
-// The space for a name of the user's, which has to fit both its columns and its width.
-pub data Room { style: TextStyle, width: F64, max_columns: Int = Int.max_value() }
-
-// Returns the name, or as much of its start as fits and an ellipsis.
-pub fn Room.keep_start(self, name: Str) -> Text {
-  short = unicode.truncate(name, @max_columns)
-  if @style.width(short) <= @width { return short }
-  graphemes = unicode.graphemes(short).list()
-  count = @style.count_fitting(graphemes, @width - @style.width("…"))
-  "{graphemes.first_items(count).join("")}…"
-}
-
-// Returns the name, or an ellipsis and as much of its end as fits.
-pub fn Room.keep_end(self, name: Str) -> Text {
-  short = unicode.truncate_start(name, @max_columns)
-  if @style.width(short) <= @width { return short }
-  graphemes = unicode.graphemes(short).list()
-  count = @style.count_fitting(graphemes.reversed(), @width - @style.width("…"))
-  "…{graphemes.last_items(count).join("")}"
 }

@@ -1,6 +1,6 @@
 // What the chart calls a forecast, where there may not be room for its name.
 import unicode
-import ./font { Room }
+import ./room { Room }
 import ./wind { Forecast }
 
 // A long name keeps its end, which is where names such as wind_speed_member07 differ. If another

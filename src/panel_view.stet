@@ -3,11 +3,12 @@ import markup
 import ./axes { Axes, format_time, speed_label, tick_label }
 import ./box_plot { Span }
 import ./coverage { Hole }
-import ./font { TextStyle, Room }
+import ./font { TextStyle }
 import ./label { forecast_label }
 import ./layout { Block, margin, plot_left, plot_right, time_x }
 import ./outlook { Gap, Outlook, Panel, Separation }
 import ./ranking_view
+import ./room { Room, central_columns, plotted_stray_columns }
 import ./svg { Point }
 import ./wind { Ensemble, Forecast, Minute, Speed, Thousandths }
 
@@ -97,7 +98,12 @@ fn facts(panel: Panel, all_forecasts: [Forecast], unit: Str) -> List<Fact> {
   peaks = panel.group.forecasts.map(forecast => forecast.peak()).sorted()
   (lowest, highest) = (speed_label(peaks[0]), speed_label(peaks[peaks.size - 1]))
   lead = "Most central: "
-  room = Room { style: lead_style, width: caption_width - lead_style.width(lead), max_columns: 14 }
+  room = Room {
+    style: lead_style,
+    width: caption_width - lead_style.width(lead),
+    max_columns: central_columns,
+  }
+
   var found: List<Fact> = [
     Fact {
       lead: lead + forecast_label(central.name, all_forecasts, room),
@@ -178,7 +184,16 @@ fn average(ensemble: Ensemble) -> List<Speed> {
   })
 }
 
-const stray_name_room = Room { style: :small_with_halo, width: 110.0, max_columns: 10 }
+// It's wide enough for all its columns, even if each is as wide as the letters are high.
+const stray_name_room = Room {
+  style: :small_with_halo,
+  width: 110.0,
+  max_columns: plotted_stray_columns,
+}
+
+// Even a short name is given the width of about ten digits, which is what a label took before words
+// were measured. That keeps short names apart, and in from the ends of the plot.
+const least_tag_width = 60.0
 
 // The place that a stray's name takes. `spot` is the middle of its baseline.
 data NameTag { spot: Point, half_width: F64 }
@@ -199,7 +214,7 @@ fn stray_curves(strays: [Forecast], all_forecasts: [Forecast], band: [Span], fra
   var taken = List<NameTag>()
   for stray in strays {
     label = forecast_label(stray.name, all_forecasts, stray_name_room)
-    half_width = max(30.0, stray_name_room.style.width(label) / 2.0 + font.gap)
+    half_width = max(least_tag_width / 2.0, stray_name_room.style.width(label) / 2.0 + font.gap)
     tag = NameTag { spot: name_spot(stray.speeds, band, frame, half_width), half_width }
     if taken.all(other => tag.is_clear_of(other)) {
       shapes.push(svg.shortened(stray_name_room.style, tag.spot.x, tag.spot.y, stray.name, label))

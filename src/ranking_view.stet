@@ -1,9 +1,10 @@
 // Draws a group's ranking beside its panel, in two columns.
 import markup
 import ./box_plot { BoxPlot, central_half }
-import ./font { TextStyle, Room, gap }
+import ./font { TextStyle, gap }
 import ./label { forecast_label }
 import ./layout { Block, figures_left, figures_width }
+import ./room { Room, ranked_columns, ranked_stray_columns }
 import ./svg { Area }
 import ./wind { Forecast }
 
@@ -75,7 +76,7 @@ fn entry(plot: BoxPlot, all_forecasts: [Forecast], place: Size, left: F64, top: 
   room = Room {
     style: if place == 0 or is_stray { :small_strong } else { :small },
     width: right - x,
-    max_columns: if is_stray { 9 } else { 13 },
+    max_columns: if is_stray { ranked_stray_columns } else { ranked_columns },
   }
 
   label = forecast_label(name, all_forecasts, room)

@@ -1,16 +1,22 @@
 // Draws a row for each performance, with the number of forecasts that exceed the limit during it.
 import markup
 import ./axes { Axes, period_label, speed_label }
-import ./font { TextStyle, Room }
+import ./font { TextStyle }
 import ./layout { Block, figures_left, figures_width, margin, plot_left, plot_right }
 import ./outlook { Outlook, Risk }
+import ./room { Room, performance_columns }
 import ./slots { Slot }
 import ./svg { Area, Point }
 
 const first_row_top = 44.0
 const row_height = 38.0
 const line_height = 18.0
-const name_room = Room { style: :strong, width: plot_left - margin - font.gap, max_columns: 28 }
+
+const name_room = Room {
+  style: :strong,
+  width: plot_left - margin - font.gap,
+  max_columns: performance_columns,
+}
 
 table Status | box_class: Str | text_style: TextStyle {
   clear      | "clear"        | :muted

@@ -1,6 +1,7 @@
 // The few shapes that the chart is made of. Their looks are in style.html, by class.
 import markup
-import ./font { Room, TextStyle }
+import ./font { TextStyle }
+import ./room { Room }
 
 pub data Point { x: F64, y: F64 }
 pub data Area { left: F64, top: F64, width: F64, height: F64 }
