@@ -3,8 +3,7 @@ import ./helpers/charts { chart_of, drawn_panels, plainly }
 import ./helpers/command { run_on }
 import ./helpers/fixtures { any_festival, clock_time, hourly }
 import ./helpers/samples { shows_past_the_end, wind_in_two_groups }
-import ./outlook { Outlook, Panel, Separation }
-import ./wind { Ensemble, Forecast, Speed, Thousandths }
+import ./wind { Ensemble, Thousandths }
 
 test "a caption gives the central forecast's peak, and the range of peaks" {
   picture = chart_of(hourly([[1, 10], [2, 11], [3, 12], [4, 13], [18, 19]]))
@@ -87,4 +86,14 @@ test "a caption's 'or more' is true, and never looks less than the difference wi
       expect least.units <= gap < least.units + 10
     }
   }
+}
+
+test gap_label {
+  :at_least(8.512), "m/s"     => "8.51 m/s or more"
+  :at_least(8.519), "m/s"     => "8.51 m/s or more"
+  :at_least(0.29), "m/s"      => "0.29 m/s or more"
+  :on_average(7), "knots"     => "about 7.00 knots"
+  :on_average(1.004), "m/s"   => "about 1.00 m/s"
+  :on_average(1.005), "m/s"   => "about 1.01 m/s"
+  :on_average(999.999), "m/s" => "about 1000.00 m/s"
 }

@@ -1,53 +1,31 @@
 // Draws one group's panel.
 import markup
-import ./axes { Axes, format_time, speed_label, tick_label }
+import ./axes { Axes, speed_label, tick_label }
 import ./box_plot { Span }
+import ./caption_view
 import ./coverage { Hole }
-import ./font { TextStyle }
+import ./font
+import ./frame { Frame, plot_top }
 import ./label { forecast_label }
-import ./layout { Block, margin, plot_left, plot_right, time_x }
-import ./outlook { Gap, Outlook, Panel, Separation }
+import ./layout { Block, plot_left, plot_right, time_x }
+import ./outlook { Outlook }
 import ./ranking_view
-import ./room { Room, central_columns, plotted_stray_columns }
+import ./room { Room, plotted_stray_columns }
 import ./svg { Point }
-import ./wind { Ensemble, Forecast, Minute, Speed, Thousandths }
-
-const plot_top = 34.0
-const line_height = 19.0
-const lead_style = TextStyle.strong
-
-// This stops short of the widest label on the speed axis.
-const caption_width = plot_left - margin - 40.0
+import ./wind { Ensemble, Forecast, Speed, Thousandths }
 
 // This stops short of the widest heading, which is nearly level with the speed axis's unit.
 const unit_room = Room { style: :note_end, width: 132.0 }
-
-type Hundredths = Decimal(2)
-
-// Places curves on a panel.
-data Frame { axes: Axes, times: List<Minute>, height: F64 }
-
-fn Frame.bottom(self) -> F64 { plot_top + @height }
-
-fn Frame.y(self, speed: Thousandths) -> F64 { @bottom() - @axes.up(speed) * @height }
-
-fn Frame.points(self, speeds: [Speed]) -> List<Point> {
-  List.filled_by(speeds.size, step => Point { x: time_x(@axes, @times[step]), y: @y(speeds[step]) })
-}
-
-fn Frame.outline(self, spans: [Span]) -> List<Point> {
-  @points(spans.map(span => span.high)) + @points(spans.map(span => span.low)).reversed()
-}
 
 pub fn draw(outlook: Outlook, index: Size, axes: Axes, unit: Str) -> Block {
   plot = outlook.panels[index].plot
   height = if outlook.panels.size == 1 { 400.0 } else { 240.0 }
   frame = Frame { axes, times: outlook.ensemble.times, height }
   ranking = ranking_view.draw(plot, outlook.ensemble.forecasts)
-  words = caption(outlook, index, unit)
+  caption = caption_view.draw(outlook, index, unit)
   limit_y = frame.y(outlook.wind_limit)
   shapes = [
-    words.shapes,
+    caption.shapes,
     backdrop(outlook, frame, unit),
     svg.polygon("whiskers", frame.outline(plot.whiskers)),
     svg.polygon("band", frame.outline(plot.band)),
@@ -59,86 +37,8 @@ pub fn draw(outlook: Outlook, index: Size, axes: Axes, unit: Str) -> Block {
   ]
 
   Block {
-    height: max(frame.bottom() + 38.0, max(words.height, ranking.height)),
+    height: max(frame.bottom() + 38.0, max(caption.height, ranking.height)),
     shapes: svg.group("panel {layout.group_class(index)}", shapes),
-  }
-}
-
-fn caption(outlook: Outlook, index: Size, unit: Str) -> Block {
-  panel = outlook.panels[index]
-  share = "{panel.group.forecasts.size} of {outlook.ensemble.forecasts.size}"
-  strays = panel.plot.strays.size.with_noun("stray", "strays")
-  var shapes: List<Html> = [
-    svg.text(:tinted_heading, margin, plot_top, layout.panel_name(index, outlook.panels.size)),
-    svg.text(:muted, margin, plot_top + line_height, "{share}, with {strays}"),
-  ]
-
-  var y = plot_top + line_height
-  for fact in facts(panel, outlook.ensemble.forecasts, unit) {
-    y += 1.7 * line_height
-    shapes.push(svg.text(lead_style, margin, y, fact.lead))
-    for line in fact.lines {
-      start = Point { x: margin, y: y + line_height }
-      for shape in svg.wrapped(:muted, start, caption_width, line_height, line) {
-        y += line_height
-        shapes.push(shape)
-      }
-    }
-  }
-
-  Block { height: y + line_height, shapes: svg.group("caption", shapes) }
-}
-
-data Fact { lead: Text, lines: List<Text> }
-
-// The most central forecast may have one of the weaker storms, so the range of peaks follows it.
-fn facts(panel: Panel, all_forecasts: [Forecast], unit: Str) -> List<Fact> {
-  central = panel.plot.central()
-  peak_time = format_time("%a %-d %b at %R", panel.group.times[central.peak_step()])
-  peaks = panel.group.forecasts.map(forecast => forecast.peak()).sorted()
-  (lowest, highest) = (speed_label(peaks[0]), speed_label(peaks[peaks.size - 1]))
-  lead = "Most central: "
-  room = Room {
-    style: lead_style,
-    width: caption_width - lead_style.width(lead),
-    max_columns: central_columns,
-  }
-
-  var found: List<Fact> = [
-    Fact {
-      lead: lead + forecast_label(central.name, all_forecasts, room),
-      lines: ["peaks at {speed_label(central.peak())} {unit}", "on {peak_time}"],
-    },
-    Fact { lead: "The peaks range", lines: ["from {lowest} to {highest} {unit}"] },
-  ]
-
-  if panel.separation is some(separation) {
-    (spread, gap) = (spread_label(separation), gap_label(separation.gap, unit))
-    found.push(Fact {
-      lead: "The curves differ",
-      lines: ["from each other by about {spread},", "from the rest by {gap}"],
-    })
-  }
-
-  found
-}
-
-fn hundredths(speed: Speed, rounding: Round) -> Hundredths {
-  Hundredths.from_decimal(speed, rounding) else panic("a speed is small")
-}
-
-// Above a gap that's rounded down, it's rounded down too, so that it never looks the larger.
-fn spread_label(separation: Separation) -> Text {
-  match separation.gap {
-    :at_least(_) => "{hundredths(separation.spread, :down)}"
-    :on_average(_) => F64(separation.spread).to_fixed(2)
-  }
-}
-
-fn gap_label(gap: Gap, unit: Str) -> Text {
-  match gap {
-    :at_least(speed) => "{hundredths(speed, :down)} {unit} or more"
-    :on_average(speed) => "about {hundredths(speed, :half_up)} {unit}"
   }
 }
 

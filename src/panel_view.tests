@@ -1,5 +1,6 @@
 import ./helpers/charts { Curve, chart_of, curve, drawn_panels, expect_curves }
 import ./helpers/fixtures { any_festival, hourly }
+import ./wind { Minute }
 
 // The plot is from 280 to 1050 across. Its 0 is at 434, and each unit of speed is 20 higher.
 test "each line and band is drawn where its speeds are" {
@@ -35,14 +36,4 @@ test "each panel has its own group's lines and bands, where its axes say" (seed:
     expect panel.shapes_of("polyline", "stray").map(shape => shape.tooltip)
       == plot.strays.map(stray => stray.name)
   }
-}
-
-test gap_label {
-  :at_least(8.512), "m/s"     => "8.51 m/s or more"
-  :at_least(8.519), "m/s"     => "8.51 m/s or more"
-  :at_least(0.29), "m/s"      => "0.29 m/s or more"
-  :on_average(7), "knots"     => "about 7.00 knots"
-  :on_average(1.004), "m/s"   => "about 1.00 m/s"
-  :on_average(1.005), "m/s"   => "about 1.01 m/s"
-  :on_average(999.999), "m/s" => "about 1000.00 m/s"
 }
