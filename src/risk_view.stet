@@ -7,8 +7,10 @@ import ./outlook { Outlook, Risk }
 import ./room { Room, performance_columns }
 import ./slots { Slot }
 import ./svg { Area, Point }
+import ./wind { Speed }
 
-const first_row_top = 44.0
+const heading_y = 30.0
+const heading_bottom = 44.0
 const row_height = 38.0
 const line_height = 18.0
 
@@ -32,7 +34,7 @@ fn status_of(risk: Risk) -> Status {
 }
 
 // A brief chart leaves out the clear rows. An unknown one stays, though its count is 0 too.
-fn rows_of(risks: [Risk], is_brief: Bool) -> List<Risk> {
+fn listed_risks(risks: [Risk], is_brief: Bool) -> List<Risk> {
   claim result == if is_brief { risks.filter(risk => not is_clear(risk)) } else { risks }
   claim result.size + risks.count(risk => is_brief and is_clear(risk)) == risks.size
 
@@ -75,33 +77,48 @@ pub fn draw(outlook: Outlook, axes: Axes, unit: Str, is_brief: Bool) -> Block {
       and present_time.calls.size + clear == outlook.risks.size
   }
 
-  limit = "{speed_label(outlook.wind_limit)} {unit}"
-  heading = if outlook.risks.is_empty() { "No performances" } else { "Performances" }
-  var shapes: List<Html> = [svg.text(:heading, margin, 30.0, heading)]
-  limit_lines = svg.wrapped(
-    :strong,
-    Point { x: figures_left, y: 30.0 },
-    figures_width,
-    line_height,
-    "Forecasts over the limit of {limit}",
+  listed = listed_risks(outlook.risks, is_brief)
+  limit = limit_heading(outlook.wind_limit, unit)
+  notes = note_block(lines_under_heading(outlook.risks.size - listed.size, outlook.outside))
+  rows = row_block(listed, outlook, axes, max(limit.height, notes.height))
+  shapes = [heading(outlook), limit.shapes, notes.shapes, rows.shapes]
+  Block { height: rows.height + 8.0, shapes: svg.group("risks", shapes) }
+}
+
+fn heading(outlook: Outlook) -> Html {
+  words = if outlook.risks.is_empty() { "No performances" } else { "Performances" }
+  svg.text(:heading, margin, heading_y, words)
+}
+
+// It's above the counts, and takes more lines if the unit is long.
+fn limit_heading(wind_limit: Speed, unit: Str) -> Block {
+  words = "Forecasts over the limit of {speed_label(wind_limit)} {unit}"
+  start = Point { x: figures_left, y: heading_y }
+  lines = svg.wrapped(:strong, start, figures_width, line_height, words)
+  Block { height: line_top(lines.size - 1), shapes: "{lines}" }
+}
+
+fn note_block(lines: [Text]) -> Block {
+  shapes = List.filled_by(
+    lines.size,
+    index => svg.text(:muted, margin, line_top(index) + 4.0, lines[index]),
   )
-  shapes.extend(limit_lines)
+  Block { height: line_top(lines.size), shapes: "{shapes}" }
+}
 
-  rows = rows_of(outlook.risks, is_brief)
-  var top = first_row_top
-  for line in lines_under_heading(outlook.risks.size - rows.size, outlook.outside) {
-    shapes.push(svg.text(:muted, margin, top + 4.0, line))
-    top += line_height
-  }
+// Returns where the next line or row starts, if this many lines are below the heading.
+fn line_top(lines: Int) -> F64 { heading_bottom + F64(lines) * line_height }
 
-  top = max(top, first_row_top + F64(limit_lines.size - 1) * line_height)
-  for index, risk in rows {
+fn row_block(risks: [Risk], outlook: Outlook, axes: Axes, first_top: F64) -> Block {
+  total = outlook.ensemble.forecasts.size
+  var shapes = List<Html>(), top = first_top
+  for index, risk in risks {
     invariant present_time.calls.size == index
-    invariant every earlier in 0..index { present_time(rows[earlier]) called }
+    invariant every earlier in 0..index { present_time(risks[earlier]) called }
 
-    shapes.push(present_time(risk, outlook.ensemble.forecasts.size, axes, top))
+    shapes.push(present_time(risk, total, axes, top))
     shapes.push(tally(risk, outlook, top))
-    if advice(risk, outlook.ensemble.forecasts.size, axes, top) is some(added) {
+    if advice(risk, total, axes, top) is some(added) {
       shapes.push(added)
       top += line_height
     }
@@ -109,7 +126,7 @@ pub fn draw(outlook: Outlook, axes: Axes, unit: Str, is_brief: Bool) -> Block {
     top += row_height
   }
 
-  Block { height: top + 8.0, shapes: svg.group("risks", shapes) }
+  Block { height: top, shapes: "{shapes}" }
 }
 
 // The performance's name and times, and a box on the time axis, which fills with its count.
