@@ -3,11 +3,8 @@ import ./performance { Performance }
 import ./wind { Ensemble, Forecast, Minute }
 
 // They include both ends. A side that's none is left open.
-pub data Hours { from: Minute? = none, to: Minute? = none } where are_in_order(from, to)
-
-pub fn are_in_order(from: Minute?, to: Minute?) -> Bool {
-  if from is some(first) and to is some(last) { first < last } else { true }
-}
+pub data Hours { from: Minute? = none, to: Minute? = none }
+  where if from is some(first) and to is some(last) { first < last } else { true }
 
 // Returns the part of a period that's within the hours. It runs backward if there's no such part.
 pub fn Hours.clip(self, start: Minute, end: Minute) -> (Minute, Minute) {

@@ -5,7 +5,7 @@ import system
 import ./axes { format_time }
 import ./chart
 import ./coverage { MaxStep, default_max_step }
-import ./hours { Hours, are_in_order }
+import ./hours { Hours }
 import ./input
 import ./outlook { Outlook }
 import ./slots { Changeover, Suggestions, default_changeover }
@@ -66,7 +66,10 @@ fn time_option(name: Str, given: Text?) -> Minute? {
 
 fn Options.hours(self) -> Hours {
   (from, to) = (time_option("--from", @from), time_option("--to", @to))
-  if not are_in_order(from, to) { fail Failure.bad_option("--from has to be before --to") }
+  if from is some(first) and to is some(last) and first >= last {
+    fail Failure.bad_option("--from has to be before --to")
+  }
+
   Hours { from, to }
 }
 
