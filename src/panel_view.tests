@@ -1,7 +1,7 @@
+import ./box_plot { Span }
 import ./helpers/charts { Curve, chart_of, curve, drawn_panels, expect_curves }
 import ./helpers/fixtures { any_festival, hourly }
 import ./wind { Minute }
-import ./box_plot
 
 // The plot is from 280 to 1050 across. Its 0 is at 434, and each unit of speed is 20 higher.
 test "each line and band is drawn where its speeds are" {
@@ -14,7 +14,7 @@ test "each line and band is drawn where its speeds are" {
   expect picture.contains("class='limit' points='280,134 1050,134'")
 }
 
-fn outline(times: [Minute], spans: [box_plot.Span]) -> Curve {
+fn outline(times: [Minute], spans: [Span]) -> Curve {
   curve(times, spans.map(span => span.high)) + curve(times, spans.map(span => span.low)).reversed()
 }
 

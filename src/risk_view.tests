@@ -1,7 +1,7 @@
 // The performances' rows: their counts, and then their times. See also brief.tests and slots.tests.
 import ./helpers/charts { chart_of, drawn_panels, drawn_rows, expected_holes }
 import ./helpers/fixtures { any_festival, clock_time, show, steady }
-import ./helpers/picture { is_near, minute_of_day }
+import ./helpers/picture { Shape, is_near, minute_of_day }
 import ./performance { Performance }
 
 test "a performance's count takes in every group, and the strays" {
@@ -75,6 +75,11 @@ test "a count's bar has each panel's share, end to end, in that panel's color" (
   }
 }
 
+fn times_in(row: [Shape]) -> Text {
+  [times] = row.filter(shape => shape.class == "small muted") else panic("a row has its times once")
+  times.words
+}
+
 test "a performance is marked at its times, in its row and in every panel" (seed: u8) {
   outlook = any_festival(seed).outlook()
   (first, last) = (outlook.ensemble.start(), outlook.ensemble.end())
@@ -82,7 +87,7 @@ test "a performance is marked at its times, in its row and in every panel" (seed
   for index, risk in outlook.risks {
     (start, end) = (risk.performance.start, risk.performance.end)
     day = if start < 0 { "Wed 31 Dec" } else { "Thu 1 Jan" }
-    expect rows[index][1].words == "{day}, {clock_time(start)} to {clock_time(end)}"
+    expect times_in(rows[index]) == "{day}, {clock_time(start)} to {clock_time(end)}"
   }
 
   boxes = rows.filter_map(row => row.filter(shape => shape.tag == "rect").first())
@@ -124,7 +129,7 @@ test "a row's words give just when its performance starts and ends, however long
 ) {
   for length in [Int(any_length), 1, 24 * 60 - 1, 24 * 60, 24 * 60 + 1] {
     performance = Performance { name: "Show 0", start, end: start + length }
-    label = drawn_rows(Outlook(steady([1]), [performance], 15))[0][1].words
+    label = times_in(drawn_rows(Outlook(steady([1]), [performance], 15))[0])
     (from, some(to)) = label.cut_text(" to ") else panic("'{label}' has no end")
     expect read_time(from, 0) == start and read_time(to, start) == performance.end
   }

@@ -38,19 +38,19 @@ proof fn groups_share_out(groups: [Members], ensemble: Ensemble) {
     ensemble.forecasts,
   )
 
-  listed = groups.flat_map(members => members)
+  placed = groups.flat_map(members => members)
   all = positions(ensemble.forecasts.size)
   prove every index: Size {
-    listed.count_of(index) == groups.sum(members => members.count_of(index))
+    placed.count_of(index) == groups.sum(members => members.count_of(index))
   } by {
     count_in_pieces(groups, index)
   }
 
-  prove every index in listed { index < ensemble.forecasts.size }
-  prove is_permutation(listed, all)
+  prove every index in placed { index < ensemble.forecasts.size }
+  prove is_permutation(placed, all)
 
   // The groups list each position once, so looking those up gives each forecast once.
-  permutation_map(listed, all, index => forecast_at(ensemble, index))
+  permutation_map(placed, all, index => forecast_at(ensemble, index))
   prove forecasts_at(ensemble, all) == ensemble.forecasts
   forecasts_in_pieces(groups, ensemble)
 }
