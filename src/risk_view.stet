@@ -80,9 +80,9 @@ pub fn draw(outlook: Outlook, axes: Axes, unit: Str, is_brief: Bool) -> Block {
   listed = listed_risks(outlook.risks, is_brief)
   limit = limit_heading(outlook.wind_limit, unit)
   notes = note_block(lines_under_heading(outlook.risks.size - listed.size, outlook.outside))
-  rows = row_block(listed, outlook, axes, max(limit.height, notes.height))
-  shapes = [heading(outlook), limit.shapes, notes.shapes, rows.shapes]
-  Block { height: rows.height + 8.0, shapes: svg.group("risks", shapes) }
+  var shapes: List<Html> = [heading(outlook), limit.shapes, notes.shapes]
+  bottom = add_rows(edit shapes, listed, outlook, axes, max(limit.height, notes.height))
+  Block { height: bottom + 8.0, shapes: svg.group("risks", shapes) }
 }
 
 fn heading(outlook: Outlook) -> Html {
@@ -109,9 +109,16 @@ fn note_block(lines: [Text]) -> Block {
 // Returns where the next line or row starts, if this many lines are below the heading.
 fn line_top(lines: Int) -> F64 { heading_bottom + F64(lines) * line_height }
 
-fn row_block(risks: [Risk], outlook: Outlook, axes: Axes, first_top: F64) -> Block {
+// Returns where the rows end. A block of their own would copy them all once more.
+fn add_rows(
+  edit shapes: List<Html>,
+  risks: [Risk],
+  outlook: Outlook,
+  axes: Axes,
+  first_top: F64,
+) -> F64 {
   total = outlook.ensemble.forecasts.size
-  var shapes = List<Html>(), top = first_top
+  var top = first_top
   for index, risk in risks {
     invariant present_time.calls.size == index
     invariant every earlier in 0..index { present_time(risks[earlier]) called }
@@ -126,7 +133,7 @@ fn row_block(risks: [Risk], outlook: Outlook, axes: Axes, first_top: F64) -> Blo
     top += row_height
   }
 
-  Block { height: top, shapes: "{shapes}" }
+  top
 }
 
 // The performance's name and times, and a box on the time axis, which fills with its count.
@@ -190,7 +197,8 @@ fn tally(risk: Risk, outlook: Outlook, top: F64) -> Html {
   for index, over in risk.over_by_panel {
     if over == 0 { continue }
     bar.width = figures_width * F64(over) / F64(total)
-    tooltip = "{layout.panel_name(index, outlook.panels.size)}: {over} of {outlook.panels[index].group.forecasts.size}"
+    members = outlook.panels[index].group.forecasts.size
+    tooltip = "{layout.panel_name(index, outlook.panels.size)}: {over} of {members}"
     shapes.push(svg.with_tooltip(tooltip, svg.rect("tinted {layout.group_class(index)}", bar)))
     bar.left = bar.right()
   }
